@@ -1,0 +1,123 @@
+// Scoring groups: what each one inherits, and which tests its size limits allow.
+import ./problem { Amount, Test }
+
+pub type Points = u32
+
+pub data Group {
+  name: Text,
+  points: Points = 0,
+  // The largest that each size may be. A size that isn't here has no limit.
+  limits: Map<Text, Amount> = Map(),
+  // The positions of the groups that this one includes directly.
+  includes: List<Size> = [],
+  // Its own tests, in the order that they're judged.
+  tests: List<Test> = [],
+}
+
+// A test that's too large for the group at this position.
+pub data Breach { test: Test, group: Size, size_name: Text }
+
+// A group only includes groups above it, so there can't be a cycle.
+pub spec fn includes_point_up(groups: [Group]) -> Bool {
+  every at in 0..groups.size {
+    every included in groups[at].includes { included < at }
+  }
+}
+
+// Whether `outer` has all of `inner`'s own tests, by being it or through a chain of inclusions.
+pub spec fn holds(groups: [Group], outer: Int, inner: Int) -> Bool {
+  decreases max(outer, 0)
+
+  if not 0 <= outer < groups.size { return false }
+  outer == inner or any included in groups[outer].includes {
+    included < outer and holds(groups, included, inner)
+  }
+}
+
+pub spec fn fits(test: Test, limits: Map<Text, Amount>) -> Bool {
+  every name, limit in limits { test.sizes.get(name) is some(size) and size <= limit }
+}
+
+pub spec fn may_enter(groups: [Group], test: Test, inner: Int) -> Bool {
+  every outer in 0..groups.size {
+    if holds(groups, outer, inner) { fits(test, groups[outer].limits) }
+  }
+}
+
+pub spec fn within_limits(groups: [Group]) -> Bool {
+  every inner in 0..groups.size {
+    every test in groups[inner].tests { may_enter(groups, test, inner) }
+  }
+}
+
+// Says for each group whether it has the tests of the one at `inner`.
+pub fn holders(groups: [Group], inner: Size) -> List<Bool> {
+  proved require includes_point_up(groups)
+  claim result.size == groups.size
+  claim every outer in 0..groups.size { result[outer] == holds(groups, outer, inner) }
+
+  var is_holder = List<Bool>()
+  for outer, group in groups {
+    invariant is_holder.size == outer
+    invariant every done in 0..outer { is_holder[done] == holds(groups, done, inner) }
+
+    is_holder.push(outer == inner or group.includes.any(included => is_holder[included]))
+  }
+
+  is_holder
+}
+
+// Returns the name of a size whose limit the test breaks.
+fn broken_limit(test: Test, limits: Map<Text, Amount>) -> Text? {
+  claim (result is none) == fits(test, limits)
+
+  for name, limit in limits {
+    if not (test.sizes.get(name) is some(size) and size <= limit) { return name }
+  }
+
+  none
+}
+
+// Finds a limit that one of these tests would break as a member of the group at `inner`. That
+// limit may belong to a group that inherits from it.
+pub fn find_breach(groups: [Group], tests: [Test], inner: Size) -> Breach? {
+  proved require includes_point_up(groups)
+  claim (result is none) == every test in tests { may_enter(groups, test, inner) }
+
+  is_holder = holders(groups, inner)
+  for test in tests {
+    for outer, group in groups {
+      if is_holder[outer] and broken_limit(test, group.limits) is some(size_name) {
+        return Breach { test, group: outer, size_name }
+      }
+    }
+  }
+
+  none
+}
+
+pub fn find_any_breach(groups: [Group]) -> Breach? {
+  proved require includes_point_up(groups)
+  claim (result is none) == within_limits(groups)
+
+  for inner, group in groups {
+    if find_breach(groups, group.tests, inner) is some(breach) { return breach }
+  }
+
+  none
+}
+
+// Including a group brings in everything that it has, however it came by it.
+pub proof fn inheritance_is_transitive(groups: [Group], outer: Int, middle: Int, inner: Int) {
+  require holds(groups, outer, middle), holds(groups, middle, inner)
+  claim holds(groups, outer, inner)
+  decreases outer
+
+  prove every included in groups[outer].includes {
+    if included < outer and holds(groups, included, middle) { holds(groups, included, inner) }
+  } by {
+    if included < outer and holds(groups, included, middle) {
+      inheritance_is_transitive(groups, included, middle, inner)
+    }
+  }
+}
