@@ -1,0 +1,158 @@
+// The grouping that the setter is working on, and every change that she can make to it.
+import ./groups {
+  Breach, Group, Points, find_any_breach, find_breach, includes_point_up, within_limits,
+}
+import ./problem { Amount, Test }
+
+// Where a test is kept. Unused tests aren't judged.
+pub type Place = group(Size) | unused
+
+pub type Refusal =
+  | too_large(Breach)
+  | name_taken(Text)
+  | includes_later(group: Size)
+  | included_by(group: Size)
+
+pub type Outline { pub readonly groups: List<Group>, pub readonly unused: List<Test> }
+  claim includes_point_up(@groups)
+  claim within_limits(@groups)
+  // No change loses a test, or makes two of one.
+  claim every method {
+    every name: Text { copies(self, name) == copies(old self, name) }
+  }
+
+spec fn named(tests: [Test], name: Text) -> Int { tests.count(test => test.name == name) }
+
+spec fn grouped(groups: [Group], name: Text) -> Int {
+  groups.sum(group => named(group.tests, name))
+}
+
+spec fn copies(outline: Outline, name: Text) -> Int {
+  grouped(outline.groups, name) + named(outline.unused, name)
+}
+
+// Every change builds its result here, so that none can forget a rule.
+pub fn Outline.new(take groups: List<Group>, take unused: List<Test>) -> Outline {
+  claim if succeeds {
+    identical(result.groups, old groups) and identical(result.unused, old unused)
+  }
+
+  claim if fails Refusal.too_large(_) { not within_limits(old groups) }
+
+  for at, group in groups {
+    if groups[..at].any(other => other.name == group.name) { fail Refusal.name_taken(group.name) }
+    if group.includes.any(included => included >= at) { fail Refusal.includes_later(at) }
+  }
+
+  if find_any_breach(groups) is some(breach) { fail Refusal.too_large(breach) }
+  Outline { groups, unused }
+}
+
+pub fn Outline.tests_in(self, place: Place) -> [Test] {
+  match place {
+    :group(at) => @groups[at].tests
+    :unused => @unused
+  }
+}
+
+// Returns the limit that keeps this test out of a group, if there is one.
+pub fn Outline.obstacle(self, test: Test, group: Size) -> Breach? {
+  find_breach(@groups, [test], group)
+}
+
+// Moves a test to the end of a place.
+pub fn Outline.move_test(edit self, from: Place, at: Size, to: Place) {
+  var groups = @groups, unused = @unused
+  test = match from {
+    :group(group) => groups[group].tests.remove(at)
+    :unused => unused.remove(at)
+  }
+
+  match to {
+    :group(group) => groups[group].tests.push(test)
+    :unused => unused.push(test)
+  }
+
+  self = Outline.new(groups, unused)
+}
+
+// Swaps a test with the one below it.
+pub fn Outline.swap_tests(edit self, place: Place, upper: Size) {
+  var groups = @groups, unused = @unused
+  match place {
+    :group(group) => groups[group].tests.swap(upper, upper + 1)
+    :unused => unused.swap(upper, upper + 1)
+  }
+
+  self = Outline.new(groups, unused)
+}
+
+// Moves every unused test that may enter the group to its end.
+pub fn Outline.fill(edit self, group: Size) {
+  var groups = @groups, unused = List<Test>()
+  for test in @unused {
+    if @obstacle(test, group) is none { groups[group].tests.push(test) } else { unused.push(test) }
+  }
+
+  self = Outline.new(groups, unused)
+}
+
+pub data Settings { name: Text, points: Points, limits: Map<Text, Amount> }
+
+pub fn Outline.add_group(edit self, take settings: Settings) {
+  Settings { name, points, limits } = take settings
+  self = Outline.new(copy @groups + [Group { name, points, limits }], copy @unused)
+}
+
+pub fn Outline.change_group(edit self, at: Size, take settings: Settings) {
+  Settings { name, points, limits } = take settings
+  var groups = @groups
+  groups[at] = Group { ..@groups[at], name, points, limits }
+  self = Outline.new(groups, copy @unused)
+}
+
+// Makes `outer` include `inner`, or stop including it.
+pub fn Outline.toggle_inclusion(edit self, outer: Size, inner: Size) {
+  var groups = @groups
+  includes = @groups[outer].includes
+  groups[outer].includes = if includes.has(inner) {
+    includes.filter(included => included != inner)
+  } else {
+    (includes + [inner]).sorted()
+  }
+
+  self = Outline.new(groups, copy @unused)
+}
+
+// The group's tests become unused.
+pub fn Outline.remove_group(edit self, at: Size) {
+  if @groups.find_where(group => group.includes.has(at)) is some(outer) {
+    fail Refusal.included_by(outer)
+  }
+
+  var groups = @groups
+  removed = groups.remove(at)
+  renumber(edit groups, included => if included > at { included - 1 } else { included })
+  self = Outline.new(groups, copy @unused + removed.tests)
+}
+
+// Swaps a group with the one below it.
+pub fn Outline.swap_groups(edit self, upper: Size) {
+  lower = upper + 1
+  if @groups[lower].includes.has(upper) { fail Refusal.included_by(lower) }
+
+  var groups = @groups
+  groups.swap(upper, lower)
+  renumber(edit groups, included => {
+    if included == upper { lower } else if included == lower { upper } else { included }
+  })
+
+  self = Outline.new(groups, copy @unused)
+}
+
+// Keeps each inclusion pointing at the same group, after groups have changed position.
+fn renumber(edit groups: List<Group>, new_position: fn(Size) -> Size) {
+  claim every name: Text { grouped(groups, name) == grouped(old groups, name) }
+
+  for edit group in groups { group.includes = group.includes.map(new_position).sorted() }
+}
