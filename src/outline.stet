@@ -97,6 +97,44 @@ pub fn Outline.fill(edit self, group: Size) {
   self = Outline.new(groups, unused)
 }
 
+// Whether `after` is `before` with only the tests that are named in `kept`.
+pub spec fn is_thinned(before: [Group], after: [Group], kept: Set<Text>) -> Bool {
+  after.size == before.size and every at in 0..before.size {
+    after[at].points == before[at].points
+      and after[at].includes == before[at].includes
+      and identical(after[at].tests, before[at].tests.filter(test => kept.has(test.name)))
+  }
+}
+
+// Makes every test unused that isn't named in `kept`.
+pub fn Outline.keep_only(edit self, kept: Set<Text>) {
+  claim if succeeds { is_thinned(old @groups, @groups, kept) }
+
+  var groups = List<Group>(), unused = @unused
+  for at, group in @groups {
+    invariant is_thinned(@groups[..at], groups, kept)
+    invariant every name: Text {
+      grouped(groups, name) + named(unused, name)
+        == grouped(@groups[..at], name) + named(@unused, name)
+    }
+
+    (tests, dropped) = split_by_name(group.tests, kept)
+    groups.push(Group { ..group, tests })
+    unused.append(dropped)
+  }
+
+  self = Outline.new(groups, unused)
+}
+
+// Returns the tests that are named, and then the others.
+fn split_by_name(tests: [Test], names: Set<Text>) -> (List<Test>, List<Test>) {
+  claim every name: Text {
+    named(result.0, name) + named(result.1, name) == named(tests, name)
+  }
+
+  (tests.filter(test => names.has(test.name)), tests.filter(test => not names.has(test.name)))
+}
+
 pub data Settings { name: Text, points: Points, limits: Map<Text, Amount> }
 
 pub fn Outline.add_group(edit self, take settings: Settings) {

@@ -1,0 +1,141 @@
+// An outline together with what follows from it: each solution's score, the tests that make the
+// difference, and the tests that could go.
+import ./groups { Group, includes_point_up }
+import ./judge {
+  Scorecard, catches, earns, earns_by_steps, is_scorecard, judge, passes, passes_all, points_from,
+  true_score,
+}
+import ./outline { Outline, is_thinned }
+import ./problem { Test }
+
+// How a solution does on a test, in the place where that test is.
+pub type Mark =
+  | passed
+  // It fails, but the judge has stopped it before it gets here.
+  | caught_again
+  // The judge stops it here.
+  | caught_first
+  // The judge stops it here, and without this test it would earn the group.
+  | caught_only_here
+
+pub type Report {
+  pub readonly outline: Outline,
+  // One for each solution.
+  pub readonly cards: List<Scorecard>,
+  // The names of the tests that aren't offered for removal.
+  kept: Set<Text>,
+}
+  claim every solution in 0..@cards.size {
+    is_scorecard(@cards[solution], @outline.groups, solution)
+  }
+  claim every at in 0..@outline.groups.size { keeps_enough(@kept, @outline.groups[at], at, @cards) }
+
+// The group keeps each test that stops a solution, and at least one test if it has any.
+spec fn keeps_enough(kept: Set<Text>, group: Group, at: Int, cards: [Scorecard]) -> Bool {
+  (group.tests.is_empty() or any test in group.tests { kept.has(test.name) })
+    and every card in cards {
+      if card.outcomes.get(at) is some(:stopped(position)) and position < group.tests.size {
+        kept.has(group.tests[position].name)
+      }
+    }
+}
+
+// Tests that are named in `pinned` are never offered for removal.
+pub fn Report.new(take outline: Outline, solution_count: Size, pinned: Set<Text>) -> Report {
+  claim result.cards.size == solution_count and identical(result.outline, old outline)
+
+  cards = List.filled_by(solution_count, solution => judge(outline.groups, solution))
+  var kept = copy pinned
+  for at, group in outline.groups {
+    invariant every done in 0..at { keeps_enough(kept, outline.groups[done], done, cards) }
+
+    keep_needed(edit kept, group, at, cards)
+  }
+
+  Report { outline, cards, kept }
+}
+
+fn keep_needed(edit kept: Set<Text>, group: Group, at: Size, cards: [Scorecard]) {
+  claim keeps_enough(kept, group, at, cards)
+  claim every name in old kept { kept.has(name) }
+
+  for card in cards {
+    if card.outcomes[at] is :stopped(position) { kept.add(group.tests[position].name) }
+  }
+
+  // No trial solution would notice if the group were emptied, but any contestant could earn it.
+  if not group.tests.is_empty() and not group.tests.any(test => kept.has(test.name)) {
+    kept.add(group.tests[0].name)
+  }
+}
+
+pub fn Report.milliseconds(self) -> Int { @cards.sum(card => card.milliseconds) }
+
+pub fn Report.mark(self, group: Size, position: Size, solution: Size) -> Mark {
+  tests = @outline.groups[group].tests[..]
+  if not catches(tests[position], solution) { return :passed }
+  if @cards[solution].outcomes[group] != :stopped(position) { return :caught_again }
+  if tests[position + 1..].any(later => catches(later, solution)) { return :caught_first }
+  :caught_only_here
+}
+
+pub fn Report.is_offered(self, test: Test) -> Bool { not @kept.has(test.name) }
+
+// The tests of this group that are offered for removal.
+pub fn Report.offered(self, group: Size) -> List<Test> {
+  @outline.groups[group].tests.filter(test => @is_offered(test))
+}
+
+// Returns the outline as it would be with all of the offered tests dropped.
+pub fn Report.without_offered(self) -> Outline {
+  claim if succeeds {
+    result.groups.size == @outline.groups.size and every at in 0..result.groups.size {
+      identical(
+        result.groups[at].tests,
+        @outline.groups[at].tests.filter(test => not @is_offered(test)),
+      )
+    }
+  }
+
+  // No solution's score changes.
+  claim if succeeds {
+    every solution in 0..@cards.size {
+      true_score(result.groups, solution) == @cards[solution].score
+    }
+  }
+
+  // No group loses its last test.
+  claim if succeeds {
+    every at in 0..result.groups.size {
+      result.groups[at].tests.is_empty() == @outline.groups[at].tests.is_empty()
+    }
+  }
+
+  var thinned = copy @outline
+  thinned.keep_only(@kept)
+  prove every solution in 0..@cards.size {
+    true_score(thinned.groups, solution) == true_score(@outline.groups, solution)
+  } by {
+    same_earnings(self, thinned.groups, solution, thinned.groups.size)
+  }
+
+  thinned
+}
+
+// Once the offered tests are gone, a solution earns the same among the first `count` groups.
+proof fn same_earnings(report: Report, after: [Group], solution: Int, count: Int) {
+  require is_thinned(report.outline.groups, after, report.kept)
+  require 0 <= solution < report.cards.size, 0 <= count <= after.size
+  claim every at in 0..count {
+    earns(after, at, solution) == earns(report.outline.groups, at, solution)
+  }
+
+  claim points_from(after, count, solution) == points_from(report.outline.groups, count, solution)
+  decreases count
+
+  if count > 0 {
+    same_earnings(report, after, solution, count - 1)
+    earns_by_steps(after, count - 1, solution)
+    earns_by_steps(report.outline.groups, count - 1, solution)
+  }
+}
