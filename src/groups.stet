@@ -14,8 +14,15 @@ pub data Group {
   tests: List<Test> = [],
 }
 
-// A test that's too large for the group at this position.
-pub data Breach { test: Test, group: Size, size_name: Text }
+// A test that's too large for the group with this name.
+pub data Breach { test: Test, group: Text, size_name: Text, limit: Amount }
+
+pub Breach is Shown {
+  fn text(self) -> Text {
+    size = @test.sizes[@size_name]
+    "{@test.name} has {@size_name} = {size}, but {@group} needs {@size_name} <= {@limit}"
+  }
+}
 
 // A group only includes groups above it, so there can't be a cycle.
 pub spec fn includes_point_up(groups: [Group]) -> Bool {
@@ -88,7 +95,7 @@ pub fn find_breach(groups: [Group], tests: [Test], inner: Size) -> Breach? {
   for test in tests {
     for outer, group in groups {
       if is_holder[outer] and broken_limit(test, group.limits) is some(size_name) {
-        return Breach { test, group: outer, size_name }
+        return Breach { test, group: group.name, size_name, limit: group.limits[size_name] }
       }
     }
   }

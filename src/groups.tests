@@ -17,7 +17,7 @@ test "tests are inherited through a chain, and only along it" {
 
 test "a test may be exactly as large as a limit" {
   expect find_breach(chain(), [sample_test("a", 100)], 3) is none
-  expect find_breach(chain(), [sample_test("a", 101)], 3) is some(Breach { group: 3, .. })
+  expect find_breach(chain(), [sample_test("a", 101)], 3) is some(Breach { group: "top", .. })
 }
 
 test "a test has to fit the groups that would inherit it" {
@@ -25,7 +25,7 @@ test "a test has to fit the groups that would inherit it" {
   var groups = chain()
   expect find_any_breach(groups) is none
   groups[0].tests = [sample_test("small", 100), large]
-  expect find_any_breach(groups) == Breach { test: large, group: 3, size_name: "n" }
+  expect find_any_breach(groups) == Breach { test: large, group: "top", size_name: "n", limit: 100 }
 }
 
 test "a size that wasn't recorded isn't taken to be within its limit" {

@@ -10,8 +10,19 @@ pub type Place = group(Size) | unused
 pub type Refusal =
   | too_large(Breach)
   | name_taken(Text)
-  | includes_later(group: Size)
-  | included_by(group: Size)
+  | includes_later(group: Text)
+  | included_by(group: Text)
+
+pub Refusal is Shown {
+  fn text(self) -> Text {
+    match self {
+      :too_large(breach) => "{breach}"
+      :name_taken(name) => "there's already a group named {name}"
+      :includes_later(group) => "{group} can only include groups above it"
+      :included_by(group) => "{group} includes it"
+    }
+  }
+}
 
 pub type Outline { pub readonly groups: List<Group>, pub readonly unused: List<Test> }
   claim includes_point_up(@groups)
@@ -41,7 +52,7 @@ pub fn Outline.new(take groups: List<Group>, take unused: List<Test>) -> Outline
 
   for at, group in groups {
     if groups[..at].any(other => other.name == group.name) { fail Refusal.name_taken(group.name) }
-    if group.includes.any(included => included >= at) { fail Refusal.includes_later(at) }
+    if group.includes.any(included => included >= at) { fail Refusal.includes_later(group.name) }
   }
 
   if find_any_breach(groups) is some(breach) { fail Refusal.too_large(breach) }
@@ -164,8 +175,8 @@ pub fn Outline.toggle_inclusion(edit self, outer: Size, inner: Size) {
 
 // The group's tests become unused.
 pub fn Outline.remove_group(edit self, at: Size) {
-  if @groups.find_where(group => group.includes.has(at)) is some(outer) {
-    fail Refusal.included_by(outer)
+  if @groups.first_where(group => group.includes.has(at)) is some(outer) {
+    fail Refusal.included_by(outer.name)
   }
 
   var groups = @groups
@@ -177,7 +188,7 @@ pub fn Outline.remove_group(edit self, at: Size) {
 // Swaps a group with the one below it.
 pub fn Outline.swap_groups(edit self, upper: Size) {
   lower = upper + 1
-  if @groups[lower].includes.has(upper) { fail Refusal.included_by(lower) }
+  if @groups[lower].includes.has(upper) { fail Refusal.included_by(@groups[lower].name) }
 
   var groups = @groups
   groups.swap(upper, lower)

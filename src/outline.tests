@@ -32,10 +32,10 @@ test "a test moves to the end of its new place" {
 
 test "a test that's too large stays where it was" {
   var outline = sample()
-  expect outline.move_test(:unused, 2, :group(1)) fails :too_large(Breach { group: 1, .. })
+  expect outline.move_test(:unused, 2, :group(1)) fails :too_large(Breach { group: "medium", .. })
 
   // Small has no limit, but large would inherit the test.
-  expect outline.move_test(:unused, 0, :group(0)) fails :too_large(Breach { group: 2, .. })
+  expect outline.move_test(:unused, 0, :group(0)) fails :too_large(Breach { group: "large", .. })
   expect outline == sample()
 }
 
@@ -54,9 +54,9 @@ test "a limit can't be lowered past a test, even an inherited one" {
 
 test "a group can only include one above it whose tests fit" {
   var outline = sample()
-  expect outline.toggle_inclusion(1, each(1, 2)) fails :includes_later(1)
+  expect outline.toggle_inclusion(1, each(1, 2)) fails :includes_later("medium")
   outline.move_test(:unused, 2, :group(0))
-  expect outline.toggle_inclusion(1, 0) fails :too_large(Breach { group: 1, .. })
+  expect outline.toggle_inclusion(1, 0) fails :too_large(Breach { group: "medium", .. })
   outline.toggle_inclusion(2, 1)
   outline.toggle_inclusion(2, 0)
   expect sketch(outline) == "small[a b f] medium[] large+medium[c] d e g"
@@ -80,14 +80,14 @@ test "a group keeps its inclusions as groups move, and stays below them" {
   var outline = sample()
   outline.swap_groups(0)
   expect sketch(outline) == "medium[] small[a b] large+small[c] d e f g"
-  expect outline.swap_groups(1) fails :included_by(2)
+  expect outline.swap_groups(1) fails :included_by("large")
   outline.remove_group(0)
   expect sketch(outline) == "small[a b] large+small[c] d e f g"
 }
 
 test "a group can be removed once nothing includes it" {
   var outline = sample()
-  expect outline.remove_group(0) fails :included_by(2)
+  expect outline.remove_group(0) fails :included_by("large")
   outline.remove_group(2)
   outline.remove_group(0)
   expect sketch(outline) == "medium[] d e f g c a b"
@@ -100,4 +100,14 @@ test "a new group goes last, and needs a name of its own" {
   )
   outline.add_group(Settings { name: "extra", points: 5, limits: n_at_most(3) })
   expect outline.groups[3] == Group { name: "extra", points: 5, limits: n_at_most(3) }
+}
+
+test "a refusal names the test and the limit that it breaks" {
+  var outline = sample()
+  outline.move_test(:unused, 0, :group(0)) catch refusal {
+    expect "{refusal}" == "d has n = 101, but large needs n <= 100"
+    return
+  }
+
+  panic("the move was allowed")
 }
