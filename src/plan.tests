@@ -1,0 +1,99 @@
+import ./samples { n_at_most, sample_test }
+
+fn problem_with(tests: [Test]) -> Problem {
+  Problem { size_names: ["n"], solutions: ["brute"], tests }
+}
+
+fn three_tests() -> Problem {
+  problem_with([sample_test("a", 1, "."), sample_test("b", 10, "."), sample_test("c", 99, "x")])
+}
+
+const saved_text = `
+  {
+    "groups": [
+      {"name": "small", "points": 30, "tests": ["b", "a"]},
+      {"name": "medium", "points": 70, "limits": {"n": 10}, "includes": ["small"]}
+    ],
+    "unused": ["c"], "pinned": ["a"], "intended": {"brute": 30}
+  }
+  `
+
+fn complaint(text: Str) -> Text {
+  _ = Plan.from_json(text, three_tests()) catch e { return e.reason }
+  "accepted"
+}
+
+test "a file is read by its names" {
+  (plan, notices) = Plan.from_json(saved_text, three_tests())
+  tests = three_tests().tests
+  expect notices.is_empty() and plan.outline.unused == [tests[2]]
+  expect plan.outline.groups == [
+    Group { name: "small", points: 30, tests: [tests[1], tests[0]] },
+    Group { name: "medium", points: 70, limits: n_at_most(10), includes: [0] },
+  ]
+  expect plan.pinned == Set.of(["a"]) and plan.intended == Map.of_pairs([("brute", u32(30))])
+}
+
+test "what's saved is what comes back" (
+  name: Text,
+  points: Points,
+  limit: Amount,
+  tests: List<(Text, u8, Bool)>,
+  intended: Points?,
+) {
+  problem =
+    problem_with(List.filled_by(tests.size, at => sample_test("{at} {tests[at].0}", 0, ".")))
+  var groups = [
+    Group { name, points },
+    Group { name: "{name}2", limits: n_at_most(limit) },
+    Group { name: "{name}3", includes: [0, 1] },
+  ]
+  var unused = List<Test>(), pinned = Set<Text>()
+  for at, (_, home, is_pinned) in reverse tests {
+    test = problem.tests[at]
+    if home % 4 == 3 { unused.push(test) } else { groups[home % 4].tests.push(test) }
+    if is_pinned { pinned.add(test.name) }
+  }
+
+  var plan = Plan { outline: Outline.new(groups, unused), pinned }
+  if intended is some(score) { plan.intended["brute"] = score }
+  expect Plan.from_json(plan.to_json(), problem) == (plan, [])
+}
+
+test "changed results are followed, with a notice of each adjustment" {
+  var problem =
+    problem_with([sample_test("new", 1, "."), sample_test("b", 11, "."), sample_test("c", 99, ".")])
+  problem.solutions = ["model"]
+  (plan, notices) = Plan.from_json(saved_text, problem)
+  expect notices == [
+    "a has no results, so it's left out.",
+    "b has n = 11, but medium needs n <= 10, so it's now unused.",
+    "new is new, and starts as unused.",
+    "brute has no results, so its intended score is left out.",
+  ]
+  expect names(plan.outline.unused) == ["b", "c", "new"] and plan.outline.groups[0].tests.is_empty()
+  expect plan.pinned.is_empty() and plan.intended.is_empty()
+}
+
+test "a file that makes no sense is refused" {
+  expect complaint(saved_text.replace(`["c"]`, `["a"]`)) == "the test a is listed twice"
+  expect complaint(saved_text.replace(`"n": 10`, `"k": 10`))
+    == "medium limits k, but the results have no such size"
+  expect complaint(saved_text.replace(`["small"]`, `["tiny"]`))
+    == "medium includes tiny, but there's no such group"
+  expect complaint(saved_text.replace(`["small"]`, `["medium"]`))
+    == "medium can only include groups above it"
+  expect complaint(saved_text.replace(`"medium"`, `"small"`))
+    == "there's already a group named small"
+  expect complaint(saved_text.replace("30,", "-1,")).contains("groups[0].points")
+  expect complaint(saved_text.replace("limits", "limit")).contains("isn't known")
+  expect complaint(each("", "\{}", "shopping list")) != "accepted"
+}
+
+test "a damaged file is refused, or still has every test once" (position: u16, new_byte: u8) {
+  var bytes = copy saved_text.bytes
+  bytes[Int(position) % bytes.size] = new_byte
+  (plan, _) = Plan.from_json(bytes, three_tests()) catch _ { return }
+  tests = plan.outline.groups.flat_map(group => group.tests) + plan.outline.unused
+  expect names(tests).sorted() == ["a", "b", "c"]
+}
