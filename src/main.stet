@@ -7,6 +7,8 @@ import screen_io { ScreenIo }
 import system
 import terminal
 import extra/term_ui as ui
+import ./app { App }
+import ./plan { Plan }
 import ./problem { Problem }
 import ./view
 
@@ -28,10 +30,11 @@ fn load_problem(path: Path) -> Problem {
 }
 
 fn run(options: Options) -> ui.Ending {
-  var problem = load_problem(options.results.path())
+  problem = load_problem(options.results.path())
+  var app = App.new(problem, Plan.blank(problem))
   (ending, received) = terminal.full_screen(time_to_stop, screen => with ScreenIo = screen.io() {
-    ui.run(edit problem, (edit draft, edit provider) => with ui.View = edit provider {
-      view.show(draft)
+    ui.run(edit app, (edit draft, edit provider) => with ui.View = edit provider {
+      view.show(edit draft)
     })
   }) catch e {
     fail Failure { message: "can't use the terminal: {e}" }

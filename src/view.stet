@@ -1,9 +1,24 @@
 // What the screen shows, and what each key does.
 import extra/term_ui as ui
-import ./problem { Problem }
+import ./app { App }
+import ./cells { faint }
+import ./grid
 
-pub fn show(problem: Problem) {
-  ui.scroll_list("tests", problem.tests.size, at => ui.label(problem.tests[at].name))
-  if ui.is_pressed(:char('q'), help: "quit") { ui.quit() }
-  ui.key_help()
+// This runs again after every key, so it changes the state only inside a handler.
+pub fn show(edit app: App) {
+  grid.show(edit app)
+  ui.label("q quit", style: faint)
+  browsing_keys(edit app)
+  if is_typed('q') { ui.quit() }
+}
+
+fn is_typed(char: Char) -> Bool { ui.is_pressed(:char(char)) }
+
+// The outline's list handles Up, Down, Home, End and the paging keys itself.
+fn browsing_keys(edit app: App) {
+  if is_typed('j') { app.move_cursor(app.cursor + 1) }
+  if is_typed('k') { app.move_cursor(app.cursor - 1) }
+  if ui.is_pressed(:right) or is_typed('l') { app.step_solution(1) }
+  if ui.is_pressed(:left) or is_typed('h') { app.step_solution(-1) }
+  if ui.is_pressed(:enter) or is_typed(' ') { app.toggle_fold() }
 }

@@ -1,0 +1,130 @@
+// The state of the interface, and what the setter can do to it. Nothing here knows about the
+// screen.
+import ./outline { Place }
+import ./plan { Plan }
+import ./problem { Problem, Test }
+import ./report { Report }
+
+// A line of the outline.
+pub type Row =
+  | heading(Place)
+  // It stands for all the tests that `group` gets by including `included`.
+  | inherited(group: Size, included: Size)
+  | test(Place, position: Size)
+
+pub fn Row.place(self) -> Place {
+  match self {
+    :heading(place) | :test(place, _) => place
+    :inherited(group, _) => :group(group)
+  }
+}
+
+// The whole state is copied for each key, so whatever is large is frozen.
+pub type App {
+  pub readonly problem: Frozen<Problem>,
+  pub readonly plan: Frozen<Plan>,
+  pub readonly report: Frozen<Report>,
+  // There's always a row, since the unused tests have a heading even when there are none.
+  pub readonly rows: Frozen<List<Row>>,
+  pub readonly cursor: Size = 0,
+  pub readonly solution: Size = 0,
+  // The names of the folded groups, and none for the unused tests.
+  folded: Set<Text?> = Set(),
+}
+
+fn report_on(plan: Plan, problem: Problem) -> Frozen<Report> {
+  Frozen.of(Report.new(plan.outline, problem.solutions.size, plan.pinned))
+}
+
+pub fn App.new(take problem: Problem, take plan: Plan) -> App {
+  report = report_on(plan, problem)
+  var app = App { problem: Frozen.of(problem), plan: Frozen.of(plan), report, rows: Frozen.of([]) }
+  app.list_rows()
+  app
+}
+
+pub fn App.row(self) -> Row { @rows.value[@cursor] }
+
+pub fn App.test_at(self, place: Place, position: Size) -> Test {
+  @plan.outline.tests_in(place)[position]
+}
+
+// The groups in order, and then the unused tests.
+pub fn App.places(self) -> List<Place> {
+  List.filled_by(@plan.outline.groups.size, at => Place.group(at)) + [Place.unused]
+}
+
+pub fn App.place_name(self, place: Place) -> Str {
+  match place {
+    :group(at) => @plan.outline.groups[at].name
+    :unused => "Unused"
+  }
+}
+
+fn App.fold_key(self, place: Place) -> Text? {
+  if place is :group(at) { @plan.outline.groups[at].name } else { none }
+}
+
+pub fn App.is_folded(self, place: Place) -> Bool { @folded.has(@fold_key(place)) }
+
+fn App.list_rows(edit self) {
+  var rows = List<Row>()
+  for place in @places() {
+    rows.push(:heading(place))
+    if @is_folded(place) { continue }
+    if place is :group(at) {
+      for included in @plan.outline.groups[at].includes { rows.push(:inherited(at, included)) }
+    }
+
+    for position in 0..@plan.outline.tests_in(place).size { rows.push(:test(place, position)) }
+  }
+
+  @cursor = min(@cursor, rows.size - 1)
+  @rows = Frozen.of(rows)
+}
+
+pub fn App.move_cursor(edit self, to: Int) { @cursor = to.clamp(0, @rows.value.size - 1) }
+
+// Puts the cursor on a row, and unfolds its group if the row is hidden.
+pub fn App.go_to(edit self, row: Row) {
+  if row is not :heading(_) and @is_folded(row.place()) {
+    _ = @folded.swap_remove(@fold_key(row.place()))
+    @list_rows()
+  }
+
+  @cursor = @rows.value.find(row) else panic("a row that isn't folded away is listed")
+}
+
+pub fn App.toggle_fold(edit self) {
+  place = @row().place()
+  key = @fold_key(place)
+  if @folded.has(key) { _ = @folded.swap_remove(key) } else { @folded.add(key) }
+  @list_rows()
+  @go_to(:heading(place))
+}
+
+pub fn App.step_solution(edit self, by: Int) {
+  @solution = (@solution + by).floor_mod(@problem.solutions.size)
+}
+
+// Why a test is worth its place in a group, if it is.
+pub type Role =
+  // The judge stops these solutions at it.
+  | catches(List<Size>)
+  | pinned
+  // It catches nothing new, but the group would be empty without it.
+  | last_resort
+  | offered
+
+pub fn App.role(self, group: Size, position: Size) -> Role {
+  test = @test_at(:group(group), position)
+  if @report.is_offered(test) { return :offered }
+
+  var caught = List<Size>()
+  for solution, card in @report.cards {
+    if card.outcomes[group] == :stopped(position) { caught.push(solution) }
+  }
+
+  if not caught.is_empty() { return :catches(caught) }
+  if @plan.pinned.has(test.name) { :pinned } else { :last_resort }
+}
