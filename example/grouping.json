@@ -1,6 +1,6 @@
 {
   "groups": [
-    {"name": "samples", "points": 0, "tests": ["sample-1", "sample-2"]},
+    {"name": "samples", "points": 0, "limits": {"n": 10}, "tests": ["sample-1", "sample-2"]},
     {
       "name": "small", "points": 20, "limits": {"n": 100, "q": 100}, "includes": ["samples"],
       "tests": ["single", "random-s1", "random-s2"]

@@ -128,3 +128,21 @@ pub fn App.role(self, group: Size, position: Size) -> Role {
   if not caught.is_empty() { return :catches(caught) }
   if @plan.pinned.has(test.name) { :pinned } else { :last_resort }
 }
+
+// Returns the group and position of each test at which the judge stops this solution.
+pub fn App.stops(self, solution: Size) -> List<(Size, Size)> {
+  var stops = List<(Size, Size)>()
+  for group, outcome in @report.cards[solution].outcomes {
+    if outcome is :stopped(position) { stops.push((group, position)) }
+  }
+
+  stops
+}
+
+// Goes round the tests that stop the selected solution.
+pub fn App.go_to_next_stop(edit self) {
+  stops = @stops(@solution).map(((group, position)) => Row.test(:group(group), position))
+  if stops.is_empty() { return }
+  next = if stops.find(@row()) is some(at) { (at + 1) % stops.size } else { 0 }
+  @go_to(stops[next])
+}

@@ -1,13 +1,25 @@
 // What the screen shows, and what each key does.
 import extra/term_ui as ui
+import extra/tui { Style }
 import ./app { App }
 import ./cells { faint }
+import ./details
 import ./grid
+import ./scores
 
 // This runs again after every key, so it changes the state only inside a handler.
 pub fn show(edit app: App) {
-  grid.show(edit app)
-  ui.label("q quit", style: faint)
+  ui.with_size((_, rows) => {
+    ui.label(" {scores.totals(app)}", style: Style { reverse: true })
+    grid.show(edit app)
+    ui.separator()
+    (subject, effect) = details.explain(app)
+    ui.label(subject)
+    ui.label(effect)
+    scores.show(app, max(1, rows / 4))
+    ui.label("q quit", style: faint)
+  })
+
   browsing_keys(edit app)
   if is_typed('q') { ui.quit() }
 }
@@ -20,5 +32,6 @@ fn browsing_keys(edit app: App) {
   if is_typed('k') { app.move_cursor(app.cursor - 1) }
   if ui.is_pressed(:right) or is_typed('l') { app.step_solution(1) }
   if ui.is_pressed(:left) or is_typed('h') { app.step_solution(-1) }
+  if is_typed('n') { app.go_to_next_stop() }
   if ui.is_pressed(:enter) or is_typed(' ') { app.toggle_fold() }
 }

@@ -73,3 +73,31 @@ test "a narrow screen shows the selected solution's page of columns" {
   screen.press("h")
   expect screen.line("Groups and") == "Groups and tests E F ←→ 6 in all"
 }
+
+test "each score is set beside the one intended, and the times are totaled" {
+  screen = Screen()
+  expect screen.line("points ·") == "100 points · 4 of 6 as intended · judging 14.068 s"
+  expect screen.line("A  model") == "A model.cpp 100 100 ✓ 1.572 s"
+  expect screen.line("B  sqrt") == "B sqrt.cpp 100 50 50 over 6.700 s"
+  expect screen.line("D  brute") == "D brute.py 20 20 ✓ 2.869 s random-m"
+}
+
+test "n goes to the test that stops a solution, even in a folded group" {
+  screen = after("{"j".repeat(8)} hn")
+  expect screen.selection.contains("zigzag-m")
+  expect screen.text.contains("zigzag-m n=5000 q=5000: greedy.cpp gets WA in 6 ms.")
+  expect screen.text.contains("Only this test keeps greedy.cpp out of medium.")
+  expect after("lllnn").text.contains("It's the first to catch brute.py.")
+  expect after("n").selection.contains("1 samples")
+}
+
+test "a group's details count what it inherits through other groups" {
+  screen = after("{"j".repeat(13)}h")
+  expect screen.text.contains("full has 12 tests, 8 of them from samples, small, medium.")
+  expect screen.text.contains("greedy.cpp fails an inherited test")
+}
+
+test "an unused test says where it would make a difference" {
+  expect after(end).text.contains("It would keep sqrt.cpp out of full.")
+  expect after("{end}k").text.contains("It would keep greedy.cpp out of small.")
+}

@@ -1,0 +1,120 @@
+// Explains the selected row in words.
+import ./app { App }
+import ./cells { amounts }
+import ./groups { holders }
+import ./judge { catches }
+import ./problem { Test }
+
+// Returns what the row is, and then what difference it makes.
+pub fn explain(app: App) -> (Text, Text) {
+  match app.row() {
+    :heading(:group(at)) | :inherited(_, at) => (contents(app, at), outcome(app, at))
+    :heading(:unused) if app.plan.outline.groups.is_empty() => {
+      (
+        "There are no groups yet.",
+        "Press a to add one, and then f to fill it with the tests that fit.",
+      )
+    }
+    :heading(:unused) => ("Unused tests aren't judged.", "")
+    :test(place, position) => {
+      test = app.test_at(place, position)
+      effect = match place {
+        :group(at) => role(app, at, position)
+        :unused => prospects(app, test)
+      }
+
+      (facts(app, test), effect)
+    }
+  }
+}
+
+fn contents(app: App, at: Size) -> Text {
+  groups = app.plan.outline.groups[..]
+  var sources = List<Text>(), inherited = 0
+  for inner in 0..at {
+    if holders(groups, inner)[at] {
+      sources.push(groups[inner].name)
+      inherited += groups[inner].tests.size
+    }
+  }
+
+  total = "{groups[at].name} has {(groups[at].tests.size + inherited).with_noun("test", "tests")}"
+  if sources.is_empty() {
+    "{total}."
+  } else {
+    "{total}, {inherited} of them from {sources.join(", ")}."
+  }
+}
+
+fn outcome(app: App, at: Size) -> Text {
+  solution = app.problem.solutions[app.solution]
+  group = app.plan.outline.groups[at]
+  match app.report.cards[app.solution].outcomes[at] {
+    :earned if group.tests.is_empty() and group.includes.is_empty() =>
+      "Any solution at all would earn it."
+    :earned =>
+      "{solution} passes every one, and earns {Int(group.points).with_noun("point", "points")}."
+    :stopped(position) => "{solution} is stopped by {group.tests[position].name}."
+    :skipped => "{solution} fails an inherited test, so this group isn't run for it."
+  }
+}
+
+fn facts(app: App, test: Test) -> Text {
+  run = test.runs[app.solution]
+  solution = app.problem.solutions[app.solution]
+  title = ([copy test.name] + amounts(test.sizes, "=")).join(" ")
+  "{title}: {solution} gets {run.verdict.code} in {run.milliseconds} ms."
+}
+
+fn role(app: App, group: Size, position: Size) -> Text {
+  group_name = app.place_name(:group(group))
+  match app.role(group, position) {
+    :catches(solutions) => {
+      var only = List<Text>(), first = List<Text>(), sentences = List<Text>()
+      for solution in solutions {
+        name = app.problem.solutions[solution]
+        if app.report.mark(group, position, solution) is :caught_only_here {
+          only.push(name)
+        } else {
+          first.push(name)
+        }
+      }
+
+      if not only.is_empty() {
+        sentences.push("Only this test keeps {only.join(", ")} out of {group_name}.")
+      }
+
+      if not first.is_empty() {
+        sentences.push("It's the first to catch {first.join(", ")}.")
+      }
+
+      sentences.join(" ")
+    }
+    :pinned => "It catches nothing new, but it's pinned."
+    :last_resort => "It catches nothing new, but {group_name} needs a test of its own."
+    :offered => "It catches nothing new, so it's offered for removal."
+  }
+}
+
+// Says what an unused test would catch in the first group where it would catch anything new.
+fn prospects(app: App, test: Test) -> Text {
+  var homes = List<Text>()
+  for at, group in app.plan.outline.groups {
+    if app.plan.outline.obstacle(test, at) is not none { continue }
+    homes.push(group.name)
+
+    var caught = List<Text>()
+    for solution, name in app.problem.solutions {
+      if app.report.cards[solution].outcomes[at] is :earned and catches(test, solution) {
+        caught.push(name)
+      }
+    }
+
+    if not caught.is_empty() {
+      return "It would keep {caught.join(", ")} out of {group.name}."
+    }
+  }
+
+  if homes.is_empty() { return "There's no group that it fits." }
+  "It fits {homes.join(", ")}, but would change no score."
+}

@@ -1,0 +1,68 @@
+// Compares each solution's score with the one intended, and totals the judging time.
+import extra/term_ui as ui
+import extra/tui { Run, Style }
+import ./app { App }
+import ./cells { bad, faint, good, left, letter, right, seconds, strong, warning }
+
+const narrowest_name = 8
+const widest_name = 24
+
+// Returns how far above its intended score a solution is, or none if it has no intended score.
+fn excess(app: App, solution: Size) -> Int? {
+  app.report.cards[solution].score - try app.plan.intended.get(app.problem.solutions[solution])
+}
+
+pub fn totals(app: App) -> Text {
+  points = app.plan.outline.groups.sum(group => Int(group.points))
+  count = app.problem.solutions.size
+  matches = List.filled_by(count, solution => excess(app, solution)).count(gap => gap == 0)
+  "{points} points · {matches} of {count} as intended · judging {seconds(app.report.milliseconds())}"
+}
+
+// Shows the page of solutions that has the selected one.
+pub fn show(app: App, page_size: Size) {
+  require page_size > 0
+
+  longest = app.problem.solutions.map(name => tui.display_width(name)).max()
+    else panic("a problem has a solution")
+  name_width = longest.clamp(narrowest_name, widest_name)
+  titles = [
+    left("   Solution", name_width + 3, strong),
+    Run { text: "  Score  Intended                  Time  Stopped by", style: strong },
+  ]
+  ui.styled_text(titles, wraps: false)
+
+  first = app.solution / page_size * page_size
+  ui.column(height: :fixed(min(page_size, app.problem.solutions.size)), () => {
+    for solution in first..min(first + page_size, app.problem.solutions.size) {
+      ui.styled_text(solution_row(app, solution, name_width), wraps: false)
+    }
+  })
+}
+
+fn solution_row(app: App, solution: Size, name_width: Size) -> List<Run> {
+  name = app.problem.solutions[solution]
+  card = app.report.cards[solution]
+  intended = if app.plan.intended.get(name) is some(score) { "{score}" } else { "-" }
+  stops = app.stops(solution).map(((group, position)) => app.test_at(:group(group), position))
+  verdict = comparison(excess(app, solution))
+  [
+    left("{letter(solution).pad_end(2)} {name}", name_width + 3, Style {
+      reverse: solution == app.solution,
+    }),
+    right("{card.score}", 7, strong),
+    right(intended, 10),
+    Run { text: " {verdict.text.pad_end(11)}", style: verdict.style },
+    right(seconds(card.milliseconds), 10),
+    Run { text: "  {stops.map(test => test.name).join(", ")}", style: faint },
+  ]
+}
+
+fn comparison(gap: Int?) -> Run {
+  match gap {
+    none => Run { text: "" }
+    some(0) => Run { text: "✓", style: good }
+    some(points) if points > 0 => Run { text: "{points} over", style: bad }
+    some(points) => Run { text: "{-points} short", style: warning }
+  }
+}
