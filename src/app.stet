@@ -1,6 +1,9 @@
 // The state of the interface, and what the setter can do to it. Nothing here knows about the
 // screen.
-import ./outline { Place }
+part changes
+
+import ./cells { letter, seconds }
+import ./outline { Place, Refusal }
 import ./plan { Plan }
 import ./problem { Problem, Test }
 import ./report { Report }
@@ -19,6 +22,11 @@ pub fn Row.place(self) -> Place {
   }
 }
 
+pub data Message { text: Text, is_error: Bool = false }
+
+// A plan that undo or redo can bring back, with the row that was selected in it.
+data Version { plan: Frozen<Plan>, row: Row }
+
 // The whole state is copied for each key, so whatever is large is frozen.
 pub type App {
   pub readonly problem: Frozen<Problem>,
@@ -30,6 +38,10 @@ pub type App {
   pub readonly solution: Size = 0,
   // The names of the folded groups, and none for the unused tests.
   folded: Set<Text?> = Set(),
+  past: List<Version> = [],
+  future: List<Version> = [],
+  // What the last key did, or why it did nothing.
+  pub message: Message? = none,
 }
 
 fn report_on(plan: Plan, problem: Problem) -> Frozen<Report> {
@@ -142,7 +154,14 @@ pub fn App.stops(self, solution: Size) -> List<(Size, Size)> {
 // Goes round the tests that stop the selected solution.
 pub fn App.go_to_next_stop(edit self) {
   stops = @stops(@solution).map(((group, position)) => Row.test(:group(group), position))
-  if stops.is_empty() { return }
+  if stops.is_empty() {
+    return @say("Nothing stops {@problem.solutions[@solution]}.")
+  }
+
   next = if stops.find(@row()) is some(at) { (at + 1) % stops.size } else { 0 }
   @go_to(stops[next])
 }
+
+pub fn App.say(edit self, text: Str) { @message = Message { text } }
+
+pub fn App.complain(edit self, text: Str) { @message = Message { text, is_error: true } }

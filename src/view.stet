@@ -2,13 +2,19 @@
 import extra/term_ui as ui
 import extra/tui { Style }
 import ./app { App }
-import ./cells { faint }
+import ./cells { bad, faint, good }
 import ./details
 import ./grid
 import ./scores
 
 // This runs again after every key, so it changes the state only inside a handler.
 pub fn show(edit app: App) {
+  // A message lasts until the next key.
+  ui.intercept_keys(_ => {
+    app.message = none
+    false
+  })
+
   ui.with_size((_, rows) => {
     ui.label(" {scores.totals(app)}", style: Style { reverse: true })
     grid.show(edit app)
@@ -17,11 +23,17 @@ pub fn show(edit app: App) {
     ui.label(subject)
     ui.label(effect)
     scores.show(app, max(1, rows / 4))
-    ui.label("q quit", style: faint)
+    status_line(app)
   })
 
   browsing_keys(edit app)
+  editing_keys(edit app)
   if is_typed('q') { ui.quit() }
+}
+
+fn status_line(app: App) {
+  message = app.message else return ui.label("0-9 move  J/K reorder  u undo  q quit", style: faint)
+  ui.label(message.text, style: if message.is_error { bad } else { good })
 }
 
 fn is_typed(char: Char) -> Bool { ui.is_pressed(:char(char)) }
@@ -34,4 +46,16 @@ fn browsing_keys(edit app: App) {
   if ui.is_pressed(:left) or is_typed('h') { app.step_solution(-1) }
   if is_typed('n') { app.go_to_next_stop() }
   if ui.is_pressed(:enter) or is_typed(' ') { app.toggle_fold() }
+}
+
+fn editing_keys(edit app: App) {
+  for number, digit in "0123456789".char_list() {
+    if is_typed(digit) { app.move_to_number(number) }
+  }
+
+  if is_typed('K') or ui.is_pressed(:up, mods: :shift) { app.reorder(:up) }
+  if is_typed('J') or ui.is_pressed(:down, mods: :shift) { app.reorder(:down) }
+  if is_typed('f') { app.fill() }
+  if is_typed('u') { app.undo() }
+  if is_typed('r') { app.redo() }
 }

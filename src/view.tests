@@ -101,3 +101,58 @@ test "an unused test says where it would make a difference" {
   expect after(end).text.contains("It would keep sqrt.cpp out of full.")
   expect after("{end}k").text.contains("It would keep greedy.cpp out of small.")
 }
+
+test "a digit moves a test, and the message gives the effect" {
+  screen = after("{end}k2")
+  expect screen.line("Moved") == "Moved zigzag-s to small. F 20 → 0. Judging +0.238 s."
+  expect screen.line("F  greedy") == "F greedy.cpp 0 0 ✓ 0.009 s zigzag-s"
+}
+
+test "after a move, the cursor is on the next test that was left behind" {
+  expect after("{end}k2").selection.contains("wide-l")
+  expect after("{end}4").selection.contains("zigzag-s")
+  expect after("j00").selection.contains("1 samples")
+}
+
+test "a test that's too large for a group is refused" {
+  screen = after("{end}3")
+  expect screen.line("Can't") == "Can't move it: wide-l has n = 200000, but medium needs n <= 5000."
+  expect screen.app.plan == Screen().app.plan and screen.selection.contains("wide-l")
+  expect not after("{end}3k").text.contains("Can't")
+}
+
+test "a key that doesn't apply says why" {
+  expect after("2").text.contains("Select a test first.")
+  expect after("j5").text.contains("There's no group 5.")
+  expect after("j1").text.contains("It's already in samples.")
+  expect after("{end}f").text.contains("Select a group first.")
+  expect after("f").text.contains("No unused test fits samples.")
+  expect after("u").text.contains("Nothing to undo.")
+    and after("r").text.contains("Nothing to redo.")
+}
+
+test "reordering changes which test catches a solution, and the time" {
+  screen = after("lllnJ")
+  expect screen.selection.contains("random-m") and screen.line("random-m ").ends_with("nothing new")
+  expect screen.line("zigzag-m ").ends_with("catches D F")
+  expect screen.line("Moved") == "Moved random-m down. Judging -0.006 s."
+  expect after("lllnJ\x1b[1;2A").app.plan == Screen().app.plan
+}
+
+test "a test isn't reordered out of its group, nor a group above one that it includes" {
+  expect after(each("jK", "jjJ", "K", "J", "jjjK", "jjjjJ", "{end}J")).app.plan == Screen().app.plan
+  expect after("J").line("Can't") == "Can't put small above samples: small includes it."
+}
+
+test "f fills a group with the unused tests that fit" {
+  expect after("jjjf").line("Added").starts_with("Added 1 test to small. F 20 → 0.")
+}
+
+test "undo and redo go through the changes, and a new change ends redo" {
+  var screen = after("{end}42uu")
+  expect screen.app.plan == Screen().app.plan and screen.selection.contains("wide-l")
+  screen.press("rr")
+  expect screen.app.plan == after("{end}42").app.plan
+  screen.press("u3r")
+  expect screen.text.contains("Nothing to redo.")
+}

@@ -1,0 +1,127 @@
+// The keys that change the plan. Each change can be undone, and reports its effect on the scores.
+part of app
+
+pub type Direction = up | down
+
+// Puts this plan on the screen, and says what that did to the scores and the judging time.
+fn App.adopt(edit self, take plan: Frozen<Plan>, what_happened: Str) {
+  report = report_on(plan.value, @problem.value)
+  @say(([copy what_happened] + effects(@report.value, report.value)).join(" "))
+  (@plan, @report) = (plan, report)
+  @list_rows()
+}
+
+fn effects(before: Report, after: Report) -> List<Text> {
+  var scores = List<Text>(), sentences = List<Text>()
+  for solution, card in after.cards {
+    was = before.cards[solution].score
+    if card.score != was { scores.push("{letter(solution)} {was} → {card.score}") }
+  }
+
+  if not scores.is_empty() { sentences.push("{scores.join(", ")}.") }
+  gain = after.milliseconds() - before.milliseconds()
+  if gain != 0 {
+    sentences.push("Judging {if gain > 0 { "+" } else { "-" }}{seconds(gain.abs())}.")
+  }
+
+  sentences
+}
+
+// Makes a change that can be undone. If `change` fails, nothing has happened.
+fn App.apply(edit self, what_happened: Str, change: fn(edit Plan) fails Refusal) {
+  var plan = copy @plan.value
+  change(edit plan)
+  if plan == @plan.value { return }
+  @past.push(Version { plan: @plan, row: @row() })
+  @future.clear()
+  @adopt(Frozen.of(plan), what_happened)
+}
+
+pub fn App.undo(edit self) {
+  version = @past.pop() else return @complain("Nothing to undo.")
+  @future.push(Version { plan: @plan, row: @row() })
+  @adopt(version.plan, "Undone.")
+  @go_to(version.row)
+}
+
+pub fn App.redo(edit self) {
+  version = @future.pop() else return @complain("Nothing to redo.")
+  @past.push(Version { plan: @plan, row: @row() })
+  @adopt(version.plan, "Redone.")
+  @go_to(version.row)
+}
+
+// Groups are numbered from 1, and 0 stands for the unused tests.
+pub fn App.move_to_number(edit self, number: Size) {
+  if number > @plan.outline.groups.size { return @complain("There's no group {number}.") }
+  @move_to(if number == 0 { :unused } else { :group(number - 1) })
+}
+
+// The cursor stays behind, so that a run of tests can be sorted with one key each.
+pub fn App.move_to(edit self, to: Place) {
+  :test(from, position) = @row() else return @complain("Select a test first.")
+  if from == to { return @complain("It's already in {@place_name(to)}.") }
+  @apply("Moved {@test_at(from, position).name} to {@place_name(to)}.", plan => {
+    plan.outline.move_test(from, position, to)
+  }) catch refusal {
+    return @complain("Can't move it: {refusal}.")
+  }
+
+  left = @plan.outline.tests_in(from).size
+  @go_to(if left == 0 { :heading(from) } else { :test(from, min(position, left - 1)) })
+}
+
+// Returns the position next to `at`, if a list of this size has one.
+fn neighbor(at: Size, direction: Direction, size: Size) -> Size? {
+  match direction {
+    :up => Size.of(at - 1)
+    :down => if at + 1 < size { at + 1 } else { none }
+  }
+}
+
+// Swaps the selected test or group with its neighbor.
+pub fn App.reorder(edit self, direction: Direction) {
+  match @row() {
+    :test(place, position) => {
+      other = neighbor(position, direction, @plan.outline.tests_in(place).size) else return
+      @apply("Moved {@test_at(place, position).name} {direction.name}.", plan => {
+        plan.outline.swap_tests(place, min(position, other))
+      }) catch _ {
+        panic("the order of tests can't break a rule")
+      }
+
+      @go_to(:test(place, other))
+    }
+    :heading(:group(at)) => {
+      other = neighbor(at, direction, @plan.outline.groups.size) else return
+      upper = min(at, other)
+      swap = "{@place_name(:group(upper + 1))} above {@place_name(:group(upper))}"
+      @apply("Put {swap}.", plan => plan.outline.swap_groups(upper)) catch refusal {
+        return @complain("Can't put {swap}: {refusal}.")
+      }
+
+      @go_to(:heading(:group(other)))
+    }
+    :heading(:unused) | :inherited(_, _) => {}
+  }
+}
+
+// Returns the group that the cursor is in, or else complains.
+pub fn App.selected_group(edit self) -> Size? {
+  if @row().place() is :group(at) { return at }
+  @complain("Select a group first.")
+  none
+}
+
+pub fn App.fill(edit self) {
+  group = @selected_group() else return
+  name = copy @place_name(:group(group))
+  count = @plan.outline.unused.count(test => @plan.outline.obstacle(test, group) is none)
+  if count == 0 { return @complain("No unused test fits {name}.") }
+  @apply(
+    "Added {count.with_noun("test", "tests")} to {name}.",
+    plan => plan.outline.fill(group),
+  ) catch _ {
+    panic("filling takes only the tests that fit")
+  }
+}
