@@ -3,6 +3,7 @@
 part changes
 
 import ./cells { letter, seconds }
+import ./form { Form }
 import ./outline { Place, Refusal }
 import ./plan { Plan }
 import ./problem { Problem, Test }

@@ -37,6 +37,12 @@ fn App.apply(edit self, what_happened: Str, change: fn(edit Plan) fails Refusal)
   @adopt(Frozen.of(plan), what_happened)
 }
 
+// Complains, for a method that returns whether it worked.
+fn App.refuse(edit self, text: Str) -> Bool {
+  @complain(text)
+  false
+}
+
 pub fn App.undo(edit self) {
   version = @past.pop() else return @complain("Nothing to undo.")
   @future.push(Version { plan: @plan, row: @row() })
@@ -54,21 +60,23 @@ pub fn App.redo(edit self) {
 // Groups are numbered from 1, and 0 stands for the unused tests.
 pub fn App.move_to_number(edit self, number: Size) {
   if number > @plan.outline.groups.size { return @complain("There's no group {number}.") }
-  @move_to(if number == 0 { :unused } else { :group(number - 1) })
+  _ = @move_to(if number == 0 { :unused } else { :group(number - 1) })
 }
 
-// The cursor stays behind, so that a run of tests can be sorted with one key each.
-pub fn App.move_to(edit self, to: Place) {
-  :test(from, position) = @row() else return @complain("Select a test first.")
-  if from == to { return @complain("It's already in {@place_name(to)}.") }
+// The cursor stays behind, so that a run of tests can be sorted with one key each. Returns
+// whether the test moved.
+pub fn App.move_to(edit self, to: Place) -> Bool {
+  (from, position) = @selected_test() else return false
+  if from == to { return @refuse("It's already in {@place_name(to)}.") }
   @apply("Moved {@test_at(from, position).name} to {@place_name(to)}.", plan => {
     plan.outline.move_test(from, position, to)
   }) catch refusal {
-    return @complain("Can't move it: {refusal}.")
+    return @refuse("Can't move it: {refusal}.")
   }
 
   left = @plan.outline.tests_in(from).size
   @go_to(if left == 0 { :heading(from) } else { :test(from, min(position, left - 1)) })
+  true
 }
 
 // Returns the position next to `at`, if a list of this size has one.
@@ -113,6 +121,12 @@ pub fn App.selected_group(edit self) -> Size? {
   none
 }
 
+pub fn App.selected_test(edit self) -> (Place, Size)? {
+  if @row() is :test(place, position) { return (place, position) }
+  @complain("Select a test first.")
+  none
+}
+
 pub fn App.fill(edit self) {
   group = @selected_group() else return
   name = copy @place_name(:group(group))
@@ -124,4 +138,44 @@ pub fn App.fill(edit self) {
   ) catch _ {
     panic("filling takes only the tests that fit")
   }
+}
+
+// Changes a group's settings, or adds a group if `group` is none. Returns whether that worked.
+pub fn App.submit_group(edit self, group: Size?, form: Form) -> Bool {
+  settings = form.settings(@problem.size_names) catch e { return @refuse("Not yet: {e.reason}.") }
+  @apply("{if group is none { "Added" } else { "Changed" }} {settings.name}.", plan => match group {
+    some(at) => plan.outline.change_group(at, settings)
+    none => plan.outline.add_group(settings)
+  }) catch refusal {
+    return @refuse("Not allowed: {refusal}.")
+  }
+
+  @go_to(:heading(:group(group else (@plan.outline.groups.size - 1))))
+  true
+}
+
+pub fn App.toggle_inclusion(edit self, outer: Size, inner: Size) {
+  verb = if @plan.outline.groups[outer].includes.has(inner) {
+    "no longer includes"
+  } else {
+    "includes"
+  }
+
+  @apply("{@place_name(:group(outer))} {verb} {@place_name(:group(inner))}.", plan => {
+    plan.outline.toggle_inclusion(outer, inner)
+  }) catch refusal {
+    return @complain("Can't include it: {refusal}.")
+  }
+
+  @go_to(:heading(:group(outer)))
+}
+
+pub fn App.delete_group(edit self) {
+  :heading(:group(at)) = @row() else return @complain("Select a group's heading first.")
+  name = copy @place_name(:group(at))
+  @apply("Deleted {name}.", plan => plan.outline.remove_group(at)) catch refusal {
+    return @complain("Can't delete {name}: {refusal}.")
+  }
+
+  @go_to(:heading(@places()[at]))
 }

@@ -31,9 +31,9 @@ fn load_problem(path: Path) -> Problem {
 
 fn run(options: Options) -> ui.Ending {
   problem = load_problem(options.results.path())
-  var app = App.new(problem, Plan.blank(problem))
+  var state = view.State { app: App.new(problem, Plan.blank(problem)) }
   (ending, received) = terminal.full_screen(time_to_stop, screen => with ScreenIo = screen.io() {
-    ui.run(edit app, (edit draft, edit provider) => with ui.View = edit provider {
+    ui.run(edit state, (edit draft, edit provider) => with ui.View = edit provider {
       view.show(edit draft)
     })
   }) catch e {

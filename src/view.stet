@@ -4,17 +4,33 @@ import extra/tui { Style }
 import ./app { App }
 import ./cells { bad, faint, good }
 import ./details
+import ./dialogs { Dialog }
+import ./form { Form }
 import ./grid
 import ./scores
 
+pub data State { app: App, dialog: Dialog? = none }
+
 // This runs again after every key, so it changes the state only inside a handler.
-pub fn show(edit app: App) {
+pub fn show(edit state: State) {
   // A message lasts until the next key.
   ui.intercept_keys(_ => {
-    app.message = none
+    state.app.message = none
     false
   })
 
+  main_screen(edit state.app)
+  browsing_keys(edit state.app)
+  editing_keys(edit state.app)
+  dialog_keys(edit state)
+  if is_typed('q') { ui.quit() }
+
+  if edit state.dialog is some(dialog) and not dialogs.show(edit dialog, edit state.app) {
+    state.dialog = none
+  }
+}
+
+fn main_screen(edit app: App) {
   ui.with_size((_, rows) => {
     ui.label(" {scores.totals(app)}", style: Style { reverse: true })
     grid.show(edit app)
@@ -25,14 +41,11 @@ pub fn show(edit app: App) {
     scores.show(app, max(1, rows / 4))
     status_line(app)
   })
-
-  browsing_keys(edit app)
-  editing_keys(edit app)
-  if is_typed('q') { ui.quit() }
 }
 
 fn status_line(app: App) {
-  message = app.message else return ui.label("0-9 move  J/K reorder  u undo  q quit", style: faint)
+  message = app.message
+    else return ui.label("0-9 move  J/K reorder  a add group  u undo  q quit", style: faint)
   ui.label(message.text, style: if message.is_error { bad } else { good })
 }
 
@@ -56,6 +69,25 @@ fn editing_keys(edit app: App) {
   if is_typed('K') or ui.is_pressed(:up, mods: :shift) { app.reorder(:up) }
   if is_typed('J') or ui.is_pressed(:down, mods: :shift) { app.reorder(:down) }
   if is_typed('f') { app.fill() }
+  if is_typed('d') { app.delete_group() }
   if is_typed('u') { app.undo() }
   if is_typed('r') { app.redo() }
+}
+
+fn dialog_keys(edit state: State) {
+  edit app = state.app
+  if is_typed('a') { state.dialog = :group_settings(none, Form {}) }
+  if is_typed('e') and app.selected_group() is some(at) {
+    state.dialog = :group_settings(at, Form.of(app.plan.outline.groups[at]))
+  }
+
+  if is_typed('i') and app.selected_group() is some(at) {
+    if at == 0 {
+      app.complain("A group can only include groups above it.")
+    } else {
+      state.dialog = :inclusions(at, at - 1)
+    }
+  }
+
+  if is_typed('m') and app.selected_test() is not none { state.dialog = :destination(0) }
 }

@@ -6,25 +6,33 @@ const results: [u8] = embed "../example/results.csv"
 const grouping: [u8] = embed "../example/grouping.json"
 
 const down = "\x1b[B"
+const escape = "\x1b"
+const clear = "\x15"
 const end = "\x1b[F"
 
-type Screen { app: App, session: ui.Session, text: Text = "", selection: Text = "" }
+type Screen { state: State, session: ui.Session, text: Text = "", selection: Text = "" }
 
 fn Screen.new(columns: Int = 80, rows: Int = 40) -> Screen {
   problem = Problem.parse(results.utf8_lossy())
   (plan, _) = Plan.from_json(grouping, problem)
-  var screen = Screen { app: App.new(problem, plan), session: ui.Session.new((columns, rows)) }
+  var screen = Screen {
+    state: State { app: App.new(problem, plan) },
+    session: ui.Session.new((columns, rows)),
+  }
+
   screen.press("")
   screen
 }
 
 fn Screen.press(edit self, keys: Str) {
   @session.send_keys(keys, uses_alt: false)
-  edit app = @app
-  frame = @session.render((edit provider) => with ui.View = edit provider { show(edit app) })
+  edit state = @state
+  frame = @session.render((edit provider) => with ui.View = edit provider { show(edit state) })
   @text = frame.text()
   @selection = ui.highlighted_text(frame)
 }
+
+fn Screen.plan(self) -> Plan { @state.app.plan.value }
 
 fn after(keys: Str) -> Screen {
   var screen = Screen()
@@ -117,7 +125,7 @@ test "after a move, the cursor is on the next test that was left behind" {
 test "a test that's too large for a group is refused" {
   screen = after("{end}3")
   expect screen.line("Can't") == "Can't move it: wide-l has n = 200000, but medium needs n <= 5000."
-  expect screen.app.plan == Screen().app.plan and screen.selection.contains("wide-l")
+  expect screen.plan() == Screen().plan() and screen.selection.contains("wide-l")
   expect not after("{end}3k").text.contains("Can't")
 }
 
@@ -136,11 +144,11 @@ test "reordering changes which test catches a solution, and the time" {
   expect screen.selection.contains("random-m") and screen.line("random-m ").ends_with("nothing new")
   expect screen.line("zigzag-m ").ends_with("catches D F")
   expect screen.line("Moved") == "Moved random-m down. Judging -0.006 s."
-  expect after("lllnJ\x1b[1;2A").app.plan == Screen().app.plan
+  expect after("lllnJ\x1b[1;2A").plan() == Screen().plan()
 }
 
 test "a test isn't reordered out of its group, nor a group above one that it includes" {
-  expect after(each("jK", "jjJ", "K", "J", "jjjK", "jjjjJ", "{end}J")).app.plan == Screen().app.plan
+  expect after(each("jK", "jjJ", "K", "J", "jjjK", "jjjjJ", "{end}J")).plan() == Screen().plan()
   expect after("J").line("Can't") == "Can't put small above samples: small includes it."
 }
 
@@ -150,9 +158,58 @@ test "f fills a group with the unused tests that fit" {
 
 test "undo and redo go through the changes, and a new change ends redo" {
   var screen = after("{end}42uu")
-  expect screen.app.plan == Screen().app.plan and screen.selection.contains("wide-l")
+  expect screen.plan() == Screen().plan() and screen.selection.contains("wide-l")
   screen.press("rr")
-  expect screen.app.plan == after("{end}42").app.plan
+  expect screen.plan() == after("{end}42").plan()
   screen.press("u3r")
   expect screen.text.contains("Nothing to redo.")
+}
+
+test "a group is added from a form, whose letters aren't shortcuts" {
+  screen = after("aquad\t15\tn<=60\rf")
+  expect screen.selection.contains("5 quad") and screen.state.dialog is none
+  expect screen.line("5 quad") == "▾ 5 quad 15 pts n≤60 15 15 15 15 15 ✗ 1 test"
+  expect after("aquad\t15\r").line("5 quad").ends_with("15 no own tests!")
+  expect after("aquad\t15{escape}").plan() == Screen().plan()
+}
+
+test "a form stays open until it's right" {
+  var screen = after("jjje\t\t{clear}n<=99\r")
+  expect screen.text.contains("Not allowed: random-s1 has n = 100, but small needs n <= 99.")
+  screen.press("x\r")
+  expect screen.text.contains("Not yet: write limits like") and screen.plan() == Screen().plan()
+  screen.press("{clear}n<=1e3\r")
+  expect screen.state.dialog is none
+    and screen.line("2 small").starts_with("▾ 2 small 20 pts n≤1000 20")
+}
+
+test "inclusions are switched on and off" {
+  var screen = after("{"j".repeat(13)}i")
+  expect screen.text.contains("[ ] small  (inherited through another)")
+  screen.press(" k \r")
+  expect screen.plan().outline.groups[3].includes == [1] and screen.state.dialog is none
+  expect screen.selection.contains("4 full")
+  expect after("i").text.contains("A group can only include groups above it.")
+}
+
+test "a group can't include one whose tests are too large for it" {
+  screen = after("atiny\t5\tn<=100\ri ")
+  expect screen.text.contains("Can't include it: random-m has n = 5000, but tiny needs n <= 100.")
+  expect screen.plan().outline.groups[4].includes.is_empty()
+}
+
+test "m lists the places, with the limit that keeps the test out of each" {
+  var screen = after("{end}m")
+  expect screen.text.contains("small  (wide-l has n = 200000, but small needs n <= 100)")
+  screen.press("\r")
+  expect screen.state.dialog is not none and screen.plan() == Screen().plan()
+  screen.press("jjj\r")
+  expect screen.state.dialog is none and screen.plan() == after("{end}4").plan()
+}
+
+test "d deletes a group from its heading, unless another includes it" {
+  expect after("d").text.contains("Can't delete samples: small includes it.")
+  expect after("jd").text.contains("Select a group's heading first.")
+  screen = after("{"j".repeat(13)}d")
+  expect screen.selection.contains("0 Unused") and screen.line("0 Unused").ends_with("6 tests")
 }

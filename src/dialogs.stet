@@ -1,0 +1,110 @@
+// The boxes that open over the outline. Esc closes any of them.
+import extra/term_ui as ui
+import ./app { App }
+import ./cells { bad, faint }
+import ./form { Form }
+import ./groups { holders }
+
+pub type Dialog =
+  // `group` is none for a new one.
+  | group_settings(group: Size?, form: Form)
+  | inclusions(group: Size, selected: Size)
+  | destination(selected: Size)
+
+const width = ui.Length.fixed(70)
+const most_list_rows = 10
+
+// Draws the dialog, and returns false when it should close.
+pub fn show(edit dialog: Dialog, edit app: App) -> Bool {
+  match edit dialog {
+    :group_settings(group, form) => group_settings(edit app, group, edit form)
+    :inclusions(group, selected) => inclusions(edit app, group, edit selected)
+    :destination(selected) => destination(edit app, edit selected)
+  }
+}
+
+// `body` returns true when its job is done. Returns whether the dialog stays open.
+fn frame(edit app: App, title: Str, hint: Str, body: fn(edit App) -> Bool) -> Bool {
+  var is_done = false
+  ui.dialog("dialog", title, width: width, () => {
+    is_done = body(edit app)
+    if app.message is some(message) and message.is_error { ui.text(message.text, style: bad) }
+    ui.label(hint, style: faint)
+    if ui.is_pressed(:escape) { is_done = true }
+  })
+
+  not is_done
+}
+
+fn field(title: Str, edit value: Text, placeholder: Str = "") -> Bool {
+  var is_entered = false
+  ui.row(() => {
+    ui.label(title, width: :fixed(8))
+    is_entered = ui.text_input(title, edit value, placeholder: placeholder)
+  })
+
+  is_entered
+}
+
+// A list in a dialog, which j and k move through as they do the outline.
+fn choices(count: Size, edit selected: Size, item: fn(Size)) {
+  selected = ui.list("choices", count, selected, height: :fixed(min(count, most_list_rows)), item)
+  if ui.is_pressed(:char('j')) and selected + 1 < count { selected += 1 }
+  if ui.is_pressed(:char('k')) and selected > 0 { selected -= 1 }
+}
+
+fn group_settings(edit app: App, group: Size?, edit form: Form) -> Bool {
+  title = if group is none { "New group" } else { "Edit the group" }
+  frame(edit app, title, "Tab next field  Enter accept  Esc cancel", current => {
+    example = current.problem.size_names.map(name => "{name}<=1000").join(", ")
+    entered = [
+      field("Name", edit form.name),
+      field("Points", edit form.points),
+      field(
+        "Limits",
+        edit form.limits,
+        if example.is_empty() { "none" } else { "none, or like {example}" },
+      ),
+    ]
+    entered.has(true) and current.submit_group(group, form)
+  })
+}
+
+fn inclusions(edit app: App, group: Size, edit selected: Size) -> Bool {
+  title = "Groups that {app.place_name(:group(group))} includes"
+  frame(edit app, title, "Space include or not  Enter done", current => {
+    groups = current.plan.outline.groups[..]
+    choices(group, edit selected, at => {
+      is_direct = groups[group].includes.has(at)
+      remark = if not is_direct and holders(groups, at)[group] {
+        "  (inherited through another)"
+      } else {
+        ""
+      }
+
+      ui.label("[{if is_direct { "x" } else { " " }}] {groups[at].name}{remark}")
+    })
+
+    if ui.is_pressed(:char(' ')) { current.toggle_inclusion(group, selected) }
+    ui.is_pressed(:enter)
+  })
+}
+
+fn destination(edit app: App, edit selected: Size) -> Bool {
+  :test(from, position) = app.row() else panic("this dialog only opens on a test")
+  test = app.test_at(from, position)
+  frame(edit app, "Move {test.name} to", "Enter move  Esc cancel", current => {
+    places = current.places()
+    choices(places.size, edit selected, at => {
+      name = current.place_name(places[at])
+      if places[at] is :group(group)
+          and current.plan.outline.obstacle(test, group) is some(breach) {
+        ui.label("{name}  ({breach})", style: faint)
+      } else {
+        ui.label(name)
+      }
+    })
+
+    ui.is_pressed(:enter) and current.move_to(places[selected])
+  })
+}
