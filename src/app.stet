@@ -3,7 +3,7 @@
 part changes
 
 import ./cells { letter, seconds }
-import ./form { Form }
+import ./form { Form, parse_points }
 import ./outline { Place, Refusal }
 import ./plan { Plan }
 import ./problem { Problem, Test }

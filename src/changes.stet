@@ -28,7 +28,7 @@ fn effects(before: Report, after: Report) -> List<Text> {
 }
 
 // Makes a change that can be undone. If `change` fails, nothing has happened.
-fn App.apply(edit self, what_happened: Str, change: fn(edit Plan) fails Refusal) {
+fn App.apply<E>(edit self, what_happened: Str, change: fn(edit Plan) fails E) {
   var plan = copy @plan.value
   change(edit plan)
   if plan == @plan.value { return }
@@ -178,4 +178,39 @@ pub fn App.delete_group(edit self) {
   }
 
   @go_to(:heading(@places()[at]))
+}
+
+// Sets the selected solution's intended score, or clears it if `typed` is blank. Returns whether
+// that worked.
+pub fn App.submit_intended(edit self, typed: Str) -> Bool {
+  name = copy @problem.solutions[@solution]
+  if typed.is_blank() {
+    @apply(
+      "{name} has no intended score.",
+      plan => plan.intended.retain((other, _) => other != name),
+    )
+    return true
+  }
+
+  score = parse_points(typed) catch e { return @refuse("Not yet: {e.reason}.") }
+  @apply("{name} is meant to score {score}.", plan => plan.intended[name] = score)
+  true
+}
+
+pub fn App.toggle_pin(edit self) {
+  (place, position) = @selected_test() else return
+  name = copy @test_at(place, position).name
+  if @plan.pinned.has(name) {
+    @apply("Unpinned {name}.", plan => plan.pinned.retain(other => other != name))
+  } else {
+    @apply("Pinned {name}, so it won't be offered for removal.", plan => plan.pinned.add(name))
+  }
+}
+
+pub fn App.drop_offered(edit self) {
+  thinned = @report.without_offered() catch _ { panic("dropping tests can't break a rule") }
+  count = thinned.unused.size - @plan.outline.unused.size
+  place = @row().place()
+  @apply("Dropped {count.with_noun("test", "tests")} to Unused.", plan => plan.outline = thinned)
+  @go_to(:heading(place))
 }

@@ -1,15 +1,21 @@
 // The boxes that open over the outline. Esc closes any of them.
 import extra/term_ui as ui
 import ./app { App }
-import ./cells { bad, faint }
+import ./cells { bad, faint, seconds }
 import ./form { Form }
 import ./groups { holders }
+import ./report { Report }
 
 pub type Dialog =
   // `group` is none for a new one.
   | group_settings(group: Size?, form: Form)
   | inclusions(group: Size, selected: Size)
   | destination(selected: Size)
+  | intended_score(typed: Text)
+  | removal(Offer)
+
+// `lines` name the offered tests, and `milliseconds` is the judging time without them.
+pub data Offer { lines: List<Text>, milliseconds: Int }
 
 const width = ui.Length.fixed(70)
 const most_list_rows = 10
@@ -20,6 +26,8 @@ pub fn show(edit dialog: Dialog, edit app: App) -> Bool {
     :group_settings(group, form) => group_settings(edit app, group, edit form)
     :inclusions(group, selected) => inclusions(edit app, group, edit selected)
     :destination(selected) => destination(edit app, edit selected)
+    :intended_score(typed) => intended_score(edit app, edit typed)
+    :removal(offer) => removal(edit app, offer)
   }
 }
 
@@ -106,5 +114,52 @@ fn destination(edit app: App, edit selected: Size) -> Bool {
     })
 
     ui.is_pressed(:enter) and current.move_to(places[selected])
+  })
+}
+
+fn intended_score(edit app: App, edit typed: Text) -> Bool {
+  title = "Intended score for {app.problem.solutions[app.solution]}"
+  frame(edit app, title, "Enter accept  Esc cancel", current => {
+    field("Score", edit typed, "none") and current.submit_intended(typed)
+  })
+}
+
+// Returns none if no test is offered for removal.
+pub fn Offer.of(app: App) -> Offer? {
+  var lines = List<Text>()
+  for at, group in app.plan.outline.groups {
+    for test in app.report.offered(at) { lines.push("{group.name}: {test.name}") }
+  }
+
+  if lines.is_empty() { return none }
+  thinned = app.report.without_offered() catch _ { panic("dropping tests can't break a rule") }
+  Offer {
+    lines,
+    milliseconds: Report.new(thinned, app.problem.solutions.size, Set()).milliseconds(),
+  }
+}
+
+fn removal(edit app: App, offer: Offer) -> Bool {
+  count = offer.lines.size
+  title = "Drop {count.with_noun("test that catches", "tests that catch")} nothing new?"
+  frame(edit app, title, "y drop  Esc go back", current => {
+    ui.scroll_list(
+      "offered",
+      count,
+      height: :fixed(min(count, most_list_rows)),
+      at => ui.label(offer.lines[at]),
+    )
+    ui.separator()
+    ui.text(
+      "Judging goes from {seconds(current.report.milliseconds())} to {seconds(offer.milliseconds)}."
+    )
+    ui.text("No trial solution's score changes, though a contestant's might.")
+    ui.text("To keep a test, go back and pin it with p.")
+    if ui.is_pressed(:char('y')) {
+      current.drop_offered()
+      return true
+    }
+
+    ui.is_pressed(:char('n'))
   })
 }

@@ -4,7 +4,7 @@ import extra/tui { Style }
 import ./app { App }
 import ./cells { bad, faint, good }
 import ./details
-import ./dialogs { Dialog }
+import ./dialogs { Dialog, Offer }
 import ./form { Form }
 import ./grid
 import ./scores
@@ -70,6 +70,7 @@ fn editing_keys(edit app: App) {
   if is_typed('J') or ui.is_pressed(:down, mods: :shift) { app.reorder(:down) }
   if is_typed('f') { app.fill() }
   if is_typed('d') { app.delete_group() }
+  if is_typed('p') { app.toggle_pin() }
   if is_typed('u') { app.undo() }
   if is_typed('r') { app.redo() }
 }
@@ -90,4 +91,13 @@ fn dialog_keys(edit state: State) {
   }
 
   if is_typed('m') and app.selected_test() is not none { state.dialog = :destination(0) }
+  if is_typed('t') {
+    intended = app.plan.intended.get(app.problem.solutions[app.solution])
+    state.dialog = :intended_score(if intended is some(score) { "{score}" } else { "" })
+  }
+
+  if is_typed('x') {
+    offer = Offer.of(app) else return app.say("No test is offered for removal.")
+    state.dialog = :removal(offer)
+  }
 }

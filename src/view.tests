@@ -213,3 +213,30 @@ test "d deletes a group from its heading, unless another includes it" {
   screen = after("{"j".repeat(13)}d")
   expect screen.selection.contains("0 Unused") and screen.line("0 Unused").ends_with("6 tests")
 }
+
+test "t sets and clears the selected solution's intended score" {
+  var screen = after("lllt{clear}lots\r")
+  expect screen.text.contains("Not yet: points have to be a whole number.")
+  screen.press("{clear}50\r")
+  expect screen.line("D  brute") == "D brute.py 20 50 30 short 2.869 s random-m"
+  screen.press("t{clear}\r")
+  expect screen.line("D  brute") == "D brute.py 20 - 2.869 s random-m"
+}
+
+test "x drops the tests that catch nothing new, once that's confirmed" {
+  var screen = after("x")
+  expect screen.text.contains("Drop 5 tests that catch nothing new?")
+  expect screen.text.contains("small: random-s1")
+    and screen.text.contains("from 14.068 s to 7.104 s")
+  screen.press("y")
+  expect screen.line("Dropped") == "Dropped 5 tests to Unused. Judging -6.964 s."
+  expect screen.state.app.report.cards.map(card => card.score) == [100, 100, 50, 20, 20, 20]
+  screen.press("x")
+  expect screen.text.contains("No test is offered for removal.")
+  expect after(each("xn", "xyu")).plan() == Screen().plan()
+}
+
+test "a pinned test isn't offered" {
+  expect after("jpx").text.contains("samples: sample-1")
+  expect after("jppx").text.contains("Drop 5 tests")
+}
