@@ -41,6 +41,9 @@ pub type App {
   folded: Set<Text?> = Set(),
   past: List<Version> = [],
   future: List<Version> = [],
+  // The plan that the file holds. It's none if that had to be adjusted as it was read.
+  saved: Frozen<Plan>?,
+  pub readonly is_unsaved: Bool,
   // What the last key did, or why it did nothing.
   pub message: Message? = none,
 }
@@ -49,11 +52,28 @@ fn report_on(plan: Plan, problem: Problem) -> Frozen<Report> {
   Frozen.of(Report.new(plan.outline, problem.solutions.size, plan.pinned))
 }
 
-pub fn App.new(take problem: Problem, take plan: Plan) -> App {
+pub fn App.new(take problem: Problem, take plan: Plan, is_adjusted: Bool) -> App {
   report = report_on(plan, problem)
-  var app = App { problem: Frozen.of(problem), plan: Frozen.of(plan), report, rows: Frozen.of([]) }
+  current = Frozen.of(plan)
+  saved = if is_adjusted { none } else { current }
+  var app = App {
+    problem: Frozen.of(problem),
+    plan: current,
+    report,
+    rows: Frozen.of([]),
+    saved,
+    is_unsaved: is_adjusted,
+  }
+
   app.list_rows()
   app
+}
+
+pub fn App.mark_saved(edit self) { (@saved, @is_unsaved) = (@plan, false) }
+
+// Whether the setter has made changes that only this run knows about.
+pub fn App.has_unsaved_edits(self) -> Bool {
+  @is_unsaved and not (@past.is_empty() and @future.is_empty())
 }
 
 pub fn App.row(self) -> Row { @rows.value[@cursor] }

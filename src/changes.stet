@@ -7,6 +7,7 @@ pub type Direction = up | down
 fn App.adopt(edit self, take plan: Frozen<Plan>, what_happened: Str) {
   report = report_on(plan.value, @problem.value)
   @say(([copy what_happened] + effects(@report.value, report.value)).join(" "))
+  @is_unsaved = @saved != plan
   (@plan, @report) = (plan, report)
   @list_rows()
 }

@@ -13,6 +13,7 @@ pub type Dialog =
   | destination(selected: Size)
   | intended_score(typed: Text)
   | removal(Offer)
+  | adjustments(Frozen<List<Text>>)
 
 // `lines` name the offered tests, and `milliseconds` is the judging time without them.
 pub data Offer { lines: List<Text>, milliseconds: Int }
@@ -28,6 +29,7 @@ pub fn show(edit dialog: Dialog, edit app: App) -> Bool {
     :destination(selected) => destination(edit app, edit selected)
     :intended_score(typed) => intended_score(edit app, edit typed)
     :removal(offer) => removal(edit app, offer)
+    :adjustments(notices) => adjustments(edit app, notices.value)
   }
 }
 
@@ -162,4 +164,21 @@ fn removal(edit app: App, offer: Offer) -> Bool {
 
     ui.is_pressed(:char('n'))
   })
+}
+
+fn adjustments(edit app: App, notices: [Text]) -> Bool {
+  frame(
+    edit app,
+    "The results have changed since this was saved",
+    "↑↓ scroll  Enter continue",
+    _ => {
+      ui.scroll_list(
+        "notices",
+        notices.size,
+        height: :fixed(most_list_rows),
+        at => ui.text(notices[at]),
+      )
+      ui.is_pressed(:enter)
+    },
+  )
 }

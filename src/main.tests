@@ -1,16 +1,17 @@
 // These tests run the real main on a simulated machine.
 import extra/tui
-import server/scenarios { CommandResult, HostProcess, becomes_true, run_command, start_command }
+import server/scenarios {
+  CommandResult, HostProcess, becomes_true, read_file, run_command, start_command, write_file,
+  power_loss, set_disk_fault,
+}
 
 const results = "test,size:n,model,brute\ntiny,5,OK 10,OK 20\nhuge,1e5,OK 300,TL 2000\n"
 
+const grouping =
+  `{"groups": [{"name": "easy", "points": 40, "tests": ["tiny"]}], "unused": ["huge"]}`
+
 fn with_machine(scene: fn()) {
-  scenarios.run(
-    main,
-    autostart: false,
-    files: [("r.csv", results), ("bad.csv", "test,a\n1,\n")],
-    scene,
-  )
+  scenarios.run(main, autostart: false, files: [("r.csv", results), ("g.json", grouping)], scene)
 }
 
 fn screen(program: HostProcess) -> Text {
@@ -25,30 +26,98 @@ fn press(program: HostProcess, keys: Str, expected: Str) {
   expect becomes_true(5s, () => screen(program).contains(expected))
 }
 
-test "the tests are shown until q is pressed" with scenarios {
+fn open(grouping_name: Str) -> HostProcess {
+  program = start_command("r.csv {grouping_name}", has_terminal: true)
+  press(program, "", "q quit")
+  program
+}
+
+test "a new grouping is saved, and is there the next time" with scenarios {
   with_machine(() => {
-    program = start_command("r.csv", has_terminal: true)
-    press(program, "", "huge")
-    program.type_text("q")
+    program = open("new.json")
+    press(program, "aall\t100\rf", "Added 2 tests to all.")
+    program.type_text("qy")
     expect program.wait_for_exit(5s) == 0
+    press(open("new.json"), "", "catches B")
+    expect read_file("r.csv") == results
   })
 }
 
-test "Ctrl-C isn't a success" with scenarios {
+test "two copies that save at once don't erase each other's work unasked" with scenarios {
   with_machine(() => {
-    program = start_command("r.csv", has_terminal: true)
-    press(program, "", "huge")
+    programs = [open("g.json"), open("g.json")]
+    programs[0].type_text("afirst\t1\rs")
+    programs[1].type_text("asecond\t1\rs")
+    expect becomes_true(5s, () => programs.any(one => screen(one).contains("Overwrite the file?")))
+    loser = programs.find_where(one => screen(one).contains("Overwrite")) else panic("one asked")
+    press(programs[1 - loser], "", "Saved g.json.")
+    expect read_file("g.json")?.contains(["second", "first"][loser]) == true
+    press(programs[loser], "o", "Saved g.json.")
+    expect read_file("g.json")?.contains(["first", "second"][loser]) == true
+  })
+}
+
+test "an interruption keeps the unsaved changes in a new file" with scenarios {
+  is_signal = each(false, true)
+  with_machine(() => {
+    program = open("g.json")
+    press(program, "f", "Added 1 test")
+    if is_signal { program.signal(:term) } else { program.type_text("\x03") }
+    expect program.wait_for_exit(10s) == if is_signal { 143 } else { 130 }
+    expect read_file("g.json") == grouping
+
+    (_, name) = (program.terminal_output() + program.stderr()).cut_text("is kept in ")
+    press(open((name else panic("it names the file")).lines()[0]), "", "catches B")
+  })
+}
+
+test "Ctrl-C with nothing to save leaves nothing behind" with scenarios {
+  with_machine(() => {
+    program = open("g.json")
     program.type_text("\x03")
     expect program.wait_for_exit(5s) == 130
+    expect not (program.terminal_output() + program.stderr()).contains("is kept in")
+  })
+}
+
+test "a disk that fails during a save leaves the old grouping or the new one" with scenarios {
+  operations = each(0..12)
+  with_machine(() => {
+    program = open("g.json")
+    set_disk_fault(:error_after(operations), optional: true)
+    program.type_text("fs")
+    expect becomes_true(
+      10s,
+      () => ["Saved g.json", "Not saved"].any(text => screen(program).contains(text)),
+    )
+    is_saved = screen(program).contains("Saved g.json")
+    power_loss()
+    set_disk_fault(:ok)
+
+    reopened = screen(open("g.json"))
+    expect reopened.contains("catches B") or (not is_saved and read_file("g.json") == grouping)
+  })
+}
+
+test "changed results are announced, and the file is left alone until she saves" with scenarios {
+  with_machine(() => {
+    write_file("r.csv", results.replace("tiny", "wee"))
+    program = open("g.json")
+    press(program, "", "tiny has no results, so it's left out.")
+    press(program, "\rq", "Save before quitting?")
+    expect read_file("g.json") == grouping
   })
 }
 
 test "it says why it can't start" with scenarios {
   with_machine(() => {
-    expect run_command("no.csv")
+    write_file("bad.csv", "test,a\n1,\n")
+    expect run_command("no.csv g.json")
       == CommandResult { exit_code: 1, stderr: "contest-groups: no.csv: no such file or folder\n" }
-    expect run_command("bad.csv").stderr.starts_with("contest-groups: bad.csv: line 2: a needs")
-    expect run_command("r.csv").stderr.contains("can't use the terminal")
-    expect run_command("").exit_code == 2
+    expect run_command("bad.csv g.json").stderr
+      .starts_with("contest-groups: bad.csv: line 2: a needs")
+    expect run_command("r.csv r.csv").stderr.starts_with("contest-groups: r.csv: ")
+    expect run_command("r.csv g.json").stderr.contains("can't use the terminal")
+    expect run_command("r.csv").exit_code == 2
   })
 }

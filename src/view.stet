@@ -2,14 +2,24 @@
 import extra/term_ui as ui
 import extra/tui { Style }
 import ./app { App }
-import ./cells { bad, faint, good }
+import ./cells { bad, faint, good, strong }
 import ./details
 import ./dialogs { Dialog, Offer }
 import ./form { Form }
 import ./grid
+import ./problem { Problem }
+import ./saving { Question }
 import ./scores
+import ./store { GroupingFile }
 
-pub data State { app: App, dialog: Dialog? = none }
+pub data State { app: App, file: GroupingFile, dialog: Dialog? = none, question: Question? = none }
+
+pub fn State.new(take problem: Problem, take file: GroupingFile) -> State {
+  (plan, notices) = file.plan(problem)
+  is_adjusted = not notices.is_empty()
+  dialog = if is_adjusted { Dialog.adjustments(Frozen.of(notices)) } else { none }
+  State { app: App.new(problem, plan, is_adjusted), file, dialog }
+}
 
 // This runs again after every key, so it changes the state only inside a handler.
 pub fn show(edit state: State) {
@@ -19,20 +29,28 @@ pub fn show(edit state: State) {
     false
   })
 
-  main_screen(edit state.app)
+  main_screen(edit state.app, state.file.name())
   browsing_keys(edit state.app)
   editing_keys(edit state.app)
   dialog_keys(edit state)
-  if is_typed('q') { ui.quit() }
+  if is_typed('s') {
+    state.question = saving.save(edit state.app, edit state.file, then_quit: false)
+  }
+
+  if is_typed('q') { state.question = saving.quit(state.app) }
+
+  if state.question is some(question) {
+    state.question = saving.ask(question, edit state.app, edit state.file)
+  }
 
   if edit state.dialog is some(dialog) and not dialogs.show(edit dialog, edit state.app) {
     state.dialog = none
   }
 }
 
-fn main_screen(edit app: App) {
+fn main_screen(edit app: App, file_name: Str) {
   ui.with_size((_, rows) => {
-    ui.label(" {scores.totals(app)}", style: Style { reverse: true })
+    title_bar(app, file_name)
     grid.show(edit app)
     ui.separator()
     (subject, effect) = details.explain(app)
@@ -43,9 +61,17 @@ fn main_screen(edit app: App) {
   })
 }
 
+fn title_bar(app: App, file_name: Str) {
+  ui.row(gap: 1, padding: (1, 0), style: Style { reverse: true }, () => {
+    ui.label(file_name, width: :fill)
+    if app.is_unsaved { ui.label("(unsaved)", style: strong) }
+    ui.label(scores.totals(app))
+  })
+}
+
 fn status_line(app: App) {
   message = app.message
-    else return ui.label("0-9 move  J/K reorder  a add group  u undo  q quit", style: faint)
+    else return ui.label("0-9 move  J/K reorder  a add group  u undo  s save  q quit", style: faint)
   ui.label(message.text, style: if message.is_error { bad } else { good })
 }
 

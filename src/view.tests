@@ -1,6 +1,6 @@
 // A Session runs the view with no terminal. These tests start from the example.
+import system { FakeDisk }
 import ./plan { Plan }
-import ./problem { Problem }
 
 const results: [u8] = embed "../example/results.csv"
 const grouping: [u8] = embed "../example/grouping.json"
@@ -12,14 +12,12 @@ const end = "\x1b[F"
 
 type Screen { state: State, session: ui.Session, text: Text = "", selection: Text = "" }
 
-fn Screen.new(columns: Int = 80, rows: Int = 40) -> Screen {
-  problem = Problem.parse(results.utf8_lossy())
-  (plan, _) = Plan.from_json(grouping, problem)
-  var screen = Screen {
-    state: State { app: App.new(problem, plan) },
-    session: ui.Session.new((columns, rows)),
-  }
+with Fs, Disk, FileInfo, FileControl = FakeDisk.new()
 
+fn Screen.new(columns: Int = 80, rows: Int = 40) -> Screen {
+  Fs.files["g.json"] = copy grouping
+  state = State.new(Problem.parse(results.utf8_lossy()), GroupingFile.open("g.json"))
+  var screen = Screen { state, session: ui.Session.new((columns, rows)) }
   screen.press("")
   screen
 }
@@ -84,7 +82,7 @@ test "a narrow screen shows the selected solution's page of columns" {
 
 test "each score is set beside the one intended, and the times are totaled" {
   screen = Screen()
-  expect screen.line("points ·") == "100 points · 4 of 6 as intended · judging 14.068 s"
+  expect screen.line("points ·") == "g.json 100 points · 4 of 6 as intended · judging 14.068 s"
   expect screen.line("A  model") == "A model.cpp 100 100 ✓ 1.572 s"
   expect screen.line("B  sqrt") == "B sqrt.cpp 100 50 50 over 6.700 s"
   expect screen.line("D  brute") == "D brute.py 20 20 ✓ 2.869 s random-m"
@@ -239,4 +237,30 @@ test "x drops the tests that catch nothing new, once that's confirmed" {
 test "a pinned test isn't offered" {
   expect after("jpx").text.contains("samples: sample-1")
   expect after("jppx").text.contains("Drop 5 tests")
+}
+
+test "the title says whether the plan differs from the file" {
+  var screen = after("j0")
+  expect screen.text.contains("(unsaved)") and Fs.files["g.json"] == grouping
+  screen.press("u")
+  expect not screen.text.contains("(unsaved)")
+  screen.press("rs")
+  expect not screen.text.contains("(unsaved)") and Fs.files["g.json"] == screen.plan().to_json()
+  screen.press("u")
+  expect screen.text.contains("(unsaved)")
+}
+
+test "q asks first only if there's something to save" {
+  expect after("q").session.has_quit() and not after("j0q{escape}").session.has_quit()
+  expect after("j0qn").session.has_quit() and Fs.files["g.json"] == grouping
+  screen = after("j0qy")
+  expect screen.session.has_quit() and Fs.files["g.json"] == screen.plan().to_json()
+}
+
+test "a save that fails says so, and doesn't quit" {
+  var screen = after("j0")
+  Fs.free_bytes = 0
+  screen.press("qy")
+  expect screen.text.contains("Not saved: g.json") and screen.text.contains("(unsaved)")
+  expect not screen.session.has_quit() and Fs.files["g.json"] == grouping
 }

@@ -27,13 +27,17 @@ fn main() {
   }
 
   io.save("results.csv", "test,size:n,model,brute\ntiny,5,OK 10,OK 20\nhuge,1e5,OK 300,TL 2000\n")
-  :started(child) = exec.start("{program} results.csv", options) else panic("it didn't start")
+  :started(child) =
+    exec.start("{program} results.csv grouping.json", options) else panic("it didn't start")
   terminal = Exec.stream(child, :input) else panic("it has no terminal")
   var screen = tui.Pane.new(80, 24, 0)
   wait_for(terminal, edit screen, "huge")
-  terminal.add("q".bytes)
+  terminal.add("aall\t100\rf".bytes)
+  wait_for(terminal, edit screen, "catches B")
+  terminal.add("qy".bytes)
 
   // Read to the end, since it can't end while the terminal's buffer is full.
   while tasks.limit_waits(10s, () => terminal.next()) is not none {}
   if not exec.wait_for_end(child) is :exited(0) { panic("it didn't end cleanly") }
+  if not io.read_text("grouping.json").contains("huge") { panic("it didn't save the grouping") }
 }

@@ -1,0 +1,63 @@
+// Saving and quitting, and the questions that they may have to ask first.
+import io
+import extra/term_ui as ui
+import ./app { App }
+import ./cells { faint }
+import ./store { ChangedOnDisk, GroupingFile }
+
+pub type Question = save_before_quitting | overwrite(then_quit: Bool)
+
+// Returns the question that has to be answered before the save can go ahead, if there is one.
+pub fn save(
+  edit app: App,
+  edit file: GroupingFile,
+  then_quit: Bool,
+  overwrites: Bool = false,
+) -> Question? {
+  file.save(app.plan.value, overwrites) catch e {
+    match e {
+      ChangedOnDisk(_) => return :overwrite(then_quit)
+      io.Error(error) =>
+        app.complain("Not saved: {error.unquoted()}. Ctrl-C quits and keeps a copy.")
+    }
+
+    return none
+  }
+
+  app.mark_saved()
+  app.say("Saved {file.name()}.")
+  if then_quit { ui.quit() }
+  none
+}
+
+pub fn quit(app: App) -> Question? {
+  if app.is_unsaved { return :save_before_quitting }
+  ui.quit()
+  none
+}
+
+// Draws the question, and returns the one to ask next. That's the same one until it's answered.
+pub fn ask(question: Question, edit app: App, edit file: GroupingFile) -> Question? {
+  var next: Question? = question
+  match question {
+    :save_before_quitting => ui.dialog("quit", "Save before quitting?", () => {
+      ui.label("y save and quit  n discard the changes", style: faint)
+      ui.label("Esc go back", style: faint)
+      if ui.is_pressed(:char('y')) { next = save(edit app, edit file, then_quit: true) }
+      if ui.is_pressed(:char('n')) { ui.quit() }
+      if ui.is_pressed(:escape) { next = none }
+    })
+    // This may follow a y, so it takes another key, which a repeat of that one can't press.
+    :overwrite(then_quit) => ui.dialog("overwrite", "Overwrite the file?", () => {
+      ui.text("Something else has changed {file.name()}, and those changes would be lost.")
+      ui.label("o overwrite  Esc go back", style: faint)
+      if ui.is_pressed(:char('o')) {
+        next = save(edit app, edit file, then_quit, overwrites: true)
+      }
+
+      if ui.is_pressed(:escape) { next = none }
+    })
+  }
+
+  next
+}

@@ -1,0 +1,60 @@
+// Reads the results and the grouping, and saves the grouping. No other module touches a file.
+import io
+import ./plan { Plan }
+import ./problem { Problem }
+
+// This is in the working folder. It has to match the limits in package.stet.
+const rescue_folder: Path = "unsaved-groupings"
+
+pub data LoadFailure { message: Text }
+pub data ChangedOnDisk {}
+
+// `contents` is what this program last read from the file or wrote to it.
+pub type GroupingFile { path: Path, contents: Frozen<List<u8>>? }
+
+pub fn load_problem(path: Path) -> Problem {
+  text = io.read_text(path) catch e { fail LoadFailure { message: "{e.unquoted()}" } }
+  Problem.parse(text) catch e { fail LoadFailure { message: "{path.display()}: {e}" } }
+}
+
+// It's fine for the file to be missing, since the first save creates it.
+pub fn GroupingFile.open(take path: Path) -> GroupingFile {
+  bytes = io.read(path) catch e {
+    if e.reason is :missing { return GroupingFile { path, contents: none } }
+    fail LoadFailure { message: "{e.unquoted()}" }
+  }
+
+  GroupingFile { path, contents: Frozen.of(bytes) }
+}
+
+pub fn GroupingFile.name(self) -> Text { @path.display() }
+
+// Returns the plan, and a notice of each way that it had to be adjusted to the results.
+pub fn GroupingFile.plan(self, problem: Problem) -> (Plan, List<Text>) {
+  bytes = @contents else return (Plan.blank(problem), [])
+  Plan.from_json(bytes.value, problem) catch e {
+    fail LoadFailure { message: "{@name()}: {e.reason}" }
+  }
+}
+
+// Unless `overwrites` is true, this fails if that would erase a change that someone else has made.
+pub fn GroupingFile.save(edit self, plan: Plan, overwrites: Bool) {
+  bytes = plan.to_json().into_bytes()
+  io.update(@path, wait: 5s, found => {
+    if not overwrites and found is some(current) and current != bytes[..] {
+      if not (@contents is some(known) and current == known.value[..]) { fail ChangedOnDisk {} }
+    }
+
+    copy bytes
+  })
+
+  @contents = Frozen.of(bytes)
+}
+
+// Keeps a plan that was never saved in a new file, and returns that file's name.
+pub fn rescue(plan: Plan) -> Text {
+  io.make_folders(rescue_folder)
+  path: Path = "{rescue_folder}/{Clock.now().ms()}.json"
+  io.save_new(path, plan.to_json())
+  path.display()
+}
