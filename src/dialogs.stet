@@ -14,11 +14,12 @@ pub type Dialog =
   | intended_score(typed: Text)
   | removal(Offer)
   | adjustments(Frozen<List<Text>>)
+  | help
 
 // `lines` name the offered tests, and `milliseconds` is the judging time without them.
 pub data Offer { lines: List<Text>, milliseconds: Int }
 
-const width = ui.Length.fixed(70)
+const width = ui.Length.fixed(74)
 const most_list_rows = 10
 
 // Draws the dialog, and returns false when it should close.
@@ -30,6 +31,7 @@ pub fn show(edit dialog: Dialog, edit app: App) -> Bool {
     :intended_score(typed) => intended_score(edit app, edit typed)
     :removal(offer) => removal(edit app, offer)
     :adjustments(notices) => adjustments(edit app, notices.value)
+    :help => help(edit app)
   }
 }
 
@@ -181,4 +183,30 @@ fn adjustments(edit app: App, notices: [Text]) -> Bool {
       ui.is_pressed(:enter)
     },
   )
+}
+
+const help_text = """
+  ↑ ↓ or k j   select a row             ← → or h l  select a solution
+  Space        fold a group             n  next test that stops it
+  1 to 9       move a test to a group   t  set its intended score
+  0            move it to Unused
+  m            move it, from a list     a  add a group
+  K J          reorder a test or group  e  edit its points and limits
+  p            pin a test, to keep it   i  choose what it includes
+  x            drop what adds nothing   f  fill it from Unused
+  u r          undo, redo               d  delete it
+  s q          save, quit
+
+  ·    the solution passes
+  WA   the judge stops it here (or TL, ML, RE)
+  WA!  the same, and without this test it would earn the group
+  wa   it fails, but the judge doesn't get here
+  ✗    it doesn't earn the group
+  """
+
+fn help(edit app: App) -> Bool {
+  frame(edit app, "Keys and marks", "Esc close", _ => {
+    for line in help_text.lines() { ui.label(line) }
+    ui.is_pressed(:enter) or ui.is_pressed(:char('?'))
+  })
 }

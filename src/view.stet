@@ -12,6 +12,8 @@ import ./saving { Question }
 import ./scores
 import ./store { GroupingFile }
 
+const key_hints = "? help  0-9 move  J/K reorder  a add group  x drop  u undo  s save  q quit"
+
 pub data State { app: App, file: GroupingFile, dialog: Dialog? = none, question: Question? = none }
 
 pub fn State.new(take problem: Problem, take file: GroupingFile) -> State {
@@ -70,8 +72,7 @@ fn title_bar(app: App, file_name: Str) {
 }
 
 fn status_line(app: App) {
-  message = app.message
-    else return ui.label("0-9 move  J/K reorder  a add group  u undo  s save  q quit", style: faint)
+  message = app.message else return ui.label(key_hints, style: faint)
   ui.label(message.text, style: if message.is_error { bad } else { good })
 }
 
@@ -103,6 +104,7 @@ fn editing_keys(edit app: App) {
 
 fn dialog_keys(edit state: State) {
   edit app = state.app
+  if is_typed('?') { state.dialog = :help }
   if is_typed('a') { state.dialog = :group_settings(none, Form {}) }
   if is_typed('e') and app.selected_group() is some(at) {
     state.dialog = :group_settings(at, Form.of(app.plan.outline.groups[at]))

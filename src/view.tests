@@ -264,3 +264,63 @@ test "a save that fails says so, and doesn't quit" {
   expect screen.text.contains("Not saved: g.json") and screen.text.contains("(unsaved)")
   expect not screen.session.has_quit() and Fs.files["g.json"] == grouping
 }
+
+test "? explains the keys, and they do nothing until it's closed" {
+  var screen = after("j?0")
+  expect screen.text.contains("pin a test") and screen.plan() == Screen().plan()
+  screen.press("?")
+  expect screen.state.dialog is none
+}
+
+// Whole answers are among the keys, since single letters would seldom fill in a form.
+const key_choices: List<Text> = [
+  "j",
+  "jjj",
+  "k",
+  "h",
+  "l",
+  " ",
+  "n",
+  "0",
+  "1",
+  "2",
+  "3",
+  "4",
+  "5",
+  "J",
+  "K",
+  "f",
+  "d",
+  "p",
+  "u",
+  "r",
+  "x",
+  "xy",
+  "m",
+  "i",
+  "e",
+  "t",
+  "s",
+  "?",
+  "\r",
+  "\t",
+  "anew\t5\r",
+  "atiny\t5\tn<=60\r",
+  escape,
+  end,
+  down,
+  clear,
+]
+
+test "any keys, on any size of screen, leave a plan that reads back" (
+  choices: List<u8>,
+  columns: u8,
+  rows: u8,
+) {
+  var screen = Screen(columns % 100, rows % 40)
+  for choice in choices.first_items(40) { screen.press(key_choices[choice % key_choices.size]) }
+
+  app = screen.state.app
+  expect Plan.from_json(screen.plan().to_json(), app.problem.value) == (screen.plan(), [])
+  expect app.report.outline == app.plan.outline
+}
