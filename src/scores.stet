@@ -62,7 +62,7 @@ fn comparison(gap: Int?) -> Run {
   match gap {
     none => Run { text: "" }
     some(0) => Run { text: "✓", style: good }
-    some(points) if points > 0 => Run { text: "{points} over", style: bad }
-    some(points) => Run { text: "{-points} short", style: warning }
+    some(points) if points > 0 => Run { text: "✗ {points} over", style: bad }
+    some(points) => Run { text: "✗ {-points} short", style: warning }
   }
 }

@@ -84,7 +84,7 @@ test "each score is set beside the one intended, and the times are totaled" {
   screen = Screen()
   expect screen.line("points ·") == "g.json 100 points · 4 of 6 as intended · judging 14.068 s"
   expect screen.line("A  model") == "A model.cpp 100 100 ✓ 1.572 s"
-  expect screen.line("B  sqrt") == "B sqrt.cpp 100 50 50 over 6.700 s"
+  expect screen.line("B  sqrt") == "B sqrt.cpp 100 50 ✗ 50 over 6.700 s"
   expect screen.line("D  brute") == "D brute.py 20 20 ✓ 2.869 s random-m"
 }
 
@@ -216,7 +216,7 @@ test "t sets and clears the selected solution's intended score" {
   var screen = after("lllt{clear}lots\r")
   expect screen.text.contains("Not yet: points have to be a whole number.")
   screen.press("{clear}50\r")
-  expect screen.line("D  brute") == "D brute.py 20 50 30 short 2.869 s random-m"
+  expect screen.line("D  brute") == "D brute.py 20 50 ✗ 30 short 2.869 s random-m"
   screen.press("t{clear}\r")
   expect screen.line("D  brute") == "D brute.py 20 - 2.869 s random-m"
 }
