@@ -46,3 +46,7 @@ expect [0, 25, 26, 701, 702].map(letter).join(" ") == "A Z AA ZZ AAA"
 expect [0, 5000, 200_000, 250_000].map(n => short_amount(n)).join(" ") == "0 5000 2e5 250000"
 expect seconds(12_034) == "12.034 s"
 expect left("日本語", 4).text == "日… " and left("a", 3).text == "a  "
+
+test "any name can be fitted to a column" (name: Text, width: u8) {
+  expect tui.display_width(left(name, width).text) <= width
+}
