@@ -16,3 +16,24 @@
 4. I can drop all the tests offered for removal together, and no solution's score changes.
 5. Moving, reordering and dropping tests never loses a test or makes two of one.
 6. What I save is what I get back, and a save that fails leaves the earlier one whole.
+
+## Other rules
+- A group can only include groups above it. So it can't be moved above one that it includes, and
+  can't be deleted while another includes it. A deleted group's tests become unused.
+- A size limit is an upper bound, which a test may equal. A change of limits or inclusions that would
+  leave a test too large for a group is refused.
+- Points and intended scores are whole numbers, and the groups needn't add up to 100. Points and
+  milliseconds go up to 2^32 - 1, and sizes to 2^63 - 1.
+- A test catches something new if the judge stops a solution at it. So the offer depends on the
+  order, and isn't always the largest one possible.
+- A pinned test is never offered. If all of a group's own tests would be, its first is kept.
+- A dropped test becomes unused, and isn't judged. It can be moved back.
+- The judging time is the sum of the recorded times of the runs that the judge makes, over all the
+  trial solutions.
+- Every test needs a result for every solution, or the results file is refused with the line at fault.
+- If the results have changed since a save, new tests and those that no longer fit become unused, and
+  missing tests and solutions are left out. Each is announced, and the file is untouched until a save.
+  A limit on a size that the results don't have is an error.
+- Saving asks first if something else has changed the file, and quitting asks if there are unsaved
+  changes.
+- Undo goes back to the start of the run. It isn't saved, and nor is which groups are folded.
