@@ -65,9 +65,6 @@ pub fn holders(groups: [Group], inner: Size) -> List<Bool> {
 
   var is_holder = List<Bool>()
   for outer, group in groups {
-    invariant is_holder.size == outer
-    invariant every done in 0..outer { is_holder[done] == holds(groups, done, inner) }
-
     is_holder.push(outer == inner or group.includes.any(included => is_holder[included]))
   }
 

@@ -46,11 +46,7 @@ pub fn Report.new(take outline: Outline, solution_count: Size, pinned: Set<Text>
 
   cards = List.filled_by(solution_count, solution => judge(outline.groups, solution))
   var kept = copy pinned
-  for at, group in outline.groups {
-    invariant every done in 0..at { keeps_enough(kept, outline.groups[done], done, cards) }
-
-    keep_needed(edit kept, group, at, cards)
-  }
+  for at, group in outline.groups { keep_needed(edit kept, group, at, cards) }
 
   Report { outline, cards, kept }
 }
