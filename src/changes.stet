@@ -209,7 +209,7 @@ pub fn App.toggle_pin(edit self) {
 }
 
 pub fn App.drop_offered(edit self) {
-  thinned = @report.without_offered() catch _ { panic("dropping tests can't break a rule") }
+  thinned = @report.without_offered()
   count = thinned.unused.size - @plan.outline.unused.size
   place = @row().place()
   @apply("Dropped {count.with_noun("test", "tests")} to Unused.", plan => plan.outline = thinned)

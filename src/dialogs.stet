@@ -136,7 +136,7 @@ pub fn Offer.of(app: App) -> Offer? {
   }
 
   if lines.is_empty() { return none }
-  thinned = app.report.without_offered() catch _ { panic("dropping tests can't break a rule") }
+  thinned = app.report.without_offered()
   Offer {
     lines,
     milliseconds: Report.new(thinned, app.problem.solutions.size, Set()).milliseconds(),

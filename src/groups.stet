@@ -31,6 +31,13 @@ pub spec fn includes_point_up(groups: [Group]) -> Bool {
   }
 }
 
+// A saved grouping refers to its groups by name.
+pub spec fn names_differ(groups: [Group]) -> Bool {
+  every at in 0..groups.size {
+    every above in 0..at { groups[above].name != groups[at].name }
+  }
+}
+
 // Whether `outer` has all of `inner`'s own tests, by being it or through a chain of inclusions.
 pub spec fn holds(groups: [Group], outer: Int, inner: Int) -> Bool {
   decreases max(outer, 0)
@@ -57,6 +64,20 @@ pub spec fn within_limits(groups: [Group]) -> Bool {
   }
 }
 
+pub spec fn is_allowed(groups: [Group]) -> Bool {
+  names_differ(groups) and includes_point_up(groups) and within_limits(groups)
+}
+
+// Whether two lists differ only in their groups' own tests.
+pub spec fn same_settings(before: [Group], after: [Group]) -> Bool {
+  after.size == before.size and every at in 0..before.size {
+    after[at].name == before[at].name
+      and after[at].points == before[at].points
+      and identical(after[at].limits, before[at].limits)
+      and after[at].includes == before[at].includes
+  }
+}
+
 // Says for each group whether it has the tests of the one at `inner`.
 pub fn holders(groups: [Group], inner: Size) -> List<Bool> {
   proved require includes_point_up(groups)
@@ -74,6 +95,7 @@ pub fn holders(groups: [Group], inner: Size) -> List<Bool> {
 // Returns the name of a size whose limit the test breaks.
 fn broken_limit(test: Test, limits: Map<Text, Amount>) -> Text? {
   claim (result is none) == fits(test, limits)
+  claim if result is some(name) { limits.has(name) }
 
   for name, limit in limits {
     if not (test.sizes.get(name) is some(size) and size <= limit) { return name }
@@ -124,4 +146,26 @@ pub proof fn inheritance_is_transitive(groups: [Group], outer: Int, middle: Int,
       inheritance_is_transitive(groups, included, middle, inner)
     }
   }
+}
+
+// Moving tests about doesn't change who inherits from whom.
+proof fn same_holders(before: [Group], after: [Group], count: Int) {
+  require same_settings(before, after), 0 <= count <= before.size
+  claim every outer in 0..count {
+    every inner in 0..before.size { holds(after, outer, inner) == holds(before, outer, inner) }
+  }
+
+  decreases count
+
+  if count > 0 { same_holders(before, after, count - 1) }
+}
+
+// So the new arrangement is allowed if each test is somewhere that it could have entered before.
+pub proof fn rearranged(before: [Group], after: [Group]) {
+  require is_allowed(before), same_settings(before, after)
+  claim is_allowed(after) == every at in 0..after.size {
+    every test in after[at].tests { may_enter(before, test, at) }
+  }
+
+  same_holders(before, after, before.size)
 }

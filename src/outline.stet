@@ -1,6 +1,7 @@
 // The grouping that the setter is working on, and every change that she can make to it.
 import ./groups {
-  Breach, Group, Points, find_any_breach, find_breach, includes_point_up, within_limits,
+  Breach, Group, Points, find_any_breach, find_breach, includes_point_up, is_allowed, may_enter,
+  names_differ, rearranged, same_settings, within_limits,
 }
 import ./problem { Amount, Test }
 
@@ -25,11 +26,16 @@ pub Refusal is Shown {
 }
 
 pub type Outline { pub readonly groups: List<Group>, pub readonly unused: List<Test> }
+  claim names_differ(@groups)
   claim includes_point_up(@groups)
   claim within_limits(@groups)
   // No change loses a test, or makes two of one.
   claim every method {
     every name: Text { copies(self, name) == copies(old self, name) }
+  }
+  // A change that's refused does nothing.
+  claim every method {
+    if fails { identical(self, old self) }
   }
 
 spec fn named(tests: [Test], name: Text) -> Int { tests.count(test => test.name == name) }
@@ -42,8 +48,10 @@ spec fn copies(outline: Outline, name: Text) -> Int {
   grouped(outline.groups, name) + named(outline.unused, name)
 }
 
-// Every change builds its result here, so that none can forget a rule.
+// Every change that could break a rule builds its result here, so that none can forget one.
 pub fn Outline.new(take groups: List<Group>, take unused: List<Test>) -> Outline {
+  claim never panics
+  claim succeeds == is_allowed(old groups)
   claim if succeeds {
     identical(result.groups, old groups) and identical(result.unused, old unused)
   }
@@ -68,11 +76,18 @@ pub fn Outline.tests_in(self, place: Place) -> [Test] {
 
 // Returns the limit that keeps this test out of a group, if there is one.
 pub fn Outline.obstacle(self, test: Test, group: Size) -> Breach? {
+  claim (result is none) == may_enter(@groups, test, group)
+
   find_breach(@groups, [test], group)
 }
 
 // Moves a test to the end of a place.
 pub fn Outline.move_test(edit self, from: Place, at: Size, to: Place) {
+  spec moved = (old self).tests_in(from)[at]
+  claim fails == (to is :group(target) and not may_enter(old @groups, moved, target))
+  claim if succeeds { identical(@tests_in(to).last(), moved) }
+  claim same_settings(old @groups, @groups)
+
   var groups = @groups, unused = @unused
   test = match from {
     :group(group) => groups[group].tests.remove(at)
@@ -84,42 +99,53 @@ pub fn Outline.move_test(edit self, from: Place, at: Size, to: Place) {
     :unused => unused.push(test)
   }
 
+  proof rearranged(@groups, groups)
   self = Outline.new(groups, unused)
 }
 
 // Swaps a test with the one below it.
 pub fn Outline.swap_tests(edit self, place: Place, upper: Size) {
+  claim succeeds and same_settings(old @groups, @groups)
+
   var groups = @groups, unused = @unused
   match place {
     :group(group) => groups[group].tests.swap(upper, upper + 1)
     :unused => unused.swap(upper, upper + 1)
   }
 
+  proof rearranged(@groups, groups)
   self = Outline.new(groups, unused)
 }
 
 // Moves every unused test that may enter the group to its end.
 pub fn Outline.fill(edit self, group: Size) {
+  claim succeeds and same_settings(old @groups, @groups)
+  claim every test in @unused { not may_enter(old @groups, test, group) }
+
   var groups = @groups, unused = List<Test>()
   for test in @unused {
+    invariant same_settings(@groups, groups)
+    invariant every at in 0..groups.size {
+      every placed in groups[at].tests { may_enter(@groups, placed, at) }
+    }
+
     if @obstacle(test, group) is none { groups[group].tests.push(test) } else { unused.push(test) }
   }
 
+  proof rearranged(@groups, groups)
   self = Outline.new(groups, unused)
 }
 
 // Whether `after` is `before` with only the tests that are named in `kept`.
 pub spec fn is_thinned(before: [Group], after: [Group], kept: Set<Text>) -> Bool {
-  after.size == before.size and every at in 0..before.size {
-    after[at].points == before[at].points
-      and after[at].includes == before[at].includes
-      and identical(after[at].tests, before[at].tests.filter(test => kept.has(test.name)))
+  same_settings(before, after) and every at in 0..before.size {
+    identical(after[at].tests, before[at].tests.filter(test => kept.has(test.name)))
   }
 }
 
 // Makes every test unused that isn't named in `kept`.
 pub fn Outline.keep_only(edit self, kept: Set<Text>) {
-  claim if succeeds { is_thinned(old @groups, @groups, kept) }
+  claim is_thinned(old @groups, @groups, kept)
 
   var groups = List<Group>(), unused = @unused
   for at, group in @groups {
@@ -134,7 +160,9 @@ pub fn Outline.keep_only(edit self, kept: Set<Text>) {
     unused.append(dropped)
   }
 
-  self = Outline.new(groups, unused)
+  // Taking tests out can't break a rule, so there's nothing to check.
+  proof rearranged(@groups, groups)
+  self = Outline { groups, unused }
 }
 
 // Returns the tests that are named, and then the others.

@@ -33,6 +33,8 @@ SavedPlan is Json { is_saved = true }
 pub data BadPlan { reason: Text }
 
 pub fn Plan.blank(problem: Problem) -> Plan {
+  claim never panics
+
   Plan { outline: Outline.new([], problem.tests) catch _ { panic("no groups break no rules") } }
 }
 

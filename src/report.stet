@@ -1,9 +1,9 @@
 // An outline together with what follows from it: each solution's score, the tests that make the
 // difference, and the tests that could go.
-import ./groups { Group, includes_point_up }
+import ./groups { Group, includes_point_up, same_settings }
 import ./judge {
-  Scorecard, catches, earns, earns_by_steps, is_scorecard, judge, passes, passes_all, points_from,
-  true_score,
+  Scorecard, catches, earns, earns_by_steps, earns_included, is_scorecard, judge, passes,
+  passes_all, points_from, true_score,
 }
 import ./outline { Outline, is_thinned }
 import ./problem { Test }
@@ -43,6 +43,7 @@ spec fn keeps_enough(kept: Set<Text>, group: Group, at: Int, cards: [Scorecard])
 // Tests that are named in `pinned` are never offered for removal.
 pub fn Report.new(take outline: Outline, solution_count: Size, pinned: Set<Text>) -> Report {
   claim result.cards.size == solution_count and identical(result.outline, old outline)
+  claim every name in pinned { result.keeps(name) }
 
   cards = List.filled_by(solution_count, solution => judge(outline.groups, solution))
   var kept = copy pinned
@@ -67,7 +68,29 @@ fn keep_needed(edit kept: Set<Text>, group: Group, at: Size, cards: [Scorecard])
 
 pub fn Report.milliseconds(self) -> Int { @cards.sum(card => card.milliseconds) }
 
+pub spec fn is_mark(mark: Mark, groups: [Group], at: Int, position: Int, solution: Int) -> Bool {
+  if not (0 <= at < groups.size and 0 <= position < groups[at].tests.size) { return false }
+  tests = groups[at].tests
+  is_passed = passes(tests[position], solution)
+  is_reached = earns_included(groups, at, solution) and passes_all(tests[..position], solution)
+  is_alone = earns_included(groups, at, solution)
+    and every other in 0..tests.size { other == position or passes(tests[other], solution) }
+  match mark {
+    :passed => is_passed
+    :caught_again => not is_passed and not is_reached
+    :caught_first => not is_passed and is_reached and not is_alone
+    :caught_only_here => not is_passed and is_alone
+  }
+}
+
 pub fn Report.mark(self, group: Size, position: Size, solution: Size) -> Mark {
+  claim is_mark(result, @outline.groups, group, position, solution)
+
+  // A test is never shown as making a difference, and offered for removal too.
+  claim if result is :caught_first | :caught_only_here {
+    not @is_offered(@outline.groups[group].tests[position])
+  }
+
   tests = @outline.groups[group].tests[..]
   if not catches(tests[position], solution) { return :passed }
   if @cards[solution].outcomes[group] != :stopped(position) { return :caught_again }
@@ -75,36 +98,40 @@ pub fn Report.mark(self, group: Size, position: Size, solution: Size) -> Mark {
   :caught_only_here
 }
 
-pub fn Report.is_offered(self, test: Test) -> Bool { not @kept.has(test.name) }
+pub spec fn Report.keeps(self, name: Text) -> Bool { @kept.has(name) }
+
+pub fn Report.is_offered(self, test: Test) -> Bool {
+  claim result == not @keeps(test.name)
+
+  not @kept.has(test.name)
+}
 
 // The tests of this group that are offered for removal.
 pub fn Report.offered(self, group: Size) -> List<Test> {
+  claim identical(result, @outline.groups[group].tests.filter(test => not @keeps(test.name)))
+
   @outline.groups[group].tests.filter(test => @is_offered(test))
 }
 
 // Returns the outline as it would be with all of the offered tests dropped.
 pub fn Report.without_offered(self) -> Outline {
-  claim if succeeds {
-    result.groups.size == @outline.groups.size and every at in 0..result.groups.size {
-      identical(
-        result.groups[at].tests,
-        @outline.groups[at].tests.filter(test => not @is_offered(test)),
-      )
-    }
+  claim never panics
+  claim same_settings(@outline.groups, result.groups)
+  claim every at in 0..result.groups.size {
+    identical(
+      result.groups[at].tests,
+      @outline.groups[at].tests.filter(test => not @is_offered(test)),
+    )
   }
 
   // No solution's score changes.
-  claim if succeeds {
-    every solution in 0..@cards.size {
-      true_score(result.groups, solution) == @cards[solution].score
-    }
+  claim every solution in 0..@cards.size {
+    true_score(result.groups, solution) == @cards[solution].score
   }
 
   // No group loses its last test.
-  claim if succeeds {
-    every at in 0..result.groups.size {
-      result.groups[at].tests.is_empty() == @outline.groups[at].tests.is_empty()
-    }
+  claim every at in 0..result.groups.size {
+    result.groups[at].tests.is_empty() == @outline.groups[at].tests.is_empty()
   }
 
   var thinned = copy @outline
