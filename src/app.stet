@@ -47,8 +47,28 @@ pub type App {
   // What the last key did, or why it did nothing.
   pub message: Message? = none,
 }
+  claim is_report_on(@report.value, @plan.value, @problem.value)
+  claim @is_unsaved == (@saved != @plan)
+  // With nothing to undo or redo, the plan can only be unsaved by having been adjusted.
+  claim if @past.is_empty() and @future.is_empty() { @saved is none or not @is_unsaved }
+  // No other change touches the intended scores, or the pins.
+  claim every method except [submit_intended, undo, redo, apply, adopt] {
+    @plan.intended == old @plan.intended
+  }
+  claim every method except [toggle_pin, undo, redo, apply, adopt] {
+    @plan.pinned == old @plan.pinned
+  }
+
+// The report is about the plan as it is now, covers every solution, and offers no pinned test.
+spec fn is_report_on(report: Report, plan: Plan, problem: Problem) -> Bool {
+  identical(report.outline, plan.outline)
+    and report.cards.size == problem.solutions.size
+    and every name in plan.pinned { report.keeps(name) }
+}
 
 fn report_on(plan: Plan, problem: Problem) -> Frozen<Report> {
+  claim is_report_on(result.value, plan, problem)
+
   Frozen.of(Report.new(plan.outline, problem.solutions.size, plan.pinned))
 }
 
@@ -73,6 +93,9 @@ pub fn App.mark_saved(edit self) { (@saved, @is_unsaved) = (@plan, false) }
 
 // Whether the setter has made changes that only this run knows about.
 pub fn App.has_unsaved_edits(self) -> Bool {
+  claim if @saved is some(saved) { result == (@plan != saved) }
+  claim if @saved is none and not @past.is_empty() { result }
+
   @is_unsaved and not (@past.is_empty() and @future.is_empty())
 }
 

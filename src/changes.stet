@@ -5,6 +5,8 @@ pub type Direction = up | down
 
 // Puts this plan on the screen, and says what that did to the scores and the judging time.
 fn App.adopt(edit self, take plan: Frozen<Plan>, what_happened: Str) {
+  proved require not (@past.is_empty() and @future.is_empty())
+
   report = report_on(plan.value, @problem.value)
   @say(([copy what_happened] + effects(@report.value, report.value)).join(" "))
   @is_unsaved = @saved != plan
@@ -28,12 +30,14 @@ fn effects(before: Report, after: Report) -> List<Text> {
   sentences
 }
 
+fn App.version(self) -> Version { Version { plan: @plan, row: @row() } }
+
 // Makes a change that can be undone. If `change` fails, nothing has happened.
 fn App.apply<E>(edit self, what_happened: Str, change: fn(edit Plan) fails E) {
   var plan = copy @plan.value
   change(edit plan)
   if plan == @plan.value { return }
-  @past.push(Version { plan: @plan, row: @row() })
+  @past.push(@version())
   @future.clear()
   @adopt(Frozen.of(plan), what_happened)
 }
@@ -45,15 +49,17 @@ fn App.refuse(edit self, text: Str) -> Bool {
 }
 
 pub fn App.undo(edit self) {
-  version = @past.pop() else return @complain("Nothing to undo.")
-  @future.push(Version { plan: @plan, row: @row() })
+  if @past.is_empty() { return @complain("Nothing to undo.") }
+  @future.push(@version())
+  version = @past.remove(@past.size - 1)
   @adopt(version.plan, "Undone.")
   @go_to(version.row)
 }
 
 pub fn App.redo(edit self) {
-  version = @future.pop() else return @complain("Nothing to redo.")
-  @past.push(Version { plan: @plan, row: @row() })
+  if @future.is_empty() { return @complain("Nothing to redo.") }
+  @past.push(@version())
+  version = @future.remove(@future.size - 1)
   @adopt(version.plan, "Redone.")
   @go_to(version.row)
 }
@@ -184,6 +190,12 @@ pub fn App.delete_group(edit self) {
 // Sets the selected solution's intended score, or clears it if `typed` is blank. Returns whether
 // that worked.
 pub fn App.submit_intended(edit self, typed: Str) -> Bool {
+  claim @plan.outline == old @plan.outline
+  claim every other: Text {
+    other == @problem.solutions[@solution]
+      or @plan.intended.get(other) == (old @plan).intended.get(other)
+  }
+
   name = copy @problem.solutions[@solution]
   if typed.is_blank() {
     @apply(
@@ -199,6 +211,8 @@ pub fn App.submit_intended(edit self, typed: Str) -> Bool {
 }
 
 pub fn App.toggle_pin(edit self) {
+  claim @plan.outline == old @plan.outline
+
   (place, position) = @selected_test() else return
   name = copy @test_at(place, position).name
   if @plan.pinned.has(name) {
@@ -209,6 +223,19 @@ pub fn App.toggle_pin(edit self) {
 }
 
 pub fn App.drop_offered(edit self) {
+  claim @plan.outline == (old @report).without_offered()
+
+  // No score changes, and every pinned test stays in its group.
+  claim every solution in 0..@report.cards.size {
+    @report.cards[solution].score == (old @report).cards[solution].score
+  }
+
+  claim every at, group in old @plan.outline.groups {
+    every test in group.tests {
+      if @plan.pinned.has(test.name) { @plan.outline.groups[at].tests.has(test) }
+    }
+  }
+
   thinned = @report.without_offered()
   count = thinned.unused.size - @plan.outline.unused.size
   place = @row().place()

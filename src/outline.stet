@@ -44,7 +44,7 @@ spec fn grouped(groups: [Group], name: Text) -> Int {
   groups.sum(group => named(group.tests, name))
 }
 
-spec fn copies(outline: Outline, name: Text) -> Int {
+pub spec fn copies(outline: Outline, name: Text) -> Int {
   grouped(outline.groups, name) + named(outline.unused, name)
 }
 

@@ -5,7 +5,7 @@ import ./judge {
   Scorecard, catches, earns, earns_by_steps, earns_included, is_scorecard, judge, passes,
   passes_all, points_from, true_score,
 }
-import ./outline { Outline, is_thinned }
+import ./outline { Outline, copies, is_thinned }
 import ./problem { Test }
 
 // How a solution does on a test, in the place where that test is.
@@ -123,6 +123,8 @@ pub fn Report.without_offered(self) -> Outline {
       @outline.groups[at].tests.filter(test => not @is_offered(test)),
     )
   }
+
+  claim every name: Text { copies(result, name) == copies(@outline, name) }
 
   // No solution's score changes.
   claim every solution in 0..@cards.size {

@@ -229,6 +229,7 @@ test "x drops the tests that catch nothing new, once that's confirmed" {
   screen.press("y")
   expect screen.line("Dropped") == "Dropped 5 tests to Unused. Judging -6.964 s."
   expect screen.state.app.report.cards.map(card => card.score) == [100, 100, 50, 20, 20, 20]
+  expect screen.plan() == Plan { ..Screen().plan(), outline: screen.plan().outline }
   screen.press("x")
   expect screen.text.contains("No test is offered for removal.")
   expect after(each("xn", "xyu")).plan() == Screen().plan()
@@ -248,6 +249,18 @@ test "the title says whether the plan differs from the file" {
   expect not screen.text.contains("(unsaved)") and Fs.files["g.json"] == screen.plan().to_json()
   screen.press("u")
   expect screen.text.contains("(unsaved)")
+}
+
+test "an edit that's undone after a save is an unsaved edit" {
+  expect not after(each("", "j0u", "j0s", "j0sur")).state.app.has_unsaved_edits()
+  expect after(each("j0", "j0ur", "j0su", "j00su", "j0usr")).state.app.has_unsaved_edits()
+}
+
+test "adjustments to changed results are unsaved, but aren't her edits" {
+  var app = App.new(Screen().state.app.problem.value, Screen().plan(), is_adjusted: true)
+  expect app.is_unsaved and not app.has_unsaved_edits()
+  app.drop_offered()
+  expect app.has_unsaved_edits()
 }
 
 test "q asks first only if there's something to save" {
