@@ -4,7 +4,7 @@ import extra/tui { Run, Style }
 import ./app { App, Row }
 import ./cells { amounts, bad, faint, good, left, letter, plain, strong, warning }
 import ./groups { Group }
-import ./judge { catches }
+import ./judge { catches, earns }
 import ./outline { Place }
 import ./problem { Test }
 import ./report { Mark }
@@ -93,6 +93,11 @@ fn group_title(group: Group) -> Text {
 }
 
 fn cell(app: App, row: Row, solution: Size) -> Run {
+  // A row that stands for a group has a cross exactly when the solution doesn't earn that group.
+  claim if row is :heading(:group(named)) | :inherited(_, named) {
+    (result.text == "✗") == not earns(app.plan.outline.groups, named, solution)
+  }
+
   outcomes = app.report.cards[solution].outcomes[..]
   lost = Run { text: "✗", style: Style { color: :red } }
   match row {

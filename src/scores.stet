@@ -3,19 +3,44 @@ import extra/term_ui as ui
 import extra/tui { Run, Style }
 import ./app { App }
 import ./cells { bad, faint, good, left, letter, right, seconds, strong, warning }
+import ./judge { true_score }
 
 const narrowest_name = 8
 const widest_name = 24
 
 // Returns how far above its intended score a solution is, or none if it has no intended score.
 fn excess(app: App, solution: Size) -> Int? {
+  claim match app.plan.intended.get(app.problem.solutions[solution]) {
+    some(intended) =>
+      result is some(gap) and intended + gap == true_score(app.plan.outline.groups, solution)
+    none => result is none
+  }
+
   app.report.cards[solution].score - try app.plan.intended.get(app.problem.solutions[solution])
+}
+
+spec fn is_as_intended(app: App, solution: Int) -> Bool {
+  app.problem.solutions.get(solution) is some(name)
+    and app.plan.intended.get(name) is some(intended)
+    and true_score(app.plan.outline.groups, solution) == intended
+}
+
+fn count_as_intended(app: App) -> Size {
+  claim result
+    == range_list(0, app.problem.solutions.size).count(solution => is_as_intended(app, solution))
+
+  var count = 0
+  for solution in 0..app.problem.solutions.size {
+    if excess(app, solution) == 0 { count += 1 }
+  }
+
+  count
 }
 
 pub fn totals(app: App) -> Text {
   points = app.plan.outline.groups.sum(group => Int(group.points))
   count = app.problem.solutions.size
-  matches = List.filled_by(count, solution => excess(app, solution)).count(gap => gap == 0)
+  matches = count_as_intended(app)
   "{points} points · {matches} of {count} as intended · judging {seconds(app.report.milliseconds())}"
 }
 

@@ -51,6 +51,14 @@ test "a group's row shows what each solution earns from it" {
   expect screen.line("all of medium") == "↳ all of medium · · · ✗ ✗ ✗"
 }
 
+test "an \"all of\" row is about the group that it names, and no other" {
+  // Now full includes small as well as medium, which D, E and F fail.
+  screen = after("{"j".repeat(13)}ik \r")
+  rows = screen.text.lines().filter(line => line.contains("↳")).map(line => line.words().list())
+  expect rows.last_items(2).map(row => row.join(" "))
+    == ["↳ all of small · · · · · ·", "↳ all of medium · · · ✗ ✗ ✗"]
+}
+
 test "a test's row shows what it catches" {
   screen = Screen()
   expect screen.line("random-m ") == "random-m n=5000 q=5000 · · · TL · · catches D"
@@ -217,7 +225,9 @@ test "t sets and clears the selected solution's intended score" {
   expect screen.text.contains("Not yet: points have to be a whole number.")
   screen.press("{clear}50\r")
   expect screen.line("D  brute") == "D brute.py 20 50 ✗ 30 short 2.869 s random-m"
+  expect screen.text.contains("3 of 6 as intended")
   screen.press("t{clear}\r")
+  expect screen.text.contains("3 of 6 as intended")
   expect screen.line("D  brute") == "D brute.py 20 - 2.869 s random-m"
 }
 
