@@ -47,6 +47,40 @@ pub spec fn earns_included(groups: [Group], at: Int, solution: Int) -> Bool {
     and every included in groups[at].includes { earns(groups, included, solution) }
 }
 
+// The judge runs a test unless the solution fails one that the group inherits or has earlier.
+pub spec fn is_run(groups: [Group], at: Int, position: Int, solution: Int) -> Bool {
+  earns_included(groups, at, solution)
+    and 0 <= position < groups[at].tests.size
+    and passes_all(groups[at].tests[..position], solution)
+}
+
+pub spec fn recorded_time(test: Test, solution: Int) -> Int {
+  if test.runs.get(solution) is some(run) { Int(run.milliseconds) } else { 0 }
+}
+
+// The time of the runs that the judge makes among a group's first `count` tests.
+pub spec fn time_within(groups: [Group], at: Int, count: Int, solution: Int) -> Int {
+  decreases max(count, 0)
+
+  if count <= 0 { return 0 }
+  last = count - 1
+  time_within(groups, at, last, solution)
+    + if is_run(groups, at, last, solution) {
+      recorded_time(groups[at].tests[last], solution)
+    } else {
+      0
+    }
+}
+
+// The time that the judge spends on the solution in the first `count` groups.
+pub spec fn time_from(groups: [Group], count: Int, solution: Int) -> Int {
+  decreases max(count, 0)
+
+  if not 0 < count <= groups.size { return 0 }
+  last = count - 1
+  time_from(groups, last, solution) + time_within(groups, last, groups[last].tests.size, solution)
+}
+
 pub spec fn is_outcome(outcome: Outcome, groups: [Group], at: Int, solution: Int) -> Bool {
   0 <= at < groups.size and match outcome {
     :earned => earns(groups, at, solution)
@@ -61,6 +95,7 @@ pub spec fn is_outcome(outcome: Outcome, groups: [Group], at: Int, solution: Int
 
 pub spec fn is_scorecard(card: Scorecard, groups: [Group], solution: Int) -> Bool {
   card.score == true_score(groups, solution)
+    and card.milliseconds == time_from(groups, groups.size, solution)
     and card.outcomes.size == groups.size
     and every at in 0..groups.size { is_outcome(card.outcomes[at], groups, at, solution) }
 }
@@ -84,15 +119,31 @@ fn judge_group(group: Group, earlier: [Outcome], solution: Size) -> Outcome {
   :stopped(position)
 }
 
-// Inherited tests take no time, since they were run in their own groups.
-fn time_in_group(group: Group, outcome: Outcome, solution: Size) -> Int {
-  run_count = match outcome {
+// How many of a group's own tests the judge runs.
+fn run_count(group: Group, outcome: Outcome) -> Int {
+  match outcome {
     :earned => group.tests.size
     :stopped(position) => position + 1
     :skipped => 0
   }
+}
 
-  group.tests[..run_count].sum(test => Int(test.runs[solution].milliseconds))
+// Inherited tests take no time, since they were run in their own groups.
+fn time_taken(tests: [Test], solution: Size) -> Int {
+  claim result == tests.sum(test => recorded_time(test, solution))
+
+  tests.sum(test => Int(test.runs[solution].milliseconds))
+}
+
+// If the judge runs just a group's first `run` tests, its time is theirs.
+proof fn time_of_runs(groups: [Group], at: Int, run: Int, count: Int, solution: Int) {
+  require 0 <= at < groups.size, 0 <= run, 0 <= count <= groups[at].tests.size
+  require every position in 0..count { is_run(groups, at, position, solution) == (position < run) }
+  claim time_within(groups, at, count, solution)
+    == groups[at].tests[..min(run, count)].sum(test => recorded_time(test, solution))
+  decreases count
+
+  if count > 0 { time_of_runs(groups, at, run, count - 1, solution) }
 }
 
 pub fn judge(groups: [Group], solution: Size) -> Scorecard {
@@ -102,13 +153,16 @@ pub fn judge(groups: [Group], solution: Size) -> Scorecard {
   var outcomes = List<Outcome>(), score = 0, milliseconds = 0
   for at, group in groups {
     invariant outcomes.size == at and score == points_from(groups, at, solution)
+    invariant milliseconds == time_from(groups, at, solution)
     invariant every done in 0..at { is_outcome(outcomes[done], groups, done, solution) }
 
     proof earns_by_steps(groups, at, solution)
 
     outcome = judge_group(group, outcomes, solution)
     if outcome is :earned { score += group.points }
-    milliseconds += time_in_group(group, outcome, solution)
+    run = run_count(group, outcome)
+    proof time_of_runs(groups, at, run, group.tests.size, solution)
+    milliseconds += time_taken(group.tests[..run], solution)
     outcomes.push(outcome)
   }
 

@@ -2,8 +2,8 @@
 // difference, and the tests that could go.
 import ./groups { Group, includes_point_up, same_settings }
 import ./judge {
-  Scorecard, catches, earns, earns_by_steps, earns_included, is_scorecard, judge, passes,
-  passes_all, points_from, true_score,
+  Scorecard, catches, earns, earns_by_steps, earns_included, is_run, time_from, is_scorecard, judge,
+  passes, passes_all, points_from, true_score,
 }
 import ./outline { Outline, copies, is_thinned }
 import ./problem { Test }
@@ -66,13 +66,18 @@ fn keep_needed(edit kept: Set<Text>, group: Group, at: Size, cards: [Scorecard])
   }
 }
 
-pub fn Report.milliseconds(self) -> Int { @cards.sum(card => card.milliseconds) }
+pub fn Report.milliseconds(self) -> Int {
+  claim result == range_list(0, @cards.size)
+    .sum(solution => time_from(@outline.groups, @outline.groups.size, solution))
+
+  @cards.sum(card => card.milliseconds)
+}
 
 pub spec fn is_mark(mark: Mark, groups: [Group], at: Int, position: Int, solution: Int) -> Bool {
   if not (0 <= at < groups.size and 0 <= position < groups[at].tests.size) { return false }
   tests = groups[at].tests
   is_passed = passes(tests[position], solution)
-  is_reached = earns_included(groups, at, solution) and passes_all(tests[..position], solution)
+  is_reached = is_run(groups, at, position, solution)
   is_alone = earns_included(groups, at, solution)
     and every other in 0..tests.size { other == position or passes(tests[other], solution) }
   match mark {
