@@ -1,6 +1,6 @@
 // Everything that the setter has decided, and the file that it's saved in.
 import json { Json }
-import ./groups { Group, Points }
+import ./groups { Group, Points, same_settings }
 import ./outline { Outline, Refusal }
 import ./problem { Amount, Problem, Test }
 
@@ -38,9 +38,43 @@ pub fn Plan.blank(problem: Problem) -> Plan {
   Plan { outline: Outline.new([], problem.tests) catch _ { panic("no groups break no rules") } }
 }
 
+// Whether a group is the one that the file describes, apart from its tests.
+spec fn has_settings(groups: [Group], at: Int, saved: SavedGroup) -> Bool {
+  0 <= at < groups.size
+    and groups[at].name == saved.name
+    and groups[at].points == saved.points
+    and identical(groups[at].limits, saved.limits)
+    and every inner in 0..groups.size {
+      groups[at].includes.any(included => included == inner)
+        == saved.includes.has(groups[inner].name)
+    }
+}
+
+spec fn has_all_settings(groups: [Group], saved: SavedPlan) -> Bool {
+  groups.size == saved.groups.size
+    and every at in 0..groups.size { has_settings(groups, at, saved.groups[at]) }
+}
+
+spec fn are_named(tests: [Test], wanted: [Text]) -> Bool {
+  tests.size == wanted.size and every at in 0..tests.size { tests[at].name == wanted[at] }
+}
+
+// Whether the file has this outline's groups, and its tests in the same places and order.
+spec fn describes(saved: SavedPlan, outline: Outline) -> Bool {
+  has_all_settings(outline.groups, saved)
+    and are_named(outline.unused, saved.unused)
+    and every at in 0..saved.groups.size {
+      are_named(outline.groups[at].tests, saved.groups[at].tests)
+    }
+}
+
 fn names(tests: [Test]) -> List<Text> { tests.map(test => copy test.name) }
 
-pub fn Plan.to_json(self) -> Text {
+fn Plan.to_saved(self) -> SavedPlan {
+  claim describes(result, @outline)
+  claim every name: Text { result.pinned.has(name) == @pinned.has(name) }
+  claim result.intended == @intended
+
   groups = @outline.groups.map(group => SavedGroup {
     name: group.name,
     points: group.points,
@@ -49,20 +83,36 @@ pub fn Plan.to_json(self) -> Text {
     tests: names(group.tests),
   })
 
-  saved = SavedPlan {
+  SavedPlan {
     groups,
     unused: names(@outline.unused),
     pinned: @pinned.keys().sorted(),
     intended: @intended,
   }
-
-  "{json.pretty(json.encode(saved))}\n"
 }
+
+pub fn Plan.to_json(self) -> Text { "{json.pretty(json.encode(@to_saved()))}\n" }
 
 // Reads a saved plan. The results may have changed since, so this also returns a notice of each
 // thing that it had to adjust.
 pub fn Plan.from_json(bytes: [u8], problem: Problem) -> (Plan, List<Text>) {
   saved = json.decode_saved<SavedPlan>(bytes) catch e { fail BadPlan { reason: "{e}" } }
+  Plan.from_saved(saved, problem)
+}
+
+fn Plan.from_saved(saved: SavedPlan, problem: Problem) -> (Plan, List<Text>) {
+  // The groups are never adjusted, and nothing else is without a notice.
+  claim if succeeds { has_all_settings(result.0.outline.groups, saved) }
+  claim if succeeds and result.1.is_empty() {
+    describes(saved, result.0.outline) and result.0.intended == saved.intended
+  }
+
+  claim if succeeds {
+    every test in problem.tests {
+      result.0.pinned.has(test.name) == saved.pinned.has(test.name)
+    }
+  }
+
   check_listed_once(saved)
 
   var notices = List<Text>()
@@ -78,7 +128,15 @@ pub fn Plan.from_json(bytes: [u8], problem: Problem) -> (Plan, List<Text>) {
     pinned: Set.of(saved.pinned).intersection(Set.of(names(problem.tests))),
   }
 
+  spec earlier = notices.size
   for solution, score in saved.intended {
+    invariant notices.size >= earlier
+    invariant if notices.is_empty() {
+      every name: Text {
+        plan.intended.get(name) == if _rest.has(name) { none } else { saved.intended.get(name) }
+      }
+    }
+
     if problem.solutions.has(solution) {
       plan.intended[solution] = score
     } else {
@@ -98,6 +156,27 @@ fn check_listed_once(saved: SavedPlan) {
 }
 
 fn group_without_tests(group: SavedGroup, saved: SavedPlan, problem: Problem) -> Group {
+  claim if succeeds {
+    result.name == group.name
+      and result.points == group.points
+      and identical(result.limits, group.limits)
+      and result.tests.is_empty()
+  }
+
+  claim if succeeds {
+    every included in result.includes {
+      included < saved.groups.size and group.includes.has(saved.groups[included].name)
+    }
+  }
+
+  claim if succeeds {
+    every name in group.includes {
+      any included in result.includes {
+        included < saved.groups.size and saved.groups[included].name == name
+      }
+    }
+  }
+
   if group.limits.keys().first_where(name => not problem.size_names.has(name)) is some(size) {
     fail BadPlan { reason: "{group.name} limits {size}, but the results have no such size" }
   }
@@ -117,12 +196,33 @@ fn group_without_tests(group: SavedGroup, saved: SavedPlan, problem: Problem) ->
 }
 
 fn restore_outline(saved: SavedPlan, problem: Problem, edit notices: List<Text>) -> Outline {
+  claim if succeeds { has_all_settings(result.groups, saved) }
+  claim if succeeds and notices.is_empty() { describes(saved, result) }
+
   var groups = saved.groups.map(group => group_without_tests(group, saved, problem))
   skeleton = Outline.new(groups, [])
 
   var unplaced = Map.of(problem.tests, test => (copy test.name, copy test)), unused = List<Test>()
+  prove has_all_settings(skeleton.groups, saved)
   for at, group in saved.groups {
-    for test in take_tests(edit unplaced, group.tests, edit notices) {
+    invariant same_settings(skeleton.groups, groups)
+    invariant every later in at..groups.size { groups[later].tests.is_empty() }
+    invariant if notices.is_empty() {
+      unused.is_empty()
+        and every done in 0..at { are_named(groups[done].tests, saved.groups[done].tests) }
+    }
+
+    tests = take_tests(edit unplaced, group.tests, edit notices)
+    for position, test in tests {
+      invariant same_settings(skeleton.groups, groups)
+      invariant every later in at + 1..groups.size { groups[later].tests.is_empty() }
+      invariant if notices.is_empty() {
+        unused.is_empty()
+          and are_named(tests, group.tests)
+          and are_named(groups[at].tests, group.tests[..position])
+          and every done in 0..at { are_named(groups[done].tests, saved.groups[done].tests) }
+      }
+
       if skeleton.obstacle(test, at) is some(breach) {
         notices.push("{breach}, so it's now unused.")
         unused.push(test)
@@ -134,6 +234,11 @@ fn restore_outline(saved: SavedPlan, problem: Problem, edit notices: List<Text>)
 
   unused.append(take_tests(edit unplaced, saved.unused, edit notices))
   for test in problem.tests {
+    invariant if notices.is_empty() {
+      are_named(unused, saved.unused)
+        and every done in 0..groups.size { are_named(groups[done].tests, saved.groups[done].tests) }
+    }
+
     if unplaced.has(test.name) {
       notices.push("{test.name} is new, and starts as unused.")
       unused.push(test)
@@ -148,8 +253,14 @@ fn take_tests(
   wanted: [Text],
   edit notices: List<Text>,
 ) -> List<Test> {
+  proved require every name, test in unplaced { test.name == name }
+  claim every name, test in unplaced { test.name == name }
+  claim if notices.is_empty() { (old notices).is_empty() and are_named(result, wanted) }
+
   var tests = List<Test>()
-  for name in wanted {
+  for at, name in wanted {
+    invariant if notices.is_empty() { (old notices).is_empty() and are_named(tests, wanted[..at]) }
+
     if unplaced.swap_remove(name) is some(test) {
       tests.push(test)
     } else {

@@ -1,4 +1,6 @@
-import ./samples { n_at_most, sample_test }
+import random
+import ./problem { Recording }
+import ./samples { n_at_most, random_plan, random_problem, sample_test }
 
 fn problem_with(tests: [Test]) -> Problem {
   Problem { size_names: ["n"], solutions: ["brute"], tests }
@@ -58,6 +60,46 @@ test "what's saved is what comes back" (
   var plan = Plan { outline: Outline.new(groups, unused), pinned }
   if intended is some(score) { plan.intended["brute"] = score }
   expect Plan.from_json(plan.to_json(), problem) == (plan, [])
+}
+
+test "a plan of any shape comes back, whatever its names" (seed: u64, tail: Text) {
+  var rng = random.new(seed)
+  problem = random_problem(edit rng, rng.below(30), tail)
+  plan = random_plan(edit rng, problem, rng.below(13), tail)
+  expect Plan.from_json(plan.to_json(), problem) == (plan, [])
+}
+
+test "after a rerun, each test is there once, with its new results, and where it was if it fits" (
+  seed: u64,
+) {
+  var rng = random.new(seed)
+  before = random_plan(edit rng, random_problem(edit rng, 12), 4)
+  var rerun = random_problem(edit rng, 15)
+  rerun.tests.retain(_ => rng.below(5) > 0)
+  (plan, notices) = Plan.from_json(before.to_json(), rerun)
+
+  var staying = List<Test>()
+  for at, group in before.outline.groups {
+    tests = names(group.tests)
+      .filter_map(name => rerun.tests.filter(test => test.name == name).pop())
+      .filter(test => before.outline.obstacle(test, at) is none)
+    expect plan.outline.groups[at] == Group { ..group, tests }
+    staying.extend(tests)
+  }
+
+  expect (staying + plan.outline.unused).sorted_by(test => copy test.name)
+    == rerun.tests.sorted_by(test => copy test.name)
+  expect plan.pinned == before.pinned.intersection(Set.of(names(rerun.tests)))
+  expect plan.intended == before.intended
+
+  // There's one notice for each test that isn't where it was, and no others.
+  moved = List.filled_by(15, at => "t{at}").filter(name => home(plan, name) != home(before, name))
+  expect notices.map(notice => copy notice.cut(' ').0).sorted() == moved.sorted()
+}
+
+fn home(plan: Plan, name: Text) -> Text? {
+  if names(plan.outline.unused).has(name) { return "unused" }
+  plan.outline.groups.first_where(group => names(group.tests).has(name))?.name
 }
 
 test "changed results are followed, with a notice of each adjustment" {

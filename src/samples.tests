@@ -1,5 +1,9 @@
 // Helpers that build tests for the other modules' tests.
-import ./problem { Amount, Recording, Run, Test }
+import random { Rng }
+import ./groups { Group }
+import ./outline { Outline }
+import ./plan { Plan }
+import ./problem { Amount, Problem, Recording, Run, Test, Verdict }
 
 // `marks` has a character for each solution: x if it fails, and . if it passes.
 pub fn sample_test(name: Str, n: Amount, marks: Str = "", milliseconds: u32 = 10) -> Test {
@@ -11,3 +15,61 @@ pub fn sample_test(name: Str, n: Amount, marks: Str = "", milliseconds: u32 = 10
 pub fn n_at_most(limit: Amount) -> Map<Text, Amount> { Map.of_pairs([("n", limit)]) }
 
 pub fn names(tests: [Test]) -> Text { tests.map(test => test.name).join(" ") }
+
+// Two sizes from 0 to 3, and four solutions that fail more and more often. Each name ends in
+// `tail`.
+pub fn random_problem(edit rng: Rng, test_count: Size, tail: Str = "") -> Problem {
+  var problem = Problem {
+    size_names: ["n{tail}", "q{tail}"],
+    solutions: List.filled_by(4, at => "s{at}{tail}"),
+    tests: [],
+  }
+
+  for at in 0..test_count {
+    var recording = Recording { name: "t{at}{tail}", sizes: Map(), runs: [] }
+    for name in problem.size_names { recording.sizes[name] = rng.below(4) }
+    for solution in 0..problem.solutions.size {
+      verdict = if rng.below(8) < solution { Verdict.all[1 + rng.below(4)] } else { :accepted }
+      recording.runs.push(Run { verdict, milliseconds: u32(rng.below(3000)) })
+    }
+
+    problem.tests.push(Frozen.of(recording))
+  }
+
+  problem
+}
+
+// Any group may have any limits, and include any of those above it.
+pub fn random_plan(edit rng: Rng, problem: Problem, group_count: Size, tail: Str = "") -> Plan {
+  var groups = List<Group>()
+  for at in 0..group_count {
+    var group = Group { name: "g{at}{tail}", points: u32(10 * rng.below(3)) }
+    for name in problem.size_names {
+      if rng.below(2) == 0 { group.limits[name] = 2 + rng.below(2) }
+    }
+
+    for above in 0..at {
+      if rng.below(3) == 0 { group.includes.push(above) }
+    }
+
+    groups.push(group)
+  }
+
+  var tests = copy problem.tests
+  rng.shuffle(edit tests)
+  var plan = Plan { outline: Outline.new(groups, tests) }
+  for at, test in reverse tests {
+    home = rng.below(group_count + 1)
+    if home < group_count and plan.outline.obstacle(test, home) is none {
+      plan.outline.move_test(:unused, at, :group(home))
+    }
+
+    if rng.below(5) == 0 { plan.pinned.add(test.name) }
+  }
+
+  for name in problem.solutions {
+    if rng.below(4) > 0 { plan.intended[name] = u32(10 * rng.below(5)) }
+  }
+
+  plan
+}
