@@ -8,6 +8,9 @@
 - **Does a group with no tests award its points?** Here it does, since no test in it is failed. The
   outline warns of such a group.
 - **Can a test be in two groups?** Here only by inheritance. Each test has one home.
+- **What if the disk fails just after a save has replaced the file?** Rule 6 asks for the earlier
+  save, but a failing disk can't be made to take it back. The file is then the earlier save or the
+  new one, whole, and the program reports a failure.
 
 ## Rules that must always hold
 1. A solution earns a group's points if it passes every test in the group, and only then.
@@ -36,4 +39,5 @@
   A limit on a size that the results don't have is an error.
 - Saving asks first if something else has changed the file, and quitting asks if there are unsaved
   changes.
+- After a save fails, the grouping counts as unsaved until one succeeds, even if it's undone.
 - Undo goes back to the start of the run. It isn't saved, and nor is which groups are folded.

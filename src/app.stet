@@ -41,7 +41,8 @@ pub type App {
   folded: Set<Text?> = Set(),
   past: List<Version> = [],
   future: List<Version> = [],
-  // The plan that the file holds. It's none if that had to be adjusted as it was read.
+  // The plan that the file holds. It's none if that had to be adjusted as it was read, or if a
+  // save has failed, since the file may then hold either plan.
   saved: Frozen<Plan>?,
   pub readonly is_unsaved: Bool,
   // What the last key did, or why it did nothing.
@@ -49,7 +50,7 @@ pub type App {
 }
   claim is_report_on(@report.value, @plan.value, @problem.value)
   claim @is_unsaved == (@saved != @plan)
-  // With nothing to undo or redo, the plan can only be unsaved by having been adjusted.
+  // With nothing to undo or redo, the plan is still the one that was loaded.
   claim if @past.is_empty() and @future.is_empty() { @saved is none or not @is_unsaved }
   // No other change touches the intended scores, or the pins.
   claim every method except [submit_intended, undo, redo, apply, adopt] {
@@ -90,6 +91,8 @@ pub fn App.new(take problem: Problem, take plan: Plan, is_adjusted: Bool) -> App
 }
 
 pub fn App.mark_saved(edit self) { (@saved, @is_unsaved) = (@plan, false) }
+
+pub fn App.mark_save_failed(edit self) { (@saved, @is_unsaved) = (none, true) }
 
 // Whether the setter has made changes that only this run knows about.
 pub fn App.has_unsaved_edits(self) -> Bool {

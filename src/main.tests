@@ -32,6 +32,12 @@ fn open(grouping_name: Str) -> HostProcess {
   program
 }
 
+fn rescued_file(program: HostProcess) -> Text {
+  output = program.terminal_output() + program.stderr()
+  (_, name) = output.cut_text("is kept in ")
+  (name else panic("it names no file: {output.last_bytes(200)}")).lines()[0]
+}
+
 test "a new grouping is saved, and is there the next time" with scenarios {
   with_machine(() => {
     program = open("new.json")
@@ -65,9 +71,20 @@ test "an interruption keeps the unsaved changes in a new file" with scenarios {
     if is_signal { program.signal(:term) } else { program.type_text("\x03") }
     expect program.wait_for_exit(10s) == if is_signal { 143 } else { 130 }
     expect read_file("g.json") == grouping
+    press(open(rescued_file(program)), "", "catches B")
+  })
+}
 
-    (_, name) = (program.terminal_output() + program.stderr()).cut_text("is kept in ")
-    press(open((name else panic("it names the file")).lines()[0]), "", "catches B")
+test "copies that are stopped at the same moment each keep their own changes" with scenarios {
+  with_machine(() => {
+    names = ["first", "second", "third"]
+    programs = names.map(_ => open("g.json"))
+    for at, name in names { press(programs[at], "a{name}\t1\r", "Added {name}.") }
+    for program in programs { program.signal(:term) }
+    for at, name in names {
+      expect programs[at].wait_for_exit(10s) == 143
+      expect read_file(rescued_file(programs[at]))?.contains(name) == true
+    }
   })
 }
 

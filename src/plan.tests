@@ -1,5 +1,4 @@
 import random
-import ./problem { Recording }
 import ./samples { n_at_most, random_plan, random_problem, sample_test }
 
 fn problem_with(tests: [Test]) -> Problem {

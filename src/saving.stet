@@ -17,8 +17,10 @@ pub fn save(
   file.save(app.plan.value, overwrites) catch e {
     match e {
       ChangedOnDisk(_) => return :overwrite(then_quit)
-      io.Error(error) =>
+      io.Error(error) => {
+        app.mark_save_failed()
         app.complain("Not saved: {error.unquoted()}. Ctrl-C quits and keeps a copy.")
+      }
     }
 
     return none

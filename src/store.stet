@@ -9,8 +9,13 @@ const rescue_folder: Path = "unsaved-groupings"
 pub data LoadFailure { message: Text }
 pub data ChangedOnDisk {}
 
-// `contents` is what this program last read from the file or wrote to it.
-pub type GroupingFile { path: Path, contents: Frozen<List<u8>>? }
+pub type GroupingFile {
+  path: Path,
+  // What this program last read from the file or wrote to it.
+  contents: Frozen<List<u8>>?,
+  // What it has failed to save since. A save can fail after it has replaced the file.
+  attempts: List<Frozen<List<u8>>> = [],
+}
 
 pub fn load_problem(path: Path) -> Problem {
   text = io.read_text(path) catch e { fail LoadFailure { message: "{e.unquoted()}" } }
@@ -37,24 +42,39 @@ pub fn GroupingFile.plan(self, problem: Problem) -> (Plan, List<Text>) {
   }
 }
 
+fn GroupingFile.is_known(self, bytes: [u8]) -> Bool {
+  (@contents is some(known) and bytes == known.value[..])
+    or @attempts.any(attempt => bytes == attempt.value[..])
+}
+
 // Unless `overwrites` is true, this fails if that would erase a change that someone else has made.
 pub fn GroupingFile.save(edit self, plan: Plan, overwrites: Bool) {
   bytes = plan.to_json().into_bytes()
   io.update(@path, wait: 5s, found => {
     if not overwrites and found is some(current) and current != bytes[..] {
-      if not (@contents is some(known) and current == known.value[..]) { fail ChangedOnDisk {} }
+      if not @is_known(current) { fail ChangedOnDisk {} }
     }
 
     copy bytes
-  })
+  }) catch io.Error(error) {
+    @attempts.push(Frozen.of(bytes))
+    fail error
+  }
 
-  @contents = Frozen.of(bytes)
+  (@contents, @attempts) = (Frozen.of(bytes), [])
 }
 
 // Keeps a plan that was never saved in a new file, and returns that file's name.
 pub fn rescue(plan: Plan) -> Text {
   io.make_folders(rescue_folder)
-  path: Path = "{rescue_folder}/{Clock.now().ms()}.json"
-  io.save_new(path, plan.to_json())
-  path.display()
+  moment = Clock.now().ms()
+
+  // One signal can stop several copies of the program in the same millisecond.
+  var number = 0
+  loop {
+    number += 1
+    path: Path = "{rescue_folder}/{moment}-{number}.json"
+    io.save_new(path, plan.to_json()) catch io.Error { reason: :exists, .. } { continue }
+    return path.display()
+  }
 }

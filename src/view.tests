@@ -288,6 +288,21 @@ test "a save that fails says so, and doesn't quit" {
   expect not screen.session.has_quit() and Fs.files["g.json"] == grouping
 }
 
+test "whichever step of a save fails, the plan isn't called saved unless the file has it" {
+  var screen = after("j0")
+  Fs.syncs_before_failure = each(0..4)
+  screen.press("s")
+  Fs.syncs_before_failure = none
+  screen.press(each("", "u", "0"))
+  if not screen.text.contains("(unsaved)") {
+    expect Plan.from_json(Fs.files["g.json"], screen.state.app.problem.value).0 == screen.plan()
+  }
+
+  // Nobody else has changed the file, so there's nothing to ask.
+  screen.press("s")
+  expect screen.text.contains("Saved g.json.") and Fs.files["g.json"] == screen.plan().to_json()
+}
+
 test "? explains the keys, and they do nothing until it's closed" {
   var screen = after("j?0")
   expect screen.text.contains("pin a test") and screen.plan() == Screen().plan()
