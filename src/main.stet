@@ -21,6 +21,9 @@ Options is cli.Cli { results as "RESULTS", grouping as "GROUPING" }
 // How long the program has to finish after a signal such as SIGTERM.
 const time_to_stop = 5s
 
+// Nothing is written except by replacing a whole file in one step, or adding a new one.
+claim never uses files except [files.read, io.update, io.save_new, io.make_folders]
+
 fn load(options: Options) -> State {
   State.new(store.load_problem(options.results.path()), GroupingFile.open(options.grouping.path()))
 }
@@ -45,6 +48,9 @@ fn report(code: u8, message: Str) -> u8 {
 
 // Nobody was asked whether to save, so her changes go in a new file and not over the grouping.
 fn stop_early(state: State, code: u8) -> u8 {
+  claim if state.app.has_unsaved_edits() { store.rescue called }
+  claim GroupingFile.save never called
+
   if not state.app.has_unsaved_edits() { return code }
   name = store.rescue(state.app.plan.value) catch e {
     Console.print(state.app.plan.to_json())

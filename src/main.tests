@@ -88,6 +88,28 @@ test "copies that are stopped at the same moment each keep their own changes" wi
   })
 }
 
+test "an edit that was saved and then undone is kept at Ctrl-C" with scenarios {
+  with_machine(() => {
+    program = open("g.json")
+    press(program, "fs", "Saved g.json.")
+    press(program, "u", "Undone.")
+    program.type_text("\x03")
+    expect program.wait_for_exit(5s) == 130
+    press(open(rescued_file(program)), "f", "Added 1 test")
+  })
+}
+
+test "unsaved changes that can't be kept in a file are printed" with scenarios {
+  with_machine(() => {
+    program = open("g.json")
+    press(program, "aunkept\t1\r", "Added unkept.")
+    set_disk_fault(:full)
+    program.type_text("\x03")
+    expect program.wait_for_exit(5s) == 1
+    expect program.terminal_output().contains(`"name": "unkept"`)
+  })
+}
+
 test "Ctrl-C with nothing to save leaves nothing behind" with scenarios {
   with_machine(() => {
     program = open("g.json")
@@ -134,6 +156,10 @@ test "it says why it can't start" with scenarios {
     expect run_command("bad.csv g.json").stderr
       .starts_with("contest-groups: bad.csv: line 2: a needs")
     expect run_command("r.csv r.csv").stderr.starts_with("contest-groups: r.csv: ")
+
+    // A grouping that can't be read isn't taken for one that doesn't exist yet.
+    write_file("folder/file", "")
+    expect run_command("r.csv folder").stderr.starts_with("contest-groups: folder: ")
     expect run_command("r.csv g.json").stderr.contains("can't use the terminal")
     expect run_command("r.csv").exit_code == 2
   })

@@ -14,6 +14,9 @@ pub fn save(
   then_quit: Bool,
   overwrites: Bool = false,
 ) -> Question? {
+  claim before App.mark_saved(_) { GroupingFile.save returned _ }
+  claim before ui.quit() { GroupingFile.save returned _ }
+
   file.save(app.plan.value, overwrites) catch e {
     match e {
       ChangedOnDisk(_) => return :overwrite(then_quit)
@@ -33,6 +36,8 @@ pub fn save(
 }
 
 pub fn quit(app: App) -> Question? {
+  claim if app.is_unsaved { ui.quit never called }
+
   if app.is_unsaved { return :save_before_quitting }
   ui.quit()
   none

@@ -288,6 +288,24 @@ test "a save that fails says so, and doesn't quit" {
   expect not screen.session.has_quit() and Fs.files["g.json"] == grouping
 }
 
+test "another program's change is only overwritten at o, even after a failed save" {
+  var screen = after("j0")
+  if each(false, true) {
+    Fs.syncs_before_failure = 1
+    screen.press("s")
+    Fs.syncs_before_failure = none
+  }
+
+  Fs.files["g.json"] = copy "theirs".bytes
+  screen.press("qyyy\r")
+  expect screen.text.contains("Overwrite the file?")
+  screen.press(escape)
+  expect screen.state.question is none and screen.text.contains("(unsaved)")
+  expect not screen.session.has_quit() and Fs.files["g.json"] == "theirs"
+  screen.press("qyo")
+  expect screen.session.has_quit() and Fs.files["g.json"] == screen.plan().to_json()
+}
+
 test "whichever step of a save fails, the plan isn't called saved unless the file has it" {
   var screen = after("j0")
   Fs.syncs_before_failure = each(0..4)
