@@ -2,42 +2,51 @@
 // The model knows groups by name and not by position, and calls none of the program's rules.
 import ./groups { Group }
 import ./outline { Outline, Place, Settings }
-import ./problem { Test }
+import ./problem { Amount, Test }
 import ./report { Report }
 import ./samples { n_at_most, sample_test }
 
 const solution_count = 3
 
-data ModelGroup { name: Text, points: u32, limit: u8, includes: Set<Text>, tests: List<Test> }
-data Model { groups: List<ModelGroup>, unused: List<Test> }
+pub data ModelGroup {
+  name: Text,
+  points: u32,
+  limits: Map<Text, Amount>,
+  includes: Set<Text>,
+  tests: List<Test>,
+}
 
-fn Model.all_tests(self, name: Str) -> List<Test> {
+pub data Model { groups: List<ModelGroup>, unused: List<Test> }
+
+pub fn Model.all_tests(self, name: Str) -> List<Test> {
   group = @groups.first_where(each => each.name == name) else panic("no group is named {name}")
   group.includes.keys().flat_map(included => @all_tests(included)) + group.tests
 }
 
-fn Model.is_allowed(self) -> Bool {
+pub fn Model.is_allowed(self) -> Bool {
   for at, group in @groups {
     if not group.includes.all(name => @groups[..at].any(above => above.name == name)) {
       return false
     }
 
-    if @all_tests(group.name).any(test => test.sizes["n"] > group.limit) { return false }
+    for size, limit in group.limits {
+      if @all_tests(group.name).any(test => test.sizes[size] > limit) { return false }
+    }
   }
 
   true
 }
 
-fn is_failed(test: Test, solution: Size) -> Bool { test.runs[solution].verdict != :accepted }
+pub fn is_failed(test: Test, solution: Size) -> Bool { test.runs[solution].verdict != :accepted }
 
-fn Model.score(self, solution: Size) -> Int {
+pub fn Model.score(self, solution: Size) -> Int {
   @groups
     .filter(group => not @all_tests(group.name).any(test => is_failed(test, solution)))
     .sum(group => Int(group.points))
 }
 
 // A test is run unless the solution fails one that the group inherits or has earlier.
-fn Model.tests_run(self, solution: Size) -> List<Test> {
+pub fn Model.tests_run(self, solution: Size) -> List<Test> {
   var run = List<Test>()
   for group in @groups {
     tests = @all_tests(group.name)
@@ -49,18 +58,40 @@ fn Model.tests_run(self, solution: Size) -> List<Test> {
   run
 }
 
-fn Model.tests_in(self, place: Place) -> edit List<Test> {
+pub fn Model.tests_in(self, place: Place) -> edit List<Test> {
   match place {
     :group(at) => @groups[at].tests
     :unused => @unused
   }
 }
 
-fn model_of(outline: Outline) -> Model {
+pub fn Model.fill(edit self, group: Size) {
+  for test in copy @unused {
+    var trial = copy self
+    trial.unused.retain(other => other.name != test.name)
+    trial.groups[group].tests.push(test)
+    if trial.is_allowed() { self = trial }
+  }
+}
+
+// The solutions that the judge stops at this test.
+pub fn Model.caught_by(self, test: Test) -> List<Int> {
+  List
+    .filled_by(test.runs.size, solution => Int(solution))
+    .filter(solution => is_failed(test, solution) and @tests_run(solution).has(test))
+}
+
+// The tests of a group that aren't offered for removal.
+pub fn Model.kept(self, group: ModelGroup, pinned: Set<Text>) -> List<Test> {
+  needed = group.tests.filter(test => pinned.has(test.name) or not @caught_by(test).is_empty())
+  if needed.is_empty() { copy group.tests.first_items(1) } else { needed }
+}
+
+pub fn model_of(outline: Outline) -> Model {
   groups = outline.groups.map(group => ModelGroup {
     name: group.name,
     points: group.points,
-    limit: u8(group.limits["n"]),
+    limits: group.limits,
     includes: Set.of(group.includes.map(at => copy outline.groups[at].name)),
     tests: group.tests,
   })
@@ -90,7 +121,14 @@ fn take_step(edit model: Model, edit outline: Outline, step: Step, new_name: Str
   count = model.groups.size
   match step {
     :add_group(points, limit) => {
-      model.groups.push(ModelGroup { name: new_name, points, limit, includes: Set(), tests: [] })
+      model.groups.push(ModelGroup {
+        name: new_name,
+        points,
+        limits: n_at_most(limit),
+        includes: Set(),
+        tests: [],
+      })
+
       outline.add_group(Settings { name: new_name, points, limits: n_at_most(limit) })
     }
     _ if count == 0 => {}
@@ -111,18 +149,12 @@ fn take_step(edit model: Model, edit outline: Outline, step: Step, new_name: Str
       outline.swap_tests(place, at)
     }
     :fill(choice) => {
-      for test in copy model.unused {
-        var trial = copy model
-        trial.unused.retain(other => other.name != test.name)
-        trial.groups[Int(choice) % count].tests.push(test)
-        if trial.is_allowed() { model = trial }
-      }
-
+      model.fill(Int(choice) % count)
       outline.fill(Int(choice) % count)
     }
     :change_group(choice, points, limit) => {
       edit group = model.groups[Int(choice) % count]
-      (group.points, group.limit) = (points, limit)
+      (group.points, group.limits) = (points, n_at_most(limit))
       outline.change_group(Int(choice) % count, Settings {
         name: group.name,
         points,
@@ -152,21 +184,13 @@ fn take_step(edit model: Model, edit outline: Outline, step: Step, new_name: Str
 fn check_report(model: Model, outline: Outline) {
   report = Report.new(outline, solution_count, Set())
   thinned = model_of(report.without_offered())
-  var catchers = Set<Text>()
   for solution, card in report.cards {
     run = model.tests_run(solution)
     expect card.score == model.score(solution) and card.score == thinned.score(solution)
     expect card.milliseconds == run.sum(test => Int(test.runs[solution].milliseconds))
-    for test in run {
-      if is_failed(test, solution) { catchers.add(test.name) }
-    }
   }
 
-  for at, group in model.groups {
-    needed = group.tests.filter(test => catchers.has(test.name))
-    expect thinned.groups[at].tests[..]
-      == if needed.is_empty() { group.tests.first_items(1) } else { needed[..] }
-  }
+  for at, group in model.groups { expect thinned.groups[at].tests == model.kept(group, Set()) }
 }
 
 // Four groups, of which the last inherits from the first through the second.
