@@ -3,6 +3,7 @@ import ./app { App }
 import ./cells { amounts }
 import ./groups { holders }
 import ./judge { catches }
+import ./outline { Outline }
 import ./problem { Test }
 
 // Returns what the row is, and then what difference it makes.
@@ -46,12 +47,22 @@ fn contents(app: App, at: Size) -> Text {
   }
 }
 
+// Whether a group has no tests, not even inherited ones.
+fn has_no_tests(outline: Outline, at: Size) -> Bool {
+  for inner in 0..=at {
+    if not outline.groups[inner].tests.is_empty() and holders(outline.groups, inner)[at] {
+      return false
+    }
+  }
+
+  true
+}
+
 fn outcome(app: App, at: Size) -> Text {
   solution = app.problem.solutions[app.solution]
   group = app.plan.outline.groups[at]
   match app.report.cards[app.solution].outcomes[at] {
-    :earned if group.tests.is_empty() and group.includes.is_empty() =>
-      "Any solution at all would earn it."
+    :earned if has_no_tests(app.plan.outline, at) => "Any solution at all would earn it."
     :earned =>
       "{solution} passes every one, and earns {Int(group.points).with_noun("point", "points")}."
     :stopped(position) => "{solution} is stopped by {group.tests[position].name}."

@@ -2,6 +2,9 @@
 import random { Rng }
 import system { FakeDisk }
 import extra/term_ui as ui
+import ./app { App }
+import ./details
+import ./dialogs { Offer }
 import ./model { Model, ModelGroup, is_failed, model_of }
 import ./outline { Place }
 import ./plan { Plan }
@@ -119,6 +122,48 @@ fn title(work: Work, is_unsaved: Bool) -> Text {
   points = work.model.groups.sum(group => Int(group.points))
   totals = "{points} points · {matches} of 4 as intended · judging {in_seconds(time)}"
   "g.json {if is_unsaved { "(unsaved)" } else { "" }} {totals}"
+}
+
+// What the two lines under the outline have to say about a group.
+fn group_details(model: Model, name: Str, solution: Size) -> [Text; 2] {
+  group = model.groups.first_where(each => each.name == name) else panic("no group is named {name}")
+  tests = model.all_tests(name)
+  count = Set.of(tests.map(test => copy test.name)).size
+  inherited = if group.includes.is_empty() { "." } else { ", {count - group.tests.size} of them " }
+  stop =
+    model.tests_run(solution).filter(test => group.tests.has(test) and is_failed(test, solution))
+  outcome = if stop is [test] {
+    "s{solution} is stopped by {test.name}."
+  } else if not earns(model, name, solution) {
+    "s{solution} fails an inherited test"
+  } else if tests.is_empty() {
+    "Any solution at all would earn it."
+  } else {
+    "s{solution} passes every one, and earns {group.points} points."
+  }
+
+  ["{name} has {count.with_noun("test", "tests")}{inherited}", outcome]
+}
+
+// Tries an unused test in each group, from the top.
+fn prospects(model: Model, test: Test) -> Text {
+  var homes = List<Text>()
+  for at, group in model.groups {
+    var trial = copy model
+    trial.groups[at].tests.push(test)
+    if not trial.is_allowed() { continue }
+    homes.push(group.name)
+    losers = List
+      .filled_by(letters.size, solution => solution)
+      .filter(solution => earns(model, group.name, solution) != earns(trial, group.name, solution))
+      .map(solution => "s{solution}")
+    if not losers.is_empty() {
+      return "It would keep {losers.join(", ")} out of {group.name}."
+    }
+  }
+
+  if homes.is_empty() { return "There's no group that it fits." }
+  "It fits {homes.join(", ")}, but would change no score."
 }
 
 fn squeezed(line: Str) -> Text { line.words().list().join(" ") }
@@ -284,4 +329,42 @@ test "after any keys, the plan, the screen and the file are what the model says"
     expect state.app.has_unsaved_edits() == (history[now] != saved)
     check_screen(screen, history[now], history[now] != saved)
   }
+}
+
+test "each row is explained, and the offer is listed, as the model says" (seed: u64) {
+  var rng = random.new(seed)
+  problem = random_problem(edit rng, rng.below(25))
+  plan = random_plan(edit rng, problem, 1 + rng.below(5))
+  model = model_of(plan.outline)
+  var app = App.new(problem, plan, is_adjusted: false)
+  app.step_solution(rng.below(letters.size))
+  for at, line in outline_lines(model) {
+    app.move_cursor(at)
+    (subject, effect) = details.explain(app)
+    if line is :test(:unused, position) {
+      expect effect == prospects(model, model.unused[position])
+    }
+
+    name = match line {
+      :heading(:group(group)) => model.groups[group].name
+      :all_of(_, included) => included
+      else => continue
+    }
+
+    [contents, outcome] = group_details(model, name, app.solution)
+    expect subject.starts_with(contents) and effect.starts_with(outcome)
+  }
+
+  var lines = List<Text>(), thinned = copy model
+  for edit group in thinned.groups {
+    kept = model.kept(group, plan.pinned)
+    for test in group.tests {
+      if not kept.has(test) { lines.push("{group.name}: {test.name}") }
+    }
+
+    group.tests = kept
+  }
+
+  milliseconds = List.filled_by(letters.size, solution => judging_time(thinned, solution)).sum()
+  expect Offer.of(app) == if lines.is_empty() { none } else { Offer { lines, milliseconds } }
 }

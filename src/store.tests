@@ -43,3 +43,9 @@ test "a power cut at any step of a save leaves one whole plan" {
   (plan, _) = GroupingFile.open("g.json").plan(problem)
   expect plan == later or (not is_saved and plan == earlier)
 }
+
+test "a file that may not be read isn't taken to be missing" {
+  _ = set_up()
+  Fs.denied = ["g.json"]
+  expect GroupingFile.open("g.json") fails LoadFailure { .. }
+}

@@ -88,6 +88,15 @@ test "a narrow screen shows the selected solution's page of columns" {
   expect screen.line("Groups and") == "Groups and tests E F ←→ 6 in all"
 }
 
+test "on a small screen, the selected solution's column and score are always there" {
+  var screen = Screen(52, 12)
+  for name in ["A model", "B sqrt", "C quadratic", "D brute", "E overflow", "F greedy"] {
+    expect screen.line("Groups and").contains(" {name[..1]} ")
+    expect screen.line("{name[..1]}  {name[2..]}").starts_with(name)
+    screen.press("l")
+  }
+}
+
 test "each score is set beside the one intended, and the times are totaled" {
   screen = Screen()
   expect screen.line("points ·") == "g.json 100 points · 4 of 6 as intended · judging 14.068 s"
@@ -105,10 +114,23 @@ test "n goes to the test that stops a solution, even in a folded group" {
   expect after("n").selection.contains("1 samples")
 }
 
+test "n goes round all the tests that stop a solution" {
+  // Once full no longer includes medium, D is stopped in both.
+  var screen = after("{"j".repeat(13)}i \rlll")
+  for name in ["random-m", "random-l1", "random-m"] {
+    screen.press("n")
+    expect screen.selection.contains(name)
+  }
+}
+
 test "a group's details count what it inherits through other groups" {
   screen = after("{"j".repeat(13)}h")
   expect screen.text.contains("full has 12 tests, 8 of them from samples, small, medium.")
   expect screen.text.contains("greedy.cpp fails an inherited test")
+}
+
+test "a group that inherits only empty groups is free to anyone, and says so" {
+  expect after("aempty\t5\raouter\t5\ri \r").text.contains("Any solution at all would earn it.")
 }
 
 test "an unused test says where it would make a difference" {
@@ -120,6 +142,7 @@ test "a digit moves a test, and the message gives the effect" {
   screen = after("{end}k2")
   expect screen.line("Moved") == "Moved zigzag-s to small. F 20 → 0. Judging +0.238 s."
   expect screen.line("F  greedy") == "F greedy.cpp 0 0 ✓ 0.009 s zigzag-s"
+  expect after("{end}k2u").line("Undone") == "Undone. F 0 → 20. Judging -0.238 s."
 }
 
 test "after a move, the cursor is on the next test that was left behind" {
@@ -211,6 +234,12 @@ test "m lists the places, with the limit that keeps the test out of each" {
   expect screen.state.dialog is not none and screen.plan() == Screen().plan()
   screen.press("jjj\r")
   expect screen.state.dialog is none and screen.plan() == after("{end}4").plan()
+  expect after("jmjjjj\r").plan() == after("j0").plan()
+}
+
+test "a dialog that's accepted as it opened changes nothing" {
+  expect after(each("t\r", "lllt\r", "e\r", "jjje\r", "jjji\r")).plan() == Screen().plan()
+  expect after("e{clear}Odd Näme\re\r").plan().outline.groups[0].name == "Odd Näme"
 }
 
 test "d deletes a group from its heading, unless another includes it" {
@@ -271,6 +300,14 @@ test "adjustments to changed results are unsaved, but aren't her edits" {
   expect app.is_unsaved and not app.has_unsaved_edits()
   app.drop_offered()
   expect app.has_unsaved_edits()
+}
+
+test "even one adjustment to changed results is announced" {
+  Fs.files["g.json"] = copy grouping
+  problem = Problem.parse(results.utf8_lossy().replace("greedy.cpp", "other.cpp"))
+  state = State.new(problem, GroupingFile.open("g.json"))
+  expect state.dialog is some(:adjustments(notices)) and notices.value.size == 1
+  expect state.app.is_unsaved
 }
 
 test "q asks first only if there's something to save" {
