@@ -113,7 +113,7 @@ fn Plan.from_saved(saved: SavedPlan, problem: Problem) -> (Plan, List<Text>) {
     }
   }
 
-  check_listed_once(saved)
+  listed = listed_tests(saved)
 
   var notices = List<Text>()
   outline = restore_outline(saved, problem, edit notices) catch e {
@@ -127,6 +127,13 @@ fn Plan.from_saved(saved: SavedPlan, problem: Problem) -> (Plan, List<Text>) {
     outline,
     pinned: Set.of(saved.pinned).intersection(Set.of(names(problem.tests))),
   }
+
+  // A missing test that's listed has had its notice already.
+  notices.append(
+    saved.pinned
+      .filter(name => not plan.pinned.has(name) and not listed.has(name))
+      .map(name => "{name} has no results, so its pin is left out.")
+  )
 
   spec earlier = notices.size
   for solution, score in saved.intended {
@@ -147,12 +154,15 @@ fn Plan.from_saved(saved: SavedPlan, problem: Problem) -> (Plan, List<Text>) {
   (plan, notices)
 }
 
-fn check_listed_once(saved: SavedPlan) {
+// Fails if a test is in the file twice.
+fn listed_tests(saved: SavedPlan) -> Set<Text> {
   var listed = Set<Text>()
   for name in saved.groups.flat_map(group => group.tests) + saved.unused {
     if listed.has(name) { fail BadPlan { reason: "the test {name} is listed twice" } }
     listed.add(name)
   }
+
+  listed
 }
 
 fn group_without_tests(group: SavedGroup, saved: SavedPlan, problem: Problem) -> Group {

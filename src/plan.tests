@@ -116,6 +116,11 @@ test "changed results are followed, with a notice of each adjustment" {
   expect plan.pinned.is_empty() and plan.intended.is_empty()
 }
 
+test "a pin on a test that doesn't exist isn't dropped in silence" {
+  (plan, notices) = Plan.from_json(saved_text.replace(`["a"]`, `["A"]`), three_tests())
+  expect plan.pinned.is_empty() and notices == ["A has no results, so its pin is left out."]
+}
+
 test "a file that makes no sense is refused" {
   expect complaint(saved_text.replace(`["c"]`, `["a"]`)) == "the test a is listed twice"
   expect complaint(saved_text.replace(`"n": 10`, `"k": 10`))
