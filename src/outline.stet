@@ -123,7 +123,13 @@ pub fn Outline.fill(edit self, group: Size) {
   claim every test in @unused { not may_enter(old @groups, test, group) }
 
   var groups = @groups, unused = List<Test>()
-  for test in @unused {
+  for done, test in @unused {
+    // Without this, the search for a proof that no test is lost can reach its limit.
+    invariant every name: Text {
+      grouped(groups, name) + named(unused, name)
+        == grouped(@groups, name) + named(@unused[..done], name)
+    }
+
     invariant same_settings(@groups, groups)
     invariant every at in 0..groups.size {
       every placed in groups[at].tests { may_enter(@groups, placed, at) }
