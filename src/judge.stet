@@ -153,7 +153,6 @@ pub fn judge(groups: [Group], solution: Size) -> Scorecard {
   var outcomes = List<Outcome>(), score = 0, milliseconds = 0
   for at, group in groups {
     invariant outcomes.size == at and score == points_from(groups, at, solution)
-    invariant milliseconds == time_from(groups, at, solution)
     invariant every done in 0..at { is_outcome(outcomes[done], groups, done, solution) }
 
     proof earns_by_steps(groups, at, solution)

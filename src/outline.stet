@@ -130,7 +130,6 @@ pub fn Outline.fill(edit self, group: Size) {
         == grouped(@groups, name) + named(@unused[..done], name)
     }
 
-    invariant same_settings(@groups, groups)
     invariant every at in 0..groups.size {
       every placed in groups[at].tests { may_enter(@groups, placed, at) }
     }

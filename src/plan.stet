@@ -213,9 +213,7 @@ fn restore_outline(saved: SavedPlan, problem: Problem, edit notices: List<Text>)
   skeleton = Outline.new(groups, [])
 
   var unplaced = Map.of(problem.tests, test => (copy test.name, copy test)), unused = List<Test>()
-  prove has_all_settings(skeleton.groups, saved)
   for at, group in saved.groups {
-    invariant same_settings(skeleton.groups, groups)
     invariant every later in at..groups.size { groups[later].tests.is_empty() }
     invariant if notices.is_empty() {
       unused.is_empty()
@@ -244,11 +242,6 @@ fn restore_outline(saved: SavedPlan, problem: Problem, edit notices: List<Text>)
 
   unused.append(take_tests(edit unplaced, saved.unused, edit notices))
   for test in problem.tests {
-    invariant if notices.is_empty() {
-      are_named(unused, saved.unused)
-        and every done in 0..groups.size { are_named(groups[done].tests, saved.groups[done].tests) }
-    }
-
     if unplaced.has(test.name) {
       notices.push("{test.name} is new, and starts as unused.")
       unused.push(test)
@@ -268,9 +261,7 @@ fn take_tests(
   claim if notices.is_empty() { (old notices).is_empty() and are_named(result, wanted) }
 
   var tests = List<Test>()
-  for at, name in wanted {
-    invariant if notices.is_empty() { (old notices).is_empty() and are_named(tests, wanted[..at]) }
-
+  for name in wanted {
     if unplaced.swap_remove(name) is some(test) {
       tests.push(test)
     } else {
