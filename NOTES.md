@@ -19,6 +19,8 @@
 4. I can drop all the tests offered for removal together, and no solution's score changes.
 5. Moving, reordering and dropping tests never loses a test or makes two of one.
 6. What I save is what I get back, and a save that fails leaves the earlier one whole.
+7. A pinned test is never offered for removal.
+8. The program never tells me that my work is saved when it isn't.
 
 ## Other rules
 - A group can only include groups above it. So it can't be moved above one that it includes, and
@@ -29,7 +31,7 @@
   milliseconds go up to 2^32 - 1, and sizes to 2^63 - 1.
 - A test catches something new if the judge stops a solution at it. So the offer depends on the
   order, and isn't always the largest one possible.
-- A pinned test is never offered. If all of a group's own tests would be, its first is kept.
+- If all of a group's own tests would be offered, its first is kept.
 - A dropped test becomes unused, and isn't judged. It can be moved back.
 - The judging time is the sum of the recorded times of the runs that the judge makes, over all the
   trial solutions.

@@ -35,19 +35,41 @@ as unused: add a group with `a`, and fill it with `f`. If Ctrl-C or a signal end
 unsaved changes go in a new grouping file in `unsaved-groupings/`, in the working folder.
 
 ## What's proved
-- A solution's score is the points of exactly those groups in which it passes every test, counting
-  the tests that are inherited through any chain of groups.
-- No group has a test that breaks its size limits, even by inheritance. This is checked at every
-  change and as a grouping is loaded. The check is proved to find a breach whenever there is one,
-  and only then.
-- Dropping all the offered tests together changes no solution's score, and takes no group's last
-  test of its own.
-- No change to the groups loses a test, or makes two of one.
+The proofs start from the results as they were read, and stop short of the terminal and the JSON text.
+
+- **Scores.** A solution's score is the points of exactly those groups in which it passes every test,
+  counting the tests that are inherited through any chain of groups. The judging time is that of
+  exactly the runs that the judge makes. Both always come from the grouping as it is now.
+- **What's shown.** The gap from each intended score, and the count of solutions that are as
+  intended, are right. A group's row, or an "all of" row, gets ✗ exactly when the solution doesn't
+  earn that group. A grouped test gets the right kind of mark. Drawing these is only tested.
+- **Limits.** No group has a test that breaks its size limits, even by inheritance. This is checked
+  as a grouping is loaded, and at every change but a drop, which is proved not to need it. The check
+  is proved to find a breach whenever there is one, and only then.
+- **Changes to the groups.** None loses a test or makes two of one, and one that's refused does
+  nothing. The outline refuses a move exactly when the test is too large, and never refuses to
+  reorder tests or fill a group. No such change touches a pin or an intended score.
+- **The offer.** Dropping all the offered tests together can't fail, changes no solution's score, and
+  takes no group's last test of its own. A test that's pinned, or that stops a solution, is never
+  offered. That all the others are, apart from a group's last, is only tested.
+- **Saving.** The record that's saved has every group's settings, every test's place and order, the
+  pins and the intended scores. If it loads with no notice, the groups, places and intended scores
+  are the ones that it describes. Each existing test's pin is loaded. That it does load, and turning
+  it into JSON and back, are only tested.
+- **Unsaved work.** The save command only marks the grouping as saved, or quits, once the file has
+  been written, and the quit command doesn't quit while it's marked as unsaved. The step that follows
+  an interruption tries to keep a copy if the grouping differs from the last successful save, even by
+  an undo. After a failed save or an adjusted load, that's proved only while there's a change to undo.
 
 ## What's only tested
-- Random changes are compared with a plain model: what each does, which are refused, the judging
-  time, and that every test that could be offered is.
-- Reading both files, the round trip of a save, a disk that fails during one, and two copies of the
-  program that save at once.
-- The screen and its keys, including pins, undo, and that the scores shown are the current ones.
+- Random changes are compared with a plain model: what each does, which changes to groups are
+  refused, and that every test that could be offered is.
+- So are random keys on random problems: the grouping, undo and redo, the outline and scores on the
+  screen, and the saved file. The explanations of groups and unused tests, and the offer's list, are
+  compared too.
+- Reading both files, the round trip of a save of any shape, and loading after the results change,
+  which keeps each test once.
+- A crash, a power cut or a failing disk during a save, another program's change to the file, and
+  several copies of the program that save or are stopped at once.
+- Dialogs, messages, folding and small screens, mostly on the example.
 - The built program, on 10,000 tests and 50 solutions.
