@@ -20,7 +20,7 @@
 5. Moving, reordering and dropping tests never loses a test or makes two of one.
 6. What I save is what I get back, and a save that fails leaves the earlier one whole.
 7. A pinned test is never offered for removal.
-8. The program never tells me that my work is saved when it isn't.
+8. My grouping is only shown as saved if it's the one that the program last read or wrote.
 
 ## Other rules
 - A group can only include groups above it. So it can't be moved above one that it includes, and
