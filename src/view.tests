@@ -343,6 +343,15 @@ test "another program's change is only overwritten at o, even after a failed sav
   expect screen.session.has_quit() and Fs.files["g.json"] == screen.plan().to_json()
 }
 
+test "saved work that's been replaced isn't called saved, once a save has found that out" {
+  var screen = after("j0s")
+  Fs.files["g.json"] = copy grouping
+  screen.press("s{escape}")
+  expect screen.text.contains("(unsaved)")
+  screen.press("q")
+  expect screen.text.contains("Save before quitting?") and not screen.session.has_quit()
+}
+
 test "whichever step of a save fails, the plan isn't called saved unless the file has it" {
   var screen = after("j0")
   Fs.syncs_before_failure = each(0..4)
