@@ -41,5 +41,6 @@
   A limit on a size that the results don't have is an error.
 - Saving asks first if something else has changed the file, and quitting asks if there are unsaved
   changes.
-- After a save fails, the grouping counts as unsaved until one succeeds, even if it's undone.
+- After a save fails, or stops to ask about overwriting, the grouping counts as unsaved until one
+  succeeds, even if it's undone.
 - Undo goes back to the start of the run. It isn't saved, and nor is which groups are folded.

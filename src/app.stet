@@ -42,7 +42,7 @@ pub type App {
   past: List<Version> = [],
   future: List<Version> = [],
   // The plan that the file holds. It's none if that had to be adjusted as it was read, or if a
-  // save has failed, since the file may then hold either plan.
+  // save has failed, since the file may then hold anything.
   saved: Frozen<Plan>?,
   pub readonly is_unsaved: Bool,
   // What the last key did, or why it did nothing.

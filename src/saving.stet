@@ -21,12 +21,11 @@ pub fn save(
   claim app.is_unsaved or GroupingFile.save returned _
 
   file.save(app.plan.value, overwrites) catch e {
+    app.mark_save_failed()
     match e {
       ChangedOnDisk(_) => return :overwrite(then_quit)
-      io.Error(error) => {
-        app.mark_save_failed()
+      io.Error(error) =>
         app.complain("Not saved: {error.unquoted()}. Ctrl-C quits and keeps a copy.")
-      }
     }
 
     return none
