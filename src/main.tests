@@ -2,7 +2,7 @@
 import extra/tui
 import server/scenarios {
   CommandResult, HostProcess, becomes_true, read_file, run_command, start_command, write_file,
-  power_loss, set_disk_fault,
+  power_loss, remove_file, set_disk_fault,
 }
 
 const results = "test,size:n,model,brute\ntiny,5,OK 10,OK 20\nhuge,1e5,OK 300,TL 2000\n"
@@ -96,6 +96,19 @@ test "an edit that was saved and then undone is kept at Ctrl-C" with scenarios {
     program.type_text("\x03")
     expect program.wait_for_exit(5s) == 130
     press(open(rescued_file(program)), "f", "Added 1 test")
+  })
+}
+
+test "Ctrl-C keeps the copy that a failed save promises, even with no edits" with scenarios {
+  with_machine(() => {
+    program = open("g.json")
+    remove_file("g.json")
+    set_disk_fault(:full)
+    press(program, "s", "Ctrl-C quits and keeps a copy.")
+    set_disk_fault(:ok)
+    program.type_text("\x03")
+    expect program.wait_for_exit(5s) == 130
+    press(open(rescued_file(program)), "", "1 easy")
   })
 }
 
