@@ -17,8 +17,9 @@ pub fn save(
   claim before App.mark_saved(_) { GroupingFile.save returned _ }
   claim before ui.quit() { GroupingFile.save returned _ }
 
-  // A save that doesn't go through, for whatever reason, leaves the plan unsaved.
-  claim app.is_unsaved or GroupingFile.save returned _
+  // A save that doesn't go through, for whatever reason, leaves the plan unsaved. So quitting
+  // asks first, and an interruption keeps a copy.
+  claim (app.is_unsaved and app.has_unsaved_edits()) or GroupingFile.save returned _
 
   file.save(app.plan.value, overwrites) catch e {
     app.mark_save_failed()

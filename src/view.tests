@@ -14,8 +14,8 @@ type Screen { state: State, session: ui.Session, text: Text = "", selection: Tex
 
 with Fs, Disk, FileInfo, FileControl = FakeDisk.new()
 
-fn Screen.new(columns: Int = 80, rows: Int = 40) -> Screen {
-  Fs.files["g.json"] = copy grouping
+fn Screen.new(columns: Int = 80, rows: Int = 40, file: [u8] = grouping) -> Screen {
+  Fs.files["g.json"] = copy file
   state = State.new(Problem.parse(results.utf8_lossy()), GroupingFile.open("g.json"))
   var screen = Screen { state, session: ui.Session.new((columns, rows)) }
   screen.press("")
@@ -365,6 +365,39 @@ test "whichever step of a save fails, the plan isn't called saved unless the fil
   // Nobody else has changed the file, so there's nothing to ask.
   screen.press("s")
   expect screen.text.contains("Saved g.json.") and Fs.files["g.json"] == screen.plan().to_json()
+}
+
+fn Screen.would_reopen(self) -> Bool {
+  (plan, _) = GroupingFile.open("g.json").plan(@state.app.problem.value) catch _ { return false }
+  plan == @plan()
+}
+
+type Mishap = nothing | replaced | emptied | removed
+type DiskFault = nothing | full | first_sync | second_sync
+
+test "whatever a save meets, leaving asks or keeps a copy unless the file gives the plan back" {
+  // A file that names a missing test is adjusted as it's read.
+  var screen = Screen(file: grouping.replace("wide-l", each("wide-l", "missing")))
+  screen.press("{escape}{each("", "j0", "j0s")}")
+  match each(Mishap.all) {
+    :nothing => {}
+    :replaced => Fs.files["g.json"] = copy `{"groups": []}`.bytes
+    :emptied => Fs.files["g.json"] = []
+    :removed => _ = Fs.files.swap_remove("g.json")
+  }
+
+  match each(DiskFault.all) {
+    :nothing => {}
+    :full => Fs.free_bytes = 0
+    :first_sync => Fs.syncs_before_failure = 0
+    :second_sync => Fs.syncs_before_failure = 1
+  }
+
+  for keys in ["s{escape}", "u", "r"] {
+    screen.press(keys)
+    app = screen.state.app
+    expect screen.would_reopen() or (app.is_unsaved and app.has_unsaved_edits())
+  }
 }
 
 test "? explains the keys, and they do nothing until it's closed" {
