@@ -42,5 +42,5 @@
 - Saving asks first if something else has changed the file, and quitting asks if there are unsaved
   changes.
 - After a save fails, or stops to ask about overwriting, the grouping counts as unsaved until one
-  succeeds, even if it's undone.
+  succeeds, even if it's undone or was never edited. Ctrl-C then keeps a copy.
 - Undo goes back to the start of the run. It isn't saved, and nor is which groups are folded.

@@ -28,6 +28,14 @@ pub data Message { text: Text, is_error: Bool = false }
 // A plan that undo or redo can bring back, with the row that was selected in it.
 data Version { plan: Frozen<Plan>, row: Row }
 
+// What the grouping's file holds.
+type Stored =
+  | exactly(Frozen<Plan>)
+  // Reading it gives this plan, but only after adjusting it to the results.
+  | adjusted_to(Frozen<Plan>)
+  // The latest save didn't go through, so it may hold anything, or be gone.
+  | unknown
+
 // The whole state is copied for each key, so whatever is large is frozen.
 pub type App {
   pub readonly problem: Frozen<Problem>,
@@ -41,17 +49,13 @@ pub type App {
   folded: Set<Text?> = Set(),
   past: List<Version> = [],
   future: List<Version> = [],
-  // The plan that the file holds. It's none if that had to be adjusted as it was read, or if a
-  // save has failed, since the file may then hold anything.
-  saved: Frozen<Plan>?,
+  stored: Stored,
   pub readonly is_unsaved: Bool,
   // What the last key did, or why it did nothing.
   pub message: Message? = none,
 }
   claim is_report_on(@report.value, @plan.value, @problem.value)
-  claim @is_unsaved == (@saved != @plan)
-  // With nothing to undo or redo, the plan is still the one that was loaded.
-  claim if @past.is_empty() and @future.is_empty() { @saved is none or not @is_unsaved }
+  claim @is_unsaved == (@stored != :exactly(@plan))
   // No other change touches the intended scores, or the pins.
   claim every method except [submit_intended, undo, redo, apply, adopt] {
     @plan.intended == old @plan.intended
@@ -76,13 +80,13 @@ fn report_on(plan: Plan, problem: Problem) -> Frozen<Report> {
 pub fn App.new(take problem: Problem, take plan: Plan, is_adjusted: Bool) -> App {
   report = report_on(plan, problem)
   current = Frozen.of(plan)
-  saved = if is_adjusted { none } else { current }
+  stored: Stored = if is_adjusted { :adjusted_to(current) } else { :exactly(current) }
   var app = App {
     problem: Frozen.of(problem),
     plan: current,
     report,
     rows: Frozen.of([]),
-    saved,
+    stored,
     is_unsaved: is_adjusted,
   }
 
@@ -90,16 +94,18 @@ pub fn App.new(take problem: Problem, take plan: Plan, is_adjusted: Bool) -> App
   app
 }
 
-pub fn App.mark_saved(edit self) { (@saved, @is_unsaved) = (@plan, false) }
+pub fn App.mark_saved(edit self) { (@stored, @is_unsaved) = (:exactly(@plan), false) }
 
-pub fn App.mark_save_failed(edit self) { (@saved, @is_unsaved) = (none, true) }
+pub fn App.mark_save_failed(edit self) { (@stored, @is_unsaved) = (:unknown, true) }
 
-// Whether the setter has made changes that only this run knows about.
-pub fn App.has_unsaved_edits(self) -> Bool {
-  claim if @saved is some(saved) { result == (@plan != saved) }
-  claim if @saved is none and not @past.is_empty() { result }
+// Whether opening the file again might not give this plan back.
+pub fn App.needs_rescue(self) -> Bool {
+  claim result == (@is_unsaved and @stored != :adjusted_to(@plan))
 
-  @is_unsaved and not (@past.is_empty() and @future.is_empty())
+  match @stored {
+    :exactly(plan) | :adjusted_to(plan) => plan != @plan
+    :unknown => true
+  }
 }
 
 pub fn App.row(self) -> Row { @rows.value[@cursor] }

@@ -5,11 +5,9 @@ pub type Direction = up | down
 
 // Puts this plan on the screen, and says what that did to the scores and the judging time.
 fn App.adopt(edit self, take plan: Frozen<Plan>, what_happened: Str) {
-  proved require not (@past.is_empty() and @future.is_empty())
-
   report = report_on(plan.value, @problem.value)
   @say(([copy what_happened] + effects(@report.value, report.value)).join(" "))
-  @is_unsaved = @saved != plan
+  @is_unsaved = @stored != :exactly(plan)
   (@plan, @report) = (plan, report)
   @list_rows()
 }

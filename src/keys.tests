@@ -326,7 +326,7 @@ test "after any keys, the plan, the screen and the file are what the model says"
     screen = press(edit session, edit state, keys)
     expect work_of(state.app.plan.value) == history[now]
     expect work_of(Plan.from_json(Fs.files["g.json"], problem).0) == saved
-    expect state.app.has_unsaved_edits() == (history[now] != saved)
+    expect state.app.needs_rescue() == (history[now] != saved)
     check_screen(screen, history[now], history[now] != saved)
   }
 }

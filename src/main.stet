@@ -48,10 +48,10 @@ fn report(code: u8, message: Str) -> u8 {
 
 // Nobody was asked whether to save, so her changes go in a new file and not over the grouping.
 fn stop_early(state: State, code: u8) -> u8 {
-  claim if state.app.has_unsaved_edits() { store.rescue called }
+  claim if state.app.needs_rescue() { store.rescue called }
   claim GroupingFile.save never called
 
-  if not state.app.has_unsaved_edits() { return code }
+  if not state.app.needs_rescue() { return code }
   name = store.rescue(state.app.plan.value) catch e {
     Console.print(state.app.plan.to_json())
     return report(1, "can't keep the unsaved grouping, so it's printed instead: {e.unquoted()}")

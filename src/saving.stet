@@ -19,7 +19,7 @@ pub fn save(
 
   // A save that doesn't go through, for whatever reason, leaves the plan unsaved. So quitting
   // asks first, and an interruption keeps a copy.
-  claim (app.is_unsaved and app.has_unsaved_edits()) or GroupingFile.save returned _
+  claim (app.is_unsaved and app.needs_rescue()) or GroupingFile.save returned _
 
   file.save(app.plan.value, overwrites) catch e {
     app.mark_save_failed()

@@ -291,15 +291,17 @@ test "the title says whether the plan differs from the file" {
 }
 
 test "an edit that's undone after a save is an unsaved edit" {
-  expect not after(each("", "j0u", "j0s", "j0sur")).state.app.has_unsaved_edits()
-  expect after(each("j0", "j0ur", "j0su", "j00su", "j0usr")).state.app.has_unsaved_edits()
+  expect not after(each("", "j0u", "j0s", "j0sur")).state.app.needs_rescue()
+  expect after(each("j0", "j0ur", "j0su", "j00su", "j0usr")).state.app.needs_rescue()
 }
 
 test "adjustments to changed results are unsaved, but aren't her edits" {
   var app = App.new(Screen().state.app.problem.value, Screen().plan(), is_adjusted: true)
-  expect app.is_unsaved and not app.has_unsaved_edits()
+  expect app.is_unsaved and not app.needs_rescue()
   app.drop_offered()
-  expect app.has_unsaved_edits()
+  expect app.needs_rescue()
+  app.undo()
+  expect app.is_unsaved and not app.needs_rescue()
 }
 
 test "even one adjustment to changed results is announced" {
@@ -396,7 +398,7 @@ test "whatever a save meets, leaving asks or keeps a copy unless the file gives 
   for keys in ["s{escape}", "u", "r"] {
     screen.press(keys)
     app = screen.state.app
-    expect screen.would_reopen() or (app.is_unsaved and app.has_unsaved_edits())
+    expect screen.would_reopen() or (app.is_unsaved and app.needs_rescue())
   }
 }
 
