@@ -15,6 +15,11 @@ test "a form that's left alone changes nothing" (points: Points, n: Amount, zero
     == Settings { name: "a", points, limits }
 }
 
+test "a size with ≤ in its name can be limited" {
+  form = Form { name: "a", points: "1", limits: each("pairs a≤b<=5", "pairs a≤b ≤ 5") }
+  expect form.settings(["pairs a≤b"]).limits == Map.of_pairs([("pairs a≤b", 5)])
+}
+
 test "each mistake has its message" {
   valid = Form { name: "a", points: "1" }
   expect complaint(valid) == "accepted"
