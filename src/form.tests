@@ -1,3 +1,5 @@
+import ./problem { Problem }
+
 fn complaint(form: Form) -> Text {
   _ = form.settings(["n", "q"]) catch e { return e.reason }
   "accepted"
@@ -18,6 +20,21 @@ test "a form that's left alone changes nothing" (points: Points, n: Amount, zero
 test "a size with ≤ in its name can be limited" {
   form = Form { name: "a", points: "1", limits: each("pairs a≤b<=5", "pairs a≤b ≤ 5") }
   expect form.settings(["pairs a≤b"]).limits == Map.of_pairs([("pairs a≤b", 5)])
+}
+
+const name_pieces: List<Text> = ["", "n", "1", " ", ",", "<", "=", "≤", "é"]
+
+test "any size that the results may have can be limited, and the limit survives an edit" {
+  heading = "size:{each(name_pieces)}{each(name_pieces)}{each(name_pieces)}"
+  sizes = (Problem.parse("test,\"{heading}\",size:q,model") catch _ { return }).size_names
+  limits: Map<Text, Amount> = Map.of_pairs([(copy sizes[0], 5), ("q", 7)])
+  wanted = Settings { name: "a", points: 1, limits }
+  for relation in ["<=", "≤"] {
+    typed = "{sizes[0]}{relation}5, q{relation}7"
+    expect Form { name: "a", points: "1", limits: typed }.settings(sizes) == wanted
+  }
+
+  expect Form.of(Group { name: "a", points: 1, limits }).settings(sizes) == wanted
 }
 
 test "each mistake has its message" {
