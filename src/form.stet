@@ -33,9 +33,11 @@ pub fn parse_points(text: Str) -> Points {
 
 fn parse_limits(text: Str, size_names: [Text]) -> Map<Text, Amount> {
   var limits = Map<Text, Amount>()
-  for entry in text.replace("≤", "<=").split(',') {
+  for entry in text.split(',') {
     if entry.is_blank() { continue }
-    (before, after) = entry.cut_text("<=")
+
+    // A size's name may have ≤ in it, but not <.
+    (before, after) = if entry.has('<') { entry.cut_text("<=") } else { entry.cut_last_text("≤") }
     name = before.trim()
     limit = parse_amount((after else "").trim())
       else fail BadEntry { reason: "write limits like n<=5000, q<=2e5" }
