@@ -48,7 +48,7 @@ fn report(code: u8, message: Str) -> u8 {
 
 // Nobody was asked whether to save, so her changes go in a new file and not over the grouping.
 fn stop_early(state: State, code: u8) -> u8 {
-  claim if state.app.needs_rescue() { store.rescue called }
+  claim if state.app.needs_rescue() { store.rescue(state.app.plan.value) called }
   claim GroupingFile.save never called
 
   if not state.app.needs_rescue() { return code }

@@ -14,6 +14,7 @@ pub fn save(
   then_quit: Bool,
   overwrites: Bool = false,
 ) -> Question? {
+  claim before GroupingFile.save(_, plan, _) { plan == (old app).plan.value }
   claim before App.mark_saved(_) { GroupingFile.save returned _ }
   claim before ui.quit() { GroupingFile.save returned _ }
 

@@ -49,6 +49,8 @@ fn GroupingFile.is_known(self, bytes: [u8]) -> Bool {
 
 // Unless `overwrites` is true, this fails if that would erase a change that someone else has made.
 pub fn GroupingFile.save(edit self, plan: Plan, overwrites: Bool) {
+  claim if succeeds { io.update returned _ }
+
   bytes = plan.to_json().into_bytes()
   io.update(@path, wait: 5s, found => {
     if not overwrites and found is some(current) and current != bytes[..] {
@@ -66,6 +68,8 @@ pub fn GroupingFile.save(edit self, plan: Plan, overwrites: Bool) {
 
 // Keeps a plan that was never saved in a new file, and returns that file's name.
 pub fn rescue(plan: Plan) -> Text {
+  claim if succeeds { io.save_new returned _ }
+
   io.make_folders(rescue_folder)
   moment = Clock.now().ms()
 
