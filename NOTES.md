@@ -11,6 +11,14 @@
 - **What if the disk fails just after a save has replaced the file?** Rule 6 asks for the earlier
   save, but a failing disk can't be made to take it back. The file is then the earlier save or the
   new one, whole, and the program reports a failure.
+- **Should quitting look at the file again?** Here only a save does. If something else replaces or
+  removes the file after her last save, `q` and Ctrl-C leave without a warning or a copy.
+- **Should long names and messages be shown whole?** Here each is cut to one row, with an ellipsis.
+  Solutions whose first 23 characters are the same look alike in the table of scores, and a long
+  name or path can push the reason for a refusal or a failed save off the screen.
+- **Should a pin always show?** Here it only does on a grouped test that catches nothing new.
+- **Should confusing names be refused?** Here a group may be named Unused, and `m` then lists that
+  name twice. A size's name may have a line break in it, which can't be typed in a limit.
 
 ## Rules that must always hold
 1. A solution earns a group's points if it passes every test in the group, and only then.

@@ -31,8 +31,9 @@ WA, TL or TLE, ML or MLE, RE or RTE) and a time in milliseconds.
     huge,2e5,OK 380,TL 2000
 
 The second is the JSON file where the grouping is saved. If it doesn't exist yet, every test starts
-as unused: add a group with `a`, and fill it with `f`. If Ctrl-C or a signal ends the program, any
-unsaved changes go in a new grouping file in `unsaved-groupings/`, in the working folder.
+as unused: add a group with `a`, and fill it with `f`. If the program is ended by Ctrl-C, by closing
+the terminal or by a plain `kill`, any unsaved work goes in a new grouping file in
+`unsaved-groupings/`, in the working folder.
 
 ## What's proved
 The proofs start from the results as they were read, and stop short of the terminal and the JSON text.
@@ -56,10 +57,11 @@ The proofs start from the results as they were read, and stop short of the termi
   pins and the intended scores. If it loads with no notice, the groups, places and intended scores
   are the ones that it describes. Each existing test's pin is loaded. That it does load, and turning
   it into JSON and back, are only tested.
-- **Unsaved work.** The save command only marks the grouping as saved, or quits, once the file has
-  been written, and the quit command doesn't quit while it's marked as unsaved. The step that follows
-  an interruption tries to keep a copy if the grouping differs from the last successful save, even by
-  an undo. After a failed save or an adjusted load, that's proved only while there's a change to undo.
+- **Unsaved work.** The save command saves the current grouping, and only marks it as saved, or quits,
+  once a file has been written. Otherwise it marks it as unsaved, and the quit command doesn't quit
+  while it's marked so. The step that follows an interruption tries to keep a copy if the grouping
+  differs from the one last opened or saved, even by an undo, or if the latest save didn't go
+  through. What goes in those files, and that an interruption reaches that step, are only tested.
 
 ## What's only tested
 - Random changes are compared with a plain model: what each does, which changes to groups are
@@ -67,8 +69,8 @@ The proofs start from the results as they were read, and stop short of the termi
 - So are random keys on random problems: the grouping, undo and redo, the outline and scores on the
   screen, and the saved file. The explanations of groups and unused tests, and the offer's list, are
   compared too.
-- Reading both files, the round trip of a save of any shape, and loading after the results change,
-  which keeps each test once.
+- Reading both files and the limits that you type, the round trip of a save of any shape, and loading
+  after the results change, which keeps each test once.
 - A crash, a power cut or a failing disk during a save, another program's change to the file, and
   several copies of the program that save or are stopped at once.
 - Dialogs, messages, folding and small screens, mostly on the example.
