@@ -56,6 +56,8 @@ pub type App {
 }
   claim is_report_on(@report.value, @plan.value, @problem.value)
   claim @is_unsaved == (@stored != :exactly(@plan))
+  // Only the outcome of a save changes what the file is taken to hold.
+  claim every method except [mark_saved, mark_save_failed] { @stored == old @stored }
   // No other change touches the intended scores, or the pins.
   claim every method except [submit_intended, undo, redo, apply, adopt] {
     @plan.intended == old @plan.intended
