@@ -1,18 +1,6 @@
 # Notes
 
 ## Open questions about the spec
-- **What does the judge skip?** The spec has reordering and a total judging time, but no rule that
-  joins them. Here the judge takes the groups from the top, leaves a group at a solution's first
-  failure, and skips a group if the solution failed one that it includes. An inherited test isn't
-  run again. A judge that always runs every test would take longer than the total shown.
-- **Does a group with no tests award its points?** Here it does, since no test in it is failed. The
-  outline warns of such a group.
-- **Can a test be in two groups?** Here only by inheritance. Each test has one home.
-- **What if the disk fails just after a save has replaced the file?** Rule 6 asks for the earlier
-  save, but a failing disk can't be made to take it back. The file is then the earlier save or the
-  new one, whole, and the program reports a failure.
-- **Should quitting look at the file again?** Here only a save does. If something else replaces or
-  removes the file after her last save, `q` and Ctrl-C leave without a warning or a copy.
 - **Should long names and messages be shown whole?** Here each is cut to one row, with an ellipsis.
   Solutions whose first 23 characters are the same look alike in the table of scores, and a long
   name or path can push the reason for a refusal or a failed save off the screen.
@@ -26,11 +14,17 @@
 3. No group ever has a test that breaks its size limits, not even an inherited one.
 4. I can drop all the tests offered for removal together, and no solution's score changes.
 5. Moving, reordering and dropping tests never loses a test or makes two of one.
-6. What I save is what I get back, and a save that fails leaves the earlier one whole.
+6. What I save is what I get back, and a save that fails leaves the earlier one whole. But if the disk
+   fails just after a save has replaced the file, the file may be the earlier save or the new one,
+   whole, and the failure is reported.
 7. A pinned test is never offered for removal.
 8. My grouping is only shown as saved if it's the one that the program last read or wrote.
 
 ## Other rules
+- The judge takes the groups from the top, leaves a group at a solution's first failure, and skips a
+  group if the solution failed one that it includes. An inherited test isn't run again.
+- A group with no tests awards its points, and the outline warns of it.
+- A test has one home, for now. It's in other groups only by inheritance.
 - A group can only include groups above it. So it can't be moved above one that it includes, and
   can't be deleted while another includes it. A deleted group's tests become unused.
 - A size limit is an upper bound, which a test may equal. A change of limits or inclusions that would

@@ -35,6 +35,9 @@ as unused: add a group with `a`, and fill it with `f`. If the program is ended b
 the terminal or by a plain `kill`, any unsaved work goes in a new grouping file in
 `unsaved-groupings/`, in the working folder.
 
+Quitting doesn't look at the file again. If something else replaces or removes it after your last
+save, `q` and Ctrl-C leave without a warning or a copy.
+
 ## What's proved
 The proofs start from the results as they were read, and stop short of the terminal and the JSON text.
 
