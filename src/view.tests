@@ -1,47 +1,14 @@
-// A Session runs the view with no terminal. These tests start from the example.
+// These tests start from the example.
 import system { FakeDisk }
 import ./plan { Plan }
-
-const results: [u8] = embed "../example/results.csv"
-const grouping: [u8] = embed "../example/grouping.json"
-
-const down = "\x1b[B"
-const escape = "\x1b"
-const clear = "\x15"
-const end = "\x1b[F"
-
-type Screen { state: State, session: ui.Session, text: Text = "", selection: Text = "" }
+import ./screen { Screen, clear, down, end, escape, grouping, results }
 
 with Fs, Disk, FileInfo, FileControl = FakeDisk.new()
-
-fn Screen.new(columns: Int = 80, rows: Int = 40, file: [u8] = grouping) -> Screen {
-  Fs.files["g.json"] = copy file
-  state = State.new(Problem.parse(results.utf8_lossy()), GroupingFile.open("g.json"))
-  var screen = Screen { state, session: ui.Session.new((columns, rows)) }
-  screen.press("")
-  screen
-}
-
-fn Screen.press(edit self, keys: Str) {
-  @session.send_keys(keys, uses_alt: false)
-  edit state = @state
-  frame = @session.render((edit provider) => with ui.View = edit provider { show(edit state) })
-  @text = frame.text()
-  @selection = ui.highlighted_text(frame)
-}
-
-fn Screen.plan(self) -> Plan { @state.app.plan.value }
 
 fn after(keys: Str) -> Screen {
   var screen = Screen()
   screen.press(keys)
   screen
-}
-
-// Returns the first line that has this text, with one space between its words.
-fn Screen.line(self, text: Str) -> Text {
-  line = @text.lines().first_where(line => line.contains(text)) else return "not in:\n{@text}"
-  line.words().list().join(" ")
 }
 
 test "a group's row shows what each solution earns from it" {

@@ -1,0 +1,48 @@
+// Runs the view with no terminal, for the tests that press keys and read the screen.
+import system { FakeDisk }
+import extra/term_ui as ui
+import ./plan { Plan }
+import ./problem { Problem }
+import ./store { GroupingFile }
+import ./view { State, show }
+
+pub const results: [u8] = embed "../example/results.csv"
+pub const grouping: [u8] = embed "../example/grouping.json"
+
+pub const down = "\x1b[B"
+pub const escape = "\x1b"
+pub const clear = "\x15"
+pub const end = "\x1b[F"
+
+with Fs, Disk, FileInfo, FileControl = FakeDisk.new()
+
+pub data Screen { state: State, session: ui.Session, text: Text = "", selection: Text = "" }
+
+pub fn Screen.open(problem: Problem, path: Path, columns: Int = 80, rows: Int = 24) -> Screen {
+  state = State.new(problem, GroupingFile.open(path))
+  var screen = Screen { state, session: ui.Session.new((columns, rows)) }
+  screen.press("")
+  screen
+}
+
+// Opens the example.
+pub fn Screen.new(columns: Int = 80, rows: Int = 40, file: [u8] = grouping) -> Screen {
+  Fs.files["g.json"] = copy file
+  Screen.open(Problem.parse(results.utf8_lossy()), "g.json", columns, rows)
+}
+
+pub fn Screen.press(edit self, keys: Str) {
+  @session.send_keys(keys, uses_alt: false)
+  edit state = @state
+  frame = @session.render((edit provider) => with ui.View = edit provider { show(edit state) })
+  @text = frame.text()
+  @selection = ui.highlighted_text(frame)
+}
+
+pub fn Screen.plan(self) -> Plan { @state.app.plan.value }
+
+// Returns the first line that has this text, with one space between its words.
+pub fn Screen.line(self, text: Str) -> Text {
+  line = @text.lines().first_where(line => line.contains(text)) else return "not in:\n{@text}"
+  line.words().list().join(" ")
+}
