@@ -1,8 +1,13 @@
 // What can still be read on the screen when names and paths are long.
 import io
+import random { Rng }
 import system { FakeDisk }
-import ./problem { Problem }
-import ./screen { Screen, end, grouping, results }
+import ./form { Form }
+import ./groups { Group }
+import ./outline { Outline }
+import ./plan { Plan }
+import ./problem { Amount, Problem, Recording, Run }
+import ./screen { Screen, end, escape, grouping, results }
 
 with Fs, Disk, FileInfo, FileControl = FakeDisk.new()
 
@@ -58,4 +63,136 @@ test "the line about a test keeps the verdict and the time" {
   screen.press("l")
   expect screen.line(" gets ")
     == "…roup3/017-random-large-01 n=2e5: …e_limit_exceeded/cubic.py gets TL in 1999 ms."
+}
+
+const name_pieces: List<Text> = ["x", "ab/", "a word ", "a-", "日本", "e\u{301}", "👍🏽", "\t"]
+const line_breaks: List<Text> = ["\n", "\r\n", "\u{85}", "\u{2028}"]
+
+// Puts up to 400 pieces before `ending`. A name is made of just two, so that each kind piles up.
+fn long_name(edit rng: Rng, ending: Str, pieces: [Text] = name_pieces + line_breaks) -> Text {
+  pair = [pieces[rng.below(pieces.size)], pieces[rng.below(pieces.size)]]
+  count = rng.below([4, 40, 400][rng.below(3)])
+  "x{List.filled_by(count, _ => copy pair[rng.below(2)]).join("")}{ending}"
+}
+
+fn screen_size(edit rng: Rng) -> (Int, Int) {
+  if rng.below(2) == 0 { (80, 24) } else { (80 + rng.below(100), 24 + rng.below(20)) }
+}
+
+const largest: Amount = Int.max_value()
+
+// Every number is as long as it can be, and the table of scores and the list of places are as tall.
+// The rows are tight, wide, all of tight, big, and then more groups that are like tight.
+fn crowded_screen(edit rng: Rng) -> Screen {
+  size_names = List.filled_by(1 + rng.below(6), at => long_name(edit rng, "n{at}", name_pieces))
+  solutions = List.filled_by(12, at => long_name(edit rng, "s{at}"))
+  tests = ["big", "spare"].map(ending => Frozen.of(Recording {
+    name: long_name(edit rng, ending),
+    sizes: Map.of(size_names, name => (copy name, largest)),
+    runs: solutions.map(_ => Run { verdict: :time_limit, milliseconds: u32.max_value() }),
+  }))
+
+  limits: Map<Text, Amount> = Map.of_pairs([(copy size_names[0], largest - 1)])
+  var groups = List.filled_by(11, at => Group { name: long_name(edit rng, "{at}tight"), limits })
+  groups.insert(1, Group { name: long_name(edit rng, "wide"), includes: [0], tests: [tests[0]] })
+  Fs.files["g.json"] = Plan { outline: Outline.new(groups, [tests[1]]) }.to_json().into_bytes()
+  (columns, rows) = screen_size(edit rng)
+  Screen.open(Problem { size_names, solutions, tests }, "g.json", columns, rows)
+}
+
+// What's in the dialog if one is open, and otherwise the whole screen.
+fn Screen.front(self) -> Text {
+  rows = @text.lines().filter_map(line => line.split_text("│").get(1))
+  if rows.is_empty() { @text } else { rows.join("\n") }
+}
+
+// Whether the text says this, however it's wrapped. Each * stands for the start of a name.
+fn says(text: Str, wanted: Str) -> Bool {
+  letters = text.replace("┃", "").words().list().join("")
+  var rest = letters[..]
+  for part in wanted.replace(" ", "").split('*') { rest = rest.cut_text(part).1 else return false }
+
+  true
+}
+
+fn breach(group: Str) -> Text {
+  "*big has *n0 = {largest}, but *{group} needs *n0 <= {largest - 1}"
+}
+
+test "whatever the names, each key that's refused says all of why" (seed: u64) {
+  var rng = random.new(seed), screen = crowded_screen(edit rng)
+  refusals: List<(Text, Text)> = [
+    ("J", "Can't put *wide above *tight: *wide includes it."),
+    ("d", "Can't delete *tight: *wide includes it."),
+    ("f", "No unused test fits *tight."),
+    ("jjj2", "It's already in *wide."),
+    ("1", "Can't move it: {breach("tight")}."),
+    ("m\r", "Can't move it: {breach("tight")}."),
+    ("{escape}ji ", "Can't include it: {breach("tight")}."),
+  ]
+  for (keys, reason) in refusals {
+    screen.press(keys)
+    expect says(screen.front(), reason)
+  }
+}
+
+test "whatever the names, a form that's refused says all of why" (seed: u64) {
+  var rng = random.new(seed), screen = crowded_screen(edit rng)
+  size = copy screen.state.app.problem.size_names[0]
+  valid = Form { name: "a", points: "1" }
+  refusals: List<(Form, Text)> = [
+    (Form { ..valid, limits: "{size}<={largest - 1}" }, "Not allowed: {breach("a")}."),
+    (Form { ..valid, limits: "{size}<=1, {size}<=2" }, "Not yet: *n0 has two limits."),
+    (Form { ..valid, limits: "{size}z<=1" }, "Not yet: the results have no size named *n0z."),
+    (
+      Form { ..valid, name: screen.plan().outline.groups[0].name },
+      "Not allowed: there's already a group named *tight.",
+    ),
+  ]
+  for (form, reason) in refusals {
+    screen.state.dialog = :group_settings(1, form)
+    screen.press("\r")
+    expect says(screen.front(), reason)
+  }
+}
+
+test "whatever the names, each reason in the list of places can be read" (seed: u64) {
+  var rng = random.new(seed), screen = crowded_screen(edit rng)
+  screen.press("jjjm")
+  expect says(screen.selection, "*0tight ({breach("0tight")})")
+  screen.press("j")
+  for at in 1..11 {
+    screen.press("j")
+    expect says(screen.selection, "*{at}tight ({breach("{at}tight")})")
+  }
+}
+
+test "whatever the names, the line about a test has its verdict and time" (seed: u64) {
+  var rng = random.new(seed), screen = crowded_screen(edit rng)
+  screen.press("jjj")
+  line = screen.line(" gets ")
+  expect says(line, "*big*: *s0") and line.ends_with("s0 gets TL in 4294967295 ms.")
+}
+
+test "whatever the path, a save that doesn't go through says all of why" (seed: u64) {
+  var rng = random.new(seed)
+  folders = List.filled_by(1 + rng.below(30), _ => {
+    copy long_name(edit rng, "").replace("/", "").first_bytes(120)
+  })
+
+  top: Path = "contests"
+  path = top.inside("{folders.join("/")}/grouping.json") else panic("it's a relative path")
+  Fs.files[path.display()] = copy grouping
+  (columns, rows) = screen_size(edit rng)
+  var screen = Screen.open(Problem.parse(results.utf8_lossy()), path, columns, rows)
+  Fs.files[path.display()] = copy "theirs".bytes
+  screen.press("s")
+  expect says(screen.front(), "Something else has changed */grouping.json, and those changes")
+  expect says(screen.front(), "would be lost. o overwrite  Esc go back")
+  io.remove_tree(top)
+  screen.press("o")
+  expect says(
+    screen.front(),
+    "Not saved: */grouping.json: no such file or folder. Ctrl-C quits and keeps a copy.",
+  )
 }
