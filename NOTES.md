@@ -19,6 +19,8 @@
    whole, and the failure is reported.
 7. A pinned test is never offered for removal.
 8. My grouping is only shown as saved if it's the one that the program last read or wrote.
+9. However long the names are, on a screen of at least 80 by 24 I can read why something was refused
+   or wasn't saved.
 
 ## Other rules
 - The judge takes the groups from the top, leaves a group at a solution's first failure, and skips a
@@ -46,3 +48,6 @@
 - After a save fails, or stops to ask about overwriting, the grouping counts as unsaved until one
   succeeds, even if it's undone or was never edited. Ctrl-C then keeps a copy.
 - Undo goes back to the start of the run. It isn't saved, and nor is which groups are folded.
+- A refusal, a failed save or a reason in the list that `m` opens takes the rows that it needs. Once
+  it would fill three, its longest names and paths lose their start, down to 12 columns. Other
+  messages stay on one row.

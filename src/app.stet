@@ -5,6 +5,7 @@ part changes
 import ./cells { letter, seconds }
 import ./form { Form, parse_points }
 import ./outline { Place, Refusal }
+import ./phrase { Phrase }
 import ./plan { Plan }
 import ./problem { Problem, Test }
 import ./report { Report }
@@ -23,7 +24,7 @@ pub fn Row.place(self) -> Place {
   }
 }
 
-pub data Message { text: Text, is_error: Bool = false }
+pub type Message = news(Text) | complaint(Phrase)
 
 // A plan that undo or redo can bring back, with the row that was selected in it.
 data Version { plan: Frozen<Plan>, row: Row }
@@ -217,6 +218,6 @@ pub fn App.go_to_next_stop(edit self) {
   @go_to(stops[next])
 }
 
-pub fn App.say(edit self, text: Str) { @message = Message { text } }
+pub fn App.say(edit self, text: Str) { @message = :news(text) }
 
-pub fn App.complain(edit self, text: Str) { @message = Message { text, is_error: true } }
+pub fn App.complain(edit self, reason: Phrase) { @message = :complaint(reason) }

@@ -1,5 +1,7 @@
 // Small pieces of text and color that the parts of the screen share.
+import extra/term_ui as ui
 import extra/tui { Run, Style }
+import ./phrase { Phrase }
 import ./problem { Amount }
 
 pub const plain = Style {}
@@ -18,6 +20,12 @@ pub fn left(text: Str, width: Size, style: Style = plain) -> Run {
 // Text that's padded on its left. It's never cut, since half of a number would mislead.
 pub fn right(text: Str, width: Size, style: Style = plain) -> Run {
   Run { text: text.pad_start(width), style }
+}
+
+// Draws a phrase on as many rows as it needs. Its names give way once it would fill three, so that
+// they can't push the rest of it off the screen.
+pub fn paragraph(phrase: Phrase, style: Style = plain) {
+  ui.with_size(height: :fit, (columns, _) => ui.text(phrase.fit(3 * columns), style: style))
 }
 
 // Solutions are lettered like a spreadsheet's columns: A to Z, and then AA.

@@ -41,8 +41,8 @@ fn App.apply<E>(edit self, what_happened: Str, change: fn(edit Plan) fails E) {
 }
 
 // Complains, for a method that returns whether it worked.
-fn App.refuse(edit self, text: Str) -> Bool {
-  @complain(text)
+fn App.refuse(edit self, reason: Phrase) -> Bool {
+  @complain(reason)
   false
 }
 
@@ -108,8 +108,8 @@ pub fn App.reorder(edit self, direction: Direction) {
     :heading(:group(at)) => {
       other = neighbor(at, direction, @plan.outline.groups.size) else return
       upper = min(at, other)
-      swap = "{@place_name(:group(upper + 1))} above {@place_name(:group(upper))}"
-      @apply("Put {swap}.", plan => plan.outline.swap_groups(upper)) catch refusal {
+      swap: Phrase = "{@place_name(:group(upper + 1))} above {@place_name(:group(upper))}"
+      @apply("Put {swap.whole()}.", plan => plan.outline.swap_groups(upper)) catch refusal {
         return @complain("Can't put {swap}: {refusal}.")
       }
 

@@ -1,7 +1,7 @@
 // The boxes that open over the outline. Esc closes any of them.
 import extra/term_ui as ui
 import ./app { App }
-import ./cells { bad, faint, seconds }
+import ./cells { bad, faint, paragraph, seconds }
 import ./form { Form }
 import ./groups { holders }
 import ./report { Report }
@@ -40,7 +40,7 @@ fn frame(edit app: App, title: Str, hint: Str, body: fn(edit App) -> Bool) -> Bo
   var is_done = false
   ui.dialog("dialog", title, width: width, () => {
     is_done = body(edit app)
-    if app.message is some(message) and message.is_error { ui.text(message.text, style: bad) }
+    if app.message is some(:complaint(reason)) { paragraph(reason, bad) }
     ui.label(hint, style: faint)
     if ui.is_pressed(:escape) { is_done = true }
   })
@@ -60,7 +60,7 @@ fn field(title: Str, edit value: Text, placeholder: Str = "") -> Bool {
 
 // A list in a dialog, which j and k move through as they do the outline.
 fn choices(count: Size, edit selected: Size, item: fn(Size)) {
-  selected = ui.list("choices", count, selected, height: :fixed(min(count, most_list_rows)), item)
+  selected = ui.list("choices", count, selected, height: :at_most(most_list_rows), item)
   if ui.is_pressed(:char('j')) and selected + 1 < count { selected += 1 }
   if ui.is_pressed(:char('k')) and selected > 0 { selected -= 1 }
 }
@@ -111,7 +111,7 @@ fn destination(edit app: App, edit selected: Size) -> Bool {
       name = current.place_name(places[at])
       if places[at] is :group(group)
           and current.plan.outline.obstacle(test, group) is some(breach) {
-        ui.label("{name}  ({breach})", style: faint)
+        paragraph("{name}  ({breach})", faint)
       } else {
         ui.label(name)
       }

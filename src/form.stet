@@ -2,11 +2,12 @@
 import ./cells { amounts }
 import ./groups { Group, Points }
 import ./outline { Settings }
+import ./phrase { Phrase }
 import ./problem { Amount, parse_amount }
 
 pub data Form { name: Text = "", points: Text = "", limits: Text = "" }
 
-pub data BadEntry { reason: Text }
+pub data BadEntry { reason: Phrase }
 
 pub fn Form.of(group: Group) -> Form {
   Form {

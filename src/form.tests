@@ -1,7 +1,7 @@
 import ./problem { Problem }
 
 fn complaint(form: Form) -> Text {
-  _ = form.settings(["n", "q"]) catch e { return e.reason }
+  _ = form.settings(["n", "q"]) catch e { return e.reason.whole() }
   "accepted"
 }
 

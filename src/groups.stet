@@ -1,4 +1,5 @@
 // Scoring groups: what each one inherits, and which tests its size limits allow.
+import ./phrase { InPhrase, Phrase }
 import ./problem { Amount, Test }
 
 pub type Points = u32
@@ -17,11 +18,15 @@ pub data Group {
 // A test that's too large for the group with this name.
 pub data Breach { test: Test, group: Text, size_name: Text, limit: Amount }
 
-pub Breach is Shown {
-  fn text(self) -> Text {
+pub Breach is InPhrase {
+  fn phrase(self) -> Phrase {
     size = @test.sizes[@size_name]
     "{@test.name} has {@size_name} = {size}, but {@group} needs {@size_name} <= {@limit}"
   }
+}
+
+pub Breach is Shown {
+  fn text(self) -> Text { @phrase().whole() }
 }
 
 // A group only includes groups above it, so there can't be a cycle.

@@ -38,10 +38,8 @@ test "a failed save says why, and that Ctrl-C keeps a copy, until the next key" 
   screen.press("{end}4")
   io.remove_tree("contests")
   screen.press("s")
-  expect screen.text.lines().last_items(2) == [
-    "Not saved: contests/2027/regional/day-1/problem-c-range-sums/testdata/",
-    "grouping.json: no such file or folder. Ctrl-C quits and keeps a copy.",
-  ]
+  expect screen.text.lines().last_items(3).join(" ")
+    == "Not saved: {path.display()}: no such file or folder. Ctrl-C quits and keeps a copy."
 
   screen.press("k")
   expect not screen.text.contains("Not saved")

@@ -3,6 +3,7 @@ import ./groups {
   Breach, Group, Points, find_any_breach, find_breach, includes_point_up, is_allowed, may_enter,
   names_differ, rearranged, same_settings, within_limits,
 }
+import ./phrase { InPhrase, Phrase }
 import ./problem { Amount, Test }
 
 // Where a test is kept. Unused tests aren't judged.
@@ -14,8 +15,8 @@ pub type Refusal =
   | includes_later(group: Text)
   | included_by(group: Text)
 
-pub Refusal is Shown {
-  fn text(self) -> Text {
+pub Refusal is InPhrase {
+  fn phrase(self) -> Phrase {
     match self {
       :too_large(breach) => "{breach}"
       :name_taken(name) => "there's already a group named {name}"
@@ -23,6 +24,10 @@ pub Refusal is Shown {
       :included_by(group) => "{group} includes it"
     }
   }
+}
+
+pub Refusal is Shown {
+  fn text(self) -> Text { @phrase().whole() }
 }
 
 pub type Outline { pub readonly groups: List<Group>, pub readonly unused: List<Test> }

@@ -2,7 +2,8 @@
 import io
 import extra/term_ui as ui
 import ./app { App }
-import ./cells { faint }
+import ./cells { faint, paragraph }
+import ./phrase { Phrase }
 import ./store { ChangedOnDisk, GroupingFile }
 
 pub type Question = save_before_quitting | overwrite(then_quit: Bool)
@@ -26,8 +27,10 @@ pub fn save(
     app.mark_save_failed()
     match e {
       ChangedOnDisk(_) => return :overwrite(then_quit)
-      io.Error(error) =>
-        app.complain("Not saved: {error.unquoted()}. Ctrl-C quits and keeps a copy.")
+      io.Error(error) => {
+        reason = Phrase.words("{error.reason}")
+        app.complain("Not saved: {error.path}: {reason}. Ctrl-C quits and keeps a copy.")
+      }
     }
 
     return none
@@ -60,7 +63,7 @@ pub fn ask(question: Question, edit app: App, edit file: GroupingFile) -> Questi
     })
     // This may follow a y, so it takes another key, which a repeat of that one can't press.
     :overwrite(then_quit) => ui.dialog("overwrite", "Overwrite the file?", () => {
-      ui.text("Something else has changed {file.name()}, and those changes would be lost.")
+      paragraph("Something else has changed {file.name()}, and those changes would be lost.")
       ui.label("o overwrite  Esc go back", style: faint)
       if ui.is_pressed(:char('o')) {
         next = save(edit app, edit file, then_quit, overwrites: true)

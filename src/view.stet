@@ -2,7 +2,7 @@
 import extra/term_ui as ui
 import extra/tui { Style }
 import ./app { App }
-import ./cells { bad, faint, good, strong }
+import ./cells { bad, faint, good, paragraph, strong }
 import ./details
 import ./dialogs { Dialog, Offer }
 import ./form { Form }
@@ -72,8 +72,11 @@ fn title_bar(app: App, file_name: Str) {
 }
 
 fn status_line(app: App) {
-  message = app.message else return ui.label(key_hints, style: faint)
-  ui.label(message.text, style: if message.is_error { bad } else { good })
+  match app.message {
+    none => ui.label(key_hints, style: faint)
+    some(:news(text)) => ui.label(text, style: good)
+    some(:complaint(reason)) => paragraph(reason, bad)
+  }
 }
 
 fn is_typed(char: Char) -> Bool { ui.is_pressed(:char(char)) }
