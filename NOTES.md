@@ -51,3 +51,5 @@
 - A refusal, a failed save or a reason in the list that `m` opens takes the rows that it needs. Once
   it would fill three, its longest names and paths lose their start, down to 12 columns. Other
   messages stay on one row.
+- The line about the selected test keeps its verdict and time. The test's and the solution's names
+  give way first, down to 12 columns each, and then the sizes lose their end.

@@ -1,13 +1,15 @@
 // Explains the selected row in words.
+import extra/tui
 import ./app { App }
 import ./cells { amounts }
 import ./groups { holders }
 import ./judge { catches }
 import ./outline { Outline }
+import ./phrase { Phrase }
 import ./problem { Test }
 
 // Returns what the row is, and then what difference it makes.
-pub fn explain(app: App) -> (Text, Text) {
+pub fn explain(app: App, columns: Size) -> (Text, Text) {
   match app.row() {
     :heading(:group(at)) | :inherited(_, at) => (contents(app, at), outcome(app, at))
     :heading(:unused) if app.plan.outline.groups.is_empty() => {
@@ -24,7 +26,7 @@ pub fn explain(app: App) -> (Text, Text) {
         :unused => prospects(app, test)
       }
 
-      (facts(app, test), effect)
+      (facts(app, test, columns), effect)
     }
   }
 }
@@ -70,11 +72,17 @@ fn outcome(app: App, at: Size) -> Text {
   }
 }
 
-fn facts(app: App, test: Test) -> Text {
+// To keep the verdict and the time on the row, the names give way first, and then the sizes.
+fn facts(app: App, test: Test, columns: Size) -> Text {
   run = test.runs[app.solution]
   solution = app.problem.solutions[app.solution]
-  title = ([copy test.name] + amounts(test.sizes, "=")).join(" ")
-  "{title}: {solution} gets {run.verdict.code} in {run.milliseconds} ms."
+  result = Phrase.words("{run.verdict.code} in {run.milliseconds} ms")
+  ending: Phrase = ": {solution} gets {result}."
+  without_sizes: Phrase = "{test.name}{ending}"
+  room = max(columns - tui.display_width(without_sizes.fit(0)), 0)
+  sizes = tui.truncate(amounts(test.sizes, "=").map(size => " {size}").join(""), room)
+  line: Phrase = "{test.name}{Phrase.words(sizes)}{ending}"
+  line.fit(columns)
 }
 
 fn role(app: App, group: Size, position: Size) -> Text {

@@ -340,7 +340,7 @@ test "each row is explained, and the offer is listed, as the model says" (seed: 
   app.step_solution(rng.below(letters.size))
   for at, line in outline_lines(model) {
     app.move_cursor(at)
-    (subject, effect) = details.explain(app)
+    (subject, effect) = details.explain(app, 100)
     if line is :test(:unused, position) {
       expect effect == prospects(model, model.unused[position])
     }

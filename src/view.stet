@@ -51,11 +51,11 @@ pub fn show(edit state: State) {
 }
 
 fn main_screen(edit app: App, file_name: Str) {
-  ui.with_size((_, rows) => {
+  ui.with_size((columns, rows) => {
     title_bar(app, file_name)
     grid.show(edit app)
     ui.separator()
-    (subject, effect) = details.explain(app)
+    (subject, effect) = details.explain(app, columns)
     ui.label(subject)
     ui.label(effect)
     scores.show(app, max(1, rows / 4))
