@@ -194,3 +194,43 @@ test "whatever the path, a save that doesn't go through says all of why" (seed: 
     "Not saved: */grouping.json: no such file or folder. Ctrl-C quits and keeps a copy.",
   )
 }
+
+test "the table of scores keeps the end of each name" {
+  screen = package_screen()
+  expect screen.line("A  …") == "A …it_exceeded/quadratic.cpp 20 - 2.000 s …-large-01"
+  expect screen.line("B  …") == "B …e_limit_exceeded/cubic.py 20 - 1.999 s …-large-01"
+}
+
+test "a wide table has the names whole" {
+  screen = package_screen(160)
+  expect screen.line("A  sub") == "A {quadratic} 20 - 2.000 s {long_test}"
+  expect screen.line("B  sub") == "B {cubic} 20 - 1.999 s {long_test}"
+}
+
+test "the file has whole names, whatever the screen shows" {
+  var screen = package_screen(each(80, 160))
+  screen.press("t20\rs")
+  saved = Fs.files["g.json"].utf8_lossy()
+  expect screen.text.contains("Saved") and saved.contains(long_test) and saved.contains(quadratic)
+}
+
+test "it's plain when more tests stop a solution than fit" {
+  problem = Problem.parse("test,{quadratic}\n{long_test},WA 1\nb,WA 1\nc,WA 1")
+  for (columns, stops) in [
+    (80, "…rge-01 +2"),
+    (130, "{long_test} +2"),
+    (160, "{long_test}, b, c"),
+  ] {
+    var screen = Screen.open(problem, "new.json", columns)
+    screen.press("ax\t1\ray\t1\raz\t1\r{end}kk123")
+    expect screen.text.lines()[22].ends_with("0.003 s  {stops}")
+  }
+}
+
+test "among twelve solutions, a test's row keeps the end of its name, and its sizes" {
+  solutions = List.filled_by(12, at => ",s{at}").join("")
+  rows = ["010", "011"].map(name => "data/secret/group3/{name}-random,200000{",OK 1".repeat(12)}")
+  screen = Screen.open(Problem.parse("test,size:n{solutions}\n{rows.join("\n")}"), "new.json")
+  expect screen.line("010-").starts_with("…group3/010-random n=2e5 ·")
+  expect screen.line("011-").starts_with("…group3/011-random n=2e5 ·")
+}
