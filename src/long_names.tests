@@ -7,6 +7,7 @@ import ./groups { Group }
 import ./outline { Outline }
 import ./plan { Plan }
 import ./problem { Amount, Problem, Recording, Run }
+import ./samples { random_problem }
 import ./screen { Screen, end, escape, grouping, results }
 
 with Fs, Disk, FileInfo, FileControl = FakeDisk.new()
@@ -233,4 +234,62 @@ test "among twelve solutions, a test's row keeps the end of its name, and its si
   screen = Screen.open(Problem.parse("test,size:n{solutions}\n{rows.join("\n")}"), "new.json")
   expect screen.line("010-").starts_with("…group3/010-random n=2e5 ·")
   expect screen.line("011-").starts_with("…group3/011-random n=2e5 ·")
+}
+
+// Four solutions, and four groups of three tests, all named by paths of up to 70 columns.
+fn screen_of_paths(edit rng: Rng, columns: Int) -> Screen {
+  var problem = random_problem(edit rng, 12)
+  longest = 1 + rng.below(68)
+  folders = "0123456789/".repeat(7)
+  for edit name in problem.solutions { name = "{folders[..rng.below(longest)]}{name}" }
+  problem.tests = problem.tests.map(test => Frozen.of(Recording {
+    name: "{folders[..rng.below(longest)]}{test.name}",
+    sizes: Map.of(problem.size_names, name => (copy name, Amount(3.pow(rng.below(30))))),
+    runs: test.runs,
+  }))
+
+  groups = List.filled_by(4, at => Group { name: "g{at}", tests: problem.tests[3 * at..][..3] })
+  Fs.files["g.json"] = Plan { outline: Outline.new(groups, []) }.to_json().into_bytes()
+  Screen.open(problem, "g.json", columns, 40)
+}
+
+// The ticket's rule, for a name in ASCII.
+fn ending(name: Str, room: Int) -> Text {
+  if name.size <= room { name } else { "…{name.last_bytes(room - 1)}" }
+}
+
+test "in the table of scores, a name has all its room, and only ever loses its start" (seed: u64) {
+  var rng = random.new(seed)
+  columns = if rng.below(2) == 0 { 80 } else { 80 + rng.below(120) }
+  screen = screen_of_paths(edit rng, columns)
+  app = screen.state.app
+  for solution, row in screen.text.lines()[35..39] {
+    expect row.words().get(1) == ending(app.problem.solutions[solution], columns / 3)[..]
+
+    (before, after) = row.cut_text(" s  ")
+    room = columns - before.char_count() - " s  ".size
+    stops = app.stops(solution).map(((group, at)) => copy app.test_at(:group(group), at).name)
+    (listed, more) = (after else "").cut_text(" +")
+    count = stops.size - ((more else "0").to_int() else panic("a number follows the +"))
+    if stops.join(", ").size <= room { expect count == stops.size }
+    if count > 1 or stops.is_empty() {
+      expect listed == stops[..count].join(", ")
+    } else {
+      expect count == 1 and listed == ending(stops[0], room - ((after else "").size - listed.size))
+    }
+  }
+}
+
+test "in the outline, a test's name gives way to its sizes, down to 12 columns" (seed: u64) {
+  var rng = random.new(seed)
+  screen = screen_of_paths(edit rng, 50 + rng.below(60))
+  lines = screen.text.lines()
+  label_width = lines[1].find_bytes(" A") else panic("the first solution has a column")
+  for at, test in screen.state.app.problem.tests {
+    sizes = "n={test.sizes["n"]} q={test.sizes["q"]}"
+    room = label_width - "    ".size - " ".size - sizes.size
+    words = lines[3 + at + at / 3].words().list()
+    expect words[0] == ending(test.name, max(room, 12))
+    if room >= 12 { expect words[1..3].join(" ") == sizes }
+  }
 }
