@@ -1,9 +1,6 @@
 # Notes
 
 ## Open questions about the spec
-- **Should long names and messages be shown whole?** Here each is cut to one row, with an ellipsis.
-  Solutions whose first 23 characters are the same look alike in the table of scores, and a long
-  name or path can push the reason for a refusal or a failed save off the screen.
 - **Should a pin always show?** Here it only does on a grouped test that catches nothing new.
 - **Should confusing names be refused?** Here a group may be named Unused, and `m` then lists that
   name twice. A size's name may have a line break in it, which can't be typed in a limit.
@@ -53,3 +50,7 @@
   messages stay on one row.
 - The line about the selected test keeps its verdict and time. The test's and the solution's names
   give way first, down to 12 columns each, and then the sizes lose their end.
+- The table of scores gives a solution's name up to a third of the screen's width, or 24 columns if
+  that's more. In the outline, a test's name gives way before its sizes do, down to 12 columns.
+- "Stopped by" has as many tests as fit whole, or else the end of the first, and then the number of
+  the others, as in `+2`.

@@ -21,6 +21,11 @@ tests into the groups where they catch them. Then `x` lists the tests that could
 Each letter is a solution. `TL` is where the judge stops it, `tl` is a failure that the judge never
 reaches, and `!` marks the only test that keeps it out of the group.
 
+In the outline, the table of scores, the line about a test and the reason for a refusal or a failed
+save, a test's name, a solution's name or a path that doesn't fit loses its start, as in
+`…/quadratic.cpp`. So names with the same long ending may still look alike. The files always keep
+whole names.
+
 ## The files
 The first is a CSV file of results, which is never changed. It has a row for each test, a column
 headed `size:NAME` for each size, and a column for each solution. A result is a verdict (OK or AC,

@@ -1,8 +1,8 @@
 // Small pieces of text and color that the parts of the screen share.
 import extra/term_ui as ui
 import extra/tui { Run, Style }
-import ./phrase { Phrase }
-import ./problem { Amount }
+import ./phrase { Phrase, printable }
+import ./problem { Amount, Test }
 
 pub const plain = Style {}
 pub const strong = Style { bold: true }
@@ -44,6 +44,11 @@ pub fn short_amount(amount: Amount) -> Text {
 // Writes sizes or limits, with `relation` between each name and its amount.
 pub fn amounts(values: Map<Text, Amount>, relation: Str) -> List<Text> {
   values.map((name, amount) => "{name}{relation}{short_amount(amount)}")
+}
+
+// What follows a test's name: each of its sizes, after a space.
+pub fn size_suffix(test: Test) -> Text {
+  printable(amounts(test.sizes, "=").map(size => " {size}").join(""))
 }
 
 pub fn seconds(milliseconds: Size) -> Text {

@@ -1,7 +1,7 @@
 // Explains the selected row in words.
 import extra/tui
 import ./app { App }
-import ./cells { amounts }
+import ./cells { size_suffix }
 import ./groups { holders }
 import ./judge { catches }
 import ./outline { Outline }
@@ -80,7 +80,7 @@ fn facts(app: App, test: Test, columns: Size) -> Text {
   ending: Phrase = ": {solution} gets {result}."
   without_sizes: Phrase = "{test.name}{ending}"
   room = max(columns - tui.display_width(without_sizes.fit(0)), 0)
-  sizes = tui.truncate(amounts(test.sizes, "=").map(size => " {size}").join(""), room)
+  sizes = tui.truncate(size_suffix(test), room)
   line: Phrase = "{test.name}{Phrase.words(sizes)}{ending}"
   line.fit(columns)
 }

@@ -1,16 +1,17 @@
 // Draws the outline, which has a row for each group and test, and a column for each solution.
+import unicode
 import extra/term_ui as ui
 import extra/tui { Run, Style }
 import ./app { App, Row }
-import ./cells { amounts, bad, faint, good, left, letter, plain, strong, warning }
+import ./cells { amounts, bad, faint, good, left, letter, plain, size_suffix, strong, warning }
 import ./groups { Group }
 import ./judge { catches, earns }
 import ./outline { Place }
+import ./phrase { shorten, shortest_name }
 import ./problem { Test }
 import ./report { Mark }
 
 const note_width = 15
-const name_width = 12
 const narrowest_label = 28
 const widest_label = 60
 
@@ -55,7 +56,7 @@ fn column_titles(app: App, layout: Layout) -> List<Run> {
 }
 
 fn row_runs(app: App, row: Row, layout: Layout) -> List<Run> {
-  label = row_label(app, row)
+  label = row_label(app, row, layout.label_width)
   var runs: List<Run> = [left(label.text, layout.label_width, label.style)]
   for solution in layout.solutions {
     content = cell(app, row, solution)
@@ -66,7 +67,7 @@ fn row_runs(app: App, row: Row, layout: Layout) -> List<Run> {
   runs + [Run { text: " {remark.text}", style: remark.style }]
 }
 
-fn row_label(app: App, row: Row) -> Run {
+fn row_label(app: App, row: Row, width: Size) -> Run {
   match row {
     :heading(place) => {
       arrow = if app.is_folded(place) { "▸" } else { "▾" }
@@ -80,12 +81,16 @@ fn row_label(app: App, row: Row) -> Run {
     :inherited(_, included) => {
       Run { text: "    ↳ all of {app.place_name(:group(included))}", style: Style { color: :cyan } }
     }
-    :test(place, position) => {
-      test = app.test_at(place, position)
-      name = left(test.name, max(name_width, tui.display_width(test.name))).text
-      Run { text: "    {name} {amounts(test.sizes, "=").join(" ")}" }
-    }
+    :test(place, position) => Run { text: test_label(app.test_at(place, position), width) }
   }
+}
+
+// The name gives way before the sizes do.
+fn test_label(test: Test, width: Size) -> Text {
+  indent = "    "
+  sizes = size_suffix(test)
+  name = shorten(test.name, max(width - indent.size - tui.display_width(sizes), shortest_name))
+  "{indent}{unicode.pad_end(name, shortest_name)}{sizes}"
 }
 
 fn group_title(group: Group) -> Text {

@@ -202,6 +202,10 @@ test "the table of scores keeps the end of each name" {
   expect screen.line("B  …") == "B …e_limit_exceeded/cubic.py 20 - 1.999 s …-large-01"
 }
 
+test "a narrow table still gives a name 24 columns" {
+  expect package_screen(60).line("B  …").starts_with("B …limit_exceeded/cubic.py 20")
+}
+
 test "a wide table has the names whole" {
   screen = package_screen(160)
   expect screen.line("A  sub") == "A {quadratic} 20 - 2.000 s {long_test}"

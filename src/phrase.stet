@@ -79,7 +79,7 @@ pub fn Phrase.fit(self, columns: Int) -> Text {
 pub fn shorten(name: Str, columns: Int) -> Text { unicode.truncate_start(printable(name), columns) }
 
 // Replaces each character that would start a new row, or whose width depends on how it's drawn.
-fn printable(text: Str) -> Text {
+pub fn printable(text: Str) -> Text {
   var shown = ""
   for char in text.chars {
     shown.push_char(match char {

@@ -4,9 +4,11 @@ import extra/tui { Run, Style }
 import ./app { App }
 import ./cells { bad, faint, good, left, letter, right, seconds, strong, warning }
 import ./judge { true_score }
+import ./phrase { printable, shorten }
+import ./problem { Test }
 
 const narrowest_name = 8
-const widest_name = 24
+const name_room = 24  // or a third of the screen, if that's more
 
 // Returns how far above its intended score a solution is, or none if it has no intended score.
 fn excess(app: App, solution: Size) -> Int? {
@@ -45,12 +47,12 @@ pub fn totals(app: App) -> Text {
 }
 
 // Shows the page of solutions that has the selected one.
-pub fn show(app: App, page_size: Size) {
+pub fn show(app: App, columns: Size, page_size: Size) {
   require page_size > 0
 
   longest = app.problem.solutions.map(name => tui.display_width(name)).max()
     else panic("a problem has a solution")
-  name_width = longest.clamp(narrowest_name, widest_name)
+  name_width = longest.clamp(narrowest_name, max(name_room, columns / 3))
   titles = [
     left("   Solution", name_width + 3, strong),
     Run { text: "  Score  Intended                  Time  Stopped by", style: strong },
@@ -60,27 +62,43 @@ pub fn show(app: App, page_size: Size) {
   first = app.solution / page_size * page_size
   ui.column(height: :fixed(min(page_size, app.problem.solutions.size)), () => {
     for solution in first..min(first + page_size, app.problem.solutions.size) {
-      ui.styled_text(solution_row(app, solution, name_width), wraps: false)
+      ui.styled_text(solution_row(app, solution, name_width, columns), wraps: false)
     }
   })
 }
 
-fn solution_row(app: App, solution: Size, name_width: Size) -> List<Run> {
+fn solution_row(app: App, solution: Size, name_width: Size, columns: Size) -> List<Run> {
   name = app.problem.solutions[solution]
   card = app.report.cards[solution]
   intended = if app.plan.intended.get(name) is some(score) { "{score}" } else { "-" }
   stops = app.stops(solution).map(((group, position)) => app.test_at(:group(group), position))
   verdict = comparison(excess(app, solution))
-  [
-    left("{letter(solution).pad_end(2)} {name}", name_width + 3, Style {
+  tag = "{letter(solution).pad_end(2)} "
+  runs: List<Run> = [
+    left(tag + shorten(name, name_width + 3 - tag.size), name_width + 3, Style {
       reverse: solution == app.solution,
     }),
     right("{card.score}", 7, strong),
     right(intended, 10),
     Run { text: " {verdict.text.pad_end(11)}", style: verdict.style },
     right(seconds(card.milliseconds), 10),
-    Run { text: "  {stops.map(test => test.name).join(", ")}", style: faint },
+    Run { text: "  " },
   ]
+  runs + [Run { text: list_stops(stops, columns - tui.row_width(runs)), style: faint }]
+}
+
+// Names as many tests as fit whole, or else the end of the first, and counts the rest, as in +2.
+fn list_stops(stops: [Test], columns: Int) -> Text {
+  var names = "", best = ""
+  for at, test in stops {
+    names.add("{if at > 0 { ", " } else { "" }}{printable(test.name)}")
+    rest = if at + 1 < stops.size { " +{stops.size - at - 1}" } else { "" }
+    if at == 0 { best = shorten(names, max(columns - rest.size, 1)) + rest }
+    if tui.display_width(names) > columns { break }
+    if tui.display_width(names + rest) <= columns { best = names + rest }
+  }
+
+  best
 }
 
 fn comparison(gap: Int?) -> Run {

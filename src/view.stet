@@ -58,7 +58,7 @@ fn main_screen(edit app: App, file_name: Str) {
     (subject, effect) = details.explain(app, columns)
     ui.label(subject)
     ui.label(effect)
-    scores.show(app, max(1, rows / 4))
+    scores.show(app, columns, max(1, rows / 4))
     status_line(app)
   })
 }
