@@ -246,6 +246,24 @@ test "a pinned test isn't offered" {
   expect after("jppx").text.contains("Drop 5 tests")
 }
 
+fn Screen.starred(self) -> Text {
+  rows = @text.lines().filter_map(line => line.strip_prefix("  * "))
+  rows.map(row => copy row.cut(' ').0).join(" ")
+}
+
+test "a pin shows on a test that's unused or catches something, and after a save" {
+  var screen = Screen(100, 36)
+  expect screen.starred() == "sample-1 sample-2" and screen.text.count("*") == 2
+  screen.press("lllnp{end}p")
+  expect screen.starred() == "sample-1 sample-2 random-m wide-l"
+  expect screen.line("random-m ").ends_with("catches D")
+  screen.press("u")
+  expect screen.starred() == "sample-1 sample-2 random-m"
+  screen.press("sq")
+  expect screen.session.has_quit()
+  expect Screen(100, 36, Fs.files["g.json"]).starred() == "sample-1 sample-2 random-m"
+}
+
 test "the title says whether the plan differs from the file" {
   var screen = after("j0")
   expect screen.text.contains("(unsaved)") and Fs.files["g.json"] == grouping
