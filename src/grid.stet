@@ -68,6 +68,12 @@ fn row_runs(app: App, row: Row, layout: Layout) -> List<Run> {
 }
 
 fn row_label(app: App, row: Row, width: Size) -> Run {
+  // A test has a * in its indent exactly when it's pinned.
+  claim if row is :test(place, position) {
+    is_pinned = app.plan.pinned.has(app.test_at(place, position).name)
+    result.text.starts_with(if is_pinned { "  * " } else { "    " })
+  }
+
   match row {
     :heading(place) => {
       arrow = if app.is_folded(place) { "▸" } else { "▾" }

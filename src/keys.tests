@@ -84,7 +84,8 @@ fn drawn(work: Work, line: Line) -> Text {
       test = model.tests_in(place)[position]
       marks = cells(solution => mark(model, place, test, solution))
       note = if place is :group(at) { remark(work, model.groups[at], test) } else { "" }
-      "{test.name} n={test.sizes["n"]} q={test.sizes["q"]} {marks} {note}"
+      star = if work.pinned.has(test.name) { "*" } else { "" }
+      "{star} {test.name} n={test.sizes["n"]} q={test.sizes["q"]} {marks} {note}"
     }
   }
 }
