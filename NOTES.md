@@ -1,7 +1,6 @@
 # Notes
 
 ## Open questions about the spec
-- **Should a pin always show?** Here it only does on a grouped test that catches nothing new.
 - **Should confusing names be refused?** Here a group may be named Unused, and `m` then lists that
   name twice. A size's name may have a line break in it, which can't be typed in a limit.
 
@@ -18,6 +17,7 @@
 8. My grouping is only shown as saved if it's the one that the program last read or wrote.
 9. However long the names are, on a screen of at least 80 by 24 I can read why something was refused
    or wasn't saved.
+10. A test's row has a `*` before its name exactly when the test is pinned.
 
 ## Other rules
 - The judge takes the groups from the top, leaves a group at a solution's first failure, and skips a

@@ -19,7 +19,8 @@ tests into the groups where they catch them. Then `x` lists the tests that could
         zigzag-m     n=5000 q=5000           ·   ·   ·   tl  ·   WA! catches F
 
 Each letter is a solution. `TL` is where the judge stops it, `tl` is a failure that the judge never
-reaches, and `!` marks the only test that keeps it out of the group.
+reaches, and `!` marks the only test that keeps it out of the group. A pinned test has a `*` before
+its name.
 
 In the outline, the table of scores, the line about a test and the reason for a refusal or a failed
 save, a test's name, a solution's name or a path that doesn't fit loses its start, as in

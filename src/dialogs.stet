@@ -202,6 +202,7 @@ const help_text = """
   WA!  the same, and without this test it would earn the group
   wa   it fails, but the judge doesn't get here
   ✗    it doesn't earn the group
+  *    the test is pinned
   """
 
 fn help(edit app: App) -> Bool {

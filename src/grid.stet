@@ -87,13 +87,13 @@ fn row_label(app: App, row: Row, width: Size) -> Run {
     :inherited(_, included) => {
       Run { text: "    ↳ all of {app.place_name(:group(included))}", style: Style { color: :cyan } }
     }
-    :test(place, position) => Run { text: test_label(app.test_at(place, position), width) }
+    :test(place, position) => Run { text: test_label(app, app.test_at(place, position), width) }
   }
 }
 
 // The name gives way before the sizes do.
-fn test_label(test: Test, width: Size) -> Text {
-  indent = "    "
+fn test_label(app: App, test: Test, width: Size) -> Text {
+  indent = if app.plan.pinned.has(test.name) { "  * " } else { "    " }
   sizes = size_suffix(test)
   name = shorten(test.name, max(width - indent.size - tui.display_width(sizes), shortest_name))
   "{indent}{unicode.pad_end(name, shortest_name)}{sizes}"
