@@ -55,6 +55,8 @@ test "a refused move gives the size and the limit, and so does the list of place
   expect screen.text.contains("n = 200000") and screen.text.contains("n <= 10.")
   screen.press("m")
   expect screen.selection.contains("n = 200000") and screen.selection.contains("n <= 10)")
+  expect screen.selection.contains("1 Subtask 1")
+  expect screen.front().lines()[2..4].map(line => copy line.trim()) == ["2 full", "0 Unused"]
 }
 
 test "the line about a test keeps the verdict and the time" {
@@ -97,12 +99,6 @@ fn crowded_screen(edit rng: Rng) -> Screen {
   Fs.files["g.json"] = Plan { outline: Outline.new(groups, [tests[1]]) }.to_json().into_bytes()
   (columns, rows) = screen_size(edit rng)
   Screen.open(Problem { size_names, solutions, tests }, "g.json", columns, rows)
-}
-
-// What's in the dialog if one is open, and otherwise the whole screen.
-fn Screen.front(self) -> Text {
-  rows = @text.lines().filter_map(line => line.split_text("│").get(1))
-  if rows.is_empty() { @text } else { rows.join("\n") }
 }
 
 // Whether the text says this, however it's wrapped. Each * stands for the start of a name.

@@ -46,3 +46,9 @@ pub fn Screen.line(self, text: Str) -> Text {
   line = @text.lines().first_where(line => line.contains(text)) else return "not in:\n{@text}"
   line.words().list().join(" ")
 }
+
+// What's in the dialog if one is open, and otherwise the whole screen.
+pub fn Screen.front(self) -> Text {
+  rows = @text.lines().filter_map(line => line.split_text("│").get(1))
+  if rows.is_empty() { @text } else { rows.join("\n") }
+}

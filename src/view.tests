@@ -204,6 +204,17 @@ test "m lists the places, with the limit that keeps the test out of each" {
   expect after("jmjjjj\r").plan() == after("j0").plan()
 }
 
+test "m tells a group named Unused from the unused tests" {
+  var screen = Screen(80, 24)
+  screen.press("aUnused\t5\r{end}m")
+  expect screen.front().lines().map(line => copy line.trim()).last_items(4)
+    == ["4 full", "5 Unused", "0 Unused", "Enter move  Esc cancel"]
+  screen.press("jjjj")
+  expect screen.selection.lines().has("5 Unused")
+  screen.press("\r")
+  expect screen.plan().outline.groups[4].tests.map(test => test.name) == ["wide-l"]
+}
+
 test "a dialog that's accepted as it opened changes nothing" {
   expect after(each("t\r", "lllt\r", "e\r", "jjje\r", "jjji\r")).plan() == Screen().plan()
   expect after("e{clear}Odd Näme\re\r").plan().outline.groups[0].name == "Odd Näme"
