@@ -1,4 +1,5 @@
 // These tests start from the example.
+import random
 import system { FakeDisk }
 import ./plan { Plan }
 import ./screen { Screen, clear, down, end, escape, grouping, results }
@@ -213,6 +214,31 @@ test "m tells a group named Unused from the unused tests" {
   expect screen.selection.lines().has("5 Unused")
   screen.press("\r")
   expect screen.plan().outline.groups[4].tests.map(test => test.name) == ["wide-l"]
+}
+
+test "whatever the groups are named, each entry of m has its place's number, and goes there" (
+  seed: u64,
+) {
+  var rng = random.new(seed), screen = Screen()
+  var names: List<Text> = ["Unused", "0 Unused", "0", "5", "4 full", "full 4", "1 samples"]
+  rng.shuffle(edit names)
+  for name in names.first_items(rng.below(names.size + 1)) {
+    screen.press("a{name}\t5\t{if rng.below(3) == 0 { "n<=1" } else { "" }}\r")
+  }
+
+  // The test is sample-1, which can go anywhere but where it is, or under a limit of 1.
+  groups = screen.plan().outline.groups
+  at = 1 + rng.below(groups.size)
+  screen.state.app.move_cursor(1)
+  screen.press("m{"j".repeat(at)}")
+  entry = if at < groups.size { "{at + 1} {groups[at].name}" } else { "0 Unused" }
+  expect screen.selection.lines().any(line => line.cut_text("  (").0 == entry)
+
+  screen.press("\r")
+  outline = screen.plan().outline
+  is_there = outline.tests_in(if at < groups.size { :group(at) } else { :unused })
+    .any(test => test.name == "sample-1")
+  expect is_there == (at == groups.size or groups[at].limits.get("n") != 1)
 }
 
 test "a dialog that's accepted as it opened changes nothing" {
