@@ -1,8 +1,8 @@
 # Notes
 
 ## Open questions about the spec
-- **Should confusing names be refused?** Here a group may be named Unused, and `m` then lists that
-  name twice. A size's name may have a line break in it, which can't be typed in a limit.
+- **Should confusing names be refused?** Here a size's name may have a line break in it, which can't
+  be typed in a limit.
 
 ## Rules that must always hold
 1. A solution earns a group's points if it passes every test in the group, and only then.
@@ -54,3 +54,5 @@
   that's more. In the outline, a test's name gives way before its sizes do, down to 12 columns.
 - "Stopped by" has as many tests as fit whole, or else the end of the first, and then the number of
   the others, as in `+2`.
+- A group may be named Unused. The list that `m` opens has each place's number before its name, as
+  the outline does, with 0 for the unused tests.

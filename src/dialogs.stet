@@ -107,15 +107,16 @@ fn destination(edit app: App, edit selected: Size) -> Bool {
   test = app.test_at(from, position)
   frame(edit app, "Move {test.name} to", "Enter move  Esc cancel", current => {
     places = current.places()
-    choices(places.size, edit selected, at => {
+    choices(places.size, edit selected, at => ui.row(gap: 1, () => {
+      ui.label("{places[at].number()}")
       name = current.place_name(places[at])
       if places[at] is :group(group)
           and current.plan.outline.obstacle(test, group) is some(breach) {
         paragraph("{name}  ({breach})", faint)
       } else {
-        ui.label(name)
+        ui.label(name, width: :fill)
       }
-    })
+    }))
 
     ui.is_pressed(:enter) and current.move_to(places[selected])
   })

@@ -78,11 +78,11 @@ fn row_label(app: App, row: Row, width: Size) -> Run {
     :heading(place) => {
       arrow = if app.is_folded(place) { "▸" } else { "▾" }
       title = match place {
-        :group(at) => "{at + 1} {group_title(app.plan.outline.groups[at])}"
-        :unused => "0 {app.place_name(place)}"
+        :group(at) => group_title(app.plan.outline.groups[at])
+        :unused => app.place_name(place)
       }
 
-      Run { text: "{arrow} {title}", style: Style { color: :cyan, bold: true } }
+      Run { text: "{arrow} {place.number()} {title}", style: Style { color: :cyan, bold: true } }
     }
     :inherited(_, included) => {
       Run { text: "    ↳ all of {app.place_name(:group(included))}", style: Style { color: :cyan } }

@@ -9,6 +9,11 @@ import ./problem { Amount, Test }
 // Where a test is kept. Unused tests aren't judged.
 pub type Place = group(Size) | unused
 
+// Groups are numbered from 1, and 0 stands for the unused tests.
+pub fn Place.number(self) -> Int {
+  if self is :group(at) { at + 1 } else { 0 }
+}
+
 pub type Refusal =
   | too_large(Breach)
   | name_taken(Text)
