@@ -161,6 +161,16 @@ test "changed results are announced, and the file is left alone until she saves"
   })
 }
 
+test "a size with a line break in its name is refused" with scenarios {
+  with_machine(() => {
+    write_file("bad.csv", "test,\"size:n\nmax\",model\ntiny,5,OK 10\n")
+    expect run_command("bad.csv new.json") == CommandResult {
+      exit_code: 1,
+      stderr: "contest-groups: bad.csv: line 1: \"size:n\\nmax\" can't be a column's name\n",
+    }
+  })
+}
+
 test "it says why it can't start" with scenarios {
   with_machine(() => {
     write_file("bad.csv", "test,a\n1,\n")
