@@ -1,8 +1,7 @@
 # Notes
 
 ## Open questions about the spec
-- **Should confusing names be refused?** Here a size's name may have a line break in it, which can't
-  be typed in a limit.
+None.
 
 ## Rules that must always hold
 1. A solution earns a group's points if it passes every test in the group, and only then.
@@ -37,6 +36,8 @@
 - The judging time is the sum of the recorded times of the runs that the judge makes, over all the
   trial solutions.
 - Every test needs a result for every solution, or the results file is refused with the line at fault.
+- So is one in which a size's name has a comma, a `<` or a line break (LF or CR), as no limit on it
+  could be typed. Other odd characters, such as a tab, are allowed, and can be pasted into a limit.
 - If the results have changed since a save, new tests and those that no longer fit become unused, and
   missing tests and solutions are left out. Each is announced, and the file is untouched until a save.
   A limit on a size that the results don't have is an error.

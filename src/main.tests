@@ -166,7 +166,7 @@ test "a size with a line break in its name is refused" with scenarios {
     write_file("bad.csv", "test,\"size:n\nmax\",model\ntiny,5,OK 10\n")
     expect run_command("bad.csv new.json") == CommandResult {
       exit_code: 1,
-      stderr: "contest-groups: bad.csv: line 1: \"size:n\\nmax\" can't be a column's name\n",
+      stderr: "contest-groups: bad.csv: line 1: \"size:n\\x0amax\" can't be a column's name\n",
     }
   })
 }

@@ -57,9 +57,10 @@ fn parse_run(cell: Str) -> Run? {
   }
 }
 
-// Limits are typed as "n<=100, m<=5", so a size's name can't have what separates those.
+// Limits are typed on one row, as "n<=100, m<=5", so a size's name can't have a line break, or what
+// separates those.
 fn is_size_name(name: Str) -> Bool {
-  not name.is_empty() and not name.has(',') and not name.has('<')
+  not name.is_empty() and not name.bytes.any(byte => byte is ',' | '<' | '\n' | '\r')
 }
 
 fn parse_header(cells: [Text], line: Size) -> List<Column> {

@@ -180,7 +180,7 @@ test "a form stays open until it's right" {
     and screen.line("2 small").starts_with("▾ 2 small 20 pts n≤1000 20")
 }
 
-test "a size loads exactly when a limit on it can be entered in the form" {
+test "a size loads exactly when it has no <, and a limit on it can be entered in the form" {
   code = each(List.filled_by(0xa1, at => Int(at)) + [0x2028, 0x2029])
   name = "n{Char.of(u32(code)) else panic("it's a character")}max"
   problem = Problem { size_names: [name], solutions: ["model"], tests: [] }
@@ -190,7 +190,7 @@ test "a size loads exactly when a limit on it can be entered in the form" {
   screen.press("asmall\t1\t\x1b[200~{name}<=5\x1b[201~\r")
   can_be_limited = screen.plan().outline.groups.any(group => group.limits.get(name) == 5)
   heading = "test,\"size:{name.replace("\"", "\"\"")}\",model"
-  if can_be_limited {
+  if can_be_limited and not name.has('<') {
     expect Problem.parse(heading) == problem
   } else {
     expect Problem.parse(heading) fails _
