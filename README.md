@@ -52,7 +52,8 @@ The proofs start from the results as they were read, and stop short of the termi
   exactly the runs that the judge makes. Both always come from the grouping as it is now.
 - **What's shown.** The gap from each intended score, and the count of solutions that are as
   intended, are right. A group's row, or an "all of" row, gets ✗ exactly when the solution doesn't
-  earn that group. A grouped test gets the right kind of mark. Drawing these is only tested.
+  earn that group. A grouped test gets the right kind of mark. A test's label has a `*` in its indent
+  exactly when the test is pinned. Drawing these is only tested.
 - **Limits.** No group has a test that breaks its size limits, even by inheritance. This is checked
   as a grouping is loaded, and at every change but a drop, which is proved not to need it. The check
   is proved to find a breach whenever there is one, and only then.
@@ -82,5 +83,7 @@ The proofs start from the results as they were read, and stop short of the termi
   after the results change, which keeps each test once.
 - A crash, a power cut or a failing disk during a save, another program's change to the file, and
   several copies of the program that save or are stopped at once.
+- That the reason for a refusal or a failed save, and a test's verdict and time, can be read with
+  random long names and paths, on screens from 80 by 24 up. Also how names are shortened.
 - Dialogs, messages, folding and small screens, mostly on the example.
 - The built program, on 10,000 tests and 50 solutions.
