@@ -36,8 +36,8 @@ None.
 - The judging time is the sum of the recorded times of the runs that the judge makes, over all the
   trial solutions.
 - Every test needs a result for every solution, or the results file is refused with the line at fault.
-- So is one in which a size's name has a comma, a `<` or a line break (LF or CR), as no limit on it
-  could be typed. Other odd characters, such as a tab, are allowed, and can be pasted into a limit.
+- A results file is refused if a size's name has a comma, a `<` or a line break (LF or CR). Other odd
+  characters, such as a tab, are allowed, and can be pasted into a limit.
 - If the results have changed since a save, new tests and those that no longer fit become unused, and
   missing tests and solutions are left out. Each is announced, and the file is untouched until a save.
   A limit on a size that the results don't have is an error.
