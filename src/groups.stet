@@ -29,6 +29,29 @@ pub Breach is Shown {
   fn text(self) -> Text { @phrase().whole() }
 }
 
+pub spec fn named(tests: [Test], name: Text) -> Int { tests.count(test => test.name == name) }
+
+// The tests in the order that they first appear, each of them once.
+pub spec fn first_of_each(tests: [Test]) -> [Test] {
+  claim every name: Text { named(result, name) == min(named(tests, name), 1) }
+  claim every test in result { tests.has(test) }
+
+  last = tests.last() else return []
+  before = tests[..tests.size - 1]
+  if named(before, last.name) > 0 { first_of_each(before) } else { first_of_each(before) + [last] }
+}
+
+pub fn without_repeats(tests: [Test]) -> List<Test> {
+  claim identical(result, first_of_each(tests))
+
+  var seen = Set<Str>(), firsts = List<Test>()
+  for test in tests {
+    if seen.put(test.name) { firsts.push(test) }
+  }
+
+  firsts
+}
+
 // A group only includes groups above it, so there can't be a cycle.
 pub spec fn includes_point_up(groups: [Group]) -> Bool {
   every at in 0..groups.size {

@@ -31,3 +31,8 @@ test "a test has to fit the groups that would inherit it" {
 test "a size that wasn't recorded isn't taken to be within its limit" {
   expect broken_limit(sample_test("a", 1), Map.of_pairs([("n", 5), ("m", 5)])) == "m"
 }
+
+test "a test that's repeated keeps its first place" {
+  [a, b, c] = ["a", "b", "c"].map(name => sample_test(name, 1)) else panic("there are three")
+  expect without_repeats([b, a, b, c, a]) == [b, a, c] and without_repeats([]).is_empty()
+}

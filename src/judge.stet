@@ -1,6 +1,7 @@
 // Replays a solution's recorded results the way a judge would run them: group by group, leaving a
-// group at the first failure, and skipping one whose inherited tests have already been failed.
-import ./groups { Group, holds, includes_point_up }
+// group at the first failure, and skipping one whose inherited tests have already been failed. It
+// runs a test at most once, and uses that result whenever it reaches the test again.
+import ./groups { Group, first_of_each, holds, includes_point_up, named }
 import ./problem { Test }
 
 pub type Outcome =
@@ -47,8 +48,8 @@ pub spec fn earns_included(groups: [Group], at: Int, solution: Int) -> Bool {
     and every included in groups[at].includes { earns(groups, included, solution) }
 }
 
-// The judge runs a test unless the solution fails one that the group inherits or has earlier.
-pub spec fn is_run(groups: [Group], at: Int, position: Int, solution: Int) -> Bool {
+// The judge reaches a test unless the solution fails one that the group inherits or has earlier.
+pub spec fn reaches(groups: [Group], at: Int, position: Int, solution: Int) -> Bool {
   earns_included(groups, at, solution)
     and 0 <= position < groups[at].tests.size
     and passes_all(groups[at].tests[..position], solution)
@@ -58,27 +59,32 @@ pub spec fn recorded_time(test: Test, solution: Int) -> Int {
   if test.runs.get(solution) is some(run) { Int(run.milliseconds) } else { 0 }
 }
 
-// The time of the runs that the judge makes among a group's first `count` tests.
-pub spec fn time_within(groups: [Group], at: Int, count: Int, solution: Int) -> Int {
+// The tests that the judge reaches among a group's first `count`.
+spec fn reached_within(groups: [Group], at: Int, count: Int, solution: Int) -> [Test] {
   decreases max(count, 0)
 
-  if count <= 0 { return 0 }
+  if count <= 0 { return [] }
   last = count - 1
-  time_within(groups, at, last, solution)
-    + if is_run(groups, at, last, solution) {
-      recorded_time(groups[at].tests[last], solution)
-    } else {
-      0
-    }
+  before = reached_within(groups, at, last, solution)
+  if reaches(groups, at, last, solution) { before + [groups[at].tests[last]] } else { before }
 }
 
-// The time that the judge spends on the solution in the first `count` groups.
-pub spec fn time_from(groups: [Group], count: Int, solution: Int) -> Int {
+// The tests that it reaches in the first `count` groups, as often as it reaches them.
+spec fn reached(groups: [Group], count: Int, solution: Int) -> [Test] {
   decreases max(count, 0)
 
-  if not 0 < count <= groups.size { return 0 }
+  if not 0 < count <= groups.size { return [] }
   last = count - 1
-  time_from(groups, last, solution) + time_within(groups, last, groups[last].tests.size, solution)
+  reached(groups, last, solution) + reached_within(groups, last, groups[last].tests.size, solution)
+}
+
+spec fn time_of(tests: [Test], solution: Int) -> Int {
+  first_of_each(tests).sum(test => recorded_time(test, solution))
+}
+
+// The time that the judge spends on the solution.
+pub spec fn true_time(groups: [Group], solution: Int) -> Int {
+  time_of(reached(groups, groups.size, solution), solution)
 }
 
 pub spec fn is_outcome(outcome: Outcome, groups: [Group], at: Int, solution: Int) -> Bool {
@@ -95,7 +101,7 @@ pub spec fn is_outcome(outcome: Outcome, groups: [Group], at: Int, solution: Int
 
 pub spec fn is_scorecard(card: Scorecard, groups: [Group], solution: Int) -> Bool {
   card.score == true_score(groups, solution)
-    and card.milliseconds == time_from(groups, groups.size, solution)
+    and card.milliseconds == true_time(groups, solution)
     and card.outcomes.size == groups.size
     and every at in 0..groups.size { is_outcome(card.outcomes[at], groups, at, solution) }
 }
@@ -119,8 +125,8 @@ fn judge_group(group: Group, earlier: [Outcome], solution: Size) -> Outcome {
   :stopped(position)
 }
 
-// How many of a group's own tests the judge runs.
-fn run_count(group: Group, outcome: Outcome) -> Int {
+// How many of a group's own tests the judge reaches.
+fn reached_count(group: Group, outcome: Outcome) -> Int {
   match outcome {
     :earned => group.tests.size
     :stopped(position) => position + 1
@@ -128,29 +134,42 @@ fn run_count(group: Group, outcome: Outcome) -> Int {
   }
 }
 
-// Inherited tests take no time, since they were run in their own groups.
-fn time_taken(tests: [Test], solution: Size) -> Int {
-  claim result == tests.sum(test => recorded_time(test, solution))
+// Each test has a number, which is its position in `names`, so that no name has to be looked up for
+// each solution. `rows` has the numbers of each group's own tests.
+data Numbering { names: Set<Str>, rows: List<List<Size>> }
 
-  tests.sum(test => Int(test.runs[solution].milliseconds))
+spec fn are_numbers(numbers: [Size], names: Set<Str>, tests: [Test]) -> Bool {
+  numbers.size == tests.size
+    and every at in 0..tests.size { names.position(tests[at].name) == numbers[at] }
 }
 
-// If the judge runs just a group's first `run` tests, its time is theirs.
-proof fn time_of_runs(groups: [Group], at: Int, run: Int, count: Int, solution: Int) {
-  require 0 <= at < groups.size, 0 <= run, 0 <= count <= groups[at].tests.size
-  require every position in 0..count { is_run(groups, at, position, solution) == (position < run) }
-  claim time_within(groups, at, count, solution)
-    == groups[at].tests[..min(run, count)].sum(test => recorded_time(test, solution))
-  decreases count
-
-  if count > 0 { time_of_runs(groups, at, run, count - 1, solution) }
+spec fn is_numbering(numbering: Numbering, groups: [Group]) -> Bool {
+  numbering.rows.size == groups.size and every at in 0..groups.size {
+    are_numbers(numbering.rows[at], numbering.names, groups[at].tests)
+  }
 }
 
-pub fn judge(groups: [Group], solution: Size) -> Scorecard {
-  proved require includes_point_up(groups)
+fn number_tests(groups: [Group]) -> Numbering {
+  claim is_numbering(result, groups)
+
+  var names = Set<Str>()
+  for group in groups {
+    for test in group.tests { names.put(test.name) }
+  }
+
+  rows = groups.map(group => group.tests.map(test => {
+    Size(names.position(test.name) else panic("every name was added"))
+  }))
+
+  Numbering { names, rows }
+}
+
+fn judge(groups: [Group], numbering: Numbering, solution: Size) -> Scorecard {
+  proved require includes_point_up(groups), is_numbering(numbering, groups)
   claim is_scorecard(result, groups, solution)
 
   var outcomes = List<Outcome>(), score = 0, milliseconds = 0
+  var is_run = List.filled(numbering.names.size, false)
   for at, group in groups {
     invariant outcomes.size == at and score == points_from(groups, at, solution)
     invariant every done in 0..at { is_outcome(outcomes[done], groups, done, solution) }
@@ -159,11 +178,26 @@ pub fn judge(groups: [Group], solution: Size) -> Scorecard {
 
     outcome = judge_group(group, outcomes, solution)
     if outcome is :earned { score += group.points }
-    run = run_count(group, outcome)
-    proof time_of_runs(groups, at, run, group.tests.size, solution)
-    milliseconds += time_taken(group.tests[..run], solution)
+    for position, number in numbering.rows[at][..reached_count(group, outcome)] {
+      if not is_run[number] {
+        milliseconds += group.tests[position].runs[solution].milliseconds
+      }
+
+      is_run[number] = true
+    }
+
     outcomes.push(outcome)
   }
 
   Scorecard { outcomes, score, milliseconds }
+}
+
+// Returns a scorecard for each solution.
+pub fn judge_all(groups: [Group], solution_count: Size) -> List<Scorecard> {
+  proved require includes_point_up(groups)
+  claim result.size == solution_count
+  claim every solution in 0..solution_count { is_scorecard(result[solution], groups, solution) }
+
+  numbering = number_tests(groups)
+  List.filled_by(solution_count, solution => judge(groups, numbering, solution))
 }

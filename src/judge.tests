@@ -20,13 +20,15 @@ fn contest() -> List<Group> {
   ]
 }
 
+fn scorecard(groups: [Group], solution: Size) -> Scorecard { judge_all(groups, 4)[solution] }
+
 test "a correct solution earns everything, and runs each test once" {
-  expect judge(contest(), 0)
+  expect scorecard(contest(), 0)
     == Scorecard { outcomes: [:earned, :earned, :earned, :earned], score: 100, milliseconds: 11111 }
 }
 
 test "failing a sample costs every group that inherits it" {
-  expect judge(contest(), 1) == Scorecard {
+  expect scorecard(contest(), 1) == Scorecard {
     outcomes: [:stopped(0), :skipped, :earned, :skipped],
     score: 30,
     milliseconds: 1001,
@@ -34,18 +36,36 @@ test "failing a sample costs every group that inherits it" {
 }
 
 test "judging leaves a group at the first failure" {
-  expect judge(contest(), 2) == Scorecard {
+  expect scorecard(contest(), 2) == Scorecard {
     outcomes: [:earned, :stopped(0), :earned, :skipped],
     score: 30,
     milliseconds: 1011,
   }
 
-  expect judge(contest(), 3).milliseconds == 1111
+  expect scorecard(contest(), 3).milliseconds == 1111
 }
 
 test "a group with no tests is earned, unless it inherits a failure" {
   var groups = contest()
   groups[3].tests.clear()
-  expect judge(groups, 0).score == 100 and judge(groups, 3).score == 30
-  expect judge([], 0) == Scorecard { outcomes: [], score: 0, milliseconds: 0 }
+  expect scorecard(groups, 0).score == 100 and scorecard(groups, 3).score == 30
+  expect scorecard([], 0) == Scorecard { outcomes: [], score: 0, milliseconds: 0 }
+}
+
+test "a test that's reached again takes no time, and its failure stops the solution there too" {
+  var groups = contest()
+  groups[2].tests.insert(0, groups[1].tests[0])
+  groups[3].tests.push(groups[0].tests[0])
+  expect scorecard(groups, 0) == scorecard(contest(), 0)
+  expect scorecard(groups, 2) == Scorecard {
+    outcomes: [:earned, :stopped(0), :stopped(0), :skipped],
+    score: 0,
+    milliseconds: 11,
+  }
+}
+
+test "a shared test is run where the judge first reaches it, which needn't be its first row" {
+  var groups = contest()
+  groups[2].tests.push(groups[1].tests[1])
+  expect [1, 2, 3].map(solution => scorecard(groups, solution).milliseconds) == [1101, 1111, 1111]
 }

@@ -1,7 +1,7 @@
 // The grouping that the setter is working on, and every change that she can make to it.
 import ./groups {
   Breach, Group, Points, find_any_breach, find_breach, includes_point_up, is_allowed, may_enter,
-  names_differ, rearranged, same_settings, within_limits,
+  named, names_differ, rearranged, same_settings, within_limits,
 }
 import ./phrase { InPhrase, Phrase }
 import ./problem { Amount, Test }
@@ -47,8 +47,6 @@ pub type Outline { pub readonly groups: List<Group>, pub readonly unused: List<T
   claim every method {
     if fails { identical(self, old self) }
   }
-
-spec fn named(tests: [Test], name: Text) -> Int { tests.count(test => test.name == name) }
 
 spec fn grouped(groups: [Group], name: Text) -> Int {
   groups.sum(group => named(group.tests, name))

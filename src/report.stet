@@ -2,8 +2,8 @@
 // difference, and the tests that could go.
 import ./groups { Group, includes_point_up, same_settings }
 import ./judge {
-  Scorecard, catches, earns, earns_by_steps, earns_included, is_run, time_from, is_scorecard, judge,
-  passes, passes_all, points_from, true_score,
+  Scorecard, catches, earns, earns_by_steps, earns_included, is_scorecard, judge_all, passes,
+  passes_all, points_from, reaches, true_score, true_time,
 }
 import ./outline { Outline, copies, is_thinned }
 import ./problem { Test }
@@ -45,7 +45,7 @@ pub fn Report.new(take outline: Outline, solution_count: Size, pinned: Set<Text>
   claim result.cards.size == solution_count and identical(result.outline, old outline)
   claim every name in pinned { result.keeps(name) }
 
-  cards = List.filled_by(solution_count, solution => judge(outline.groups, solution))
+  cards = judge_all(outline.groups, solution_count)
   var kept = copy pinned
   for at, group in outline.groups { keep_needed(edit kept, group, at, cards) }
 
@@ -67,8 +67,7 @@ fn keep_needed(edit kept: Set<Text>, group: Group, at: Size, cards: [Scorecard])
 }
 
 pub fn Report.milliseconds(self) -> Int {
-  claim result == range_list(0, @cards.size)
-    .sum(solution => time_from(@outline.groups, @outline.groups.size, solution))
+  claim result == range_list(0, @cards.size).sum(solution => true_time(@outline.groups, solution))
 
   @cards.sum(card => card.milliseconds)
 }
@@ -77,7 +76,7 @@ pub spec fn is_mark(mark: Mark, groups: [Group], at: Int, position: Int, solutio
   if not (0 <= at < groups.size and 0 <= position < groups[at].tests.size) { return false }
   tests = groups[at].tests
   is_passed = passes(tests[position], solution)
-  is_reached = is_run(groups, at, position, solution)
+  is_reached = reaches(groups, at, position, solution)
   is_alone = earns_included(groups, at, solution)
     and every other in 0..tests.size { other == position or passes(tests[other], solution) }
   match mark {

@@ -3,6 +3,7 @@ import extra/term_ui as ui
 import extra/tui { Run, Style }
 import ./app { App }
 import ./cells { bad, faint, good, left, letter, right, seconds, strong, warning }
+import ./groups { without_repeats }
 import ./judge { true_score }
 import ./phrase { printable, shorten }
 import ./problem { Test }
@@ -84,7 +85,9 @@ fn solution_row(app: App, solution: Size, name_width: Size, columns: Size) -> Li
     right(seconds(card.milliseconds), 10),
     Run { text: "  " },
   ]
-  runs + [Run { text: list_stops(stops, columns - tui.row_width(runs)), style: faint }]
+  runs + [
+    Run { text: list_stops(without_repeats(stops), columns - tui.row_width(runs)), style: faint },
+  ]
 }
 
 // Names as many tests as fit whole, or else the end of the first, and counts the rest, as in +2.
