@@ -4,6 +4,7 @@ part changes
 
 import ./cells { letter, seconds }
 import ./form { Form, parse_points }
+import ./groups { has_test }
 import ./outline { Place, Refusal }
 import ./phrase { Phrase }
 import ./plan { Plan }
@@ -182,6 +183,8 @@ pub type Role =
   | pinned
   // It catches nothing new, but the group would be empty without it.
   | last_resort
+  // It's only kept for the sake of another group that has it.
+  | kept_elsewhere
   | offered
 
 pub fn App.role(self, group: Size, position: Size) -> Role {
@@ -194,7 +197,8 @@ pub fn App.role(self, group: Size, position: Size) -> Role {
   }
 
   if not caught.is_empty() { return :catches(caught) }
-  if @plan.pinned.has(test.name) { :pinned } else { :last_resort }
+  if @plan.pinned.has(test.name) { return :pinned }
+  if position == 0 and @report.last_resorts.has(group) { :last_resort } else { :kept_elsewhere }
 }
 
 // Returns the group and position of each test at which the judge stops this solution.

@@ -72,8 +72,12 @@ pub fn App.move_to_number(edit self, number: Size) {
 // whether the test moved.
 pub fn App.move_to(edit self, to: Place) -> Bool {
   (from, position) = @selected_test() else return false
-  if from == to { return @refuse("It's already in {@place_name(to)}.") }
-  @apply("Moved {@test_at(from, position).name} to {@place_name(to)}.", plan => {
+  name = copy @test_at(from, position).name
+  if has_test(@plan.outline.tests_in(to), name) {
+    return @refuse("It's already in {@place_name(to)}.")
+  }
+
+  @apply("Moved {name} to {@place_name(to)}.", plan => {
     plan.outline.move_test(from, position, to)
   }) catch refusal {
     return @refuse("Can't move it: {refusal}.")

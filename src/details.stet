@@ -111,6 +111,7 @@ fn role(app: App, group: Size, position: Size) -> Text {
     }
     :pinned => "It catches nothing new, but it's pinned."
     :last_resort => "It catches nothing new, but {group_name} needs a test of its own."
+    :kept_elsewhere => "It catches nothing new here, but it's kept for another group."
     :offered => "It catches nothing new, so it's offered for removal."
   }
 }

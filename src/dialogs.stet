@@ -131,9 +131,11 @@ fn intended_score(edit app: App, edit typed: Text) -> Bool {
 
 // Returns none if no test is offered for removal.
 pub fn Offer.of(app: App) -> Offer? {
-  var lines = List<Text>()
+  var lines = List<Text>(), listed = Set<Text>()
   for at, group in app.plan.outline.groups {
-    for test in app.report.offered(at) { lines.push("{group.name}: {test.name}") }
+    for test in app.report.offered(at) {
+      if listed.add(test.name) { lines.push("{group.name}: {test.name}") }
+    }
   }
 
   if lines.is_empty() { return none }

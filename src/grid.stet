@@ -156,6 +156,7 @@ fn note(app: App, row: Row) -> Run {
       :catches(solutions) => Run { text: "catches {solutions.map(letter).join(" ")}" }
       :pinned => Run { text: "pinned", style: faint }
       :last_resort => Run { text: "keeps group", style: faint }
+      :kept_elsewhere => Run { text: "kept elsewhere", style: faint }
       :offered => Run { text: "nothing new", style: warning }
     }
   }

@@ -31,6 +31,24 @@ pub Breach is Shown {
 
 pub spec fn named(tests: [Test], name: Text) -> Int { tests.count(test => test.name == name) }
 
+pub fn has_test(tests: [Test], name: Text) -> Bool {
+  claim result == (named(tests, name) > 0)
+
+  tests.any(test => test.name == name)
+}
+
+// The groups' own tests from the top, with one for each row.
+pub fn own_tests(groups: [Group]) -> List<Test> {
+  claim identical(result, groups.flat_map(group => group.tests))
+  claim every name: Text { (named(result, name) > 0) == is_grouped(groups, name) }
+
+  groups.flat_map(group => group.tests)
+}
+
+pub spec fn is_grouped(groups: [Group], name: Text) -> Bool {
+  any group in groups { named(group.tests, name) > 0 }
+}
+
 // The tests in the order that they first appear, each of them once.
 pub spec fn first_of_each(tests: [Test]) -> [Test] {
   claim every name: Text { named(result, name) == min(named(tests, name), 1) }

@@ -47,17 +47,20 @@ fn mark(model: Model, place: Place, test: Test, solution: Size) -> Text {
   if not is_failed(test, solution) { return "·" }
   code = test.runs[solution].verdict.code
   :group(at) = place else return code.lower_ascii()
-  if not model.tests_run(solution).has(test) { return code.lower_ascii() }
+  if not model.reached_in(model.groups[at], solution).has(test) { return code.lower_ascii() }
   var without = copy model
   without.groups[at].tests.retain(other => other != test)
   if earns(without, model.groups[at].name, solution) { "{code}!" } else { code }
 }
 
 fn remark(work: Work, group: ModelGroup, test: Test) -> Text {
-  caught = work.model.caught_by(test).map(solution => letters[solution])
+  caught = work.model.caught_by(group, test).map(solution => letters[solution])
   if not caught.is_empty() { return "catches {caught.join(" ")}" }
   if work.pinned.has(test.name) { return "pinned" }
-  if work.model.kept(group, work.pinned).has(test) { "keeps group" } else { "nothing new" }
+  kept = work.model.kept(work.pinned)
+  if not kept.tests.has(test) { return "nothing new" }
+  is_last_resort = kept.last_resorts.has(group.name) and group.tests[0] == test
+  if is_last_resort { "keeps group" } else { "kept elsewhere" }
 }
 
 const letters: List<Text> = ["A", "B", "C", "D"]
@@ -131,8 +134,7 @@ fn group_details(model: Model, name: Str, solution: Size) -> [Text; 2] {
   tests = model.all_tests(name)
   count = Set.of(tests.map(test => copy test.name)).size
   inherited = if group.includes.is_empty() { "." } else { ", {count - group.tests.size} of them " }
-  stop =
-    model.tests_run(solution).filter(test => group.tests.has(test) and is_failed(test, solution))
+  stop = model.reached_in(group, solution).filter(test => is_failed(test, solution))
   outcome = if stop is [test] {
     "s{solution} is stopped by {test.name}."
   } else if not earns(model, name, solution) {
@@ -196,11 +198,7 @@ fn act(edit work: Work, line: Line, action: Action, new_name: Str, edit rng: Rng
     :move => {
       number = rng.below(min(model.groups.size + 1, 10))
       to = if number == 0 { Place.unused } else { Place.group(number - 1) }
-      if line is :test(from, position) and from != to {
-        moved = model.tests_in(from).remove(position)
-        model.tests_in(to).push(moved)
-      }
-
+      if line is :test(from, position) and from != to { model.move(from, position, to) }
       "{number}"
     }
     :reorder => {
@@ -220,7 +218,7 @@ fn act(edit work: Work, line: Line, action: Action, new_name: Str, edit rng: Rng
       "f"
     }
     :delete => {
-      if line is :heading(:group(at)) { model.unused.append(model.groups.remove(at).tests) }
+      if line is :heading(:group(at)) { model.remove_group(at) }
       "d"
     }
     :pin => {
@@ -264,13 +262,7 @@ fn act(edit work: Work, line: Line, action: Action, new_name: Str, edit rng: Rng
       "i{"k".repeat(up)} \r"
     }
     :drop => {
-      before = copy model
-      for edit group in model.groups {
-        kept = before.kept(group, work.pinned)
-        model.unused.append(group.tests.filter(test => not kept.has(test)))
-        group.tests = kept
-      }
-
+      model.drop_offered(work.pinned)
       "xy"
     }
   }
@@ -356,15 +348,12 @@ test "each row is explained, and the offer is listed, as the model says" (seed: 
     expect subject.starts_with(contents) and effect.starts_with(outcome)
   }
 
-  var lines = List<Text>(), thinned = copy model
-  for edit group in thinned.groups {
-    kept = model.kept(group, plan.pinned)
-    for test in group.tests {
-      if not kept.has(test) { lines.push("{group.name}: {test.name}") }
-    }
-
-    group.tests = kept
-  }
+  var thinned = copy model
+  thinned.drop_offered(plan.pinned)
+  lines = thinned.unused[model.unused.size..].map(test => {
+    first = model.groups.first_where(group => group.tests.has(test)) else panic("it was grouped")
+    "{first.name}: {test.name}"
+  })
 
   milliseconds = List.filled_by(letters.size, solution => judging_time(thinned, solution)).sum()
   expect Offer.of(app) == if lines.is_empty() { none } else { Offer { lines, milliseconds } }

@@ -29,6 +29,7 @@ pub fn Model.is_allowed(self) -> Bool {
       return false
     }
 
+    if once_each(group.tests) != group.tests { return false }
     for size, limit in group.limits {
       if @all_tests(group.name).any(test => test.sizes[size] > limit) { return false }
     }
@@ -45,17 +46,48 @@ pub fn Model.score(self, solution: Size) -> Int {
     .sum(group => Int(group.points))
 }
 
-// A test is run unless the solution fails one that the group inherits or has earlier.
-pub fn Model.tests_run(self, solution: Size) -> List<Test> {
-  var run = List<Test>()
-  for group in @groups {
-    tests = @all_tests(group.name)
-    for at in (tests.size - group.tests.size)..tests.size {
-      if not tests[..at].any(test => is_failed(test, solution)) { run.push(tests[at]) }
-    }
+// The judge reaches a group's own test unless the solution fails one that the group inherits or
+// has earlier.
+pub fn Model.reached_in(self, group: ModelGroup, solution: Size) -> List<Test> {
+  var reached = List<Test>()
+  tests = @all_tests(group.name)
+  for at in (tests.size - group.tests.size)..tests.size {
+    if not tests[..at].any(test => is_failed(test, solution)) { reached.push(tests[at]) }
   }
 
-  run
+  reached
+}
+
+pub fn once_each(tests: [Test]) -> List<Test> {
+  var firsts = List<Test>()
+  for test in tests { firsts.push_unique(test) }
+  firsts
+}
+
+pub fn Model.tests_run(self, solution: Size) -> List<Test> {
+  once_each(@groups.flat_map(group => @reached_in(group, solution)))
+}
+
+// The tests that are in any group, in the order of their first rows.
+pub fn Model.grouped(self) -> List<Test> { once_each(@groups.flat_map(group => group.tests)) }
+
+pub fn Model.move(edit self, from: Place, at: Size, to: Place) {
+  test = @tests_in(from)[at]
+  if to is :unused {
+    for edit group in @groups { group.tests.retain(other => other != test) }
+    @unused.retain(other => other != test)
+  } else if from != to {
+    _ = @tests_in(from).remove(at)
+  }
+
+  // If the group had the test already, it now has it twice, which isn't allowed.
+  @tests_in(to).push(test)
+}
+
+pub fn Model.remove_group(edit self, at: Size) {
+  for test in @groups.remove(at).tests {
+    if not @grouped().has(test) { @unused.push(test) }
+  }
 }
 
 pub fn Model.tests_in(self, place: Place) -> edit List<Test> {
@@ -74,17 +106,37 @@ pub fn Model.fill(edit self, group: Size) {
   }
 }
 
-// The solutions that the judge stops at this test.
-pub fn Model.caught_by(self, test: Test) -> List<Int> {
+// The solutions that the judge stops at this test, in this group.
+pub fn Model.caught_by(self, group: ModelGroup, test: Test) -> List<Int> {
   List
     .filled_by(test.runs.size, solution => Int(solution))
-    .filter(solution => is_failed(test, solution) and @tests_run(solution).has(test))
+    .filter(solution => is_failed(test, solution) and @reached_in(group, solution).has(test))
 }
 
-// The tests of a group that aren't offered for removal.
-pub fn Model.kept(self, group: ModelGroup, pinned: Set<Text>) -> List<Test> {
-  needed = group.tests.filter(test => pinned.has(test.name) or not @caught_by(test).is_empty())
-  if needed.is_empty() { copy group.tests.first_items(1) } else { needed }
+// The tests that aren't offered for removal, and the groups that had to keep their first.
+pub data Kept { tests: List<Test>, last_resorts: List<Text> = [] }
+
+pub fn Model.kept(self, pinned: Set<Text>) -> Kept {
+  var kept = Kept {
+    tests: @grouped().filter(test => {
+      pinned.has(test.name) or @groups.any(group => not @caught_by(group, test).is_empty())
+    }),
+  }
+
+  for group in @groups {
+    if group.tests.first() is some(first) and group.tests.all(test => not kept.tests.has(test)) {
+      kept.tests.push(first)
+      kept.last_resorts.push(group.name)
+    }
+  }
+
+  kept
+}
+
+pub fn Model.drop_offered(edit self, pinned: Set<Text>) {
+  kept = @kept(pinned).tests
+  @unused.append(@grouped().filter(test => not kept.has(test)))
+  for edit group in @groups { group.tests.retain(test => kept.has(test)) }
 }
 
 pub fn model_of(outline: Outline) -> Model {
@@ -137,8 +189,7 @@ fn take_step(edit model: Model, edit outline: Outline, step: Step, new_name: Str
       to = model.place(target)
       if model.tests_in(from).is_empty() { return }
       at = Int(choice) % model.tests_in(from).size
-      moved = model.tests_in(from).remove(at)
-      model.tests_in(to).push(moved)
+      model.move(from, at, to)
       outline.move_test(from, at, to)
     }
     :swap_tests(where_to, choice) => {
@@ -168,8 +219,7 @@ fn take_step(edit model: Model, edit outline: Outline, step: Step, new_name: Str
       outline.toggle_inclusion(Int(outer) % count, Int(inner) % count)
     }
     :remove_group(choice) => {
-      removed = model.groups.remove(Int(choice) % count)
-      model.unused.append(removed.tests)
+      model.remove_group(Int(choice) % count)
       outline.remove_group(Int(choice) % count)
     }
     :swap_groups(choice) => {
@@ -190,23 +240,28 @@ fn check_report(model: Model, outline: Outline) {
     expect card.milliseconds == run.sum(test => Int(test.runs[solution].milliseconds))
   }
 
-  for at, group in model.groups { expect thinned.groups[at].tests == model.kept(group, Set()) }
+  var wanted = copy model
+  wanted.drop_offered(Set())
+  expect thinned == wanted
 }
 
-// Four groups, of which the last inherits from the first through the second.
-fn starting_outline(recordings: [(Small, u8, Small)]) -> Outline {
+// Four groups, of which the last inherits from the first through the second. Each test has one
+// or two homes.
+fn starting_outline(recordings: [(Small, u8, Small, Small?)]) -> Outline {
   var groups = ["p", "q", "r", "s"].map(name => Group { name, points: 25, limits: n_at_most(3) })
   (groups[1].includes, groups[3].includes) = ([0], [1])
-  for at, (size, failures, home) in recordings {
+  for at, (size, failures, home, second_home) in recordings {
     marks = [1, 2, 4].map(bit => if (Int(failures) & bit) == 0 { "." } else { "x" }).join("")
-    groups[home].tests.push(sample_test("t{at}", size, marks, u32(at + 1)))
+    test = sample_test("t{at}", size, marks, u32(at + 1))
+    groups[home].tests.push(test)
+    if second_home is some(other) and other != home { groups[other].tests.insert(0, test) }
   }
 
   Outline.new(groups, [sample_test("spare", 2, ".x."), sample_test("tiny", 0, "..x")])
 }
 
 test "changes, refusals, scores, times and offers all match the model" (
-  recordings: [(Small, u8, Small); 7],
+  recordings: [(Small, u8, Small, Small?); 7],
   steps: List<Step>,
 ) {
   var outline = starting_outline(recordings), model = model_of(outline)

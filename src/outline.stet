@@ -1,7 +1,8 @@
 // The grouping that the setter is working on, and every change that she can make to it.
 import ./groups {
   Breach, Group, Points, find_any_breach, find_breach, includes_point_up, is_allowed, may_enter,
-  named, names_differ, rearranged, same_settings, within_limits,
+  has_test, is_grouped, named, names_differ, own_tests, rearranged, without_repeats, same_settings,
+  within_limits,
 }
 import ./phrase { InPhrase, Phrase }
 import ./problem { Amount, Test }
@@ -16,6 +17,7 @@ pub fn Place.number(self) -> Int {
 
 pub type Refusal =
   | too_large(Breach)
+  | already_there
   | name_taken(Text)
   | includes_later(group: Text)
   | included_by(group: Text)
@@ -24,6 +26,7 @@ pub Refusal is InPhrase {
   fn phrase(self) -> Phrase {
     match self {
       :too_large(breach) => "{breach}"
+      :already_there => "it's already there"
       :name_taken(name) => "there's already a group named {name}"
       :includes_later(group) => "{group} can only include groups above it"
       :included_by(group) => "{group} includes it"
@@ -39,25 +42,31 @@ pub type Outline { pub readonly groups: List<Group>, pub readonly unused: List<T
   claim names_differ(@groups)
   claim includes_point_up(@groups)
   claim within_limits(@groups)
-  // No change loses a test, or makes two of one.
+  claim has_no_repeats(@groups, @unused)
+  // No change loses a test, or makes one up.
   claim every method {
-    every name: Text { copies(self, name) == copies(old self, name) }
+    every name: Text { is_listed(self, name) == is_listed(old self, name) }
   }
   // A change that's refused does nothing.
   claim every method {
     if fails { identical(self, old self) }
   }
 
-spec fn grouped(groups: [Group], name: Text) -> Int {
-  groups.sum(group => named(group.tests, name))
+// No place has a test twice, and no test is both in a group and unused.
+pub spec fn has_no_repeats(groups: [Group], unused: [Test]) -> Bool {
+  every name: Text {
+    named(unused, name) <= 1
+      and every group in groups { named(group.tests, name) + named(unused, name) <= 1 }
+  }
 }
 
-pub spec fn copies(outline: Outline, name: Text) -> Int {
-  grouped(outline.groups, name) + named(outline.unused, name)
+pub spec fn is_listed(outline: Outline, name: Text) -> Bool {
+  is_grouped(outline.groups, name) or named(outline.unused, name) > 0
 }
 
 // Every change that could break a rule builds its result here, so that none can forget one.
 pub fn Outline.new(take groups: List<Group>, take unused: List<Test>) -> Outline {
+  proved require has_no_repeats(groups, unused)
   claim never panics
   claim succeeds == is_allowed(old groups)
   claim if succeeds {
@@ -89,10 +98,13 @@ pub fn Outline.obstacle(self, test: Test, group: Size) -> Breach? {
   find_breach(@groups, [test], group)
 }
 
-// Moves a test to the end of a place.
+// Moves one of a test's rows to the end of a group, or takes the test out of every group.
 pub fn Outline.move_test(edit self, from: Place, at: Size, to: Place) {
   spec moved = (old self).tests_in(from)[at]
-  claim fails == (to is :group(target) and not may_enter(old @groups, moved, target))
+  claim fails
+    == (to is :group(target)
+      and (named(old @groups[target].tests, moved.name) > 0
+        or not may_enter(old @groups, moved, target)))
   claim if succeeds { identical(@tests_in(to).last(), moved) }
   claim same_settings(old @groups, @groups)
 
@@ -103,8 +115,14 @@ pub fn Outline.move_test(edit self, from: Place, at: Size, to: Place) {
   }
 
   match to {
-    :group(group) => groups[group].tests.push(test)
-    :unused => unused.push(test)
+    :group(group) => {
+      if has_test(@groups[group].tests, test.name) { fail Refusal.already_there }
+      groups[group].tests.push(test)
+    }
+    :unused => {
+      for edit group in groups { group.tests.retain(other => other.name != test.name) }
+      unused.push(test)
+    }
   }
 
   proof rearranged(@groups, groups)
@@ -134,8 +152,8 @@ pub fn Outline.fill(edit self, group: Size) {
   for done, test in @unused {
     // Without this, the search for a proof that no test is lost can reach its limit.
     invariant every name: Text {
-      grouped(groups, name) + named(unused, name)
-        == grouped(@groups, name) + named(@unused[..done], name)
+      named(groups[group].tests, name) + named(unused, name)
+        == named(@groups[group].tests, name) + named(@unused[..done], name)
     }
 
     invariant every at in 0..groups.size {
@@ -156,35 +174,17 @@ pub spec fn is_thinned(before: [Group], after: [Group], kept: Set<Text>) -> Bool
   }
 }
 
-// Makes every test unused that isn't named in `kept`.
+// Makes every test unused that isn't named in `kept`, in the order of their first rows.
 pub fn Outline.keep_only(edit self, kept: Set<Text>) {
   claim is_thinned(old @groups, @groups, kept)
 
-  var groups = List<Group>(), unused = @unused
-  for at, group in @groups {
-    invariant is_thinned(@groups[..at], groups, kept)
-    invariant every name: Text {
-      grouped(groups, name) + named(unused, name)
-        == grouped(@groups[..at], name) + named(@unused, name)
-    }
-
-    (tests, dropped) = split_by_name(group.tests, kept)
-    groups.push(Group { ..group, tests })
-    unused.append(dropped)
-  }
+  groups =
+    @groups.map(group => Group { ..group, tests: group.tests.filter(test => kept.has(test.name)) })
+  dropped = without_repeats(own_tests(@groups).filter(test => not kept.has(test.name)))
 
   // Taking tests out can't break a rule, so there's nothing to check.
   proof rearranged(@groups, groups)
-  self = Outline { groups, unused }
-}
-
-// Returns the tests that are named, and then the others.
-fn split_by_name(tests: [Test], names: Set<Text>) -> (List<Test>, List<Test>) {
-  claim every name: Text {
-    named(result.0, name) + named(result.1, name) == named(tests, name)
-  }
-
-  (tests.filter(test => names.has(test.name)), tests.filter(test => not names.has(test.name)))
+  self = Outline { groups, unused: @unused + dropped }
 }
 
 pub data Settings { name: Text, points: Points, limits: Map<Text, Amount> }
@@ -214,7 +214,7 @@ pub fn Outline.toggle_inclusion(edit self, outer: Size, inner: Size) {
   self = Outline.new(groups, copy @unused)
 }
 
-// The group's tests become unused.
+// Those of the group's tests that are in no other become unused.
 pub fn Outline.remove_group(edit self, at: Size) {
   if @groups.first_where(group => group.includes.has(at)) is some(outer) {
     fail Refusal.included_by(outer.name)
@@ -223,7 +223,9 @@ pub fn Outline.remove_group(edit self, at: Size) {
   var groups = @groups
   removed = groups.remove(at)
   renumber(edit groups, included => if included > at { included - 1 } else { included })
-  self = Outline.new(groups, copy @unused + removed.tests)
+  elsewhere = Set.of(own_tests(groups).map(test => copy test.name))
+  self =
+    Outline.new(groups, copy @unused + removed.tests.filter(test => not elsewhere.has(test.name)))
 }
 
 // Swaps a group with the one below it.
@@ -242,7 +244,8 @@ pub fn Outline.swap_groups(edit self, upper: Size) {
 
 // Keeps each inclusion pointing at the same group, after groups have changed position.
 fn renumber(edit groups: List<Group>, new_position: fn(Size) -> Size) {
-  claim every name: Text { grouped(groups, name) == grouped(old groups, name) }
+  claim groups.size == old groups.size
+  claim every at in 0..groups.size { identical(groups[at].tests, old groups[at].tests) }
 
   for edit group in groups { group.includes = group.includes.map(new_position).sorted() }
 }

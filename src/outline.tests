@@ -111,3 +111,31 @@ test "a refusal names the test and the limit that it breaks" {
 
   panic("the move was allowed")
 }
+
+// Medium has both of small's tests, in the other order.
+fn with_shared_tests() -> Outline {
+  var groups = sample().groups
+  groups[1].tests = groups[0].tests.reversed()
+  Outline.new(groups, [])
+}
+
+test "a move to a group takes one row, and a move to Unused takes them all" {
+  var outline = with_shared_tests()
+  expect outline.move_test(:group(0), 0, :group(each(0, 1))) fails :already_there
+  outline.move_test(:group(1), 1, :group(2))
+  outline.move_test(:group(1), 0, :unused)
+  expect sketch(outline) == "small[a] medium[] large+small[c a] b"
+}
+
+test "removing a group only makes unused the tests that are in no other" {
+  var outline = with_shared_tests()
+  outline.move_test(:group(0), 0, :group(2))
+  outline.remove_group(2)
+  expect sketch(outline) == "small[b] medium[b a] c"
+}
+
+test "dropped tests leave every group, and become unused in the order of their first rows" {
+  var outline = with_shared_tests()
+  outline.keep_only(Set.of(["c"]))
+  expect sketch(outline) == "small[] medium[] large+small[c] a b"
+}

@@ -5,7 +5,7 @@ import ./judge {
   Scorecard, catches, earns, earns_by_steps, earns_included, is_scorecard, judge_all, passes,
   passes_all, points_from, reaches, true_score, true_time,
 }
-import ./outline { Outline, copies, is_thinned }
+import ./outline { Outline, is_listed, is_thinned }
 import ./problem { Test }
 
 // How a solution does on a test, in the place where that test is.
@@ -24,6 +24,8 @@ pub type Report {
   pub readonly cards: List<Scorecard>,
   // The names of the tests that aren't offered for removal.
   kept: Set<Text>,
+  // The groups that keep their first test because all of their own would go otherwise.
+  pub readonly last_resorts: Set<Size>,
 }
   claim every solution in 0..@cards.size {
     is_scorecard(@cards[solution], @outline.groups, solution)
@@ -32,12 +34,16 @@ pub type Report {
 
 // The group keeps each test that stops a solution, and at least one test if it has any.
 spec fn keeps_enough(kept: Set<Text>, group: Group, at: Int, cards: [Scorecard]) -> Bool {
-  (group.tests.is_empty() or any test in group.tests { kept.has(test.name) })
-    and every card in cards {
-      if card.outcomes.get(at) is some(:stopped(position)) and position < group.tests.size {
-        kept.has(group.tests[position].name)
-      }
+  keeps_stops(kept, group, at, cards)
+    and (group.tests.is_empty() or any test in group.tests { kept.has(test.name) })
+}
+
+spec fn keeps_stops(kept: Set<Text>, group: Group, at: Int, cards: [Scorecard]) -> Bool {
+  every card in cards {
+    if card.outcomes.get(at) is some(:stopped(position)) and position < group.tests.size {
+      kept.has(group.tests[position].name)
     }
+  }
 }
 
 // Tests that are named in `pinned` are never offered for removal.
@@ -46,23 +52,27 @@ pub fn Report.new(take outline: Outline, solution_count: Size, pinned: Set<Text>
   claim every name in pinned { result.keeps(name) }
 
   cards = judge_all(outline.groups, solution_count)
-  var kept = copy pinned
-  for at, group in outline.groups { keep_needed(edit kept, group, at, cards) }
+  var kept = copy pinned, last_resorts = Set<Size>()
+  for at, group in outline.groups { keep_stops(edit kept, group, at, cards) }
 
-  Report { outline, cards, kept }
+  // No trial solution would notice if a group were emptied, but any contestant could earn it. This
+  // comes second, since a test that stops a solution in a later group may be enough.
+  for at, group in outline.groups {
+    if not group.tests.is_empty() and not group.tests.any(test => kept.has(test.name)) {
+      kept.add(group.tests[0].name)
+      last_resorts.add(at)
+    }
+  }
+
+  Report { outline, cards, kept, last_resorts }
 }
 
-fn keep_needed(edit kept: Set<Text>, group: Group, at: Size, cards: [Scorecard]) {
-  claim keeps_enough(kept, group, at, cards)
+fn keep_stops(edit kept: Set<Text>, group: Group, at: Size, cards: [Scorecard]) {
+  claim keeps_stops(kept, group, at, cards)
   claim every name in old kept { kept.has(name) }
 
   for card in cards {
     if card.outcomes[at] is :stopped(position) { kept.add(group.tests[position].name) }
-  }
-
-  // No trial solution would notice if the group were emptied, but any contestant could earn it.
-  if not group.tests.is_empty() and not group.tests.any(test => kept.has(test.name)) {
-    kept.add(group.tests[0].name)
   }
 }
 
@@ -128,7 +138,7 @@ pub fn Report.without_offered(self) -> Outline {
     )
   }
 
-  claim every name: Text { copies(result, name) == copies(@outline, name) }
+  claim every name: Text { is_listed(result, name) == is_listed(@outline, name) }
 
   // No solution's score changes.
   claim every solution in 0..@cards.size {

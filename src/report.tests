@@ -64,3 +64,15 @@ test "a mark says whether the test makes the difference" {
     == [:passed, :caught_first, :caught_again]
   expect report.mark(1, 1, 1) == :caught_again and report.mark(1, 1, 2) == :caught_only_here
 }
+
+test "a group needn't keep its first test if it shares one that's kept for a later group" {
+  dull = sample_test("dull", 1, "..")
+  sharp = sample_test("sharp", 1, ".x")
+  groups = [
+    Group { name: "gate", tests: [sample_test("gate", 1, ".x")] },
+    Group { name: "skipped", includes: [0], tests: [dull, sharp] },
+    Group { name: "apart", tests: [sharp] },
+  ]
+  report = Report.new(Outline.new(groups, []), 2, Set())
+  expect offer(report) == "dull" and report.last_resorts.is_empty()
+}
