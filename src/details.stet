@@ -33,15 +33,17 @@ pub fn explain(app: App, columns: Size) -> (Text, Text) {
 
 fn contents(app: App, at: Size) -> Text {
   groups = app.plan.outline.groups[..]
-  var sources = List<Text>(), inherited = 0
+  var sources = List<Text>(), tests = Set<Str>()
   for inner in 0..at {
     if holders(groups, inner)[at] {
       sources.push(groups[inner].name)
-      inherited += groups[inner].tests.size
+      for test in groups[inner].tests { tests.put(test.name) }
     }
   }
 
-  total = "{groups[at].name} has {(groups[at].tests.size + inherited).with_noun("test", "tests")}"
+  inherited = tests.size
+  count = inherited + groups[at].tests.count(test => not tests.has(test.name))
+  total = "{groups[at].name} has {count.with_noun("test", "tests")}"
   if sources.is_empty() {
     "{total}."
   } else {

@@ -5,7 +5,7 @@ import extra/term_ui as ui
 import ./app { App }
 import ./details
 import ./dialogs { Offer }
-import ./model { Model, ModelGroup, is_failed, model_of }
+import ./model { Model, ModelGroup, is_failed, model_of, once_each }
 import ./outline { Place }
 import ./plan { Plan }
 import ./problem { Amount, Problem, Test }
@@ -133,7 +133,8 @@ fn group_details(model: Model, name: Str, solution: Size) -> [Text; 2] {
   group = model.groups.first_where(each => each.name == name) else panic("no group is named {name}")
   tests = model.all_tests(name)
   count = Set.of(tests.map(test => copy test.name)).size
-  inherited = if group.includes.is_empty() { "." } else { ", {count - group.tests.size} of them " }
+  from_others = once_each(tests[..tests.size - group.tests.size]).size
+  inherited = if group.includes.is_empty() { "." } else { ", {from_others} of them " }
   stop = model.reached_in(group, solution).filter(test => is_failed(test, solution))
   outcome = if stop is [test] {
     "s{solution} is stopped by {test.name}."

@@ -187,3 +187,14 @@ test "it says why it can't start" with scenarios {
     expect run_command("r.csv").exit_code == 2
   })
 }
+
+test "a test that's listed twice in one group, or also as unused, is refused" with scenarios {
+  (from, to) = each((`["tiny"]`, `["tiny", "tiny"]`), (`["huge"]`, `["huge", "tiny"]`))
+  with_machine(() => {
+    write_file("g.json", grouping.replace(from, to))
+    expect run_command("r.csv g.json") == CommandResult {
+      exit_code: 1,
+      stderr: "contest-groups: g.json: the test tiny is listed twice\n",
+    }
+  })
+}

@@ -1,6 +1,6 @@
 // Everything that the setter has decided, and the file that it's saved in.
 import json { Json }
-import ./groups { Group, Points, same_settings }
+import ./groups { Breach, Group, Points, own_tests, same_settings, without_repeats }
 import ./outline { Outline, Refusal }
 import ./problem { Amount, Problem, Test }
 
@@ -33,6 +33,7 @@ SavedPlan is Json { is_saved = true }
 pub data BadPlan { reason: Text }
 
 pub fn Plan.blank(problem: Problem) -> Plan {
+  require without_repeats(problem.tests) == problem.tests
   claim never panics
 
   Plan { outline: Outline.new([], problem.tests) catch _ { panic("no groups break no rules") } }
@@ -116,7 +117,7 @@ fn Plan.from_saved(saved: SavedPlan, problem: Problem) -> (Plan, List<Text>) {
   listed = listed_tests(saved)
 
   var notices = List<Text>()
-  outline = restore_outline(saved, problem, edit notices) catch e {
+  outline = restore_outline(saved, listed, problem, edit notices) catch e {
     match e {
       BadPlan(bad) => fail bad
       Refusal(refusal) => fail BadPlan { reason: "{refusal}" }
@@ -154,15 +155,24 @@ fn Plan.from_saved(saved: SavedPlan, problem: Problem) -> (Plan, List<Text>) {
   (plan, notices)
 }
 
-// Fails if a test is in the file twice.
+// Fails if the file has a test twice in one place, or both in a group and unused.
 fn listed_tests(saved: SavedPlan) -> Set<Text> {
   var listed = Set<Text>()
-  for name in saved.groups.flat_map(group => group.tests) + saved.unused {
+  for group in saved.groups {
+    var own = Set<Text>()
+    add_once(edit own, group.tests)
+    listed.add_all(own)
+  }
+
+  add_once(edit listed, saved.unused)
+  listed
+}
+
+fn add_once(edit listed: Set<Text>, tests: [Text]) {
+  for name in tests {
     if listed.has(name) { fail BadPlan { reason: "the test {name} is listed twice" } }
     listed.add(name)
   }
-
-  listed
 }
 
 fn group_without_tests(group: SavedGroup, saved: SavedPlan, problem: Problem) -> Group {
@@ -205,45 +215,65 @@ fn group_without_tests(group: SavedGroup, saved: SavedPlan, problem: Problem) ->
   }
 }
 
-fn restore_outline(saved: SavedPlan, problem: Problem, edit notices: List<Text>) -> Outline {
+// Why a test last had to leave a group, and the position of the notice that says so.
+data Eviction { breach: Breach, notice: Size }
+
+fn restore_outline(
+  saved: SavedPlan,
+  listed: Set<Text>,
+  problem: Problem,
+  edit notices: List<Text>,
+) -> Outline {
   claim if succeeds { has_all_settings(result.groups, saved) }
   claim if succeeds and notices.is_empty() { describes(saved, result) }
 
   var groups = saved.groups.map(group => group_without_tests(group, saved, problem))
   skeleton = Outline.new(groups, [])
 
-  var unplaced = Map.of(problem.tests, test => (copy test.name, copy test)), unused = List<Test>()
+  known = Map.of(problem.tests, test => (copy test.name, copy test))
+  var missing = Set<Text>(), evicted = Map<Text, Eviction>()
   for at, group in saved.groups {
     invariant every later in at..groups.size { groups[later].tests.is_empty() }
     invariant if notices.is_empty() {
-      unused.is_empty()
+      missing.is_empty()
+        and evicted.is_empty()
         and every done in 0..at { are_named(groups[done].tests, saved.groups[done].tests) }
     }
 
-    tests = take_tests(edit unplaced, group.tests, edit notices)
+    tests = look_up(known, group.tests, edit missing, edit notices)
     for position, test in tests {
       invariant same_settings(skeleton.groups, groups)
       invariant every later in at + 1..groups.size { groups[later].tests.is_empty() }
       invariant if notices.is_empty() {
-        unused.is_empty()
+        missing.is_empty()
+          and evicted.is_empty()
           and are_named(tests, group.tests)
           and are_named(groups[at].tests, group.tests[..position])
           and every done in 0..at { are_named(groups[done].tests, saved.groups[done].tests) }
       }
 
       if skeleton.obstacle(test, at) is some(breach) {
-        notices.push("{breach}, so it's now unused.")
-        unused.push(test)
+        evicted[test.name] = Eviction { breach, notice: notices.size }
+        notices.push("{breach}, so it leaves {group.name}.")
       } else {
         groups[at].tests.push(test)
       }
     }
   }
 
-  unused.append(take_tests(edit unplaced, saved.unused, edit notices))
-  for test in problem.tests {
-    if unplaced.has(test.name) {
-      notices.push("{test.name} is new, and starts as unused.")
+  var unused = List<Test>()
+  grouped = Set.of(names(own_tests(groups)))
+  for name, eviction in evicted {
+    if not grouped.has(name) {
+      notices[eviction.notice] = "{eviction.breach}, so it's now unused."
+      unused.push(known[name])
+    }
+  }
+
+  unused.append(look_up(known, saved.unused, edit missing, edit notices))
+  for name, test in known {
+    if not listed.has(name) {
+      notices.push("{name} is new, and starts as unused.")
       unused.push(test)
     }
   }
@@ -251,20 +281,24 @@ fn restore_outline(saved: SavedPlan, problem: Problem, edit notices: List<Text>)
   Outline.new(groups, unused)
 }
 
-fn take_tests(
-  edit unplaced: Map<Text, Test>,
+// A test that has no results gets one notice, however many groups list it.
+fn look_up(
+  known: Map<Text, Test>,
   wanted: [Text],
+  edit missing: Set<Text>,
   edit notices: List<Text>,
 ) -> List<Test> {
-  proved require every name, test in unplaced { test.name == name }
-  claim every name, test in unplaced { test.name == name }
-  claim if notices.is_empty() { (old notices).is_empty() and are_named(result, wanted) }
+  proved require every name, test in known { test.name == name }
+  proved require if notices.is_empty() { missing.is_empty() }
+  claim if notices.is_empty() {
+    (old notices).is_empty() and missing.is_empty() and are_named(result, wanted)
+  }
 
   var tests = List<Test>()
   for name in wanted {
-    if unplaced.swap_remove(name) is some(test) {
+    if known.get(name) is some(test) {
       tests.push(test)
-    } else {
+    } else if missing.add(name) {
       notices.push("{name} has no results, so it's left out.")
     }
   }

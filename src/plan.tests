@@ -68,7 +68,7 @@ test "a plan of any shape comes back, whatever its names" (seed: u64, tail: Text
   expect Plan.from_json(plan.to_json(), problem) == (plan, [])
 }
 
-test "after a rerun, each test is there once, with its new results, and where it was if it fits" (
+test "after a rerun, each test is there, with its new results, and wherever it was if it fits" (
   seed: u64,
 ) {
   var rng = random.new(seed)
@@ -83,7 +83,7 @@ test "after a rerun, each test is there once, with its new results, and where it
       .filter_map(name => rerun.tests.filter(test => test.name == name).pop())
       .filter(test => before.outline.obstacle(test, at) is none)
     expect plan.outline.groups[at] == Group { ..group, tests }
-    staying.extend(tests)
+    for test in tests { staying.push_unique(test) }
   }
 
   expect (staying + plan.outline.unused).sorted_by(test => copy test.name)
@@ -91,14 +91,29 @@ test "after a rerun, each test is there once, with its new results, and where it
   expect plan.pinned == before.pinned.intersection(Set.of(names(rerun.tests)))
   expect plan.intended == before.intended
 
-  // There's one notice for each test that isn't where it was, and no others.
-  moved = List.filled_by(15, at => "t{at}").filter(name => home(plan, name) != home(before, name))
-  expect notices.map(notice => copy notice.cut(' ').0).sorted() == moved.sorted()
+  // There's one notice for each test that's new or missing, one for each group that a test leaves,
+  // and no others. Just one of them calls a test unused, if it's become so.
+  var count = 0
+  for name in List.filled_by(15, at => "t{at}") {
+    (was, now) = (homes(before, name), homes(plan, name))
+    about = notices.filter(notice => notice.cut(' ').0 == name)
+    expect about.size
+      == if was.is_empty() or now.is_empty() {
+        Int(was != now)
+      } else {
+        was.count(home => not now.has(home))
+      }
+
+    expect about.count(notice => notice.contains("unused")) == Int(now == ["unused"] and was != now)
+    count += about.size
+  }
+
+  expect notices.size == count
 }
 
-fn home(plan: Plan, name: Text) -> Text? {
-  if names(plan.outline.unused).has(name) { return "unused" }
-  plan.outline.groups.first_where(group => names(group.tests).has(name))?.name
+fn homes(plan: Plan, name: Text) -> List<Text> {
+  if names(plan.outline.unused).has(name) { return ["unused"] }
+  plan.outline.groups.filter(group => names(group.tests).has(name)).map(group => copy group.name)
 }
 
 test "changed results are followed, with a notice of each adjustment" {
@@ -123,6 +138,8 @@ test "a pin on a test that doesn't exist isn't dropped in silence" {
 
 test "a file that makes no sense is refused" {
   expect complaint(saved_text.replace(`["c"]`, `["a"]`)) == "the test a is listed twice"
+  expect complaint(saved_text.replace(`"b", "a"`, `"b", "a", "b"`)) == "the test b is listed twice"
+  expect complaint(saved_text.replace(`["c"]`, `["c", "c"]`)) == "the test c is listed twice"
   expect complaint(saved_text.replace(`"n": 10`, `"k": 10`))
     == "medium limits k, but the results have no such size"
   expect complaint(saved_text.replace(`["small"]`, `["tiny"]`))

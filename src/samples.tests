@@ -1,6 +1,6 @@
 // Helpers that build tests for the other modules' tests.
 import random { Rng }
-import ./groups { Group }
+import ./groups { Group, own_tests }
 import ./outline { Outline }
 import ./plan { Plan }
 import ./problem { Amount, Problem, Recording, Run, Test, Verdict }
@@ -39,7 +39,7 @@ pub fn random_problem(edit rng: Rng, test_count: Size, tail: Str = "") -> Proble
   problem
 }
 
-// Any group may have any limits, and include any of those above it.
+// Any group may have any limits, and include any of those above it. Many tests are shared.
 pub fn random_plan(edit rng: Rng, problem: Problem, group_count: Size, tail: Str = "") -> Plan {
   var groups = List<Group>()
   for at in 0..group_count {
@@ -71,5 +71,16 @@ pub fn random_plan(edit rng: Rng, problem: Problem, group_count: Size, tail: Str
     if rng.below(4) > 0 { plan.intended[name] = u32(10 * rng.below(5)) }
   }
 
-  plan
+  var shared_groups = plan.outline.groups
+  for test in own_tests(plan.outline.groups) {
+    for at, edit group in shared_groups {
+      if rng.below(4) == 0
+          and not group.tests.has(test)
+          and plan.outline.obstacle(test, at) is none {
+        group.tests.insert(rng.below(group.tests.size + 1), test)
+      }
+    }
+  }
+
+  Plan { ..plan, outline: Outline.new(shared_groups, plan.outline.unused) }
 }

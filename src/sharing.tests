@@ -1,0 +1,107 @@
+// Tests that are in several groups, on a problem with two subtasks that can't include each other.
+import system { FakeDisk }
+import ./problem { Problem }
+import ./samples { names }
+import ./screen { Screen, escape }
+
+with Fs, Disk, FileInfo, FileControl = FakeDisk.new()
+
+const results = """
+  test,size:n,size:q,model,table,scan,edge
+  tiny,1,1,OK 1,OK 2,OK 3,RE 4
+  small,900,10,OK 10,OK 20,OK 30,OK 40
+  many,1000,2e5,OK 100,OK 200,TL 2000,TL 2000
+  long,2e5,10,OK 150,TL 2000,OK 300,OK 400
+  huge,2e5,2e5,OK 500,TL 2000,TL 2000,TL 2000
+  """
+
+const first = `
+  {"groups": [
+    {"name": "low-n", "points": 20, "limits": {"n": 1000}, "tests": ["tiny", "small", "many"]},
+    {"name": "few-q", "points": 30, "limits": {"q": 10}, "tests": ["long"]},
+    {"name": "full", "points": 50, "includes": ["low-n", "few-q"], "tests": ["huge"]}
+  ]}
+  `
+
+fn second() -> Text { first.replace(`["long"]`, `["tiny", "small", "long"]`) }
+
+fn open(grouping: Str, csv: Str = results) -> Screen {
+  Fs.files["g.json"] = copy grouping.bytes
+  Screen.open(Problem.parse(csv), "g.json", 100, 36)
+}
+
+// Each group's own tests, and then the unused ones.
+fn Screen.places(self) -> List<Text> {
+  outline = @plan().outline
+  outline.groups.map(group => names(group.tests)) + [names(outline.unused)]
+}
+
+// The rows of the outline that are about this test, with one space between their words.
+fn Screen.rows_of(self, name: Str) -> List<Text> {
+  rows = @text.lines().filter(line => line.starts_with("  ") and line.contains(" {name} "))
+  rows.map(row => row.words().list().join(" "))
+}
+
+fn Screen.column(self, at: Size) -> Text {
+  rows = ["A  model", "B  table", "C  scan", "D  edge"].map(row => @line(row))
+  rows.map(row => copy row.words().list()[at]).join(" ")
+}
+
+fn Screen.scores(self) -> Text { @column(2) }
+
+fn Screen.times(self) -> Text { @column(4) }
+
+test "a shared test is offered and dropped once, and its pin shows on each row" {
+  var screen = open(second())
+  screen.press("x")
+  expect screen.front().contains("low-n: small") and screen.front().count("small") == 1
+  expect screen.text.contains("Drop 1 test ") and screen.text.contains("from 5.320 s to 5.260 s")
+  screen.press("y")
+  expect screen.places() == ["tiny many", "tiny long", "huge", "small"]
+  expect screen.scores() == "100 20 30 0" and screen.text.contains("Dropped 1 test to Unused.")
+  screen.press("ujjjjjjpx")
+  expect screen.rows_of("small") == List.filled(2, "* small n=900 q=10 · · · · pinned")
+  expect screen.text.contains("No test is offered for removal.")
+}
+
+test "a move takes one row to a group, or every row to Unused" {
+  var screen = open(second())
+  screen.press(each("j2", "jmj\r"))
+  expect screen.text.contains("It's already in few-q.") and screen.plan() == open(second()).plan()
+  screen.press("{escape}3")
+  expect screen.places() == ["small many", "tiny small long", "huge tiny", ""]
+  expect screen.line("D  edge") == "D edge 0 - 2.044 s many, tiny"
+  screen.press("ujjjj0")
+  expect screen.places() == ["small many", "small long", "huge", "tiny"]
+  expect screen.scores() == "100 20 30 30"
+  screen.press("ujjji \rkkkkd")
+  expect screen.places() == ["tiny small many", "huge", "long"]
+}
+
+test "n visits each row that stops a solution, and the table names the test once" {
+  var screen = open(second())
+  expect screen.line("D  edge") == "D edge 0 - 0.004 s tiny"
+  screen.press("h")
+  for row in [1, 5, 1] {
+    screen.press("n")
+    expect screen.state.app.cursor == row
+  }
+}
+
+test "a group's explanation counts a test once" {
+  var screen = open(second().replace(`["huge"]`, `["huge", "tiny"]`))
+  screen.state.app.go_to(:heading(:group(2)))
+  screen.press("")
+  expect screen.text.contains("full has 5 tests, 4 of them from low-n, few-q.")
+}
+
+test "a test that's grown only leaves the groups that it's too large for" {
+  screen = open(second(), results.replace("tiny,1,1,", "tiny,1,11,"))
+  expect screen.front().contains("tiny has q = 11, but few-q needs q <= 10, so it leaves few-q.")
+  expect not screen.front().contains("unused")
+  expect screen.places() == ["tiny small many", "small long", "huge", ""]
+
+  homeless = open(second(), results.replace("tiny,1,1,", "tiny,1001,11,"))
+  expect homeless.front().count("so it's now unused.") == 1
+  expect homeless.places() == ["small many", "small long", "huge", "tiny"]
+}
