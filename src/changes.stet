@@ -88,6 +88,28 @@ pub fn App.move_to(edit self, to: Place) -> Bool {
   true
 }
 
+// Puts the selected test in a group, or takes it out. The cursor stays on that test.
+pub fn App.toggle_test(edit self, group: Size) {
+  (from, position) = @selected_test() else return
+  name = copy @test_at(from, position).name
+  group_name = @place_name(:group(group))
+  what_happened = if has_test(@plan.outline.groups[group].tests, name) {
+    "Took {name} out of {group_name}."
+  } else {
+    "Added {name} to {group_name}."
+  }
+
+  @apply(what_happened, plan => plan.outline.toggle_test(from, position, group)) catch refusal {
+    return @complain("Can't add it: {refusal}.")
+  }
+
+  for place in [from] + @places() {
+    if @plan.outline.tests_in(place).find_where(test => test.name == name) is some(at) {
+      return @go_to(:test(place, at))
+    }
+  }
+}
+
 // Returns the position next to `at`, if a list of this size has one.
 fn neighbor(at: Size, direction: Direction, size: Size) -> Size? {
   match direction {

@@ -3,7 +3,10 @@ import extra/term_ui as ui
 import ./app { App }
 import ./cells { bad, faint, paragraph, seconds }
 import ./form { Form }
-import ./groups { holders }
+import ./groups { has_test, holders }
+import ./outline { Place }
+import ./phrase { Phrase }
+import ./problem { Test }
 import ./report { Report }
 
 pub type Dialog =
@@ -11,6 +14,7 @@ pub type Dialog =
   | group_settings(group: Size?, form: Form)
   | inclusions(group: Size, selected: Size)
   | destination(selected: Size)
+  | memberships(selected: Size)
   | intended_score(typed: Text)
   | removal(Offer)
   | adjustments(Frozen<List<Text>>)
@@ -20,6 +24,7 @@ pub type Dialog =
 pub data Offer { lines: List<Text>, milliseconds: Int }
 
 const width = ui.Length.fixed(74)
+const title_room = 68
 const most_list_rows = 10
 
 // Draws the dialog, and returns false when it should close.
@@ -28,6 +33,7 @@ pub fn show(edit dialog: Dialog, edit app: App) -> Bool {
     :group_settings(group, form) => group_settings(edit app, group, edit form)
     :inclusions(group, selected) => inclusions(edit app, group, edit selected)
     :destination(selected) => destination(edit app, edit selected)
+    :memberships(selected) => memberships(edit app, edit selected)
     :intended_score(typed) => intended_score(edit app, edit typed)
     :removal(offer) => removal(edit app, offer)
     :adjustments(notices) => adjustments(edit app, notices.value)
@@ -107,18 +113,37 @@ fn destination(edit app: App, edit selected: Size) -> Bool {
   test = app.test_at(from, position)
   frame(edit app, "Move {test.name} to", "Enter move  Esc cancel", current => {
     places = current.places()
-    choices(places.size, edit selected, at => ui.row(gap: 1, () => {
-      ui.label("{places[at].number()}")
-      name = current.place_name(places[at])
-      if places[at] is :group(group)
-          and current.plan.outline.obstacle(test, group) is some(breach) {
-        paragraph("{name}  ({breach})", faint)
-      } else {
-        ui.label(name, width: :fill)
-      }
-    }))
-
+    choices(places.size, edit selected, at => place_entry(current, places[at], test))
     ui.is_pressed(:enter) and current.move_to(places[selected])
+  })
+}
+
+fn memberships(edit app: App, edit selected: Size) -> Bool {
+  :test(place, position) = app.row() else panic("the cursor stays on the test")
+  test = app.test_at(place, position)
+  title: Phrase = "Groups that have {test.name}"
+  frame(edit app, title.fit(title_room), "Space put in or take out  Enter done", current => {
+    groups = current.plan.outline.groups[..]
+    choices(groups.size, edit selected, at => {
+      tick = if has_test(groups[at].tests, test.name) { "[x] " } else { "[ ] " }
+      place_entry(current, :group(at), test, tick)
+    })
+
+    if ui.is_pressed(:char(' ')) { current.toggle_test(selected) }
+    ui.is_pressed(:enter)
+  })
+}
+
+// Draws a place's number and name, with the limit that keeps the test out of it, if there is one.
+fn place_entry(app: App, place: Place, test: Test, prefix: Str = "") {
+  ui.row(gap: 1, () => {
+    ui.label("{prefix}{place.number()}")
+    name = app.place_name(place)
+    if place is :group(group) and app.plan.outline.obstacle(test, group) is some(breach) {
+      paragraph("{name}  ({breach})", faint)
+    } else {
+      ui.label(name, width: :fill)
+    }
   })
 }
 
@@ -194,10 +219,11 @@ const help_text = """
   1 to 9       move a test to a group   t  set its intended score
   0            move it to Unused
   m            move it, from a list     a  add a group
-  K J          reorder a test or group  e  edit its points and limits
-  p            pin a test, to keep it   i  choose what it includes
-  x            drop what adds nothing   f  fill it from Unused
-  u r          undo, redo               d  delete it
+  c            choose all its groups    e  edit its points and limits
+  K J          reorder a test or group  i  choose what it includes
+  p            pin a test, to keep it   f  fill it from Unused
+  x            drop what adds nothing   d  delete it
+  u r          undo, redo
   s q          save, quit
 
   ·    the solution passes

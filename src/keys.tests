@@ -182,7 +182,18 @@ fn check_screen(screen: Str, work: Work, is_unsaved: Bool) {
   }
 }
 
-type Action = move | reorder | fill | delete | pin | intend | add | edit_group | include | drop
+type Action =
+  | move
+  | choose
+  | reorder
+  | fill
+  | delete
+  | pin
+  | intend
+  | add
+  | edit_group
+  | include
+  | drop
 
 // Does something on this line to the model, whether or not it's allowed, and returns its keys.
 fn act(edit work: Work, line: Line, action: Action, new_name: Str, edit rng: Rng) -> Text {
@@ -201,6 +212,13 @@ fn act(edit work: Work, line: Line, action: Action, new_name: Str, edit rng: Rng
       to = if number == 0 { Place.unused } else { Place.group(number - 1) }
       if line is :test(from, position) and from != to { model.move(from, position, to) }
       "{number}"
+    }
+    :choose => {
+      :test(place, position) = line else return "c"
+      if model.groups.is_empty() { return "c" }
+      group = rng.below(model.groups.size)
+      model.toggle_test(copy model.tests_in(place)[position], group)
+      "c{"j".repeat(group)} {if rng.below(2) == 0 { "\r" } else { escape }}"
     }
     :reorder => {
       (key, offset) = if rng.below(2) == 0 { ("K", -1) } else { ("J", 1) }

@@ -123,6 +123,7 @@ test "whatever the names, each key that's refused says all of why" (seed: u64) {
     ("jjj2", "It's already in *wide."),
     ("1", "Can't move it: {breach("tight")}."),
     ("m\r", "Can't move it: {breach("tight")}."),
+    ("{escape}c ", "Can't add it: {breach("tight")}."),
     ("{escape}ji ", "Can't include it: {breach("tight")}."),
   ]
   for (keys, reason) in refusals {
@@ -153,7 +154,7 @@ test "whatever the names, a form that's refused says all of why" (seed: u64) {
 
 test "whatever the names, each reason in the list of places can be read" (seed: u64) {
   var rng = random.new(seed), screen = crowded_screen(edit rng)
-  screen.press("jjjm")
+  screen.press(each("jjjm", "jjjc"))
   expect says(screen.selection, "*0tight ({breach("0tight")})")
   screen.press("j")
   for at in 1..11 {

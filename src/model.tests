@@ -84,6 +84,17 @@ pub fn Model.move(edit self, from: Place, at: Size, to: Place) {
   @tests_in(to).push(test)
 }
 
+pub fn Model.toggle_test(edit self, test: Test, group: Size) {
+  if @groups[group].tests.find(test) is some(at) {
+    _ = @groups[group].tests.remove(at)
+  } else {
+    @groups[group].tests.push(test)
+  }
+
+  @unused.retain(other => other != test)
+  if not @grouped().has(test) { @unused.push(test) }
+}
+
 pub fn Model.remove_group(edit self, at: Size) {
   for test in @groups.remove(at).tests {
     if not @grouped().has(test) { @unused.push(test) }
@@ -155,6 +166,7 @@ type Small = u8 where it <= 3
 
 type Step =
   | move(from: u8, at: u8, to: u8)
+  | toggle_test(from: u8, at: u8, group: u8)
   | swap_tests(place: u8, at: u8)
   | fill(u8)
   | add_group(points: u8, limit: Small)
@@ -191,6 +203,13 @@ fn take_step(edit model: Model, edit outline: Outline, step: Step, new_name: Str
       at = Int(choice) % model.tests_in(from).size
       model.move(from, at, to)
       outline.move_test(from, at, to)
+    }
+    :toggle_test(source, choice, group) => {
+      from = model.place(source)
+      if model.tests_in(from).is_empty() { return }
+      at = Int(choice) % model.tests_in(from).size
+      model.toggle_test(copy model.tests_in(from)[at], Int(group) % count)
+      outline.toggle_test(from, at, Int(group) % count)
     }
     :swap_tests(where_to, choice) => {
       place = model.place(where_to)

@@ -129,6 +129,46 @@ pub fn Outline.move_test(edit self, from: Place, at: Size, to: Place) {
   self = Outline.new(groups, unused)
 }
 
+// Puts a test at the end of a group, or takes it out if that group has it as its own. Out of its
+// last group, it becomes unused.
+pub fn Outline.toggle_test(edit self, from: Place, at: Size, group: Size) {
+  spec chosen = (old self).tests_in(from)[at]
+  spec before = old @groups[group].tests
+  claim fails == (named(before, chosen.name) == 0 and not may_enter(old @groups, chosen, group))
+  claim if succeeds {
+    identical(
+      @groups[group].tests,
+      if named(before, chosen.name) == 0 {
+        before + [chosen]
+      } else {
+        before.filter(other => other.name != chosen.name)
+      },
+    )
+  }
+
+  claim only_tests_differ(old @groups, @groups, group)
+
+  test = @tests_in(from)[at]
+  var groups = @groups, unused = @unused
+  if has_test(groups[group].tests, test.name) {
+    groups[group].tests.retain(other => other.name != test.name)
+    if not groups.any(other => has_test(other.tests, test.name)) { unused.push(test) }
+  } else {
+    unused.retain(other => other.name != test.name)
+    groups[group].tests.push(test)
+  }
+
+  proof rearranged(@groups, groups)
+  self = Outline.new(groups, unused)
+}
+
+// Whether two lists differ only in the own tests of the group at `changed`.
+spec fn only_tests_differ(before: [Group], after: [Group], changed: Int) -> Bool {
+  same_settings(before, after) and every at in 0..before.size {
+    at == changed or identical(after[at].tests, before[at].tests)
+  }
+}
+
 // Swaps a test with the one below it.
 pub fn Outline.swap_tests(edit self, place: Place, upper: Size) {
   claim succeeds and same_settings(old @groups, @groups)

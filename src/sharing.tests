@@ -2,7 +2,7 @@
 import system { FakeDisk }
 import ./problem { Problem }
 import ./samples { names }
-import ./screen { Screen, escape }
+import ./screen { Screen, end, escape }
 
 with Fs, Disk, FileInfo, FileControl = FakeDisk.new()
 
@@ -104,4 +104,67 @@ test "a test that's grown only leaves the groups that it's too large for" {
   homeless = open(second(), results.replace("tiny,1,1,", "tiny,1001,11,"))
   expect homeless.front().count("so it's now unused.") == 1
   expect homeless.places() == ["small many", "small long", "huge", "tiny"]
+}
+
+test "c puts a test in a second group, where it stops a solution at no cost in time" {
+  var screen = open(first)
+  expect screen.scores() == "100 20 30 30" and screen.text.contains("judging 5.720 s")
+  screen.press("jc")
+  expect screen.front().lines()[..3].map(line => copy line.trim())
+    == ["[x] 1 low-n", "[ ] 2 few-q", "[ ] 3 full"]
+  screen.press("j ")
+  expect screen.selection.contains("[x] 2 few-q")
+  expect screen.line("Added") == "Added tiny to few-q. D 30 → 0."
+  screen.press("\r")
+  expect screen.places() == ["tiny small many", "long tiny", "huge", ""]
+  expect screen.rows_of("tiny")
+    == ["tiny n=1 q=1 · · · RE catches D", "tiny n=1 q=1 · · · RE! catches D"]
+  expect screen.line("D  edge") == "D edge 0 - 0.404 s tiny"
+  expect screen.text.contains("judging 5.720 s")
+}
+
+test "c refuses a group that's too tight, and stays on its test as that comes and goes" {
+  var screen = open(first)
+  screen.press("jjjcj ")
+  expect screen.selection.contains("[ ] 2 few-q  (many has q = 200000, but few-q needs q <= 10)")
+  expect screen.plan() == open(first).plan()
+  screen.press("k ")
+  expect screen.places() == ["tiny small", "long", "huge", "many"]
+  expect screen.text.contains("Groups that have many")
+  screen.press("jj {each("\r", escape)}")
+  expect screen.places() == ["tiny small", "long", "huge many", ""] and screen.state.dialog is none
+  expect screen.selection.contains("many")
+  screen.press("uu")
+  expect screen.plan() == open(first).plan()
+}
+
+test "c follows its test into a folded place, and past a row that's added above it" {
+  var screen = open(second())
+  screen.press("{end} ")
+  screen.state.app.go_to(:test(:group(1), 0))
+  screen.press("c ")
+  expect screen.state.app.row() == :test(:group(1), 0)
+  screen.press(" j ")
+  expect screen.state.app.row() == :test(:group(0), 2)
+  screen.press("k \r")
+  expect screen.state.app.row() == :test(:unused, 0) and screen.selection.contains("tiny")
+}
+
+test "c needs a group to list" {
+  var screen = Screen.open(Problem.parse(results), "new.json")
+  screen.press("jc")
+  expect screen.state.dialog is none and screen.text.lines()[23] == "There are no groups yet."
+}
+
+test "a test that one group needs is kept in the others too" {
+  var screen = open(second())
+  screen.press("aextra\t0\r")
+  screen.state.app.go_to(:test(:group(0), 1))
+  screen.press("cjjj \rx")
+  expect screen.text.contains("No test is offered for removal.")
+  expect screen.rows_of("small") == ["kept elsewhere", "kept elsewhere", "keeps group"].map(
+    note => "small n=900 q=10 · · · · {note}"
+  )
+  expect screen.text.contains("It catches nothing new here, but it's kept for another group.")
+  expect screen.text.contains("judging 5.360 s")
 }

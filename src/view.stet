@@ -122,6 +122,14 @@ fn dialog_keys(edit state: State) {
   }
 
   if is_typed('m') and app.selected_test() is not none { state.dialog = :destination(0) }
+  if is_typed('c') and app.selected_test() is not none {
+    if app.plan.outline.groups.is_empty() {
+      app.complain("There are no groups yet.")
+    } else {
+      state.dialog = :memberships(0)
+    }
+  }
+
   if is_typed('t') {
     intended = app.plan.intended.get(app.problem.solutions[app.solution])
     state.dialog = :intended_score(if intended is some(score) { "{score}" } else { "" })

@@ -128,6 +128,7 @@ test "a test that's too large for a group is refused" {
 
 test "a key that doesn't apply says why" {
   expect after("2").text.contains("Select a test first.")
+  expect after("c").text.contains("Select a test first.")
   expect after("j5").text.contains("There's no group 5.")
   expect after("j1").text.contains("It's already in samples.")
   expect after("{end}f").text.contains("Select a group first.")
@@ -473,6 +474,8 @@ const key_choices: List<Text> = [
   "x",
   "xy",
   "m",
+  "c",
+  "cj ",
   "i",
   "e",
   "t",
