@@ -171,6 +171,22 @@ pub fn App.fill(edit self) {
   }
 }
 
+pub fn App.fill_from_groups(edit self) {
+  group = @selected_group() else return
+  name = copy @place_name(:group(group))
+  count = @plan.outline.sharable(group).size
+  if count == 0 {
+    return @complain("No other group has a new test that fits {name}.")
+  }
+
+  @apply(
+    "Added {count.with_noun("test", "tests")} to {name}.",
+    plan => plan.outline.fill_from_groups(group),
+  ) catch _ {
+    panic("filling takes only new tests that fit")
+  }
+}
+
 // Changes a group's settings, or adds a group if `group` is none. Returns whether that worked.
 pub fn App.submit_group(edit self, group: Size?, form: Form) -> Bool {
   settings = form.settings(@problem.size_names) catch e { return @refuse("Not yet: {e.reason}.") }

@@ -222,8 +222,8 @@ const help_text = """
   c            choose all its groups    e  edit its points and limits
   K J          reorder a test or group  i  choose what it includes
   p            pin a test, to keep it   f  fill it from Unused
-  x            drop what adds nothing   d  delete it
-  u r          undo, redo
+  x            drop what adds nothing   F  fill it from other groups
+  u r          undo, redo               d  delete it
   s q          save, quit
 
   ·    the solution passes

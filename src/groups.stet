@@ -138,6 +138,28 @@ pub fn holders(groups: [Group], inner: Size) -> List<Bool> {
   is_holder
 }
 
+// Whether the group has this test, as its own or by inheritance.
+pub spec fn has_at_all(groups: [Group], outer: Int, name: Text) -> Bool {
+  any inner in 0..groups.size {
+    holds(groups, outer, inner) and named(groups[inner].tests, name) > 0
+  }
+}
+
+// The names of a group's own tests, and of those that it inherits.
+pub fn all_names(groups: [Group], outer: Size) -> Set<Str> {
+  proved require includes_point_up(groups)
+  claim every name: Text { result.has(name) == has_at_all(groups, outer, name) }
+
+  var names = Set<Str>()
+  for inner, group in groups {
+    if inner <= outer and holders(groups, inner)[outer] {
+      for test in group.tests { names.put(test.name) }
+    }
+  }
+
+  names
+}
+
 // Returns the name of a size whose limit the test breaks.
 fn broken_limit(test: Test, limits: Map<Text, Amount>) -> Text? {
   claim (result is none) == fits(test, limits)

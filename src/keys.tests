@@ -187,6 +187,7 @@ type Action =
   | choose
   | reorder
   | fill
+  | fill_from_groups
   | delete
   | pin
   | intend
@@ -235,6 +236,10 @@ fn act(edit work: Work, line: Line, action: Action, new_name: Str, edit rng: Rng
     :fill => {
       if home is :group(at) { model.fill(at) }
       "f"
+    }
+    :fill_from_groups => {
+      if home is :group(at) { model.fill_from_groups(at) }
+      "F"
     }
     :delete => {
       if line is :heading(:group(at)) { model.remove_group(at) }

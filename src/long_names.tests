@@ -120,6 +120,7 @@ test "whatever the names, each key that's refused says all of why" (seed: u64) {
     ("J", "Can't put *wide above *tight: *wide includes it."),
     ("d", "Can't delete *tight: *wide includes it."),
     ("f", "No unused test fits *tight."),
+    ("F", "No other group has a new test that fits *tight."),
     ("jjj2", "It's already in *wide."),
     ("1", "Can't move it: {breach("tight")}."),
     ("m\r", "Can't move it: {breach("tight")}."),

@@ -117,6 +117,14 @@ pub fn Model.fill(edit self, group: Size) {
   }
 }
 
+pub fn Model.fill_from_groups(edit self, group: Size) {
+  for test in @grouped() {
+    var trial = copy self
+    trial.groups[group].tests.push(test)
+    if trial.is_allowed() and not @all_tests(@groups[group].name).has(test) { self = trial }
+  }
+}
+
 // The solutions that the judge stops at this test, in this group.
 pub fn Model.caught_by(self, group: ModelGroup, test: Test) -> List<Int> {
   List
@@ -169,6 +177,7 @@ type Step =
   | toggle_test(from: u8, at: u8, group: u8)
   | swap_tests(place: u8, at: u8)
   | fill(u8)
+  | fill_from_groups(u8)
   | add_group(points: u8, limit: Small)
   | change_group(at: u8, points: u8, limit: Small)
   | toggle_inclusion(outer: u8, inner: u8)
@@ -221,6 +230,10 @@ fn take_step(edit model: Model, edit outline: Outline, step: Step, new_name: Str
     :fill(choice) => {
       model.fill(Int(choice) % count)
       outline.fill(Int(choice) % count)
+    }
+    :fill_from_groups(choice) => {
+      model.fill_from_groups(Int(choice) % count)
+      outline.fill_from_groups(Int(choice) % count)
     }
     :change_group(choice, points, limit) => {
       edit group = model.groups[Int(choice) % count]

@@ -1,8 +1,8 @@
 // The grouping that the setter is working on, and every change that she can make to it.
 import ./groups {
-  Breach, Group, Points, find_any_breach, find_breach, includes_point_up, is_allowed, may_enter,
-  has_test, is_grouped, named, names_differ, own_tests, rearranged, without_repeats, same_settings,
-  within_limits,
+  Breach, Group, Points, all_names, first_of_each, has_at_all, find_any_breach, find_breach,
+  includes_point_up, is_allowed, may_enter, has_test, is_grouped, named, names_differ, own_tests,
+  rearranged, without_repeats, same_settings, within_limits,
 }
 import ./phrase { InPhrase, Phrase }
 import ./problem { Amount, Test }
@@ -205,6 +205,29 @@ pub fn Outline.fill(edit self, group: Size) {
 
   proof rearranged(@groups, groups)
   self = Outline.new(groups, unused)
+}
+
+// The tests of other groups that may enter this one, and that it neither has nor inherits, in the
+// order of their first rows.
+pub fn Outline.sharable(self, group: Size) -> List<Test> {
+  claim identical(result, first_of_each(own_tests(@groups)).filter(test => {
+    not has_at_all(@groups, group, test.name) and may_enter(@groups, test, group)
+  }))
+
+  present = all_names(@groups, group)
+  without_repeats(own_tests(@groups))
+    .filter(test => not present.has(test.name) and @obstacle(test, group) is none)
+}
+
+// Adds the sharable tests to the group's end. They also stay where they were.
+pub fn Outline.fill_from_groups(edit self, group: Size) {
+  claim succeeds and only_tests_differ(old @groups, @groups, group)
+  claim identical(@groups[group].tests, old @groups[group].tests + (old self).sharable(group))
+
+  var groups = @groups
+  groups[group].tests.append(@sharable(group))
+  proof rearranged(@groups, groups)
+  self = Outline.new(groups, copy @unused)
 }
 
 // Whether `after` is `before` with only the tests that are named in `kept`.

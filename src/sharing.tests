@@ -168,3 +168,26 @@ test "a test that one group needs is kept in the others too" {
   expect screen.text.contains("It catches nothing new here, but it's kept for another group.")
   expect screen.text.contains("judging 5.360 s")
 }
+
+test "F shares the tests that fit a group, which has its own order for them" {
+  var screen = open(first)
+  screen.press("jjjjF")
+  expect screen.places() == ["tiny small many", "long tiny small", "huge", ""]
+  expect screen.line("Added") == "Added 2 tests to few-q. D 30 → 0."
+  expect screen.text.contains("judging 5.720 s")
+  filled = screen.plan()
+  for (keys, name) in [("F", "few-q"), ("jjjjF", "full")] {
+    screen.press(keys)
+    expect screen.text.contains("No other group has a new test that fits {name}.")
+    expect screen.plan() == filled
+  }
+
+  screen.press("u")
+  expect screen.plan() == open(first).plan()
+  screen.press("rkkkJJsq")
+  expect screen.session.has_quit()
+  reopened = open(Fs.files["g.json"].utf8_lossy())
+  expect reopened.plan() == screen.plan() and reopened.state.dialog is none
+  expect reopened.times() == "0.761 2.222 2.333 0.004" and reopened.text.contains("judging 5.320 s")
+  expect reopened.plan() == open(second()).plan()
+}

@@ -99,6 +99,7 @@ fn editing_keys(edit app: App) {
   if is_typed('K') or ui.is_pressed(:up, mods: :shift) { app.reorder(:up) }
   if is_typed('J') or ui.is_pressed(:down, mods: :shift) { app.reorder(:down) }
   if is_typed('f') { app.fill() }
+  if is_typed('F') { app.fill_from_groups() }
   if is_typed('d') { app.delete_group() }
   if is_typed('p') { app.toggle_pin() }
   if is_typed('u') { app.undo() }

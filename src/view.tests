@@ -131,7 +131,7 @@ test "a key that doesn't apply says why" {
   expect after("c").text.contains("Select a test first.")
   expect after("j5").text.contains("There's no group 5.")
   expect after("j1").text.contains("It's already in samples.")
-  expect after("{end}f").text.contains("Select a group first.")
+  expect after("{end}{each("f", "F")}").text.contains("Select a group first.")
   expect after("f").text.contains("No unused test fits samples.")
   expect after("u").text.contains("Nothing to undo.")
     and after("r").text.contains("Nothing to redo.")
@@ -467,6 +467,7 @@ const key_choices: List<Text> = [
   "J",
   "K",
   "f",
+  "F",
   "d",
   "p",
   "u",
