@@ -3,8 +3,9 @@
 part changes
 
 import ./cells { letter, seconds }
+import ./doubts { is_doubtful, smallest_failures, stands_for_failures }
 import ./form { Form, parse_points }
-import ./groups { has_test }
+import ./groups { find_entrant, has_test }
 import ./outline { Place, Refusal }
 import ./phrase { Phrase }
 import ./plan { Plan }
@@ -43,6 +44,8 @@ pub type App {
   pub readonly problem: Frozen<Problem>,
   pub readonly plan: Frozen<Plan>,
   pub readonly report: Frozen<Report>,
+  // One list for each solution.
+  smallest_failures: Frozen<List<List<Test>>>,
   // There's always a row, since the unused tests have a heading even when there are none.
   pub readonly rows: Frozen<List<Row>>,
   pub readonly cursor: Size = 0,
@@ -57,6 +60,9 @@ pub type App {
   pub message: Message? = none,
 }
   claim is_report_on(@report.value, @plan.value, @problem.value)
+  claim every solution, smallest in @smallest_failures.value {
+    stands_for_failures(smallest, @problem.tests, solution)
+  }
   claim @is_unsaved == (@stored != :exactly(@plan))
   // Only the outcome of a save changes what the file is taken to hold.
   claim every method except [mark_saved, mark_save_failed] { @stored == old @stored }
@@ -86,6 +92,7 @@ pub fn App.new(take problem: Problem, take plan: Plan, is_adjusted: Bool) -> App
   current = Frozen.of(plan)
   stored: Stored = if is_adjusted { :adjusted_to(current) } else { :exactly(current) }
   var app = App {
+    smallest_failures: Frozen.of(smallest_failures(problem)),
     problem: Frozen.of(problem),
     plan: current,
     report,
@@ -199,6 +206,16 @@ pub fn App.role(self, group: Size, position: Size) -> Role {
   if not caught.is_empty() { return :catches(caught) }
   if @plan.pinned.has(test.name) { return :pinned }
   if position == 0 and @report.last_resorts.has(group) { :last_resort } else { :kept_elsewhere }
+}
+
+// Whether the solution earns points from this group, though it fails a test that may enter it.
+pub fn App.has_doubt(self, group: Size, solution: Size) -> Bool {
+  claim result == is_doubtful(@plan.outline.groups, group, @problem.tests, solution)
+
+  groups = @plan.outline.groups[..]
+  @report.cards[solution].outcomes[group] is :earned
+    and groups[group].points > 0
+    and find_entrant(groups, @smallest_failures.value[solution], group) is not none
 }
 
 // Returns the group and position of each test at which the judge stops this solution.

@@ -2,7 +2,7 @@
 import extra/tui
 import ./app { App }
 import ./cells { size_suffix }
-import ./groups { holders }
+import ./groups { find_entrant, holders, own_tests }
 import ./judge { catches }
 import ./outline { Outline }
 import ./phrase { Phrase }
@@ -11,6 +11,8 @@ import ./problem { Test }
 // Returns what the row is, and then what difference it makes.
 pub fn explain(app: App, columns: Size) -> (Text, Text) {
   match app.row() {
+    :heading(:group(at)) if app.has_doubt(at, app.solution) =>
+      (contents(app, at), doubt(app, at).fit(columns))
     :heading(:group(at)) | :inherited(_, at) => (contents(app, at), outcome(app, at))
     :heading(:unused) if app.plan.outline.groups.is_empty() => {
       (
@@ -72,6 +74,20 @@ fn outcome(app: App, at: Size) -> Text {
     :stopped(position) => "{solution} is stopped by {group.tests[position].name}."
     :skipped => "{solution} fails an inherited test, so this group isn't run for it."
   }
+}
+
+// Names the first test from the top that may enter the group, and that the selected solution fails.
+fn doubt(app: App, at: Size) -> Phrase {
+  outline = app.plan.outline
+  failed = (own_tests(outline.groups) + outline.unused).filter(test => catches(test, app.solution))
+  first = find_entrant(outline.groups, failed, at) else panic("the outline has every test")
+  solution = app.problem.solutions[app.solution]
+  if has_no_tests(outline, at) {
+    return "Any solution at all would earn it. {solution} fails {failed[first].name}, which fits."
+  }
+
+  points = Phrase.words(Int(outline.groups[at].points).with_noun("point", "points"))
+  "{solution} earns {points}, but fails {failed[first].name}, which fits."
 }
 
 // To keep the verdict and the time on the row, the names give way first, and then the sizes.

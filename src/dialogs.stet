@@ -231,6 +231,7 @@ const help_text = """
   WA!  the same, and without this test it would earn the group
   wa   it fails, but the judge doesn't get here
   ✗    it doesn't earn the group
+  30?  it earns the group, but fails a test that could enter it
   *    the test is pinned
   """
 

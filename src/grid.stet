@@ -4,6 +4,7 @@ import extra/term_ui as ui
 import extra/tui { Run, Style }
 import ./app { App, Row }
 import ./cells { amounts, bad, faint, good, left, letter, plain, size_suffix, strong, warning }
+import ./doubts { is_doubtful }
 import ./groups { Group }
 import ./judge { catches, earns }
 import ./outline { Place }
@@ -22,7 +23,7 @@ data Layout { label_width: Size, cell_width: Size, solutions: List<Size> }
 fn lay_out(app: App, columns: Size) -> Layout {
   count = app.problem.solutions.size
   most_points = app.plan.outline.groups.map(group => group.points).max() else 0
-  cell_width = max(4, "{most_points}".size + 1)
+  cell_width = max(4, " {most_points}?".size)
   room = columns - note_width - 1  // The last column is for a scrollbar.
   label_width = (room - count * cell_width).clamp(narrowest_label, widest_label)
   page_size = max(1, (room - label_width) / cell_width)
@@ -109,11 +110,19 @@ fn cell(app: App, row: Row, solution: Size) -> Run {
     (result.text == "✗") == not earns(app.plan.outline.groups, named, solution)
   }
 
+  // A group's heading has a ? exactly when the points are doubtful.
+  claim if row is :heading(:group(at)) {
+    result.text.ends_with("?")
+      == is_doubtful(app.plan.outline.groups, at, app.problem.tests, solution)
+  }
+
   outcomes = app.report.cards[solution].outcomes[..]
   lost = Run { text: "✗", style: Style { color: :red } }
   match row {
     :heading(:group(at)) if outcomes[at] is :earned => {
-      Run { text: "{app.plan.outline.groups[at].points}", style: good }
+      points = app.plan.outline.groups[at].points
+      if app.has_doubt(at, solution) { return Run { text: "{points}?", style: warning } }
+      Run { text: "{points}", style: good }
     }
     :heading(:group(_)) => lost
     :heading(:unused) => Run { text: "" }

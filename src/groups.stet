@@ -161,7 +161,7 @@ pub fn all_names(groups: [Group], outer: Size) -> Set<Str> {
 }
 
 // Returns the name of a size whose limit the test breaks.
-fn broken_limit(test: Test, limits: Map<Text, Amount>) -> Text? {
+pub fn broken_limit(test: Test, limits: Map<Text, Amount>) -> Text? {
   claim (result is none) == fits(test, limits)
   claim if result is some(name) { limits.has(name) }
 
@@ -188,6 +188,16 @@ pub fn find_breach(groups: [Group], tests: [Test], inner: Size) -> Breach? {
   }
 
   none
+}
+
+// Finds the first of these tests that may enter the group at `inner`.
+pub fn find_entrant(groups: [Group], tests: [Test], inner: Size) -> Size? {
+  proved require includes_point_up(groups)
+  claim result == tests.find_where(test => may_enter(groups, test, inner))
+
+  is_holder = holders(groups, inner)
+  outers = List.filled_by(groups.size, outer => outer).filter(outer => is_holder[outer])
+  tests.find_where(test => outers.all(outer => broken_limit(test, groups[outer].limits) is none))
 }
 
 pub fn find_any_breach(groups: [Group]) -> Breach? {

@@ -42,6 +42,21 @@ fn earns(model: Model, group: Str, solution: Size) -> Bool {
   not model.all_tests(group).any(test => is_failed(test, solution))
 }
 
+// The first test from the top that makes the solution's points from this group doubtful.
+fn doubt(model: Model, at: Size, solution: Size) -> Test? {
+  if model.groups[at].points == 0 or not earns(model, model.groups[at].name, solution) {
+    return none
+  }
+
+  for test in model.grouped() + model.unused {
+    var trial = copy model
+    trial.groups[at].tests.push(test)
+    if is_failed(test, solution) and trial.is_allowed() { return test }
+  }
+
+  none
+}
+
 // What the help screen says that a test's cell has.
 fn mark(model: Model, place: Place, test: Test, solution: Size) -> Text {
   if not is_failed(test, solution) { return "·" }
@@ -76,8 +91,11 @@ fn drawn(work: Work, line: Line) -> Text {
     :heading(:group(at)) => {
       group = model.groups[at]
       limits = group.limits.map((size, limit) => "{size}≤{limit}").join(" ")
-      points =
-        cells(solution => if earns(model, group.name, solution) { "{group.points}" } else { "✗" })
+      points = cells(solution => {
+        if not earns(model, group.name, solution) { return "✗" }
+        "{group.points}{if doubt(model, at, solution) is none { "" } else { "?" }}"
+      })
+
       count = if group.tests.is_empty() { "no own tests!" } else { counted(group.tests) }
       "▾ {at + 1} {group.name} {group.points} pts {limits} {points} {count}"
     }
@@ -369,7 +387,17 @@ test "each row is explained, and the offer is listed, as the model says" (seed: 
     }
 
     [contents, outcome] = group_details(model, name, app.solution)
-    expect subject.starts_with(contents) and effect.starts_with(outcome)
+    expect subject.starts_with(contents)
+    if line is :heading(:group(group)) and doubt(model, group, app.solution) is some(test) {
+      expect effect
+        == if model.all_tests(name).is_empty() {
+          "{outcome} s{app.solution} fails {test.name}, which fits."
+        } else {
+          "s{app.solution} earns {model.groups[group].points} points, but fails {test.name}, which fits."
+        }
+    } else {
+      expect effect.starts_with(outcome)
+    }
   }
 
   var thinned = copy model

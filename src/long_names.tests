@@ -7,7 +7,7 @@ import ./groups { Group }
 import ./outline { Outline }
 import ./plan { Plan }
 import ./problem { Amount, Problem, Recording, Run }
-import ./samples { random_problem }
+import ./samples { random_problem, sample_test }
 import ./screen { Screen, end, escape, grouping, results }
 
 with Fs, Disk, FileInfo, FileControl = FakeDisk.new()
@@ -169,6 +169,26 @@ test "whatever the names, the line about a test has its verdict and time" (seed:
   screen.press("jjj")
   line = screen.line(" gets ")
   expect says(line, "*big*: *s0") and line.ends_with("s0 gets TL in 4294967295 ms.")
+}
+
+test "whatever the names, doubtful points are explained" (seed: u64) {
+  var rng = random.new(seed)
+  tests = [sample_test("easy", 1, "."), sample_test(long_name(edit rng, "hard"), 1, "x")]
+  own = rng.below(2)
+  groups = [
+    Group { name: long_name(edit rng, "all"), points: u32.max_value(), tests: tests[..own] },
+  ]
+  Fs.files["g.json"] = Plan { outline: Outline.new(groups, tests[own..]) }.to_json().into_bytes()
+  problem = Problem { size_names: ["n"], solutions: [long_name(edit rng, "s0")], tests }
+  (columns, rows) = screen_size(edit rng)
+  screen = Screen.open(problem, "g.json", columns, rows)
+  wanted = if own == 0 {
+    "Any solution at all would earn it. *s0 fails *hard, which fits."
+  } else {
+    "*s0 earns 4,294,967,295 points, but fails *hard, which fits."
+  }
+
+  expect says(screen.line(" which "), wanted)
 }
 
 test "whatever the path, a save that doesn't go through says all of why" (seed: u64) {

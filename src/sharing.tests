@@ -73,7 +73,7 @@ test "a move takes one row to a group, or every row to Unused" {
   expect screen.line("D  edge") == "D edge 0 - 2.044 s many, tiny"
   screen.press("ujjjj0")
   expect screen.places() == ["small many", "small long", "huge", "tiny"]
-  expect screen.scores() == "100 20 30 30"
+  expect screen.scores() == "100 20 30 30" and screen.line("2 few-q").ends_with("30? 2 tests")
   screen.press("ujjji \rkkkkd")
   expect screen.places() == ["tiny small many", "huge", "long"]
 }
@@ -109,7 +109,10 @@ test "a test that's grown only leaves the groups that it's too large for" {
 test "c puts a test in a second group, where it stops a solution at no cost in time" {
   var screen = open(first)
   expect screen.scores() == "100 20 30 30" and screen.text.contains("judging 5.720 s")
-  screen.press("jc")
+  expect screen.line("2 few-q").ends_with(" 30 ✗ 30 30? 1 test") and screen.text.count("0?") == 1
+  screen.press("jjjjh")
+  expect screen.text.contains("edge earns 30 points, but fails tiny, which fits.")
+  screen.press("kkkc")
   expect screen.front().lines()[..3].map(line => copy line.trim())
     == ["[x] 1 low-n", "[ ] 2 few-q", "[ ] 3 full"]
   screen.press("j ")
@@ -119,7 +122,7 @@ test "c puts a test in a second group, where it stops a solution at no cost in t
   expect screen.places() == ["tiny small many", "long tiny", "huge", ""]
   expect screen.rows_of("tiny")
     == ["tiny n=1 q=1 · · · RE catches D", "tiny n=1 q=1 · · · RE! catches D"]
-  expect screen.line("D  edge") == "D edge 0 - 0.404 s tiny"
+  expect screen.line("D  edge") == "D edge 0 - 0.404 s tiny" and not screen.text.contains("0?")
   expect screen.text.contains("judging 5.720 s")
 }
 
@@ -190,4 +193,22 @@ test "F shares the tests that fit a group, which has its own order for them" {
   expect reopened.plan() == screen.plan() and reopened.state.dialog is none
   expect reopened.times() == "0.761 2.222 2.333 0.004" and reopened.text.contains("judging 5.320 s")
   expect reopened.plan() == open(second()).plan()
+}
+
+test "a ? isn't cut off, however many points a group has" {
+  points = each("1", "100", "4294967295")
+  screen = open(first.replace("30", points))
+  expect screen.line("2 few-q").ends_with(" {points} ✗ {points} {points}? 1 test")
+}
+
+test "a test that a group would pass on to a tighter one casts no doubt on it" {
+  grouping = `
+    {"groups": [
+      {"name": "open", "points": 5},
+      {"name": "tight", "points": 0, "limits": {"n": 1000}, "includes": ["open"]}
+    ], "unused": ["tiny", "small", "many", "long", "huge"]}
+    `
+  screen = open(grouping)
+  expect screen.line("1 open").ends_with(" 5 5 5? 5? no own tests!")
+  expect screen.line("2 tight").ends_with(" 0 0 0 0 no own tests!")
 }

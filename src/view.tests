@@ -14,7 +14,7 @@ fn after(keys: Str) -> Screen {
 
 test "a group's row shows what each solution earns from it" {
   screen = Screen()
-  expect screen.line("2 small") == "▾ 2 small 20 pts n≤100 q≤100 20 20 20 20 20 20 3 tests"
+  expect screen.line("2 small") == "▾ 2 small 20 pts n≤100 q≤100 20 20 20 20 20 20? 3 tests"
   expect screen.line("3 medium") == "▾ 3 medium 30 pts n≤5000 q≤5000 30 30 30 ✗ ✗ ✗ 3 tests"
   expect screen.line("all of medium") == "↳ all of medium · · · ✗ ✗ ✗"
 }
@@ -106,6 +106,17 @@ test "an unused test says where it would make a difference" {
   expect after("{end}k").text.contains("It would keep greedy.cpp out of small.")
 }
 
+test "points are doubtful until the tests that were left out are put in" {
+  var screen = Screen(100, 36)
+  expect screen.line("4 full").ends_with(" 50 50? ✗ ✗ ✗ ✗ 4 tests") and screen.text.count("0?") == 2
+  screen.press("jjjh")
+  expect screen.text.contains("greedy.cpp earns 20 points, but fails zigzag-s, which fits.")
+  screen.press("{"j".repeat(10)}ll")
+  expect screen.text.contains("sqrt.cpp earns 50 points, but fails wide-l, which fits.")
+  screen.press("{end}42")
+  expect not screen.text.contains("?")
+}
+
 test "a digit moves a test, and the message gives the effect" {
   screen = after("{end}k2")
   expect screen.line("Moved") == "Moved zigzag-s to small. F 20 → 0. Judging +0.238 s."
@@ -167,7 +178,7 @@ test "a group is added from a form, whose letters aren't shortcuts" {
   screen = after("aquad\t15\tn<=60\rf")
   expect screen.selection.contains("5 quad") and screen.state.dialog is none
   expect screen.line("5 quad") == "▾ 5 quad 15 pts n≤60 15 15 15 15 15 ✗ 1 test"
-  expect after("aquad\t15\r").line("5 quad").ends_with("15 no own tests!")
+  expect after("aquad\t15\r").line("5 quad").ends_with("15 15? 15? 15? 15? 15? no own tests!")
   expect after("aquad\t15{escape}").plan() == Screen().plan()
 }
 
@@ -447,6 +458,16 @@ test "? explains the keys, and they do nothing until it's closed" {
   expect screen.text.contains("pin a test") and screen.plan() == Screen().plan()
   screen.press("?")
   expect screen.state.dialog is none
+}
+
+test "the help fits 80 by 24" {
+  var screen = Screen(80, 24)
+  screen.press("?")
+  for words in ["select a row", "c            choose", "F  fill", "30?  it earns", "Esc close"] {
+    expect screen.front().contains(words)
+  }
+
+  expect screen.front().contains("the test is pinned") and not screen.front().contains("…")
 }
 
 // Whole answers are among the keys, since single letters would seldom fill in a form.
