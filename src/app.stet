@@ -3,7 +3,7 @@
 part changes
 
 import ./cells { letter, seconds }
-import ./doubts { is_doubtful, smallest_failures, stands_for_failures }
+import ./doubts { is_doubtful, smallest_failures, smallest_suffice, stands_for_failures }
 import ./form { Form, parse_points }
 import ./groups { find_entrant, has_test }
 import ./outline { Place, Refusal }
@@ -60,6 +60,7 @@ pub type App {
   pub message: Message? = none,
 }
   claim is_report_on(@report.value, @plan.value, @problem.value)
+  claim @smallest_failures.value.size == @problem.solutions.size
   claim every solution, smallest in @smallest_failures.value {
     stands_for_failures(smallest, @problem.tests, solution)
   }
@@ -210,9 +211,17 @@ pub fn App.role(self, group: Size, position: Size) -> Role {
 
 // Whether the solution earns points from this group, though it fails a test that may enter it.
 pub fn App.has_doubt(self, group: Size, solution: Size) -> Bool {
+  require solution < @problem.solutions.size
   claim result == is_doubtful(@plan.outline.groups, group, @problem.tests, solution)
 
   groups = @plan.outline.groups[..]
+  proof smallest_suffice(
+    groups,
+    group,
+    @smallest_failures.value[solution],
+    @problem.tests,
+    solution,
+  )
   @report.cards[solution].outcomes[group] is :earned
     and groups[group].points > 0
     and find_entrant(groups, @smallest_failures.value[solution], group) is not none

@@ -12,10 +12,24 @@ pub spec fn is_doubtful(groups: [Group], at: Int, tests: [Test], solution: Int) 
 // Whether `smallest` has only tests that the solution fails, and one that's no larger than any that
 // it fails. Then one of them may enter a group if any failed test may.
 pub spec fn stands_for_failures(smallest: [Test], tests: [Test], solution: Int) -> Bool {
-  (every small in smallest { tests.has(small) and not passes(small, solution) })
+  (every small in smallest {
+    not passes(small, solution) and any test in tests { identical(test, small) }
+  })
     and every test in tests {
       passes(test, solution) or any small in smallest { fits(small, test.sizes) }
     }
+}
+
+pub proof fn smallest_suffice(
+  groups: [Group],
+  at: Int,
+  smallest: [Test],
+  tests: [Test],
+  solution: Int,
+) {
+  require stands_for_failures(smallest, tests, solution)
+  claim (any small in smallest { may_enter(groups, small, at) })
+    == any test in tests { not passes(test, solution) and may_enter(groups, test, at) }
 }
 
 // Lists a few failed tests for each solution, so that drawing a heading needn't look at every test.

@@ -63,7 +63,10 @@ pub fn without_repeats(tests: [Test]) -> List<Test> {
   claim identical(result, first_of_each(tests))
 
   var seen = Set<Str>(), firsts = List<Test>()
-  for test in tests {
+  for at, test in tests {
+    invariant identical(firsts, first_of_each(tests[..at]))
+    invariant every name: Text { seen.has(name) == (named(tests[..at], name) > 0) }
+
     if seen.put(test.name) { firsts.push(test) }
   }
 
@@ -146,18 +149,36 @@ pub spec fn has_at_all(groups: [Group], outer: Int, name: Text) -> Bool {
 }
 
 // The names of a group's own tests, and of those that it inherits.
-pub fn all_names(groups: [Group], outer: Size) -> Set<Str> {
+pub fn all_names(groups: [Group], outer: Size) -> Set<Text> {
   proved require includes_point_up(groups)
   claim every name: Text { result.has(name) == has_at_all(groups, outer, name) }
 
-  var names = Set<Str>()
+  var names = Set<Text>()
   for inner, group in groups {
-    if inner <= outer and holders(groups, inner)[outer] {
-      for test in group.tests { names.put(test.name) }
+    invariant every name: Text {
+      names.has(name) == any done in 0..inner {
+        holds(groups, outer, done) and named(groups[done].tests, name) > 0
+      }
     }
+
+    if holders(groups, inner)[outer] { add_names(edit names, group.tests) }
   }
 
   names
+}
+
+pub fn add_names(edit names: Set<Text>, tests: [Test]) {
+  claim every name: Text {
+    names.has(name) == ((old names).has(name) or named(tests, name) > 0)
+  }
+
+  for at, test in tests {
+    invariant every name: Text {
+      names.has(name) == ((old names).has(name) or named(tests[..at], name) > 0)
+    }
+
+    names.add(test.name)
+  }
 }
 
 // Returns the name of a size whose limit the test breaks.

@@ -164,6 +164,30 @@ fn number_tests(groups: [Group]) -> Numbering {
   Numbering { names, rows }
 }
 
+// Whether `is_run` is true at the numbers of just these tests.
+spec fn has_run(is_run: [Bool], names: Set<Str>, tests: [Test]) -> Bool {
+  is_run.size == names.size and every name: Text {
+    if names.position(name) is some(number) { is_run[number] == (named(tests, name) > 0) }
+  }
+}
+
+// If the judge reaches just a group's first `run` tests, they're the ones that are listed.
+proof fn reaches_prefix(groups: [Group], at: Int, run: Int, count: Int, solution: Int) {
+  require 0 <= at < groups.size, 0 <= run, 0 <= count <= groups[at].tests.size
+  require every position in 0..count { reaches(groups, at, position, solution) == (position < run) }
+  claim identical(reached_within(groups, at, count, solution), groups[at].tests[..min(run, count)])
+  decreases count
+
+  if count > 0 { reaches_prefix(groups, at, run, count - 1, solution) }
+}
+
+// Reaching a test costs its time if it's new, and otherwise nothing.
+proof fn one_more(earlier: [Test], test: Test, solution: Int) {
+  claim time_of(earlier + [test], solution)
+    == time_of(earlier, solution)
+      + if named(earlier, test.name) > 0 { 0 } else { recorded_time(test, solution) }
+}
+
 fn judge(groups: [Group], numbering: Numbering, solution: Size) -> Scorecard {
   proved require includes_point_up(groups), is_numbering(numbering, groups)
   claim is_scorecard(result, groups, solution)
@@ -174,11 +198,25 @@ fn judge(groups: [Group], numbering: Numbering, solution: Size) -> Scorecard {
     invariant outcomes.size == at and score == points_from(groups, at, solution)
     invariant every done in 0..at { is_outcome(outcomes[done], groups, done, solution) }
 
+    invariant has_run(is_run, numbering.names, reached(groups, at, solution))
+    invariant milliseconds == time_of(reached(groups, at, solution), solution)
+
     proof earns_by_steps(groups, at, solution)
 
     outcome = judge_group(group, outcomes, solution)
     if outcome is :earned { score += group.points }
-    for position, number in numbering.rows[at][..reached_count(group, outcome)] {
+    count = reached_count(group, outcome)
+    spec earlier = reached(groups, at, solution)
+    proof reaches_prefix(groups, at, count, group.tests.size, solution)
+    for position, number in numbering.rows[at][..count] {
+      invariant has_run(is_run, numbering.names, earlier + group.tests[..position])
+      invariant milliseconds == time_of(earlier + group.tests[..position], solution)
+
+      proof one_more(earlier + group.tests[..position], group.tests[position], solution)
+      prove identical(
+        earlier + group.tests[..position + 1],
+        earlier + group.tests[..position] + [group.tests[position]],
+      )
       if not is_run[number] {
         milliseconds += group.tests[position].runs[solution].milliseconds
       }

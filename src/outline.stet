@@ -1,8 +1,8 @@
 // The grouping that the setter is working on, and every change that she can make to it.
 import ./groups {
-  Breach, Group, Points, all_names, first_of_each, has_at_all, find_any_breach, find_breach,
-  includes_point_up, is_allowed, may_enter, has_test, is_grouped, named, names_differ, own_tests,
-  rearranged, without_repeats, same_settings, within_limits,
+  Breach, Group, Points, add_names, all_names, first_of_each, has_at_all, find_any_breach,
+  find_breach, includes_point_up, is_allowed, may_enter, has_test, is_grouped, named, names_differ,
+  own_tests, rearranged, without_repeats, same_settings, within_limits,
 }
 import ./phrase { InPhrase, Phrase }
 import ./problem { Amount, Test }
@@ -120,13 +120,29 @@ pub fn Outline.move_test(edit self, from: Place, at: Size, to: Place) {
       groups[group].tests.push(test)
     }
     :unused => {
-      for edit group in groups { group.tests.retain(other => other.name != test.name) }
+      take_out(edit groups, test.name)
       unused.push(test)
     }
   }
 
   proof rearranged(@groups, groups)
   self = Outline.new(groups, unused)
+}
+
+fn take_out(edit groups: List<Group>, name: Text) {
+  claim same_settings(old groups, groups)
+  claim every at in 0..groups.size {
+    identical(groups[at].tests, old groups[at].tests.filter(test => test.name != name))
+  }
+
+  claim every at in 0..groups.size {
+    every other: Text {
+      named(groups[at].tests, other)
+        == if other == name { 0 } else { named(old groups[at].tests, other) }
+    }
+  }
+
+  for edit group in groups { group.tests.retain(test => test.name != name) }
 }
 
 // Puts a test at the end of a group, or takes it out if that group has it as its own. Out of its
@@ -185,15 +201,19 @@ pub fn Outline.swap_tests(edit self, place: Place, upper: Size) {
 
 // Moves every unused test that may enter the group to its end.
 pub fn Outline.fill(edit self, group: Size) {
+  require group < @groups.size
   claim succeeds and same_settings(old @groups, @groups)
   claim every test in @unused { not may_enter(old @groups, test, group) }
 
   var groups = @groups, unused = List<Test>()
   for done, test in @unused {
+    invariant only_tests_differ(@groups, groups, group)
+
     // Without this, the search for a proof that no test is lost can reach its limit.
     invariant every name: Text {
       named(groups[group].tests, name) + named(unused, name)
-        == named(@groups[group].tests, name) + named(@unused[..done], name)
+          == named(@groups[group].tests, name) + named(@unused[..done], name)
+        and named(unused, name) <= named(@unused[..done], name)
     }
 
     invariant every at in 0..groups.size {
@@ -214,6 +234,10 @@ pub fn Outline.sharable(self, group: Size) -> List<Test> {
     not has_at_all(@groups, group, test.name) and may_enter(@groups, test, group)
   }))
 
+  claim every name: Text {
+    named(result, name) <= Int(is_grouped(@groups, name) and not has_at_all(@groups, group, name))
+  }
+
   present = all_names(@groups, group)
   without_repeats(own_tests(@groups))
     .filter(test => not present.has(test.name) and @obstacle(test, group) is none)
@@ -226,6 +250,11 @@ pub fn Outline.fill_from_groups(edit self, group: Size) {
 
   var groups = @groups
   groups[group].tests.append(@sharable(group))
+  prove every name: Text {
+    if named(@groups[group].tests, name) > 0 { has_at_all(@groups, group, name) }
+  }
+
+  prove every name: Text { is_grouped(groups, name) == is_grouped(@groups, name) }
   proof rearranged(@groups, groups)
   self = Outline.new(groups, copy @unused)
 }
@@ -244,6 +273,26 @@ pub fn Outline.keep_only(edit self, kept: Set<Text>) {
   groups =
     @groups.map(group => Group { ..group, tests: group.tests.filter(test => kept.has(test.name)) })
   dropped = without_repeats(own_tests(@groups).filter(test => not kept.has(test.name)))
+
+  prove is_thinned(@groups, groups, kept)
+  prove every at in 0..groups.size {
+    every test in groups[at].tests { may_enter(@groups, test, at) }
+  }
+
+  prove every name: Text {
+    every at in 0..groups.size {
+      named(groups[at].tests, name)
+        == if kept.has(name) { named(@groups[at].tests, name) } else { 0 }
+    }
+  }
+
+  prove every name: Text {
+    named(dropped, name) == Int(is_grouped(@groups, name) and not kept.has(name))
+  }
+
+  prove every name: Text {
+    is_grouped(groups, name) == (is_grouped(@groups, name) and kept.has(name))
+  }
 
   // Taking tests out can't break a rule, so there's nothing to check.
   proof rearranged(@groups, groups)
@@ -286,7 +335,8 @@ pub fn Outline.remove_group(edit self, at: Size) {
   var groups = @groups
   removed = groups.remove(at)
   renumber(edit groups, included => if included > at { included - 1 } else { included })
-  elsewhere = Set.of(own_tests(groups).map(test => copy test.name))
+  var elsewhere = Set<Text>()
+  add_names(edit elsewhere, own_tests(groups))
   self =
     Outline.new(groups, copy @unused + removed.tests.filter(test => not elsewhere.has(test.name)))
 }

@@ -1,7 +1,9 @@
 // Everything that the setter has decided, and the file that it's saved in.
 import json { Json }
-import ./groups { Breach, Group, Points, own_tests, same_settings, without_repeats }
-import ./outline { Outline, Refusal }
+import ./groups {
+  Breach, Group, Points, add_names, is_grouped, named, own_tests, same_settings, without_repeats,
+}
+import ./outline { Outline, Refusal, has_no_repeats }
 import ./problem { Amount, Problem, Test }
 
 pub data Plan {
@@ -155,10 +157,27 @@ fn Plan.from_saved(saved: SavedPlan, problem: Problem) -> (Plan, List<Text>) {
   (plan, notices)
 }
 
-// Fails if the file has a test twice in one place, or both in a group and unused.
+// Whether `listed` has every test in the file, which has none twice in one place, or both in a
+// group and unused.
+spec fn lists_once(saved: SavedPlan, listed: Set<Text>) -> Bool {
+  every name: Text {
+    saved.unused.count_of(name) <= Int(listed.has(name)) and every group in saved.groups {
+      group.tests.count_of(name) + saved.unused.count_of(name) <= Int(listed.has(name))
+    }
+  }
+}
+
 fn listed_tests(saved: SavedPlan) -> Set<Text> {
+  claim if succeeds { lists_once(saved, result) }
+
   var listed = Set<Text>()
-  for group in saved.groups {
+  for at, group in saved.groups {
+    invariant every name: Text {
+      every done in 0..at {
+        saved.groups[done].tests.count_of(name) <= Int(listed.has(name))
+      }
+    }
+
     var own = Set<Text>()
     add_once(edit own, group.tests)
     listed.add_all(own)
@@ -169,7 +188,17 @@ fn listed_tests(saved: SavedPlan) -> Set<Text> {
 }
 
 fn add_once(edit listed: Set<Text>, tests: [Text]) {
-  for name in tests {
+  claim if succeeds {
+    every name: Text {
+      Int(listed.has(name)) == Int((old listed).has(name)) + tests.count_of(name)
+    }
+  }
+
+  for at, name in tests {
+    invariant every other: Text {
+      Int(listed.has(other)) == Int((old listed).has(other)) + tests[..at].count_of(other)
+    }
+
     if listed.has(name) { fail BadPlan { reason: "the test {name} is listed twice" } }
     listed.add(name)
   }
@@ -224,6 +253,7 @@ fn restore_outline(
   problem: Problem,
   edit notices: List<Text>,
 ) -> Outline {
+  proved require lists_once(saved, listed)
   claim if succeeds { has_all_settings(result.groups, saved) }
   claim if succeeds and notices.is_empty() { describes(saved, result) }
 
@@ -234,6 +264,8 @@ fn restore_outline(
   var missing = Set<Text>(), evicted = Map<Text, Eviction>()
   for at, group in saved.groups {
     invariant every later in at..groups.size { groups[later].tests.is_empty() }
+    invariant every done in 0..at { are_among(groups[done].tests, saved.groups[done].tests) }
+    invariant every name, _ in evicted { listed.has(name) and saved.unused.count_of(name) == 0 }
     invariant if notices.is_empty() {
       missing.is_empty()
         and evicted.is_empty()
@@ -244,6 +276,12 @@ fn restore_outline(
     for position, test in tests {
       invariant same_settings(skeleton.groups, groups)
       invariant every later in at + 1..groups.size { groups[later].tests.is_empty() }
+      invariant every done in 0..at { are_among(groups[done].tests, saved.groups[done].tests) }
+      invariant every name: Text {
+        named(groups[at].tests, name) <= named(tests[..position], name)
+      }
+
+      invariant every name, _ in evicted { listed.has(name) and saved.unused.count_of(name) == 0 }
       invariant if notices.is_empty() {
         missing.is_empty()
           and evicted.is_empty()
@@ -262,8 +300,16 @@ fn restore_outline(
   }
 
   var unused = List<Test>()
-  grouped = Set.of(names(own_tests(groups)))
+  var grouped = Set<Text>()
+  add_names(edit grouped, own_tests(groups))
   for name, eviction in evicted {
+    invariant every other: Text {
+      named(unused, other)
+        <= Int(evicted.has(other) and not _rest.has(other) and not grouped.has(other))
+    }
+
+    invariant if notices.is_empty() { unused.is_empty() }
+
     if not grouped.has(name) {
       notices[eviction.notice] = "{eviction.breach}, so it's now unused."
       unused.push(known[name])
@@ -271,14 +317,29 @@ fn restore_outline(
   }
 
   unused.append(look_up(known, saved.unused, edit missing, edit notices))
+  spec in_file = unused
+  prove every name: Text {
+    named(in_file, name) <= Int(listed.has(name) and not is_grouped(groups, name))
+  }
+
   for name, test in known {
+    invariant every other: Text {
+      named(unused, other)
+        <= named(in_file, other) + Int(not listed.has(other) and not _rest.has(other))
+    }
+
     if not listed.has(name) {
       notices.push("{name} is new, and starts as unused.")
       unused.push(test)
     }
   }
 
+  prove has_no_repeats(groups, unused)
   Outline.new(groups, unused)
+}
+
+spec fn are_among(tests: [Test], wanted: [Text]) -> Bool {
+  every name: Text { named(tests, name) <= wanted.count_of(name) }
 }
 
 // A test that has no results gets one notice, however many groups list it.
@@ -294,8 +355,12 @@ fn look_up(
     (old notices).is_empty() and missing.is_empty() and are_named(result, wanted)
   }
 
+  claim are_among(result, wanted)
+
   var tests = List<Test>()
-  for name in wanted {
+  for at, name in wanted {
+    invariant are_among(tests, wanted[..at])
+
     if known.get(name) is some(test) {
       tests.push(test)
     } else if missing.add(name) {

@@ -34,8 +34,11 @@ pub type Report {
 
 // The group keeps each test that stops a solution, and at least one test if it has any.
 spec fn keeps_enough(kept: Set<Text>, group: Group, at: Int, cards: [Scorecard]) -> Bool {
-  keeps_stops(kept, group, at, cards)
-    and (group.tests.is_empty() or any test in group.tests { kept.has(test.name) })
+  keeps_stops(kept, group, at, cards) and keeps_one(kept, group)
+}
+
+spec fn keeps_one(kept: Set<Text>, group: Group) -> Bool {
+  group.tests.is_empty() or any test in group.tests { kept.has(test.name) }
 }
 
 spec fn keeps_stops(kept: Set<Text>, group: Group, at: Int, cards: [Scorecard]) -> Bool {
@@ -53,11 +56,21 @@ pub fn Report.new(take outline: Outline, solution_count: Size, pinned: Set<Text>
 
   cards = judge_all(outline.groups, solution_count)
   var kept = copy pinned, last_resorts = Set<Size>()
-  for at, group in outline.groups { keep_stops(edit kept, group, at, cards) }
+  for at, group in outline.groups {
+    invariant every done in 0..at { keeps_stops(kept, outline.groups[done], done, cards) }
+
+    keep_stops(edit kept, group, at, cards)
+  }
 
   // No trial solution would notice if a group were emptied, but any contestant could earn it. This
   // comes second, since a test that stops a solution in a later group may be enough.
   for at, group in outline.groups {
+    invariant every other in 0..outline.groups.size {
+      keeps_stops(kept, outline.groups[other], other, cards)
+    }
+
+    invariant every done in 0..at { keeps_one(kept, outline.groups[done]) }
+
     if not group.tests.is_empty() and not group.tests.any(test => kept.has(test.name)) {
       kept.add(group.tests[0].name)
       last_resorts.add(at)
