@@ -172,13 +172,7 @@ pub fn add_names(edit names: Set<Text>, tests: [Test]) {
     names.has(name) == ((old names).has(name) or named(tests, name) > 0)
   }
 
-  for at, test in tests {
-    invariant every name: Text {
-      names.has(name) == ((old names).has(name) or named(tests[..at], name) > 0)
-    }
-
-    names.add(test.name)
-  }
+  for test in tests { names.add(test.name) }
 }
 
 // Returns the name of a size whose limit the test breaks.

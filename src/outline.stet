@@ -207,8 +207,6 @@ pub fn Outline.fill(edit self, group: Size) {
 
   var groups = @groups, unused = List<Test>()
   for done, test in @unused {
-    invariant only_tests_differ(@groups, groups, group)
-
     // Without this, the search for a proof that no test is lost can reach its limit.
     invariant every name: Text {
       named(groups[group].tests, name) + named(unused, name)
@@ -254,7 +252,6 @@ pub fn Outline.fill_from_groups(edit self, group: Size) {
     if named(@groups[group].tests, name) > 0 { has_at_all(@groups, group, name) }
   }
 
-  prove every name: Text { is_grouped(groups, name) == is_grouped(@groups, name) }
   proof rearranged(@groups, groups)
   self = Outline.new(groups, copy @unused)
 }

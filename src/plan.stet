@@ -194,11 +194,7 @@ fn add_once(edit listed: Set<Text>, tests: [Text]) {
     }
   }
 
-  for at, name in tests {
-    invariant every other: Text {
-      Int(listed.has(other)) == Int((old listed).has(other)) + tests[..at].count_of(other)
-    }
-
+  for name in tests {
     if listed.has(name) { fail BadPlan { reason: "the test {name} is listed twice" } }
     listed.add(name)
   }
@@ -275,7 +271,6 @@ fn restore_outline(
     tests = look_up(known, group.tests, edit missing, edit notices)
     for position, test in tests {
       invariant same_settings(skeleton.groups, groups)
-      invariant every later in at + 1..groups.size { groups[later].tests.is_empty() }
       invariant every done in 0..at { are_among(groups[done].tests, saved.groups[done].tests) }
       invariant every name: Text {
         named(groups[at].tests, name) <= named(tests[..position], name)
