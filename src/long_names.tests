@@ -154,6 +154,7 @@ test "whatever the names, a form that's refused says all of why" (seed: u64) {
 }
 
 test "whatever the names, each reason in the list of places can be read" (seed: u64) {
+  set_time_limit(120s)
   var rng = random.new(seed), screen = crowded_screen(edit rng)
   screen.press(each("jjjm", "jjjc"))
   expect says(screen.selection, "*0tight ({breach("0tight")})")

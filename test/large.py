@@ -1,6 +1,7 @@
 #!/usr/bin/env python3
 """Drops the offered tests of a problem far larger than any contest's, in the built program, and
-checks the file that it saves against scores that are worked out here."""
+checks the file that it saves against scores that are worked out here. Then it shares most of the
+tests, and checks that too."""
 import fcntl
 import json
 import os
@@ -33,8 +34,6 @@ before = [
     }
     for g in range(GROUPS)
 ]
-with open("grouping.json", "w") as file:
-    json.dump({"groups": before}, file)
 
 
 def scores(groups):
@@ -45,34 +44,57 @@ def scores(groups):
     return [sum(g["points"] for g in groups if s not in failed[g["name"]]) for s in range(SOLUTIONS)]
 
 
-start = time.monotonic()
-keyboard, terminal = pty.openpty()
-fcntl.ioctl(terminal, termios.TIOCSWINSZ, struct.pack("4H", 50, 160, 0, 0))
-command = [os.environ["PROGRAM"], "results.csv", "grouping.json"]
-program = subprocess.Popen(command, stdin=terminal, stdout=terminal)
-os.close(terminal)
+def saved_after(groups, keys):
+    with open("grouping.json", "w") as file:
+        json.dump({"groups": groups}, file)
 
-screen = b""
-while b"quit" not in screen:
-    screen += os.read(keyboard, 65536)
-loaded = time.monotonic()
+    start = time.monotonic()
+    keyboard, terminal = pty.openpty()
+    fcntl.ioctl(terminal, termios.TIOCSWINSZ, struct.pack("4H", 50, 160, 0, 0))
+    command = [os.environ["PROGRAM"], "results.csv", "grouping.json"]
+    program = subprocess.Popen(command, stdin=terminal, stdout=terminal)
+    os.close(terminal)
 
-# Move a test down 100 places, drop the offered tests, undo and redo that, and save.
-os.write(keyboard, b"j" + b"J" * 100 + b"xyurqy")
-try:
-    while os.read(keyboard, 65536):
-        pass
-except OSError:
-    pass  # On Linux, this is how a read says that the program has closed the terminal.
+    screen = b""
+    while b"quit" not in screen:
+        screen += os.read(keyboard, 65536)
+    loaded = time.monotonic()
 
-assert program.wait() == 0
-print(f"loaded in {loaded - start:.2f} s, and took the keys in {time.monotonic() - loaded:.2f} s")
+    os.write(keyboard, keys + b"qy")
+    try:
+        while os.read(keyboard, 65536):
+            pass
+    except OSError:
+        pass  # On Linux, this is how a read says that the program has closed the terminal.
 
-with open("grouping.json") as file:
-    saved = json.load(file)
+    assert program.wait() == 0
+    taken = time.monotonic() - loaded
+    print(f"loaded in {loaded - start:.2f} s, and took the keys in {taken:.2f} s")
+
+    with open("grouping.json") as file:
+        return json.load(file)
+
+
+# Move a test down 100 places, drop the offered tests, and undo and redo that.
+saved = saved_after(before, b"j" + b"J" * 100 + b"xyur")
 grouped = [test for group in saved["groups"] for test in group["tests"]]
 assert scores(saved["groups"]) == scores(before)
 assert len(set(scores(before))) > 10
 assert sorted(grouped + saved["unused"]) == sorted(failers)
 assert all(group["tests"] for group in saved["groups"])
 assert len(grouped) < TESTS // 10
+
+# With no inclusions, F gives each group all the tests above it. Space folds the group, so that j
+# reaches the next one. Then c takes the first test out of the second group.
+apart = [{**group, "includes": []} for group in before]
+shared = saved_after(apart, b"F j" * GROUPS + b"k" * GROUPS + b" jcj \r")["groups"]
+for g, group in enumerate(shared):
+    above = [f"t{t}" for t in range(1 if g == 1 else 0, g * PER_GROUP)]
+    assert group["tests"] == before[g]["tests"] + above
+
+saved = saved_after(shared, b"xy")
+kept = {test for group in saved["groups"] for test in group["tests"]}
+assert scores(saved["groups"]) == scores(shared)
+assert saved["unused"] == [test for test in failers if test not in kept]
+for group, was in zip(saved["groups"], shared):
+    assert group["tests"] and group["tests"] == [test for test in was["tests"] if test in kept]
