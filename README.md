@@ -20,7 +20,12 @@ tests into the groups where they catch them. Then `x` lists the tests that could
 
 Each letter is a solution. `TL` is where the judge stops it, `tl` is a failure that the judge never
 reaches, and `!` marks the only test that keeps it out of the group. A pinned test has a `*` before
-its name.
+its name. Points with a `?`, as in `30?`, are doubtful: the solution earns the group, but fails a
+test that could enter it. Select that heading and solution to see which.
+
+A test can be in several groups, with a row in each. `c` lists the groups to tick for the selected
+test, and `F` fills the selected group with the other groups' tests that fit it. The judge runs a
+test at most once for each solution, and a test is only offered for removal if no group needs it.
 
 In the outline, the table of scores, the line about a test and the reason for a refusal or a failed
 save, a test's name, a solution's name or a path that doesn't fit loses its start, as in
@@ -37,9 +42,9 @@ WA, TL or TLE, ML or MLE, RE or RTE) and a time in milliseconds.
     huge,2e5,OK 380,TL 2000
 
 The second is the JSON file where the grouping is saved. If it doesn't exist yet, every test starts
-as unused: add a group with `a`, and fill it with `f`. If the program is ended by Ctrl-C, by closing
-the terminal or by a plain `kill`, any unsaved work goes in a new grouping file in
-`unsaved-groupings/`, in the working folder.
+as unused: add a group with `a`, and fill it with `f`. A shared test is listed under each of its
+groups. If the program is ended by Ctrl-C, by closing the terminal or by a plain `kill`, any unsaved
+work goes in a new grouping file in `unsaved-groupings/`, in the working folder.
 
 Quitting doesn't look at the file again. If something else replaces or removes it after your last
 save, `q` and Ctrl-C leave without a warning or a copy.
@@ -49,20 +54,31 @@ The proofs start from the results as they were read, and stop short of the termi
 
 - **Scores.** A solution's score is the points of exactly those groups in which it passes every test,
   counting the tests that are inherited through any chain of groups. The judging time is that of
-  exactly the runs that the judge makes. Both always come from the grouping as it is now.
+  exactly the tests that the judge reaches, each counted once for a solution. Both always come from
+  the grouping as it is now.
 - **What's shown.** The gap from each intended score, and the count of solutions that are as
   intended, are right. A group's row, or an "all of" row, gets ✗ exactly when the solution doesn't
   earn that group. A grouped test gets the right kind of mark. A test's label has a `*` in its indent
   exactly when the test is pinned. Drawing these is only tested.
+- **Doubtful points.** A heading's cell has a `?` exactly when the solution earns the group, the group
+  has points, and the solution fails some test in the results that may enter it. Which test the
+  explanation names is only tested.
 - **Limits.** No group has a test that breaks its size limits, even by inheritance. This is checked
   as a grouping is loaded, and at every change but a drop, which is proved not to need it. The check
   is proved to find a breach whenever there is one, and only then.
-- **Changes to the groups.** None loses a test or makes two of one, and one that's refused does
-  nothing. The outline refuses a move exactly when the test is too large, and never refuses to
-  reorder tests or fill a group. No such change touches a pin or an intended score.
+- **Changes to the groups.** None loses a test, and one that's refused does nothing. From loading on,
+  no place has a test twice, and no test is both grouped and unused. The outline refuses a move to a
+  group exactly when the test is too large or is already that group's own, and refuses a tick exactly
+  when the test is too large. It never refuses to untick or reorder tests, or to fill a group. No
+  such change touches a pin or an intended score.
+- **Sharing.** Ticking a group puts the test at its end, unticking takes just that test out, and the
+  other groups stay as they were. Filling from other groups adds exactly their tests that may enter
+  and that it neither has nor inherits, in the order of their first rows. That `c` and `F` pass on
+  the selected test and group is only tested.
 - **The offer.** Dropping all the offered tests together can't fail, changes no solution's score, and
   takes no group's last test of its own. A test that's pinned, or that stops a solution, is never
-  offered. That all the others are, apart from a group's last, is only tested.
+  offered. That all the others are, apart from those that keep a group from being empty, is only
+  tested. So are the rows' notes, and the order in which dropped tests join Unused.
 - **Saving.** The record that's saved has every group's settings, every test's place and order, the
   pins and the intended scores. If it loads with no notice, the groups, places and intended scores
   are the ones that it describes. Each existing test's pin is loaded. That it does load, and turning
@@ -80,10 +96,10 @@ The proofs start from the results as they were read, and stop short of the termi
   screen, and the saved file. The explanations of groups and unused tests, and the offer's list, are
   compared too.
 - Reading both files and the limits that you type, the round trip of a save of any shape, and loading
-  after the results change, which keeps each test once.
+  after the results change, which keeps each test in the groups that it still fits.
 - A crash, a power cut or a failing disk during a save, another program's change to the file, and
   several copies of the program that save or are stopped at once.
 - That the reason for a refusal or a failed save, and a test's verdict and time, can be read with
   random long names and paths, on screens from 80 by 24 up. Also how names are shortened.
 - Dialogs, messages, folding and small screens, mostly on the example.
-- The built program, on 10,000 tests and 50 solutions.
+- The built program, on 10,000 tests and 50 solutions, also with the tests shared in 105,000 rows.
