@@ -20,6 +20,9 @@ None.
    or wasn't saved.
 10. Each of a test's rows has a `*` before its name exactly when the test is pinned.
 11. The judging time never counts a test twice for one solution.
+12. Changing one group's limits never changes which tests any other group has, counting those that it
+    inherits.
+13. After I change a group's settings, one undo puts them back, and every test in its place and order.
 
 ## Other rules
 - The judge takes the groups from the top, leaves a group at a solution's first failure, and skips a
@@ -42,8 +45,14 @@ None.
 - A group can only include groups above it. So it can't be moved above one that it includes, and
   can't be deleted while another includes it. A deleted group's tests become unused, unless they're
   in another.
-- A size limit is an upper bound, which a test may equal. A change of limits or inclusions that would
-  leave a test too large for a group is refused.
+- A size limit is an upper bound, which a test may equal. An inclusion that would leave a test too
+  large for a group is refused.
+- When `e` is accepted, the group's own tests that break the new limits leave it, pinned or not, and
+  even if none is left. They go, in their order, to the end of each group that includes it directly
+  and doesn't have them as its own. If no group includes it, those that are in no other group join the
+  end of Unused. Their pins and other rows stay. The message counts the tests that left.
+- New limits that an inherited test breaks are refused, even if it's also the group's own, since rules
+  2, 3 and 12 leave it no way out. A form that's refused moves no test.
 - Points and intended scores are whole numbers, and the groups needn't add up to 100. Points and
   milliseconds go up to 2^32 - 1, and sizes to 2^63 - 1.
 - A test catches something new if the judge stops a solution at it, in any group. So the offer
