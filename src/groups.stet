@@ -175,6 +175,13 @@ pub fn add_names(edit names: Set<Text>, tests: [Test]) {
   for test in tests { names.add(test.name) }
 }
 
+// Those of `tests` that aren't among `others`, in their order.
+pub fn absent_from(tests: [Test], others: [Test]) -> List<Test> {
+  var names = Set<Text>()
+  add_names(edit names, others)
+  tests.filter(test => not names.has(test.name))
+}
+
 // Returns the name of a size whose limit the test breaks.
 pub fn broken_limit(test: Test, limits: Map<Text, Amount>) -> Text? {
   claim (result is none) == fits(test, limits)
@@ -185,6 +192,11 @@ pub fn broken_limit(test: Test, limits: Map<Text, Amount>) -> Text? {
   }
 
   none
+}
+
+// The tests that break these limits, in their order.
+pub fn misfits(tests: [Test], limits: Map<Text, Amount>) -> List<Test> {
+  tests.filter(test => broken_limit(test, limits) is not none)
 }
 
 // Finds a limit that one of these tests would break as a member of the group at `inner`. That

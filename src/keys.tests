@@ -291,7 +291,8 @@ fn act(edit work: Work, line: Line, action: Action, new_name: Str, edit rng: Rng
     }
     :edit_group => {
       :group(at) = home else return "e"
-      (model.groups[at].points, model.groups[at].limits) = (points, limits)
+      model.groups[at].points = points
+      model.set_limits(at, limits)
       "e\t{clear}{points}\t{clear}q<={limit}\r{escape}"
     }
     :include => {

@@ -137,6 +137,11 @@ test "whatever the names, a form that's refused says all of why" (seed: u64) {
   var rng = random.new(seed), screen = crowded_screen(edit rng)
   size = copy screen.state.app.problem.size_names[0]
   valid = Form { name: "a", points: "1" }
+
+  // The form is for a new last group, which inherits big from wide.
+  screen.press("aouter\t1\r")
+  outer = screen.plan().outline.groups.size - 1
+  screen.state.app.toggle_inclusion(outer, 1)
   refusals: List<(Form, Text)> = [
     (Form { ..valid, limits: "{size}<={largest - 1}" }, "Not allowed: {breach("a")}."),
     (Form { ..valid, limits: "{size}<=1, {size}<=2" }, "Not yet: *n0 has two limits."),
@@ -147,7 +152,7 @@ test "whatever the names, a form that's refused says all of why" (seed: u64) {
     ),
   ]
   for (form, reason) in refusals {
-    screen.state.dialog = :group_settings(1, form)
+    screen.state.dialog = :group_settings(outer, form)
     screen.press("\r")
     expect says(screen.front(), reason)
   }

@@ -95,6 +95,22 @@ pub fn Model.toggle_test(edit self, test: Test, group: Size) {
   if not @grouped().has(test) { @unused.push(test) }
 }
 
+pub fn Model.set_limits(edit self, at: Size, limits: Map<Text, Amount>) {
+  name = copy @groups[at].name
+  @groups[at].limits = limits
+  for test in copy @groups[at].tests {
+    if limits.all((size, limit) => test.sizes[size] <= limit) { continue }
+    @groups[at].tests.retain(other => other != test)
+    if @groups.any(group => group.includes.has(name)) {
+      for edit group in @groups {
+        if group.includes.has(name) { group.tests.push_unique(test) }
+      }
+    } else if not @grouped().has(test) {
+      @unused.push(test)
+    }
+  }
+}
+
 pub fn Model.remove_group(edit self, at: Size) {
   for test in @groups.remove(at).tests {
     if not @grouped().has(test) { @unused.push(test) }
@@ -236,13 +252,11 @@ fn take_step(edit model: Model, edit outline: Outline, step: Step, new_name: Str
       outline.fill_from_groups(Int(choice) % count)
     }
     :change_group(choice, points, limit) => {
-      edit group = model.groups[Int(choice) % count]
-      (group.points, group.limits) = (points, n_at_most(limit))
-      outline.change_group(Int(choice) % count, Settings {
-        name: group.name,
-        points,
-        limits: n_at_most(limit),
-      })
+      at = Int(choice) % count
+      name = copy model.groups[at].name
+      model.groups[at].points = points
+      model.set_limits(at, n_at_most(limit))
+      outline.change_group(at, Settings { name, points, limits: n_at_most(limit) })
     }
     :toggle_inclusion(outer, inner) => {
       name = model.groups[Int(inner) % count].name

@@ -1,8 +1,8 @@
 // The grouping that the setter is working on, and every change that she can make to it.
 import ./groups {
-  Breach, Group, Points, add_names, all_names, first_of_each, has_at_all, find_any_breach,
-  find_breach, includes_point_up, is_allowed, may_enter, has_test, is_grouped, named, names_differ,
-  own_tests, rearranged, without_repeats, same_settings, within_limits,
+  Breach, Group, Points, absent_from, all_names, broken_limit, misfits, first_of_each, has_at_all,
+  find_any_breach, find_breach, includes_point_up, is_allowed, may_enter, has_test, is_grouped,
+  named, names_differ, own_tests, rearranged, without_repeats, same_settings, within_limits,
 }
 import ./phrase { InPhrase, Phrase }
 import ./problem { Amount, Test }
@@ -303,11 +303,23 @@ pub fn Outline.add_group(edit self, take settings: Settings) {
   self = Outline.new(copy @groups + [Group { name, points, limits }], copy @unused)
 }
 
+// The group's own tests that break the new limits go to the groups that include it directly. Any
+// that are then in no group become unused. A test that it inherits can't leave, so that has to fit.
 pub fn Outline.change_group(edit self, at: Size, take settings: Settings) {
   Settings { name, points, limits } = take settings
-  var groups = @groups
-  groups[at] = Group { ..@groups[at], name, points, limits }
-  self = Outline.new(groups, copy @unused)
+  leaving = misfits(@groups[at].tests, limits)
+  staying = @groups[at].tests.filter(test => broken_limit(test, limits) is none)
+  var groups = @groups, unused = @unused
+  groups[at] = Group { ..@groups[at], name, points, limits, tests: staying }
+  if not leaving.is_empty() {
+    for edit group in groups {
+      if group.includes.has(at) { group.tests.append(absent_from(leaving, group.tests)) }
+    }
+
+    unused.append(absent_from(leaving, own_tests(groups)))
+  }
+
+  self = Outline.new(groups, unused)
 }
 
 // Makes `outer` include `inner`, or stop including it.
@@ -332,10 +344,7 @@ pub fn Outline.remove_group(edit self, at: Size) {
   var groups = @groups
   removed = groups.remove(at)
   renumber(edit groups, included => if included > at { included - 1 } else { included })
-  var elsewhere = Set<Text>()
-  add_names(edit elsewhere, own_tests(groups))
-  self =
-    Outline.new(groups, copy @unused + removed.tests.filter(test => not elsewhere.has(test.name)))
+  self = Outline.new(groups, copy @unused + absent_from(removed.tests, own_tests(groups)))
 }
 
 // Swaps a group with the one below it.

@@ -39,7 +39,7 @@ test "a test that's too large stays where it was" {
   expect outline == sample()
 }
 
-test "a limit can't be lowered past a test, even an inherited one" {
+test "a limit can't be lowered past an inherited test" {
   var outline = sample()
   outline.move_test(:group(2), 0, :unused)
   expect outline.change_group(2, Settings {
@@ -138,4 +138,40 @@ test "dropped tests leave every group, and become unused in the order of their f
   var outline = with_shared_tests()
   outline.keep_only(Set.of(["c"]))
   expect sketch(outline) == "small[] medium[] large+small[c] a b"
+}
+
+fn Outline.tighten(edit self, at: Size, limit: Amount) {
+  @change_group(at, Settings { name: @groups[at].name, points: 0, limits: n_at_most(limit) })
+}
+
+test "tests that break a new limit go to each group that includes theirs directly" {
+  (a, b, c) = (sample_test("a", 9), sample_test("b", 5), sample_test("c", 6))
+  var outline = Outline.new(
+    [
+      Group { name: "base", tests: [a, b, c] },
+      Group { name: "left", includes: [0], tests: [c, b] },
+      Group { name: "far", includes: [1] },
+      Group { name: "both", includes: [0, 1] },
+      Group { name: "apart", tests: [a] },
+    ],
+    [],
+  )
+  outline.tighten(0, 5)
+  expect sketch(outline) == "base[b] left+base[c b a] far+left[] both+base+left[a c] apart[a] "
+}
+
+test "if no group includes theirs, those that are in no other become unused" {
+  var outline = sample()
+  outline.fill(1)
+  outline.toggle_test(:group(0), 1, 1)
+  outline.tighten(1, 0)
+  expect sketch(outline) == "small[a b] medium[] large+small[c] d f e g"
+}
+
+test "an inherited test that's too large keeps every test in place, even if it's also the group's own" {
+  var outline = sample()
+  if each(false, true) { outline.toggle_test(:group(0), 1, 2) }
+  before = copy outline
+  expect outline.tighten(2, 9) fails :too_large(Breach { group: "large", limit: 9, .. })
+  expect outline == before
 }

@@ -183,8 +183,8 @@ test "a group is added from a form, whose letters aren't shortcuts" {
 }
 
 test "a form stays open until it's right" {
-  var screen = after("jjje\t\t{clear}n<=99\r")
-  expect screen.text.contains("Not allowed: random-s1 has n = 100, but small needs n <= 99.")
+  var screen = after("jjje\t\t{clear}n<=7\r")
+  expect screen.text.contains("Not allowed: sample-2 has n = 8, but small needs n <= 7.")
   screen.press("x\r")
   expect screen.text.contains("Not yet: write limits like") and screen.plan() == Screen().plan()
   screen.press("{clear}n<=1e3\r")
