@@ -5,8 +5,8 @@ part changes
 import ./cells { letter, seconds }
 import ./doubts { is_doubtful, smallest_failures, smallest_suffice, stands_for_failures }
 import ./form { Form, parse_points }
-import ./groups { find_entrant, has_test }
-import ./outline { Place, Refusal }
+import ./groups { find_entrant, has_test, misfits }
+import ./outline { Place, Refusal, Settings }
 import ./phrase { Phrase }
 import ./plan { Plan }
 import ./problem { Problem, Test }

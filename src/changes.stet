@@ -190,7 +190,7 @@ pub fn App.fill_from_groups(edit self) {
 // Changes a group's settings, or adds a group if `group` is none. Returns whether that worked.
 pub fn App.submit_group(edit self, group: Size?, form: Form) -> Bool {
   settings = form.settings(@problem.size_names) catch e { return @refuse("Not yet: {e.reason}.") }
-  @apply("{if group is none { "Added" } else { "Changed" }} {settings.name}.", plan => match group {
+  @apply(@describe_settings(group, settings), plan => match group {
     some(at) => plan.outline.change_group(at, settings)
     none => plan.outline.add_group(settings)
   }) catch refusal {
@@ -199,6 +199,13 @@ pub fn App.submit_group(edit self, group: Size?, form: Form) -> Bool {
 
   @go_to(:heading(:group(group else (@plan.outline.groups.size - 1))))
   true
+}
+
+fn App.describe_settings(self, group: Size?, settings: Settings) -> Text {
+  at = group else return "Added {settings.name}."
+  count = misfits(@plan.outline.groups[at].tests, settings.limits).size
+  if count == 0 { return "Changed {settings.name}." }
+  "Changed {settings.name}, and took out {count.with_noun("test", "tests")}."
 }
 
 pub fn App.toggle_inclusion(edit self, outer: Size, inner: Size) {

@@ -3,6 +3,7 @@ import system { FakeDisk }
 import extra/term_ui as ui
 import ./plan { Plan }
 import ./problem { Problem }
+import ./samples { names }
 import ./store { GroupingFile }
 import ./view { State, show }
 
@@ -40,6 +41,12 @@ pub fn Screen.press(edit self, keys: Str) {
 }
 
 pub fn Screen.plan(self) -> Plan { @state.app.plan.value }
+
+// Each group's own tests, and then the unused ones.
+pub fn Screen.places(self) -> List<Text> {
+  outline = @plan().outline
+  outline.groups.map(group => names(group.tests)) + [names(outline.unused)]
+}
 
 // Returns the first line that has this text, with one space between its words.
 pub fn Screen.line(self, text: Str) -> Text {

@@ -1,8 +1,7 @@
 // Tests that are in several groups, on a problem with two subtasks that can't include each other.
 import system { FakeDisk }
 import ./problem { Problem }
-import ./samples { names }
-import ./screen { Screen, end, escape }
+import ./screen { Screen, clear, end, escape }
 
 with Fs, Disk, FileInfo, FileControl = FakeDisk.new()
 
@@ -28,12 +27,6 @@ fn second() -> Text { first.replace(`["long"]`, `["tiny", "small", "long"]`) }
 fn open(grouping: Str, csv: Str = results) -> Screen {
   Fs.files["g.json"] = copy grouping.bytes
   Screen.open(Problem.parse(csv), "g.json", 100, 36)
-}
-
-// Each group's own tests, and then the unused ones.
-fn Screen.places(self) -> List<Text> {
-  outline = @plan().outline
-  outline.groups.map(group => names(group.tests)) + [names(outline.unused)]
 }
 
 // The rows of the outline that are about this test, with one space between their words.
@@ -211,4 +204,31 @@ test "a test that a group would pass on to a tighter one casts no doubt on it" {
   screen = open(grouping)
   expect screen.line("1 open").ends_with(" 5 5 5? 5? no own tests!")
   expect screen.line("2 tight").ends_with(" 0 0 0 0 no own tests!")
+}
+
+test "a test that leaves a tightened group only becomes unused if it's in no other" {
+  var screen = open(second().replace(`"includes": ["low-n", "few-q"], `, ""))
+  expect screen.scores() == "100 20 30 0" and screen.text.contains("judging 11.320 s")
+  screen.press("e\t\t{clear}n<=500\r")
+  expect screen.places() == ["tiny", "tiny small long", "huge", "many"]
+  expect screen.line("Changed")
+    == "Changed low-n, and took out 2 tests. C 30 → 50. Judging -2.300 s."
+  expect screen.scores() == "100 20 50 0" and screen.text.contains("judging 9.020 s")
+}
+
+test "each group that includes a tightened one gets the tests that it lacks" {
+  grouping = `
+    {"groups": [
+      {"name": "low-n", "points": 20, "limits": {"n": 1000}, "tests": ["tiny", "small", "many"]},
+      {"name": "mid", "points": 30, "limits": {"n": 5000}, "includes": ["low-n"], "tests": ["small"]},
+      {"name": "full", "points": 50, "includes": ["low-n"], "tests": ["long", "huge"]}
+    ]}
+    `
+  var screen = open(grouping)
+  expect screen.scores() == "100 50 0 0" and screen.text.contains("judging 5.020 s")
+  screen.press("e\t\t{clear}n<=500\r")
+  expect screen.places() == ["tiny", "small many", "long huge small many", ""]
+  expect screen.line("Changed")
+    == "Changed low-n, and took out 2 tests. C 0 → 20. Judging +2.300 s."
+  expect screen.scores() == "100 50 20 0" and screen.text.contains("judging 7.320 s")
 }
