@@ -1,7 +1,7 @@
 #!/usr/bin/env python3
 """Drops the offered tests of a problem far larger than any contest's, in the built program, and
 checks the file that it saves against scores that are worked out here. Then it shares most of the
-tests, and checks that too."""
+tests, and tightens limits, and checks those too."""
 import fcntl
 import json
 import os
@@ -98,3 +98,18 @@ assert scores(saved["groups"]) == scores(shared)
 assert saved["unused"] == [test for test in failers if test not in kept]
 for group, was in zip(saved["groups"], shared):
     assert group["tests"] and group["tests"] == [test for test in was["tests"] if test in kept]
+
+# A limit that only t0 meets takes the other tests out of the last group. Most are in another.
+tighten = b"e\t\t\x15n<=0\r"
+saved = saved_after(shared, b" j" * (GROUPS - 1) + tighten)
+assert [group["tests"] for group in saved["groups"]] == [g["tests"] for g in shared[:-1]] + [["t0"]]
+assert saved["unused"] == before[-1]["tests"]
+
+# The same limit on a group that has every test, and that all the others include.
+base = {**before[0], "limits": {}, "tests": list(failers)}
+fanned = [base] + [{**group, "limits": {}, "includes": ["g0"]} for group in before[1:]]
+saved = saved_after(fanned, tighten + b"ur")
+assert saved["groups"][0]["tests"] == ["t0"] and saved["unused"] == []
+for group, was in zip(saved["groups"][1:], fanned[1:]):
+    stayed = {"t0", *was["tests"]}
+    assert group["tests"] == was["tests"] + [test for test in failers if test not in stayed]
