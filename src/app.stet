@@ -6,7 +6,7 @@ import ./cells { letter, seconds }
 import ./doubts { is_doubtful, smallest_failures, smallest_suffice, stands_for_failures }
 import ./form { Form, parse_points }
 import ./groups { find_entrant, has_test, misfits }
-import ./outline { Place, Refusal, Settings }
+import ./outline { Place, Refusal, Settings, others_have_the_same }
 import ./phrase { Phrase }
 import ./plan { Plan }
 import ./problem { Problem, Test }

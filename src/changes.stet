@@ -47,6 +47,8 @@ fn App.refuse(edit self, reason: Phrase) -> Bool {
 }
 
 pub fn App.undo(edit self) {
+  claim if (old @past).last() is some(latest) { identical(@plan, latest.plan) }
+
   if @past.is_empty() { return @complain("Nothing to undo.") }
   @future.push(@version())
   version = @past.remove(@past.size - 1)
@@ -189,6 +191,18 @@ pub fn App.fill_from_groups(edit self) {
 
 // Changes a group's settings, or adds a group if `group` is none. Returns whether that worked.
 pub fn App.submit_group(edit self, group: Size?, form: Form) -> Bool {
+  claim if group is some(at) {
+    others_have_the_same(old @plan.outline.groups, @plan.outline.groups, at)
+  }
+
+  claim result or identical(@plan, old @plan)
+
+  // Any change is one step for undo.
+  claim identical(
+    @past,
+    if @plan == old @plan { old @past } else { old @past + [(old self).version()] },
+  )
+
   settings = form.settings(@problem.size_names) catch e { return @refuse("Not yet: {e.reason}.") }
   @apply(@describe_settings(group, settings), plan => match group {
     some(at) => plan.outline.change_group(at, settings)

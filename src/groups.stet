@@ -177,6 +177,11 @@ pub fn add_names(edit names: Set<Text>, tests: [Test]) {
 
 // Those of `tests` that aren't among `others`, in their order.
 pub fn absent_from(tests: [Test], others: [Test]) -> List<Test> {
+  claim identical(result, tests.filter(test => named(others, test.name) == 0))
+  claim every name: Text {
+    named(result, name) == if named(others, name) == 0 { named(tests, name) } else { 0 }
+  }
+
   var names = Set<Text>()
   add_names(edit names, others)
   tests.filter(test => not names.has(test.name))
@@ -196,6 +201,8 @@ pub fn broken_limit(test: Test, limits: Map<Text, Amount>) -> Text? {
 
 // The tests that break these limits, in their order.
 pub fn misfits(tests: [Test], limits: Map<Text, Amount>) -> List<Test> {
+  claim identical(result, tests.filter(test => not fits(test, limits)))
+
   tests.filter(test => broken_limit(test, limits) is not none)
 }
 
@@ -253,9 +260,30 @@ pub proof fn inheritance_is_transitive(groups: [Group], outer: Int, middle: Int,
   }
 }
 
-// Moving tests about doesn't change who inherits from whom.
-proof fn same_holders(before: [Group], after: [Group], count: Int) {
-  require same_settings(before, after), 0 <= count <= before.size
+pub spec fn inherits_through_includer(groups: [Group], outer: Int, inner: Size) -> Bool {
+  any middle in 0..groups.size {
+    holds(groups, outer, middle) and groups[middle].includes.has(inner)
+  }
+}
+
+// A chain of inclusions ends with a group that includes `inner` directly.
+pub proof fn inheritance_has_a_last_step(groups: [Group], outer: Size, inner: Size) {
+  require includes_point_up(groups), outer < groups.size, outer != inner
+  claim holds(groups, outer, inner) == inherits_through_includer(groups, outer, inner)
+  decreases outer
+
+  prove every included in groups[outer].includes {
+    included == inner
+      or holds(groups, included, inner) == inherits_through_includer(groups, included, inner)
+  } by {
+    if included != inner { inheritance_has_a_last_step(groups, included, inner) }
+  }
+}
+
+// Only the inclusions decide who inherits from whom.
+pub proof fn same_holders(before: [Group], after: [Group], count: Int) {
+  require after.size == before.size, 0 <= count <= before.size
+  require every at in 0..before.size { after[at].includes == before[at].includes }
   claim every outer in 0..count {
     every inner in 0..before.size { holds(after, outer, inner) == holds(before, outer, inner) }
   }

@@ -1,8 +1,10 @@
 // The grouping that the setter is working on, and every change that she can make to it.
 import ./groups {
-  Breach, Group, Points, absent_from, all_names, broken_limit, misfits, first_of_each, has_at_all,
-  find_any_breach, find_breach, includes_point_up, is_allowed, may_enter, has_test, is_grouped,
-  named, names_differ, own_tests, rearranged, without_repeats, same_settings, within_limits,
+  Breach, Group, Points, absent_from, all_names, broken_limit, fits, holds, same_holders,
+  inheritance_is_transitive, inherits_through_includer, inheritance_has_a_last_step, misfits,
+  first_of_each, has_at_all, find_any_breach, find_breach, includes_point_up, is_allowed, may_enter,
+  has_test, is_grouped, named, names_differ, own_tests, rearranged, without_repeats, same_settings,
+  within_limits,
 }
 import ./phrase { InPhrase, Phrase }
 import ./problem { Amount, Test }
@@ -306,20 +308,169 @@ pub fn Outline.add_group(edit self, take settings: Settings) {
 // The group's own tests that break the new limits go to the groups that include it directly. Any
 // that are then in no group become unused. A test that it inherits can't leave, so that has to fit.
 pub fn Outline.change_group(edit self, at: Size, take settings: Settings) {
+  spec before = old @groups
+  spec wanted = old settings
+  claim succeeds
+    == (is_free_name(before, at, wanted.name) and inherited_fit(before, at, wanted.limits))
+  claim if succeeds { is_changed_to(before, @groups, at, wanted) }
+  claim if succeeds {
+    identical(
+      @unused,
+      old @unused
+        + too_large(before[at], wanted).filter(test => not is_grouped(@groups, test.name)),
+    )
+  }
+
+  claim others_have_the_same(before, @groups, at)
+
   Settings { name, points, limits } = take settings
   leaving = misfits(@groups[at].tests, limits)
   staying = @groups[at].tests.filter(test => broken_limit(test, limits) is none)
   var groups = @groups, unused = @unused
   groups[at] = Group { ..@groups[at], name, points, limits, tests: staying }
   if not leaving.is_empty() {
-    for edit group in groups {
-      if group.includes.has(at) { group.tests.append(absent_from(leaving, group.tests)) }
-    }
-
+    hand_over(edit groups, at, leaving)
     unused.append(absent_from(leaving, own_tests(groups)))
   }
 
+  prove is_changed_to(before, groups, at, wanted)
+  proof changed_counts(before, groups, at, wanted)
+  proof changed_is_allowed(before, groups, at, wanted)
+  proof change_spares_others(before, groups, at, wanted)
+  prove every other: Text {
+    named(unused, other)
+      == named(@unused, other) + if is_grouped(groups, other) { 0 } else { named(leaving, other) }
+  }
+
+  prove has_no_repeats(groups, unused)
+  prove every other: Text {
+    (is_grouped(groups, other) or named(unused, other) > 0) == is_listed(self, other)
+  }
+
   self = Outline.new(groups, unused)
+}
+
+// Each group that includes `giver` directly gets those of the tests that it lacks, at its end.
+fn hand_over(edit groups: List<Group>, giver: Size, tests: [Test]) {
+  claim groups.size == old groups.size
+  claim every at in 0..groups.size { is_handed(old groups[at], groups[at], giver, tests) }
+
+  for edit group in groups {
+    if group.includes.has(giver) { group.tests.append(absent_from(tests, group.tests)) }
+  }
+}
+
+spec fn is_handed(before: Group, after: Group, giver: Size, tests: [Test]) -> Bool {
+  identical(Group { ..after, tests: before.tests }, before)
+    and identical(
+      after.tests,
+      if before.includes.has(giver) {
+        before.tests + tests.filter(test => named(before.tests, test.name) == 0)
+      } else {
+        before.tests
+      },
+    )
+}
+
+spec fn too_large(group: Group, settings: Settings) -> [Test] {
+  group.tests.filter(test => not fits(test, settings.limits))
+}
+
+// Whether `after` is `before`, once the group at `at` has these settings and has handed over its
+// own tests that break them.
+spec fn is_changed_to(before: [Group], after: [Group], at: Size, settings: Settings) -> Bool {
+  at < before.size
+    and after.size == before.size
+    and after[at].name == settings.name
+    and after[at].points == settings.points
+    and identical(after[at].limits, settings.limits)
+    and after[at].includes == before[at].includes
+    and identical(after[at].tests, before[at].tests.filter(test => fits(test, settings.limits)))
+    and every other in 0..before.size {
+      other == at or is_handed(before[other], after[other], at, too_large(before[at], settings))
+    }
+}
+
+spec fn is_free_name(groups: [Group], at: Int, name: Text) -> Bool {
+  every other in 0..groups.size { other == at or groups[other].name != name }
+}
+
+// Whether every test that the group at `outer` inherits is within these limits.
+spec fn inherited_fit(groups: [Group], outer: Int, limits: Map<Text, Amount>) -> Bool {
+  every inner in 0..groups.size {
+    if inner != outer and holds(groups, outer, inner) {
+      every test in groups[inner].tests { fits(test, limits) }
+    }
+  }
+}
+
+// Whether every group but one has the same tests as before, counting those that it inherits.
+pub spec fn others_have_the_same(before: [Group], after: [Group], changed: Int) -> Bool {
+  every other in 0..before.size {
+    every name: Text {
+      other == changed or has_at_all(after, other, name) == has_at_all(before, other, name)
+    }
+  }
+}
+
+proof fn changed_counts(before: [Group], after: [Group], at: Size, settings: Settings) {
+  require is_changed_to(before, after, at, settings)
+
+  spec leaving = too_large(before[at], settings)
+  claim every name: Text {
+    named(after[at].tests, name) + named(leaving, name) == named(before[at].tests, name)
+  }
+
+  claim every other in 0..before.size {
+    every name: Text {
+      other == at
+        or named(after[other].tests, name)
+          == if before[other].includes.has(at) and named(before[other].tests, name) == 0 {
+            named(leaving, name)
+          } else {
+            named(before[other].tests, name)
+          }
+    }
+  }
+}
+
+// The tests that are handed over already fitted, since their new groups inherited them.
+proof fn changed_is_allowed(before: [Group], after: [Group], at: Size, settings: Settings) {
+  require is_allowed(before), is_changed_to(before, after, at, settings)
+  claim is_allowed(after)
+    == (is_free_name(before, at, settings.name) and inherited_fit(before, at, settings.limits))
+
+  same_holders(before, after, before.size)
+  prove includes_point_up(after)
+  prove names_differ(after) == is_free_name(before, at, settings.name)
+  prove if within_limits(after) { inherited_fit(before, at, settings.limits) }
+  prove every outer in 0..before.size {
+    every middle in 0..before.size {
+      if holds(before, outer, middle) and before[middle].includes.has(at) {
+        outer > at and holds(before, outer, at)
+      }
+    }
+  } by {
+    if holds(before, outer, middle) and before[middle].includes.has(at) {
+      inheritance_is_transitive(before, outer, middle, at)
+    }
+  }
+
+  prove if inherited_fit(before, at, settings.limits) { within_limits(after) }
+}
+
+// Whatever inherited a test from the changed group did so through a group that's been handed it.
+proof fn change_spares_others(before: [Group], after: [Group], at: Size, settings: Settings) {
+  require includes_point_up(before), is_changed_to(before, after, at, settings)
+  claim others_have_the_same(before, after, at)
+
+  same_holders(before, after, before.size)
+  changed_counts(before, after, at, settings)
+  prove every outer in 0..before.size {
+    outer == at or holds(before, outer, at) == inherits_through_includer(before, outer, at)
+  } by {
+    if outer != at { inheritance_has_a_last_step(before, outer, at) }
+  }
 }
 
 // Makes `outer` include `inner`, or stop including it.
