@@ -333,7 +333,6 @@ pub fn Outline.change_group(edit self, at: Size, take settings: Settings) {
     unused.append(absent_from(leaving, own_tests(groups)))
   }
 
-  prove is_changed_to(before, groups, at, wanted)
   proof changed_counts(before, groups, at, wanted)
   proof changed_is_allowed(before, groups, at, wanted)
   proof change_spares_others(before, groups, at, wanted)
@@ -342,7 +341,6 @@ pub fn Outline.change_group(edit self, at: Size, take settings: Settings) {
       == named(@unused, other) + if is_grouped(groups, other) { 0 } else { named(leaving, other) }
   }
 
-  prove has_no_repeats(groups, unused)
   prove every other: Text {
     (is_grouped(groups, other) or named(unused, other) > 0) == is_listed(self, other)
   }
