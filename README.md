@@ -27,6 +27,11 @@ A test can be in several groups, with a row in each. `c` lists the groups to tic
 test, and `F` fills the selected group with the other groups' tests that fit it. The judge runs a
 test at most once for each solution, and a test is only offered for removal if no group needs it.
 
+If you lower a group's limits with `e`, its own tests that no longer fit go to the groups that include
+it directly, so the larger subtasks still have them. If none includes it, they become unused, unless
+they're in another group. Limits that an inherited test breaks are refused: tighten the group that
+it comes from first, or stop including that group.
+
 In the outline, the table of scores, the line about a test and the reason for a refusal or a failed
 save, a test's name, a solution's name or a path that doesn't fit loses its start, as in
 `…/quadratic.cpp`. So names with the same long ending may still look alike. The files always keep
@@ -75,6 +80,13 @@ The proofs start from the results as they were read, and stop short of the termi
   other groups stay as they were. Filling from other groups adds exactly their tests that may enter
   and that it neither has nor inherits, in the order of their first rows. That `c` and `F` pass on
   the selected test and group is only tested.
+- **Tightening limits.** The outline refuses a group's new settings exactly when the name is taken or
+  an inherited test breaks the limits. Otherwise just the own tests that break them leave, and the
+  rest keep their order. They go, in order, to the end of each group that includes it directly and
+  doesn't have them as its own, or to the end of Unused if they're then in no group. No other group
+  gains or loses a test, counting those that it inherits. A form that changes anything adds one step
+  to undo, which brings back the whole grouping as it was. That `e` passes on the selected group and
+  what you typed, and the count in its message, are only tested.
 - **The offer.** Dropping all the offered tests together can't fail, changes no solution's score, and
   takes no group's last test of its own. A test that's pinned, or that stops a solution, is never
   offered. That all the others are, apart from those that keep a group from being empty, is only
@@ -102,4 +114,5 @@ The proofs start from the results as they were read, and stop short of the termi
 - That the reason for a refusal or a failed save, and a test's verdict and time, can be read with
   random long names and paths, on screens from 80 by 24 up. Also how names are shortened.
 - Dialogs, messages, folding and small screens, mostly on the example.
-- The built program, on 10,000 tests and 50 solutions, also with the tests shared in 105,000 rows.
+- The built program, on 10,000 tests and 50 solutions, also with the tests shared in 105,000 rows,
+  and with a new limit that sends nearly all of them to 19 groups.
