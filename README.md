@@ -55,51 +55,59 @@ Quitting doesn't look at the file again. If something else replaces or removes i
 save, `q` and Ctrl-C leave without a warning or a copy.
 
 ## What's proved
-The proofs start from the results as they were read, and stop short of the terminal and the JSON text.
+The proofs are about the grouping inside the program. For every rule below, these are only tested:
+- reading and writing the files, and that opening a grouping gives it every test in the results, each
+  with its own sizes and verdicts
+- that a key acts on the row that you selected, with what you typed
+- the messages, and drawing the screen, including the numbers that are printed on it
+
+A test *fits* a group if it's within the limits of that group and of every group that would inherit it.
 
 - **Scores.** A solution's score is the points of exactly those groups in which it passes every test,
   counting the tests that are inherited through any chain of groups. The judging time is that of
   exactly the tests that the judge reaches, each counted once for a solution. Both always come from
   the grouping as it is now.
-- **What's shown.** The gap from each intended score, and the count of solutions that are as
-  intended, are right. A group's row, or an "all of" row, gets ✗ exactly when the solution doesn't
-  earn that group. A grouped test gets the right kind of mark. A test's label has a `*` in its indent
-  exactly when the test is pinned. Drawing these is only tested.
-- **Doubtful points.** A heading's cell has a `?` exactly when the solution earns the group, the group
-  has points, and the solution fails some test in the results that may enter it. Which test the
-  explanation names is only tested.
+- **Comparisons and marks.** The gap from each intended score, and the count of solutions that are as
+  intended, are right. A group's heading, or an "all of" row, gets ✗ exactly when the solution doesn't
+  earn that group. A grouped test gets the right kind of mark (`·`, `WA`, `WA!` or `wa`). A test has a
+  `*` exactly when it's pinned.
+- **Doubtful points.** A heading gets a `?` exactly when the solution earns the group, the group has
+  points, and the solution fails some test in the results that fits it. Which test the explanation
+  names is only tested.
 - **Limits.** No group has a test that breaks its size limits, even by inheritance. This is checked
   as a grouping is loaded, and at every change but a drop, which is proved not to need it. The check
   is proved to find a breach whenever there is one, and only then.
-- **Changes to the groups.** None loses a test, and one that's refused does nothing. From loading on,
-  no place has a test twice, and no test is both grouped and unused. The outline refuses a move to a
-  group exactly when the test is too large or is already that group's own, and refuses a tick exactly
-  when the test is too large. It never refuses to untick or reorder tests, or to fill a group. No
-  such change touches a pin or an intended score.
+- **Changes to the groups.** No change to the groups loses a test, or touches a pin or an intended
+  score, and one that's refused does nothing. No group has a test twice as its own, Unused has none
+  twice, and no test is both grouped and unused. That groups keep the right inclusions when you
+  change one, or reorder or delete a group, is only tested.
+- **Moving tests.** A move to a group is refused exactly when the test doesn't fit or is already that
+  group's own. Ticking a group in `c` is refused exactly when the test doesn't fit. Unticking,
+  reordering tests and filling a group are never refused.
 - **Sharing.** Ticking a group puts the test at its end, unticking takes just that test out, and the
-  other groups stay as they were. Filling from other groups adds exactly their tests that may enter
-  and that it neither has nor inherits, in the order of their first rows. That `c` and `F` pass on
-  the selected test and group is only tested.
-- **Tightening limits.** The outline refuses a group's new settings exactly when the name is taken or
-  an inherited test breaks the limits. Otherwise just the own tests that break them leave, and the
-  rest keep their order. They go, in order, to the end of each group that includes it directly and
-  doesn't have them as its own, or to the end of Unused if they're then in no group. No other group
-  gains or loses a test, counting those that it inherits. A form that changes anything adds one step
-  to undo, which brings back the whole grouping as it was. That `e` passes on the selected group and
-  what you typed, and the count in its message, are only tested.
-- **The offer.** Dropping all the offered tests together can't fail, changes no solution's score, and
-  takes no group's last test of its own. A test that's pinned, or that stops a solution, is never
-  offered. That all the others are, apart from those that keep a group from being empty, is only
+  other groups keep their own tests. Filling a group from the others adds exactly their tests that
+  fit it and that it neither has nor inherits, in the order that they first appear from the top.
+- **Tightening limits.** Once the form is filled in properly, a group's new settings are refused
+  exactly when the name is taken or an inherited test breaks the limits. Otherwise just its own tests
+  that break them leave, and the rest keep their order. They go, in order, to the end of each group
+  that includes it directly and doesn't have them as its own, or to the end of Unused if they're then
+  in no group. No other group gains or loses a test, counting those that it inherits.
+- **Undo.** One undo takes back a change of a group's settings, with every test in its place and
+  order. It's proved that the change adds exactly one step, and that undo restores the grouping kept
+  in the latest step. That the step keeps the grouping from just before the change is only tested.
+- **The offer.** Dropping all the offered tests together can't fail, changes no trial solution's
+  score, and takes no group's last test of its own. A test that's pinned, or that stops a solution, is
+  never offered. That all the others are, apart from those that keep a group from being empty, is only
   tested. So are the rows' notes, and the order in which dropped tests join Unused.
-- **Saving.** The record that's saved has every group's settings, every test's place and order, the
-  pins and the intended scores. If it loads with no notice, the groups, places and intended scores
-  are the ones that it describes. Each existing test's pin is loaded. That it does load, and turning
-  it into JSON and back, are only tested.
-- **Unsaved work.** The save command saves the current grouping, and only marks it as saved, or quits,
-  once a file has been written. Otherwise it marks it as unsaved, and the quit command doesn't quit
-  while it's marked so. The step that follows an interruption tries to keep a copy if the grouping
-  differs from the one last opened or saved, even by an undo, or if the latest save didn't go
-  through. What goes in those files, and that an interruption reaches that step, are only tested.
+- **Saving.** What's handed over to be saved has every group's settings, every test's place and order,
+  the pins and the intended scores. If a saved grouping opens with no notice, it has the groups,
+  places and intended scores that were read from the file. Each test that's still in the results
+  keeps its pin. That a saved grouping does open again is only tested.
+- **Unsaved work.** Saving uses the current grouping, and only marks it as saved, or goes on to quit,
+  once a file has been written. Otherwise the grouping is marked as unsaved, and `q` alone doesn't
+  quit while it's marked so. After an interruption, the program tries to keep a copy if the latest
+  save failed, or if the grouping differs, even by an undo, from the one that it remembers opening or
+  saving. That it remembers the right one, and that it notices the interruption, are only tested.
 
 ## What's only tested
 - Random changes are compared with a plain model: what each does, which changes to groups are
