@@ -38,3 +38,41 @@ Each of these looks deliberate, but could hurt a user. The first two start from 
 4. **Should names with the same long ending be told apart?** At 80 columns, `a/` and `b/` before the
    same 70 characters look alike in the outline and in the line about the test, so the wrong one could
    be moved. README.md says so.
+
+## 2027-01-09, at 35564c4
+No bug found. This looked where the review above didn't, and its four questions are still open.
+
+### What I tried
+All of it was in the built program, on a terminal.
+- What the screen prints. On 90 random problems, 630 screens matched a separate model: every row,
+  mark, `?` and note of the outline, the table of scores and the totals. Each problem was also
+  reopened with its tests and solutions shuffled, and with tests resized, added or removed.
+- 31 keys and replies from other terminals, such as function keys, the keypad and old mouse reports.
+  None changed the grouping. Also typing ahead from one form into the next, resizing with a form
+  open, and the ends of long, wrapped lists of notices and groups.
+- A save that waits on another program's lock, and then times out, or gets Ctrl-C, SIGTERM or a closed
+  terminal. A save that passes a limit on file size. The earlier file stayed whole each time.
+- Pipes, `-`, a folder, an empty file, a hard link, and long or non-UTF-8 paths as operands. A file, a
+  link or a dangling link in place of `unsaved-groupings/`.
+- Control characters, NUL, U+FFFF and names such as `null`, through the form and into the saved file.
+  Results as spreadsheets export them, and numbers such as `2.5` or `2e5` in the JSON file. Those that
+  it can't read are refused with a reason.
+- 100,000 tests, 1,000 solutions, 3,000 groups, and 10,000 changes that were then all undone. The
+  slowest case took half a second for each key, and was contrived: 30 empty groups with doubts to look
+  for, among 10,000 failed tests of which none is smaller than another.
+
+### For the owner to decide
+Each of these looks deliberate, but could hurt a user. They all start from the example.
+
+1. **Should the copy of unsaved work have a second place to go?** Start in another folder, make a
+   change, remove that folder from outside, and close the terminal. The change is lost without a
+   trace, though the grouping's own folder can be written. The same happens if `unsaved-groupings` is
+   a file. After Ctrl-C the grouping is printed instead, but a closed terminal can't show it.
+   README.md says where the copy goes, and not what happens if it can't go there.
+2. **Should a partial rerun erase the other intended scores?** Open the grouping with results for
+   model.cpp alone, and press Enter, `q` and `y`. Nothing was edited, but the file has lost five
+   intended scores for good. The notices on opening say that they're "left out", and NOTES.md allows
+   it, but the question on quitting doesn't say that saving erases them.
+3. **Should a change's message wrap?** In the ticket's case 4, on its screen of 100 columns, the
+   message ends in `E 20 → 15, F 20…`. So F's new score and the effect on the judging time are cut off.
+   The table and the title bar have the new values. NOTES.md keeps such messages to one row.
