@@ -23,6 +23,7 @@ None.
 12. Changing one group's limits never changes which tests any other group has, counting those that it
     inherits.
 13. After I change a group's settings, one undo puts them back, and every test in its place and order.
+14. No save erases a test, a pin or an intended score that has no results, unless I've agreed to that.
 
 ## Other rules
 - The judge takes the groups from the top, leaves a group at a solution's first failure, and skips a
@@ -79,7 +80,10 @@ None.
   are left out. A test leaves each group that it no longer fits, and becomes unused if none is left.
   Each is announced, and the file is untouched until a save. A limit on a size that the results don't
   have is an error.
-- Saving asks first if something else has changed the file, and quitting asks if there are unsaved
+- If opening left out a test, a pin or an intended score for lack of results, each save asks first,
+  until one succeeds. The question counts those tests and solutions, each once, and only `w` goes on.
+  Esc leaves everything as it was, so Ctrl-C then keeps no copy of a grouping that wasn't edited.
+- After that, saving asks if something else has changed the file. Quitting asks if there are unsaved
   changes.
 - After a save fails, or stops to ask about overwriting, the grouping counts as unsaved until one
   succeeds, even if it's undone or was never edited. Ctrl-C then keeps a copy.

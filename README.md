@@ -51,6 +51,9 @@ as unused: add a group with `a`, and fill it with `f`. A shared test is listed u
 groups. If the program is ended by Ctrl-C, by closing the terminal or by a plain `kill`, any unsaved
 work goes in a new grouping file in `unsaved-groupings/`, in the working folder.
 
+After a partial rerun, the tests and solutions that have no results are left out as the grouping
+opens. Saving would erase them from the file, with their pins and intended scores, so it asks first.
+
 Quitting doesn't look at the file again. If something else replaces or removes it after your last
 save, `q` and Ctrl-C leave without a warning or a copy.
 

@@ -34,6 +34,9 @@ SavedPlan is Json { is_saved = true }
 
 pub data BadPlan { reason: Text }
 
+// How many of the tests and solutions that a file names have no results, and so aren't in its plan.
+pub data LeftOut { tests: Size = 0, solutions: Size = 0 }
+
 pub fn Plan.blank(problem: Problem) -> Plan {
   require without_repeats(problem.tests) == problem.tests
   claim never panics
@@ -97,10 +100,20 @@ fn Plan.to_saved(self) -> SavedPlan {
 pub fn Plan.to_json(self) -> Text { "{json.pretty(json.encode(@to_saved()))}\n" }
 
 // Reads a saved plan. The results may have changed since, so this also returns a notice of each
-// thing that it had to adjust.
-pub fn Plan.from_json(bytes: [u8], problem: Problem) -> (Plan, List<Text>) {
+// thing that it had to adjust, and counts what it left out.
+pub fn Plan.from_json(bytes: [u8], problem: Problem) -> (Plan, List<Text>, LeftOut) {
   saved = json.decode_saved<SavedPlan>(bytes) catch e { fail BadPlan { reason: "{e}" } }
-  Plan.from_saved(saved, problem)
+  (plan, notices) = Plan.from_saved(saved, problem)
+  (plan, notices, saved.left_out(problem))
+}
+
+fn SavedPlan.left_out(self, problem: Problem) -> LeftOut {
+  known = Set.of(names(problem.tests))
+  tests = @groups.flat_map(group => group.tests) + @unused + @pinned
+  LeftOut {
+    tests: Set.of(tests.filter(name => not known.has(name))).size,
+    solutions: @intended.keys().count(name => not problem.solutions.has(name)),
+  }
 }
 
 fn Plan.from_saved(saved: SavedPlan, problem: Problem) -> (Plan, List<Text>) {

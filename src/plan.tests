@@ -25,7 +25,7 @@ fn complaint(text: Str) -> Text {
 }
 
 test "a file is read by its names" {
-  (plan, notices) = Plan.from_json(saved_text, three_tests())
+  (plan, notices, _) = Plan.from_json(saved_text, three_tests())
   tests = three_tests().tests
   expect notices.is_empty() and plan.outline.unused == [tests[2]]
   expect plan.outline.groups == [
@@ -58,14 +58,14 @@ test "what's saved is what comes back" (
 
   var plan = Plan { outline: Outline.new(groups, unused), pinned }
   if intended is some(score) { plan.intended["brute"] = score }
-  expect Plan.from_json(plan.to_json(), problem) == (plan, [])
+  expect Plan.from_json(plan.to_json(), problem) == (plan, [], LeftOut {})
 }
 
 test "a plan of any shape comes back, whatever its names" (seed: u64, tail: Text) {
   var rng = random.new(seed)
   problem = random_problem(edit rng, rng.below(30), tail)
   plan = random_plan(edit rng, problem, rng.below(13), tail)
-  expect Plan.from_json(plan.to_json(), problem) == (plan, [])
+  expect Plan.from_json(plan.to_json(), problem) == (plan, [], LeftOut {})
 }
 
 test "after a rerun, each test is there, with its new results, and wherever it was if it fits" (
@@ -75,7 +75,7 @@ test "after a rerun, each test is there, with its new results, and wherever it w
   before = random_plan(edit rng, random_problem(edit rng, 12), 4)
   var rerun = random_problem(edit rng, 15)
   rerun.tests.retain(_ => rng.below(5) > 0)
-  (plan, notices) = Plan.from_json(before.to_json(), rerun)
+  (plan, notices, _) = Plan.from_json(before.to_json(), rerun)
 
   var staying = List<Test>()
   for at, group in before.outline.groups {
@@ -120,7 +120,7 @@ test "changed results are followed, with a notice of each adjustment" {
   var problem =
     problem_with([sample_test("new", 1, "."), sample_test("b", 11, "."), sample_test("c", 99, ".")])
   problem.solutions = ["model"]
-  (plan, notices) = Plan.from_json(saved_text, problem)
+  (plan, notices, _) = Plan.from_json(saved_text, problem)
   expect notices == [
     "a has no results, so it's left out.",
     "b has n = 11, but medium needs n <= 10, so it's now unused.",
@@ -132,7 +132,7 @@ test "changed results are followed, with a notice of each adjustment" {
 }
 
 test "a pin on a test that doesn't exist isn't dropped in silence" {
-  (plan, notices) = Plan.from_json(saved_text.replace(`["a"]`, `["A"]`), three_tests())
+  (plan, notices, _) = Plan.from_json(saved_text.replace(`["a"]`, `["A"]`), three_tests())
   expect plan.pinned.is_empty() and notices == ["A has no results, so its pin is left out."]
 }
 
@@ -156,7 +156,7 @@ test "a file that makes no sense is refused" {
 test "a damaged file is refused, or still has every test once" (position: u16, new_byte: u8) {
   var bytes = copy saved_text.bytes
   bytes[Int(position) % bytes.size] = new_byte
-  (plan, _) = Plan.from_json(bytes, three_tests()) catch _ { return }
+  (plan, _, _) = Plan.from_json(bytes, three_tests()) catch _ { return }
   tests = plan.outline.groups.flat_map(group => group.tests) + plan.outline.unused
   expect names(tests).sorted() == ["a", "b", "c"]
 }

@@ -4,29 +4,40 @@ import extra/term_ui as ui
 import ./app { App }
 import ./cells { faint, paragraph }
 import ./phrase { Phrase }
-import ./store { ChangedOnDisk, GroupingFile }
+import ./plan { LeftOut }
+import ./store { ChangedOnDisk, Consent, GroupingFile, WouldErase }
 
-pub type Question = save_before_quitting | overwrite(then_quit: Bool)
+pub type Question =
+  | save_before_quitting
+  | erase(then_quit: Bool)
+  // It keeps her answer to the question before it.
+  | overwrite(then_quit: Bool, consent: Consent)
 
 // Returns the question that has to be answered before the save can go ahead, if there is one.
 pub fn save(
   edit app: App,
   edit file: GroupingFile,
   then_quit: Bool,
-  overwrites: Bool = false,
+  consent: Consent = Consent {},
 ) -> Question? {
   claim before GroupingFile.save(_, plan, _) { plan == (old app).plan.value }
   claim before App.mark_saved(_) { GroupingFile.save returned _ }
   claim before ui.quit() { GroupingFile.save returned _ }
 
   // A save that doesn't go through, for whatever reason, leaves the plan unsaved. So quitting
-  // asks first, and an interruption keeps a copy.
-  claim (app.is_unsaved and app.needs_rescue()) or GroupingFile.save returned _
+  // asks first, and an interruption keeps a copy. Asking about erasing comes before the file is
+  // looked at, and changes nothing.
+  claim if result is some(:erase(_)) {
+    identical(app, old app) and io.update never called
+  } else {
+    (app.is_unsaved and app.needs_rescue()) or GroupingFile.save returned _
+  }
 
-  file.save(app.plan.value, overwrites) catch e {
-    app.mark_save_failed()
+  file.save(app.plan.value, consent) catch e {
+    if e is not WouldErase(_) { app.mark_save_failed() }
     match e {
-      ChangedOnDisk(_) => return :overwrite(then_quit)
+      WouldErase(_) => return :erase(then_quit)
+      ChangedOnDisk(_) => return :overwrite(then_quit, consent)
       io.Error(error) => {
         reason = Phrase.words("{error.reason}")
         app.complain("Not saved: {error.path}: {reason}. Ctrl-C quits and keeps a copy.")
@@ -61,12 +72,22 @@ pub fn ask(question: Question, edit app: App, edit file: GroupingFile) -> Questi
       if ui.is_pressed(:char('n')) { ui.quit() }
       if ui.is_pressed(:escape) { next = none }
     })
-    // This may follow a y, so it takes another key, which a repeat of that one can't press.
-    :overwrite(then_quit) => ui.dialog("overwrite", "Overwrite the file?", () => {
+    // These may follow another question, so each has its own key, which a repeat can't press.
+    :erase(then_quit) => ui.dialog("erase", "Erase what has no results?", () => {
+      ui.text("The file names {counted(file.left_out)} with no results.")
+      ui.text("Saving erases their places, pins and intended scores for good.")
+      ui.label("w erase and save  Esc go back", style: faint)
+      if ui.is_pressed(:char('w')) {
+        next = save(edit app, edit file, then_quit, Consent { erases: true })
+      }
+
+      if ui.is_pressed(:escape) { next = none }
+    })
+    :overwrite(then_quit, consent) => ui.dialog("overwrite", "Overwrite the file?", () => {
       paragraph("Something else has changed {file.name()}, and those changes would be lost.")
       ui.label("o overwrite  Esc go back", style: faint)
       if ui.is_pressed(:char('o')) {
-        next = save(edit app, edit file, then_quit, overwrites: true)
+        next = save(edit app, edit file, then_quit, Consent { ..consent, overwrites: true })
       }
 
       if ui.is_pressed(:escape) { next = none }
@@ -74,4 +95,14 @@ pub fn ask(question: Question, edit app: App, edit file: GroupingFile) -> Questi
   }
 
   next
+}
+
+fn counted(left_out: LeftOut) -> Text {
+  var counts = List<Text>()
+  if left_out.tests > 0 { counts.push(left_out.tests.with_noun("test", "tests")) }
+  if left_out.solutions > 0 {
+    counts.push(left_out.solutions.with_noun("solution", "solutions"))
+  }
+
+  counts.join(" and ")
 }

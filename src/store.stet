@@ -1,13 +1,17 @@
 // Reads the results and the grouping, and saves the grouping. No other module touches a file.
 import io
-import ./plan { Plan }
+import ./plan { LeftOut, Plan }
 import ./problem { Problem }
 
 // This is in the working folder. It has to match the limits in package.stet.
 const rescue_folder: Path = "unsaved-groupings"
 
 pub data LoadFailure { message: Text }
+pub data WouldErase {}
 pub data ChangedOnDisk {}
+
+// What she has agreed that one save may destroy: whatever has no results, and another's change.
+pub data Consent { erases: Bool = false, overwrites: Bool = false }
 
 pub type GroupingFile {
   path: Path,
@@ -15,6 +19,8 @@ pub type GroupingFile {
   contents: Frozen<List<u8>>?,
   // What it has failed to save since. A save can fail after it has replaced the file.
   attempts: List<Frozen<List<u8>>> = [],
+  // What it has that no plan does, until a save erases that.
+  pub readonly left_out: LeftOut = LeftOut {},
 }
 
 pub fn load_problem(path: Path) -> Problem {
@@ -35,11 +41,14 @@ pub fn GroupingFile.open(take path: Path) -> GroupingFile {
 pub fn GroupingFile.name(self) -> Text { @path.display() }
 
 // Returns the plan, and a notice of each way that it had to be adjusted to the results.
-pub fn GroupingFile.plan(self, problem: Problem) -> (Plan, List<Text>) {
+pub fn GroupingFile.plan(edit self, problem: Problem) -> (Plan, List<Text>) {
   bytes = @contents else return (Plan.blank(problem), [])
-  Plan.from_json(bytes.value, problem) catch e {
+  (plan, notices, left_out) = Plan.from_json(bytes.value, problem) catch e {
     fail LoadFailure { message: "{@name()}: {e.reason}" }
   }
+
+  @left_out = left_out
+  (plan, notices)
 }
 
 fn GroupingFile.is_known(self, bytes: [u8]) -> Bool {
@@ -47,13 +56,14 @@ fn GroupingFile.is_known(self, bytes: [u8]) -> Bool {
     or @attempts.any(attempt => bytes == attempt.value[..])
 }
 
-// Unless `overwrites` is true, this fails if that would erase a change that someone else has made.
-pub fn GroupingFile.save(edit self, plan: Plan, overwrites: Bool) {
+// This fails if it would destroy anything that `consent` doesn't cover.
+pub fn GroupingFile.save(edit self, plan: Plan, consent: Consent) {
   claim if succeeds { io.update returned _ }
 
+  if @left_out != LeftOut {} and not consent.erases { fail WouldErase {} }
   bytes = plan.to_json().into_bytes()
   io.update(@path, wait: 5s, found => {
-    if not overwrites and found is some(current) and current != bytes[..] {
+    if not consent.overwrites and found is some(current) and current != bytes[..] {
       if not @is_known(current) { fail ChangedOnDisk {} }
     }
 
@@ -63,7 +73,7 @@ pub fn GroupingFile.save(edit self, plan: Plan, overwrites: Bool) {
     fail error
   }
 
-  (@contents, @attempts) = (Frozen.of(bytes), [])
+  (@contents, @attempts, @left_out) = (Frozen.of(bytes), [], LeftOut {})
 }
 
 // Keeps a plan that was never saved in a new file, and returns that file's name.

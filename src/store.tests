@@ -11,14 +11,14 @@ fn set_up() -> (Problem, Plan, Plan) {
   problem = random_problem(edit rng, 6)
   earlier = random_plan(edit rng, problem, 2)
   later = random_plan(edit rng, problem, 3)
-  file.save(earlier, overwrites: false)
+  file.save(earlier, Consent {})
   (problem, earlier, later)
 }
 
 // Returns whether it worked.
 fn try_to_save(plan: Plan) -> Bool {
   var file = GroupingFile.open("g.json") catch _ { return false }
-  file.save(plan, overwrites: false) catch _ { return false }
+  file.save(plan, Consent {}) catch _ { return false }
   true
 }
 

@@ -1,7 +1,7 @@
 // These tests start from the example.
 import random
 import system { FakeDisk }
-import ./plan { Plan }
+import ./plan { LeftOut, Plan }
 import ./screen { Screen, clear, down, end, escape, grouping, results }
 
 with Fs, Disk, FileInfo, FileControl = FakeDisk.new()
@@ -429,9 +429,9 @@ type Mishap = nothing | replaced | emptied | removed
 type DiskFault = nothing | full | first_sync | second_sync
 
 test "whatever a save meets, leaving asks or keeps a copy unless the file gives the plan back" {
-  // A file that names a missing test is adjusted as it's read.
+  // A file that names a missing test is adjusted as it's read, and w agrees to erase that test.
   var screen = Screen(file: grouping.replace("wide-l", each("wide-l", "missing")))
-  screen.press("{escape}{each("", "j0", "j0s")}")
+  screen.press("{escape}{each("", "j0", "j0sw")}")
   match each(Mishap.all) {
     :nothing => {}
     :replaced => Fs.files["g.json"] = copy `{"groups": []}`.bytes
@@ -446,7 +446,7 @@ test "whatever a save meets, leaving asks or keeps a copy unless the file gives 
     :second_sync => Fs.syncs_before_failure = 1
   }
 
-  for keys in ["s{escape}", "u", "r"] {
+  for keys in ["sw{escape}", "u", "r"] {
     screen.press(keys)
     app = screen.state.app
     expect screen.would_reopen() or (app.is_unsaved and app.needs_rescue())
@@ -522,6 +522,7 @@ test "any keys, on any size of screen, leave a plan that reads back" (
   for choice in choices.first_items(40) { screen.press(key_choices[choice % key_choices.size]) }
 
   app = screen.state.app
-  expect Plan.from_json(screen.plan().to_json(), app.problem.value) == (screen.plan(), [])
+  expect Plan.from_json(screen.plan().to_json(), app.problem.value)
+    == (screen.plan(), [], LeftOut {})
   expect app.report.outline == app.plan.outline
 }
