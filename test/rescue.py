@@ -1,11 +1,14 @@
 #!/usr/bin/env python3
-"""Ends the built program with unsaved work, and looks for the copy. The simulated machine can't
-remove a working folder or close a terminal, and doesn't enforce the limits in package.stet."""
+"""Ends the built program with unsaved work, in each way and with each fault in the working folder
+and the home folder, and looks for the copy. The simulated machine can't remove a working folder or
+close a terminal."""
 import fcntl
 import json
+import itertools
 import os
 import pty
 import shutil
+import signal
 import struct
 import subprocess
 import tempfile
@@ -38,6 +41,8 @@ def spoil(folder, fault):
         shutil.rmtree(folder)
     elif fault == "blocked":
         (folder / "unsaved-groupings").write_text("mine")
+    elif fault == "linked to nothing":
+        (folder / "unsaved-groupings").symlink_to("nowhere/at/all")
 
 
 def check(work_fault, home_fault, ending):
@@ -48,12 +53,13 @@ def check(work_fault, home_fault, ending):
     (top / "results.csv").write_text(RESULTS)
     grouping.write_text(GROUPING)
 
+    variables = {"unset": {}, "empty": {"HOME": ""}}.get(home_fault, {"HOME": str(home)})
     keyboard, terminal = pty.openpty()
     fcntl.ioctl(terminal, termios.TIOCSWINSZ, struct.pack("4H", 36, 100, 0, 0))
     program = subprocess.Popen(
         [os.environ["PROGRAM"], top / "results.csv", grouping],
         cwd=work,
-        env={"TERM": "xterm", "HOME": str(home)},
+        env={"TERM": "xterm", **variables},
         stdin=terminal,
         stdout=terminal,
         stderr=terminal,
@@ -70,20 +76,33 @@ def check(work_fault, home_fault, ending):
 
     if ending == "Ctrl-C":
         os.write(keyboard, CTRL_C)
-        output = read_rest(keyboard)
+    elif ending == "kill":
+        program.terminate()
+    output = None if ending == "closed" else read_rest(keyboard)
     os.close(keyboard)
     code = program.wait(30)
 
     case = f"working folder {work_fault}, home folder {home_fault}, {ending}"
     made = sorted(set(top.rglob("*")) - before)
     assert grouping.read_text() == GROUPING, case
+    place = work if work_fault == "fine" else home if home_fault == "fine" else None
+    if place is None:
+        assert not made, case
+        if output is not None:
+            kept = json.loads(output[output.index("{") : output.rindex("}") + 1])
+            assert kept["groups"][0]["tests"] == ["tiny", "huge"], case
+            assert code == {"Ctrl-C": 1, "kill": -signal.SIGTERM}[ending], case
+        return
+
     assert made, f"no copy was kept: {case}"
     folder, copy = made
-    assert folder == home / "unsaved-groupings" == copy.parent, case
+    assert folder == place / "unsaved-groupings" == copy.parent, case
     assert json.loads(copy.read_text())["groups"][0]["tests"] == ["tiny", "huge"], case
-    if ending == "Ctrl-C":
-        assert code == 130 and f"is kept in {copy}\r\n" in output, case
+    if output is not None:
+        assert f"is kept in {copy.relative_to(work) if place == work else copy}\r\n" in output, case
+        assert code == {"Ctrl-C": 130, "kill": -signal.SIGTERM}[ending], case
 
 
-check("removed", "fine", "closed")
-check("blocked", "fine", "Ctrl-C")
+FAULTS = ["fine", "removed", "blocked", "linked to nothing"]
+for choices in itertools.product(FAULTS, FAULTS + ["unset", "empty"], ["closed", "Ctrl-C", "kill"]):
+    check(*choices)
