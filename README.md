@@ -49,7 +49,9 @@ WA, TL or TLE, ML or MLE, RE or RTE) and a time in milliseconds.
 The second is the JSON file where the grouping is saved. If it doesn't exist yet, every test starts
 as unused: add a group with `a`, and fill it with `f`. A shared test is listed under each of its
 groups. If the program is ended by Ctrl-C, by closing the terminal or by a plain `kill`, any unsaved
-work goes in a new grouping file in `unsaved-groupings/`, in the working folder.
+work goes in a new grouping file in `unsaved-groupings/`, in the working folder. If it can't go
+there, it goes in `unsaved-groupings/` in your home folder. If that fails too, or there's no home
+folder, the grouping is only printed. A closed terminal can't show it, so then the work is lost.
 
 After a partial rerun, the tests and solutions that have no results are left out as the grouping
 opens. Saving would erase them from the file, with their pins and intended scores, so it asks first.

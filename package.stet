@@ -3,5 +3,5 @@ stet 55 sha384:26ddffcae810c9e652173bd82c143449b901fbec22662ef3d37be99e9c436ea6b
 // All that this program may access. The first operand is the results, which are never written.
 limits src/main.stet
   may read $1
-  may edit $2, unsaved-groupings
+  may edit $2, unsaved-groupings, $HOME/unsaved-groupings
   may run nothing

@@ -2,6 +2,7 @@
 //
 // Arranges a programming problem's tests in scoring groups, and saves the grouping.
 import cli
+import file_details
 import io
 import screen_io { ScreenIo }
 import system
@@ -22,7 +23,7 @@ Options is cli.Cli { results as "RESULTS", grouping as "GROUPING" }
 const time_to_stop = 5s
 
 // Nothing is written except by replacing a whole file in one step, or adding a new one.
-claim never uses files except [files.read, io.update, io.save_new, io.make_folders]
+claim never uses files except [files.read, io.update, io.save_new, file_details.make_folder]
 
 fn load(options: Options) -> State {
   State.new(store.load_problem(options.results.path()), GroupingFile.open(options.grouping.path()))

@@ -112,6 +112,29 @@ test "Ctrl-C keeps the copy that a failed save promises, even with no edits" wit
   })
 }
 
+test "if the working folder can't take the copies, they're each kept in the home folder"
+    with scenarios {
+  files: List<(Str, [u8])> = [
+    ("r.csv", results),
+    ("g.json", grouping),
+    ("unsaved-groupings", ""),
+    ("/home/ann/notes", ""),
+  ]
+  scenarios.run(main, autostart: false, settings: ["HOME=/home/ann"], files: files, () => {
+    names = ["first", "second"]
+    programs = names.map(_ => open("g.json"))
+    for at, name in names { press(programs[at], "a{name}\t1\r", "Added {name}.") }
+    for program in programs { program.type_text("\x03") }
+    for at, name in names {
+      expect programs[at].wait_for_exit(10s) == 130
+      expect rescued_file(programs[at]).starts_with("/home/ann/unsaved-groupings/")
+      press(open(rescued_file(programs[at])), "", "2 {name}")
+    }
+
+    expect read_file("g.json") == grouping
+  })
+}
+
 test "unsaved changes that can't be kept in a file are printed" with scenarios {
   with_machine(() => {
     program = open("g.json")

@@ -1,10 +1,9 @@
 // Reads the results and the grouping, and saves the grouping. No other module touches a file.
+import file_details
 import io
+import settings
 import ./plan { LeftOut, Plan }
 import ./problem { Problem }
-
-// This is in the working folder. It has to match the limits in package.stet.
-const rescue_folder: Path = "unsaved-groupings"
 
 pub data LoadFailure { message: Text }
 pub data WouldErase {}
@@ -76,18 +75,29 @@ pub fn GroupingFile.save(edit self, plan: Plan, consent: Consent) {
   (@contents, @attempts, @left_out) = (Frozen.of(bytes), [], LeftOut {})
 }
 
-// Keeps a plan that was never saved in a new file, and returns that file's name.
+// Keeps a plan that was never saved in a new file, and returns that file's name. Both folders have
+// to match the limits in package.stet.
 pub fn rescue(plan: Plan) -> Text {
   claim if succeeds { io.save_new returned _ }
 
-  io.make_folders(rescue_folder)
+  keep_in("unsaved-groupings", plan) catch e {
+    at_home = (settings.path("HOME/unsaved-groupings") catch _ { none }) else fail e
+    keep_in(at_home, plan)
+  }
+}
+
+fn keep_in(folder: Path, plan: Plan) -> Text {
+  claim if succeeds { io.save_new returned _ }
+
+  // Unlike make_folders, this doesn't make a home folder that's missing.
+  file_details.make_folder(folder, 0o777) catch io.Error { reason: :exists, .. } {}
   moment = Clock.now().ms()
 
   // One signal can stop several copies of the program in the same millisecond.
   var number = 0
   loop {
     number += 1
-    path: Path = "{rescue_folder}/{moment}-{number}.json"
+    path: Path = "{folder}/{moment}-{number}.json"
     io.save_new(path, plan.to_json()) catch io.Error { reason: :exists, .. } { continue }
     return path.display()
   }
