@@ -2,7 +2,7 @@
 import extra/tui
 import server/scenarios {
   CommandResult, HostProcess, becomes_true, read_file, run_command, start_command, write_file,
-  power_loss, remove_file, set_disk_fault,
+  power_loss, remove_file, set_disk_fault, wait,
 }
 
 const results = "test,size:n,model,brute\ntiny,5,OK 10,OK 20\nhuge,1e5,OK 300,TL 2000\n"
@@ -171,6 +171,23 @@ test "a disk that fails during a save leaves the old grouping or the new one" wi
 
     reopened = screen(open("g.json"))
     expect reopened.contains("catches B") or (not is_saved and read_file("g.json") == grouping)
+  })
+}
+
+test "Alt-D and Alt-F leave a form open, and Esc alone closes it" with scenarios {
+  with_machine(() => {
+    program = open("g.json")
+    press(program, "e set\x1bd\x1bf", "easy set")
+    expect screen(program).contains("Edit the group")
+    press(program, "\r", "Changed easy set.")
+    press(program, "u", "Undone.")
+    expect not screen(program).contains("(unsaved)")
+
+    press(program, "e", "Edit the group")
+    program.type_text("\x1b")
+    wait(1s)
+    press(program, "j", "tiny n=5: model gets OK")
+    expect not screen(program).contains("Edit the group")
   })
 }
 
