@@ -191,6 +191,72 @@ test "Alt-D and Alt-F leave a form open, and Esc alone closes it" with scenarios
   })
 }
 
+// Presses Alt with each letter, each digit and both codes for Backspace, and checks the screen.
+fn after_each_alt_key(program: HostProcess, check: fn(Text)) {
+  letters = "abcdefghijklmnopqrstuvwxyzéя"
+  for key in "{letters}{letters.upper_ascii()}0123456789\x7f\x08".chars {
+    program.type_text("\x1b{key}")
+    wait(100ms)
+    check(screen(program))
+  }
+}
+
+// It opens with a notice, its save asks both questions, and every key has something to act on.
+fn open_with_every_dialog() -> HostProcess {
+  write_file("r.csv", "{results}dull,1,OK 1,OK 1\n")
+  write_file(
+    "g.json",
+    grouping.replace(`["tiny"]}`, `["tiny", "dull", "gone"]}, {"name": "hard", "points": 60}`),
+  )
+  program = open("g.json")
+  write_file("g.json", "theirs")
+  program
+}
+
+test "outside a form, Alt with a letter, a digit or Backspace does nothing" with scenarios {
+  (keys, shown) = each(
+    ("", "The results have changed"),
+    ("\r", "q quit"),
+    ("\rjp", "Pinned tiny"),
+    ("\rjpur", "Redone."),
+    ("\rjd", "Select a group's heading first."),
+    ("\r?", "Keys and marks"),
+    ("\rjjji", "Groups that hard includes"),
+    ("\rjm", "Move tiny to"),
+    ("\rjc", "Groups that have tiny"),
+    ("\rx", "Drop 1 test"),
+    ("\rq", "Save before quitting?"),
+    ("\rs", "Erase what has no results?"),
+    ("\rsw", "Overwrite the file?"),
+  )
+
+  with_machine(() => {
+    program = open_with_every_dialog()
+    press(program, keys, shown)
+    before = screen(program)
+    after_each_alt_key(program, now => { expect now == before })
+    expect program.exit_code() is none and read_file("g.json") == "theirs"
+  })
+}
+
+test "in a form, Alt with a letter, a digit or Backspace can only edit the text" with scenarios {
+  (keys, title) = each(
+    ("anew one\t1", "New group"),
+    ("e", "Edit the group"),
+    ("e\t\tn<=9", "Edit the group"),
+    ("jt40", "Intended score for model"),
+  )
+
+  with_machine(() => {
+    program = open_with_every_dialog()
+    press(program, "\r{keys}", title)
+    after_each_alt_key(program, now => { expect now.contains(title) })
+    program.type_text("\x1b")
+    wait(1s)
+    press(program, "u", "Nothing to undo.")
+  })
+}
+
 test "changed results are announced, and the file is left alone until she saves" with scenarios {
   with_machine(() => {
     write_file("r.csv", results.replace("tiny", "wee"))
