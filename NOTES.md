@@ -24,6 +24,7 @@ None.
     inherits.
 13. After I change a group's settings, one undo puts them back, and every test in its place and order.
 14. No save erases a test, a pin or an intended score that has no results, unless I've agreed to that.
+15. Alt with a letter never closes a form or changes my grouping.
 
 ## Other rules
 - The judge takes the groups from the top, leaves a group at a solution's first failure, and skips a
@@ -87,6 +88,7 @@ None.
   changes.
 - After a save fails, or stops to ask about overwriting, the grouping counts as unsaved until one
   succeeds, even if it's undone or was never edited. Ctrl-C then keeps a copy.
+- Outside a form, Alt with a letter, a digit or Backspace doesn't even clear the message.
 - Undo goes back to the start of the run. It isn't saved, and nor is which groups are folded.
 - A refusal, a failed save or a reason in the list that `m` or `c` opens takes the rows that it
   needs. Once it would fill three, its longest names and paths lose their start, down to 12 columns.

@@ -32,6 +32,10 @@ it directly, so the larger subtasks still have them. If none includes it, they b
 they're in another group. Limits that an inherited test breaks are refused: tighten the group that
 it comes from first, or stop including that group.
 
+Alt with a letter, a digit or Backspace may edit the text in a form, as Alt-D does, and otherwise does
+nothing. A terminal sends it as Esc and then that key, so a key that follows Esc at once (within about
+50 ms) may count as Alt.
+
 In the outline, the table of scores, the line about a test and the reason for a refusal or a failed
 save, a test's name, a solution's name or a path that doesn't fit loses its start, as in
 `…/quadratic.cpp`. So names with the same long ending may still look alike. The files always keep

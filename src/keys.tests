@@ -315,7 +315,7 @@ const clear = "\x15"
 const escape = "\x1b"
 
 fn press(edit session: ui.Session, edit state: State, keys: Str) -> Text {
-  session.send_keys(keys, uses_alt: false)
+  session.send_keys(keys)
   session.render((edit provider) => with ui.View = edit provider { show(edit state) }).text()
 }
 

@@ -30,10 +30,8 @@ fn load(options: Options) -> State {
 }
 
 fn run_on_screen(edit state: State) -> ui.Ending {
-  // No key uses Alt, so a key that closely follows Esc is taken as itself.
-  options = ui.Options { uses_alt: false }
   (ending, received) = terminal.full_screen(time_to_stop, screen => with ScreenIo = screen.io() {
-    ui.run(edit state, options, (edit draft, edit provider) => with ui.View = edit provider {
+    ui.run(edit state, (edit draft, edit provider) => with ui.View = edit provider {
       view.show(edit draft)
     })
   })

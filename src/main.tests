@@ -232,8 +232,10 @@ test "outside a form, Alt with a letter, a digit or Backspace does nothing" with
 
   with_machine(() => {
     program = open_with_every_dialog()
-    press(program, keys, shown)
+    program.type_text(keys)
+    wait(1s)
     before = screen(program)
+    expect before.contains(shown)
     after_each_alt_key(program, now => { expect now == before })
     expect program.exit_code() is none and read_file("g.json") == "theirs"
   })

@@ -10,8 +10,11 @@ import ./view { State, show }
 pub const results: [u8] = embed "../example/results.csv"
 pub const grouping: [u8] = embed "../example/grouping.json"
 
+// This stands for a wait between keys. Without one, Esc and the next key would be read as Alt.
+const pause = "\u{e000}"
+
 pub const down = "\x1b[B"
-pub const escape = "\x1b"
+pub const escape = "\x1b{pause}"
 pub const clear = "\x15"
 pub const end = "\x1b[F"
 
@@ -33,7 +36,7 @@ pub fn Screen.new(columns: Int = 80, rows: Int = 40, file: [u8] = grouping) -> S
 }
 
 pub fn Screen.press(edit self, keys: Str) {
-  @session.send_keys(keys, uses_alt: false)
+  for burst in keys.split_text(pause) { @session.send_keys(burst) }
   edit state = @state
   frame = @session.render((edit provider) => with ui.View = edit provider { show(edit state) })
   @text = frame.text()

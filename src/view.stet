@@ -25,9 +25,12 @@ pub fn State.new(take problem: Problem, take file: GroupingFile) -> State {
 
 // This runs again after every key, so it changes the state only inside a handler.
 pub fn show(edit state: State) {
-  // A message lasts until the next key.
-  ui.intercept_keys(_ => {
-    state.app.message = none
+  // A message lasts until the next key. Alt with a letter is only for a form's fields.
+  ui.intercept_keys(event => {
+    if not (event is :key(:char(_) | :backspace, mods) and mods.has_alt) {
+      state.app.message = none
+    }
+
     false
   })
 

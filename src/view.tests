@@ -1,6 +1,7 @@
 // These tests start from the example.
 import random
 import system { FakeDisk }
+import ./groups { Group }
 import ./plan { LeftOut, Plan }
 import ./screen { Screen, clear, down, end, escape, grouping, results }
 
@@ -180,6 +181,19 @@ test "a group is added from a form, whose letters aren't shortcuts" {
   expect screen.line("5 quad") == "▾ 5 quad 15 pts n≤60 15 15 15 15 15 ✗ 1 test"
   expect after("aquad\t15\r").line("5 quad").ends_with("15 15? 15? 15? 15? 15? no own tests!")
   expect after("aquad\t15{escape}").plan() == Screen().plan()
+}
+
+test "Alt-D and Alt-F neither close a form nor act on the outline" {
+  var screen = Screen(100, 36)
+  screen.press("{"j".repeat(13)}e set\x1bd\x1bf")
+  expect screen.state.dialog is some(:group_settings(_, form)) and form.name == "full set"
+  screen.press("\r")
+  groups = Screen().plan().outline.groups
+  expect screen.plan().outline.groups == groups[..3] + [Group { ..groups[3], name: "full set" }]
+  screen.press("u{"k".repeat(10)}\x1bd\x1bfjj\x1b0")
+  expect screen.selection.contains("single") and screen.plan() == Screen().plan()
+  screen.press("e{escape}j")
+  expect screen.state.dialog is none and screen.selection.contains("random-s1")
 }
 
 test "a form stays open until it's right" {
