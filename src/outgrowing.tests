@@ -1,0 +1,61 @@
+// Opening a grouping whose tests have grown too large for their groups.
+import system { FakeDisk }
+import ./problem { Problem }
+import ./screen { Screen, grouping, results }
+
+with Fs, Disk, FileInfo, FileControl = FakeDisk.new()
+
+// Opens the example, once each first text in its results has been replaced by the second.
+fn open(changes: [(Str, Str)], file: [u8] = grouping) -> Screen {
+  var csv = results.utf8_lossy()
+  for (from, to) in changes { csv = csv.replace(from, to) }
+  Fs.files["g.json"] = copy file
+  Screen.open(Problem.parse(csv), "g.json", 100, 36)
+}
+
+fn Screen.notices(self) -> List<Text> {
+  if @state.dialog is some(:adjustments(notices)) { notices.value } else { [] }
+}
+
+fn Screen.scores(self) -> List<Int> { @state.app.report.cards.map(card => card.score) }
+
+test "a test that outgrows its group joins the one that includes it" {
+  changes: List<(Str, Str)> = [("heavy-m,5000", "heavy-m,5001")]
+  var screen = open(changes)
+  expect screen.places()[2..]
+    == ["random-m zigzag-m", "random-l1 random-l2 heavy-l zigzag-l heavy-m", "zigzag-s wide-l"]
+  expect screen.notices()
+    == ["heavy-m has n = 5001, but medium needs n <= 5000, so it leaves medium and joins full."]
+  expect screen.scores() == [100, 100, 50, 20, 50, 20] and screen.text.contains("judging 14.945 s")
+  expect Fs.files["g.json"] == grouping
+  screen.press("\rs")
+  expect screen.text.contains("Saved g.json.")
+  reopened = open(changes, copy Fs.files["g.json"])
+  expect reopened.plan() == screen.plan() and reopened.state.dialog is none
+}
+
+test "tests pass on until a group can take them, and only become unused if none can" {
+  var screen = open([
+    ("sample-2,8,6", "sample-2,8,101"),
+    ("random-s1,100", "random-s1,6000"),
+    ("zigzag-m,5000", "zigzag-m,200001"),
+    ("heavy-m,5000", "heavy-m,5001"),
+  ])
+
+  expect screen.places() == [
+    "sample-1",
+    "single random-s2",
+    "random-m sample-2",
+    "random-l1 random-l2 heavy-l zigzag-l heavy-m random-s1",
+    "zigzag-m zigzag-s wide-l",
+  ]
+  expect screen.notices() == [
+    "sample-2 has q = 101, but small needs q <= 100, so it leaves samples and joins medium.",
+    "random-s1 has n = 6000, but small needs n <= 100, so it leaves small and joins full.",
+    "zigzag-m has n = 200001, but medium needs n <= 5000, so it's now unused.",
+    "heavy-m has n = 5001, but medium needs n <= 5000, so it leaves medium and joins full.",
+  ]
+  screen.press("\r")
+  expect screen.line("sample-2").starts_with("* sample-2")
+  expect screen.scores() == [100, 100, 50, 20, 50, 50] and screen.text.contains("judging 14.944 s")
+}
