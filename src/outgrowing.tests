@@ -1,6 +1,9 @@
 // Opening a grouping whose tests have grown too large for their groups.
+import random
 import system { FakeDisk }
+import ./model { model_of }
 import ./problem { Problem }
+import ./samples { random_plan, random_problem }
 import ./screen { Screen, grouping, results }
 
 with Fs, Disk, FileInfo, FileControl = FakeDisk.new()
@@ -58,4 +61,27 @@ test "tests pass on until a group can take them, and only become unused if none 
   screen.press("\r")
   expect screen.line("sample-2").starts_with("* sample-2")
   expect screen.scores() == [100, 100, 50, 20, 50, 50] and screen.text.contains("judging 14.944 s")
+}
+
+test "after any rerun, a group has just the tests that it had and that may still enter it" (
+  seed: u64,
+) {
+  var rng = random.new(seed)
+  plan = random_plan(edit rng, random_problem(edit rng, 12), 1 + rng.below(7))
+  var rerun = random_problem(edit rng, 15)
+  rerun.tests.retain(_ => rng.below(5) > 0)
+  Fs.files["g.json"] = plan.to_json().into_bytes()
+  before = model_of(plan.outline)
+  after = model_of(Screen.open(rerun, "g.json").plan().outline)
+  for at, group in before.groups {
+    for test in rerun.tests {
+      var trial = copy before
+      for edit other in trial.groups { other.tests.clear() }
+      trial.groups[at].tests.push(test)
+      had = before.all_tests(group.name).any(other => other.name == test.name)
+      expect after.all_tests(group.name).has(test) == (had and trial.is_allowed())
+    }
+
+    expect after.all_tests(group.name).all(test => rerun.tests.has(test))
+  }
 }
