@@ -25,6 +25,8 @@ None.
 13. After I change a group's settings, one undo puts them back, and every test in its place and order.
 14. No save erases a test, a pin or an intended score that has no results, unless I've agreed to that.
 15. Alt with a letter never closes a form or changes my grouping.
+16. After opening, each group has exactly the tests that it had, own or inherited, that still have
+    results and may still enter it.
 
 ## Other rules
 - The judge takes the groups from the top, leaves a group at a solution's first failure, and skips a
@@ -78,9 +80,14 @@ None.
 - The file lists a shared test under each of its groups. One that has a test twice in one place, or
   both grouped and unused, is refused.
 - If the results have changed since a save, new tests become unused, and missing tests and solutions
-  are left out. A test leaves each group that it no longer fits, and becomes unused if none is left.
-  Each is announced, and the file is untouched until a save. A limit on a size that the results don't
-  have is an error.
+  are left out. Each is announced, and the file is untouched until a save. A limit on a size that the
+  results don't have is an error.
+- Opening takes the groups from the top. The tests that may no longer enter one leave it, and keep
+  their pins. They go, in their order, to the end of each group that includes it directly and doesn't
+  have them as its own, and may have to pass on from there. Those that are left in no group go to the
+  start of Unused, in the order of their first rows.
+- Such a test gets a notice, with the limit that it breaks, for each group that had it as its own in
+  the file. The last one also names all the groups that it ended up joining, or says that it's unused.
 - If opening left out a test, a pin or an intended score for lack of results, each save asks first,
   until one succeeds. The question counts those tests and solutions, each once, and only `w` goes on.
   Esc leaves everything as it was, so Ctrl-C then keeps no copy of a grouping that wasn't edited.

@@ -32,6 +32,10 @@ it directly, so the larger subtasks still have them. If none includes it, they b
 they're in another group. Limits that an inherited test breaks are refused: tighten the group that
 it comes from first, or stop including that group.
 
+Opening a grouping does much the same with a test that has grown too large for its group. The test
+passes on until it reaches groups that can take it, and a notice names them. It only becomes unused if
+it's left in no group.
+
 Alt with a letter, a digit or Backspace may edit the text in a form, as Alt-D does, and otherwise does
 nothing. A terminal sends it as Esc and then that key, so a key that follows Esc at once (within about
 50 ms) may count as Alt.

@@ -229,9 +229,32 @@ pub fn find_entrant(groups: [Group], tests: [Test], inner: Size) -> Size? {
   proved require includes_point_up(groups)
   claim result == tests.find_where(test => may_enter(groups, test, inner))
 
+  outers = holder_positions(groups, inner)
+  tests.find_where(test => fits_all(groups, outers, test))
+}
+
+// Returns those of these tests that may enter the group at `inner`, and then those that may not.
+pub fn split_entrants(groups: [Group], tests: [Test], inner: Size) -> (List<Test>, List<Test>) {
+  proved require includes_point_up(groups)
+  claim identical(result.0, tests.filter(test => may_enter(groups, test, inner)))
+  claim identical(result.1, tests.filter(test => not may_enter(groups, test, inner)))
+
+  outers = holder_positions(groups, inner)
+  (
+    tests.filter(test => fits_all(groups, outers, test)),
+    tests.filter(test => not fits_all(groups, outers, test)),
+  )
+}
+
+fn holder_positions(groups: [Group], inner: Size) -> List<Size> {
+  proved require includes_point_up(groups)
+
   is_holder = holders(groups, inner)
-  outers = List.filled_by(groups.size, outer => outer).filter(outer => is_holder[outer])
-  tests.find_where(test => outers.all(outer => broken_limit(test, groups[outer].limits) is none))
+  List.filled_by(groups.size, outer => Size(outer)).filter(outer => is_holder[outer])
+}
+
+fn fits_all(groups: [Group], outers: [Size], test: Test) -> Bool {
+  outers.all(outer => broken_limit(test, groups[outer].limits) is none)
 }
 
 pub fn find_any_breach(groups: [Group]) -> Breach? {

@@ -111,6 +111,38 @@ pub fn Model.set_limits(edit self, at: Size, limits: Map<Text, Amount>) {
   }
 }
 
+// Whether the test is within the limits of this group, and of every group that would inherit it.
+pub fn Model.may_enter(self, test: Test, at: Size) -> Bool {
+  var trial = copy self
+  for edit group in trial.groups { group.tests.clear() }
+  trial.groups[at].tests.push(test)
+  trial.is_allowed()
+}
+
+// Opens the grouping again, with these results.
+pub fn Model.rerun(edit self, tests: [Test]) {
+  listed = (@grouped() + @unused).map(test => copy test.name)
+  for edit group in @groups { group.tests = as_rerun(group.tests, tests) }
+  had = @grouped()
+  for at in 0..@groups.size {
+    name = copy @groups[at].name
+    for test in @groups[at].tests.filter(each => not @may_enter(each, at)) {
+      @groups[at].tests.retain(other => other != test)
+      for edit group in @groups {
+        if group.includes.has(name) { group.tests.push_unique(test) }
+      }
+    }
+  }
+
+  @unused = had.filter(test => not @grouped().has(test))
+    + as_rerun(@unused, tests)
+    + tests.filter(test => not listed.has(test.name))
+}
+
+fn as_rerun(earlier: [Test], tests: [Test]) -> List<Test> {
+  earlier.filter_map(was => tests.filter(test => test.name == was.name).pop())
+}
+
 pub fn Model.remove_group(edit self, at: Size) {
   for test in @groups.remove(at).tests {
     if not @grouped().has(test) { @unused.push(test) }

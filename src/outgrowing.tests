@@ -28,7 +28,7 @@ test "a test that outgrows its group joins the one that includes it" {
   expect screen.places()[2..]
     == ["random-m zigzag-m", "random-l1 random-l2 heavy-l zigzag-l heavy-m", "zigzag-s wide-l"]
   expect screen.notices()
-    == ["heavy-m has n = 5001, but medium needs n <= 5000, so it leaves medium and joins full."]
+    == ["heavy-m has n = 5001, but medium needs n <= 5000, so it leaves medium. It joins full."]
   expect screen.scores() == [100, 100, 50, 20, 50, 20] and screen.text.contains("judging 14.945 s")
   expect Fs.files["g.json"] == grouping
   screen.press("\rs")
@@ -53,10 +53,10 @@ test "tests pass on until a group can take them, and only become unused if none 
     "zigzag-m zigzag-s wide-l",
   ]
   expect screen.notices() == [
-    "sample-2 has q = 101, but small needs q <= 100, so it leaves samples and joins medium.",
-    "random-s1 has n = 6000, but small needs n <= 100, so it leaves small and joins full.",
+    "sample-2 has q = 101, but small needs q <= 100, so it leaves samples. It joins medium.",
+    "random-s1 has n = 6000, but small needs n <= 100, so it leaves small. It joins full.",
     "zigzag-m has n = 200001, but medium needs n <= 5000, so it's now unused.",
-    "heavy-m has n = 5001, but medium needs n <= 5000, so it leaves medium and joins full.",
+    "heavy-m has n = 5001, but medium needs n <= 5000, so it leaves medium. It joins full.",
   ]
   screen.press("\r")
   expect screen.line("sample-2").starts_with("* sample-2")
@@ -75,11 +75,8 @@ test "after any rerun, a group has just the tests that it had and that may still
   after = model_of(Screen.open(rerun, "g.json").plan().outline)
   for at, group in before.groups {
     for test in rerun.tests {
-      var trial = copy before
-      for edit other in trial.groups { other.tests.clear() }
-      trial.groups[at].tests.push(test)
       had = before.all_tests(group.name).any(other => other.name == test.name)
-      expect after.all_tests(group.name).has(test) == (had and trial.is_allowed())
+      expect after.all_tests(group.name).has(test) == (had and before.may_enter(test, at))
     }
 
     expect after.all_tests(group.name).all(test => rerun.tests.has(test))

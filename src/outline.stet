@@ -4,7 +4,7 @@ import ./groups {
   inheritance_is_transitive, inherits_through_includer, inheritance_has_a_last_step, misfits,
   first_of_each, has_at_all, find_any_breach, find_breach, includes_point_up, is_allowed, may_enter,
   has_test, is_grouped, named, names_differ, own_tests, rearranged, without_repeats, same_settings,
-  within_limits,
+  split_entrants, within_limits,
 }
 import ./phrase { InPhrase, Phrase }
 import ./problem { Amount, Test }
@@ -346,6 +346,18 @@ pub fn Outline.change_group(edit self, at: Size, take settings: Settings) {
   }
 
   self = Outline.new(groups, unused)
+}
+
+// Takes the groups from the top, and has each hand over the tests that may not enter it. That
+// includes any that it has just been handed.
+pub fn pass_on_outgrown(edit groups: List<Group>) {
+  proved require includes_point_up(groups)
+
+  for at in 0..groups.size {
+    (staying, leaving) = split_entrants(groups, groups[at].tests, at)
+    groups[at].tests = staying
+    if not leaving.is_empty() { hand_over(edit groups, at, leaving) }
+  }
 }
 
 // Each group that includes `giver` directly gets those of the tests that it lacks, at its end.

@@ -1,9 +1,10 @@
 // Everything that the setter has decided, and the file that it's saved in.
 import json { Json }
 import ./groups {
-  Breach, Group, Points, add_names, is_grouped, named, own_tests, same_settings, without_repeats,
+  Breach, Group, Points, absent_from, add_names, is_grouped, named, own_tests, same_settings,
+  without_repeats,
 }
-import ./outline { Outline, Refusal, has_no_repeats }
+import ./outline { Outline, Refusal, has_no_repeats, pass_on_outgrown }
 import ./problem { Amount, Problem, Test }
 
 pub data Plan {
@@ -253,7 +254,7 @@ fn group_without_tests(group: SavedGroup, saved: SavedPlan, problem: Problem) ->
   }
 }
 
-// Why a test last had to leave a group, and the position of the notice that says so.
+// Why a test last had to leave one of its saved groups, and the position of that notice.
 data Eviction { breach: Breach, notice: Size }
 
 fn restore_outline(
@@ -281,29 +282,20 @@ fn restore_outline(
         and every done in 0..at { are_named(groups[done].tests, saved.groups[done].tests) }
     }
 
-    tests = look_up(known, group.tests, edit missing, edit notices)
-    for position, test in tests {
-      invariant same_settings(skeleton.groups, groups)
-      invariant every done in 0..at { are_among(groups[done].tests, saved.groups[done].tests) }
-      invariant every name: Text {
-        named(groups[at].tests, name) <= named(tests[..position], name)
-      }
-
-      invariant every name, _ in evicted { listed.has(name) and saved.unused.count_of(name) == 0 }
-      invariant if notices.is_empty() {
-        missing.is_empty()
-          and evicted.is_empty()
-          and are_named(tests, group.tests)
-          and are_named(groups[at].tests, group.tests[..position])
-          and every done in 0..at { are_named(groups[done].tests, saved.groups[done].tests) }
-      }
-
+    groups[at].tests = look_up(known, group.tests, edit missing, edit notices)
+    for test in groups[at].tests {
       if skeleton.obstacle(test, at) is some(breach) {
         evicted[test.name] = Eviction { breach, notice: notices.size }
         notices.push("{breach}, so it leaves {group.name}.")
-      } else {
-        groups[at].tests.push(test)
       }
+    }
+  }
+
+  if not evicted.is_empty() {
+    before = copy groups
+    pass_on_outgrown(edit groups)
+    for name, homes in groups_joined(before, groups) {
+      notices[evicted[name].notice].add(" It joins {homes.join(", ")}.")
     }
   }
 
@@ -344,6 +336,18 @@ fn restore_outline(
 
   prove has_no_repeats(groups, unused)
   Outline.new(groups, unused)
+}
+
+// For each test that has become the own test of more groups, the names of those groups.
+fn groups_joined(before: [Group], after: [Group]) -> Map<Text, List<Text>> {
+  var joined = Map<Text, List<Text>>()
+  for at, group in after {
+    for test in absent_from(group.tests, before[at].tests) {
+      joined.get_or_insert(test.name, []).push(group.name)
+    }
+  }
+
+  joined
 }
 
 spec fn are_among(tests: [Test], wanted: [Text]) -> Bool {

@@ -1,4 +1,5 @@
 import random
+import ./model { model_of }
 import ./samples { n_at_most, random_plan, random_problem, sample_test }
 
 fn problem_with(tests: [Test]) -> Problem {
@@ -68,7 +69,7 @@ test "a plan of any shape comes back, whatever its names" (seed: u64, tail: Text
   expect Plan.from_json(plan.to_json(), problem) == (plan, [], LeftOut {})
 }
 
-test "after a rerun, each test is there, with its new results, and wherever it was if it fits" (
+test "after a rerun, each test is there, with its new results, and where the model puts it" (
   seed: u64,
 ) {
   var rng = random.new(seed)
@@ -77,22 +78,16 @@ test "after a rerun, each test is there, with its new results, and wherever it w
   rerun.tests.retain(_ => rng.below(5) > 0)
   (plan, notices, _) = Plan.from_json(before.to_json(), rerun)
 
-  var staying = List<Test>()
-  for at, group in before.outline.groups {
-    tests = names(group.tests)
-      .filter_map(name => rerun.tests.filter(test => test.name == name).pop())
-      .filter(test => before.outline.obstacle(test, at) is none)
-    expect plan.outline.groups[at] == Group { ..group, tests }
-    for test in tests { staying.push_unique(test) }
-  }
-
-  expect (staying + plan.outline.unused).sorted_by(test => copy test.name)
+  var model = model_of(before.outline)
+  model.rerun(rerun.tests)
+  expect model_of(plan.outline) == model
+  expect (model.grouped() + plan.outline.unused).sorted_by(test => copy test.name)
     == rerun.tests.sorted_by(test => copy test.name)
   expect plan.pinned == before.pinned.intersection(Set.of(names(rerun.tests)))
   expect plan.intended == before.intended
 
   // There's one notice for each test that's new or missing, one for each group that a test leaves,
-  // and no others. Just one of them calls a test unused, if it's become so.
+  // and no others. Just one of them calls a test unused, if it's become so, or says what it joins.
   var count = 0
   for name in List.filled_by(15, at => "t{at}") {
     (was, now) = (homes(before, name), homes(plan, name))
@@ -105,6 +100,10 @@ test "after a rerun, each test is there, with its new results, and wherever it w
       }
 
     expect about.count(notice => notice.contains("unused")) == Int(now == ["unused"] and was != now)
+    joined = now.filter(home => home != "unused" and not was.has(home))
+    expect about.filter_map(notice => notice.cut_text(" It joins ").1)
+      == if joined.is_empty() { [] } else { ["{joined.join(", ")}."] }
+
     count += about.size
   }
 

@@ -92,9 +92,14 @@ test "a test that's grown only leaves the groups that it's too large for" {
   screen = open(second(), results.replace("tiny,1,1,", "tiny,1,11,"))
   expect screen.front().contains("tiny has q = 11, but few-q needs q <= 10, so it leaves few-q.")
   expect not screen.front().contains("unused")
-  expect screen.places() == ["tiny small many", "small long", "huge", ""]
+  expect screen.places() == ["tiny small many", "small long", "huge tiny", ""]
 
-  homeless = open(second(), results.replace("tiny,1,1,", "tiny,1001,11,"))
+  grown = results.replace("tiny,1,1,", "tiny,1001,11,")
+  handed_on = open(second(), grown)
+  expect handed_on.front().count("joins") == 1 and not handed_on.front().contains("unused")
+  expect handed_on.places() == ["small many", "small long", "huge tiny", ""]
+
+  homeless = open(second().replace(`"includes": ["low-n", "few-q"], `, ""), grown)
   expect homeless.front().count("so it's now unused.") == 1
   expect homeless.places() == ["small many", "small long", "huge", "tiny"]
 }
