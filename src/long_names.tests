@@ -2,13 +2,15 @@
 import io
 import random { Rng }
 import system { FakeDisk }
+import ./cells { letter, seconds }
 import ./form { Form }
 import ./groups { Group }
 import ./outline { Outline }
 import ./plan { Plan }
 import ./problem { Amount, Problem, Recording, Run }
+import ./report { Report }
 import ./samples { random_problem, sample_test }
-import ./screen { Screen, end, escape, grouping, results }
+import ./screen { Screen, clear, end, escape, grouping, results }
 
 with Fs, Disk, FileInfo, FileControl = FakeDisk.new()
 
@@ -195,6 +197,86 @@ test "whatever the names, doubtful points are explained" (seed: u64) {
   }
 
   expect says(screen.line(" which "), wanted)
+}
+
+// Checks that the rows under the table of scores are at most three, and have the words that say
+// what happened, each score that changed or else their number, and the effect on judging time.
+fn check_message(screen: Screen, before: Report, words: Str) {
+  lines = screen.text.lines()
+  table = lines.find_last_where(line => line.starts_with("   Solution")) else panic("it's shown")
+  rows = lines[table + 1 + min(before.cards.size, lines.size / 4)..]
+  expect 1 <= rows.size <= 3
+
+  after = screen.state.app.report.value
+  var scores = List<Text>()
+  for at, card in before.cards {
+    now = after.cards[at].score
+    if now != card.score { scores.push("{letter(at)} {card.score} → {now}") }
+  }
+
+  message = rows.join(" ")
+  shown = message.count("→")
+  if shown < scores.size { scores = scores[..shown] + ["+{scores.size - shown} more"] }
+  gain = after.milliseconds() - before.milliseconds()
+  time = if gain == 0 {
+    ""
+  } else {
+    "Judging {if gain > 0 { "+" } else { "-" }}{seconds(gain.abs())}."
+  }
+
+  expect says(
+    message,
+    "{words} {scores.join(", ")}{if scores.is_empty() { "" } else { "." }} {time}",
+  )
+}
+
+test "whatever the names and scores, each change says what it did, and its effect" (seed: u64) {
+  set_time_limit(120s)
+  var rng = random.new(seed)
+  solutions =
+    List.filled_by(1 + rng.below([6, 60][rng.below(2)]), at => long_name(edit rng, "s{at}"))
+  passes = ".".repeat(solutions.size)
+  fails_all = "x".repeat(solutions.size)
+  time = [1, u32.max_value()][rng.below(2)]
+  easy = sample_test(long_name(edit rng, "easy"), 1, passes, time)
+  hard = sample_test(long_name(edit rng, "hard"), 9, fails_all, time)
+  points = [20, u32.max_value()][rng.below(2)]
+  groups: List<Group> = [
+    Group { name: long_name(edit rng, "top"), points, tests: [hard, easy] },
+    Group { name: long_name(edit rng, "low"), points },
+  ]
+  Fs.files["g.json"] = Plan { outline: Outline.new(groups, []) }.to_json().into_bytes()
+  (columns, rows) = screen_size(edit rng)
+  problem = Problem { size_names: ["n"], solutions, tests: [easy, hard] }
+  var screen = Screen.open(problem, "g.json", columns, rows)
+  new_name = long_name(edit rng, "new", name_pieces)
+  changes: List<(Text, Text)> = [
+    ("jJ", "Moved *hard down."),
+    ("p", "Pinned *hard, so it won't be offered for removal."),
+    ("p", "Unpinned *hard."),
+    ("cj ", "Added *hard to *low."),
+    (" ", "Took *hard out of *low."),
+    ("\rxy", "Dropped 1 test to Unused."),
+    ("f", "Added 1 test to *top."),
+    ("j2", "Moved *hard to *low."),
+    ("u", "Undone."),
+    ("r", "Redone."),
+    ("F", "Added 1 test to *top."),
+    ("ke\t\tn<=1\r", "Changed *top, and took out 1 test."),
+    ("e\t{clear}5\r", "Changed *top."),
+    ("J", "Put *low above *top."),
+    ("e\t\t{clear}\ri ", "*top includes *low."),
+    (" ", "*top no longer includes *low."),
+    ("\rd", "Deleted *top."),
+    ("a\x1b[200~{new_name}\x1b[201~\t{points}\r", "Added *new."),
+    ("t{points}\r", "*s0 is meant to score {points}."),
+    ("t{clear}\r", "*s0 has no intended score."),
+  ]
+  for (keys, words) in changes {
+    before = screen.state.app.report
+    screen.press(keys)
+    check_message(screen, before.value, words)
+  }
 }
 
 test "whatever the path, a save that doesn't go through says all of why" (seed: u64) {
