@@ -99,7 +99,10 @@ None.
 - Undo goes back to the start of the run. It isn't saved, and nor is which groups are folded.
 - A refusal, a failed save or a reason in the list that `m` or `c` opens takes the rows that it
   needs. Once it would fill three, its longest names and paths lose their start, down to 12 columns.
-  Other messages stay on one row.
+- On a screen of at least 80 by 24, the message of a change, an undo or a redo takes up to three rows.
+  To fit, its longest names lose their start, down to 12 columns, and then its last scores give way to
+  their number, as in `+31 more`. Its other words and the effect on judging time always show. On a
+  smaller screen it stays on one row, as other messages always do.
 - The line about the selected test keeps its verdict and time. The test's and the solution's names
   give way first, down to 12 columns each, and then the sizes lose their end.
 - The table of scores gives a solution's name up to a third of the screen's width, or 24 columns if

@@ -40,8 +40,12 @@ Alt with a letter, a digit or Backspace may edit the text in a form, as Alt-D do
 nothing. A terminal sends it as Esc and then that key, so a key that follows Esc at once (within about
 50 ms) may count as Alt.
 
-In the outline, the table of scores, the line about a test and the reason for a refusal or a failed
-save, a test's name, a solution's name or a path that doesn't fit loses its start, as in
+After a change, an undo or a redo, a message gives its effect on the scores and the judging time. On a
+screen of at least 80 by 24 it takes up to three rows, and counts the scores that don't fit, as in
+`+31 more`.
+
+In that message, the outline, the table of scores, the line about a test and the reason for a refusal
+or a failed save, a test's name, a solution's name or a path that doesn't fit loses its start, as in
 `…/quadratic.cpp`. So names with the same long ending may still look alike. The files always keep
 whole names.
 

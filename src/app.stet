@@ -2,7 +2,6 @@
 // screen.
 part changes
 
-import ./cells { letter, seconds }
 import ./doubts { is_doubtful, smallest_failures, smallest_suffice, stands_for_failures }
 import ./form { Form, parse_points }
 import ./groups { find_entrant, has_test, misfits }
@@ -11,6 +10,7 @@ import ./phrase { Phrase }
 import ./plan { Plan }
 import ./problem { Problem, Test }
 import ./report { Report }
+import ./summary { Summary }
 
 // A line of the outline.
 pub type Row =
@@ -26,7 +26,7 @@ pub fn Row.place(self) -> Place {
   }
 }
 
-pub type Message = news(Text) | complaint(Phrase)
+pub type Message = news(Text) | change(Summary) | complaint(Phrase)
 
 // A plan that undo or redo can bring back, with the row that was selected in it.
 data Version { plan: Frozen<Plan>, row: Row }

@@ -4,34 +4,20 @@ part of app
 pub type Direction = up | down
 
 // Puts this plan on the screen, and says what that did to the scores and the judging time.
-fn App.adopt(edit self, take plan: Frozen<Plan>, what_happened: Str) {
+fn App.adopt(edit self, take plan: Frozen<Plan>, what_happened: Phrase) {
   report = report_on(plan.value, @problem.value)
-  @say(([copy what_happened] + effects(@report.value, report.value)).join(" "))
+  @message = :change(Summary.new(what_happened, @report.value, report.value))
   @is_unsaved = @stored != :exactly(plan)
   (@plan, @report) = (plan, report)
   @list_rows()
 }
 
-fn effects(before: Report, after: Report) -> List<Text> {
-  var scores = List<Text>(), sentences = List<Text>()
-  for solution, card in after.cards {
-    was = before.cards[solution].score
-    if card.score != was { scores.push("{letter(solution)} {was} → {card.score}") }
-  }
-
-  if not scores.is_empty() { sentences.push("{scores.join(", ")}.") }
-  gain = after.milliseconds() - before.milliseconds()
-  if gain != 0 {
-    sentences.push("Judging {if gain > 0 { "+" } else { "-" }}{seconds(gain.abs())}.")
-  }
-
-  sentences
-}
+fn counted(tests: Int) -> Phrase { Phrase.words(tests.with_noun("test", "tests")) }
 
 fn App.version(self) -> Version { Version { plan: @plan, row: @row() } }
 
 // Makes a change that can be undone. If `change` fails, nothing has happened.
-fn App.apply<E>(edit self, what_happened: Str, change: fn(edit Plan) fails E) {
+fn App.apply<E>(edit self, what_happened: Phrase, change: fn(edit Plan) fails E) {
   var plan = copy @plan.value
   change(edit plan)
   if plan == @plan.value { return }
@@ -95,7 +81,7 @@ pub fn App.toggle_test(edit self, group: Size) {
   (from, position) = @selected_test() else return
   name = copy @test_at(from, position).name
   group_name = @place_name(:group(group))
-  what_happened = if has_test(@plan.outline.groups[group].tests, name) {
+  what_happened: Phrase = if has_test(@plan.outline.groups[group].tests, name) {
     "Took {name} out of {group_name}."
   } else {
     "Added {name} to {group_name}."
@@ -125,7 +111,7 @@ pub fn App.reorder(edit self, direction: Direction) {
   match @row() {
     :test(place, position) => {
       other = neighbor(position, direction, @plan.outline.tests_in(place).size) else return
-      @apply("Moved {@test_at(place, position).name} {direction.name}.", plan => {
+      @apply("Moved {@test_at(place, position).name} {Phrase.words(direction.name)}.", plan => {
         plan.outline.swap_tests(place, min(position, other))
       }) catch _ {
         panic("the order of tests can't break a rule")
@@ -137,7 +123,7 @@ pub fn App.reorder(edit self, direction: Direction) {
       other = neighbor(at, direction, @plan.outline.groups.size) else return
       upper = min(at, other)
       swap: Phrase = "{@place_name(:group(upper + 1))} above {@place_name(:group(upper))}"
-      @apply("Put {swap.whole()}.", plan => plan.outline.swap_groups(upper)) catch refusal {
+      @apply("Put {swap}.", plan => plan.outline.swap_groups(upper)) catch refusal {
         return @complain("Can't put {swap}: {refusal}.")
       }
 
@@ -165,10 +151,7 @@ pub fn App.fill(edit self) {
   name = copy @place_name(:group(group))
   count = @plan.outline.unused.count(test => @plan.outline.obstacle(test, group) is none)
   if count == 0 { return @complain("No unused test fits {name}.") }
-  @apply(
-    "Added {count.with_noun("test", "tests")} to {name}.",
-    plan => plan.outline.fill(group),
-  ) catch _ {
+  @apply("Added {counted(count)} to {name}.", plan => plan.outline.fill(group)) catch _ {
     panic("filling takes only the tests that fit")
   }
 }
@@ -182,7 +165,7 @@ pub fn App.fill_from_groups(edit self) {
   }
 
   @apply(
-    "Added {count.with_noun("test", "tests")} to {name}.",
+    "Added {counted(count)} to {name}.",
     plan => plan.outline.fill_from_groups(group),
   ) catch _ {
     panic("filling takes only new tests that fit")
@@ -215,15 +198,15 @@ pub fn App.submit_group(edit self, group: Size?, form: Form) -> Bool {
   true
 }
 
-fn App.describe_settings(self, group: Size?, settings: Settings) -> Text {
+fn App.describe_settings(self, group: Size?, settings: Settings) -> Phrase {
   at = group else return "Added {settings.name}."
   count = misfits(@plan.outline.groups[at].tests, settings.limits).size
   if count == 0 { return "Changed {settings.name}." }
-  "Changed {settings.name}, and took out {count.with_noun("test", "tests")}."
+  "Changed {settings.name}, and took out {counted(count)}."
 }
 
 pub fn App.toggle_inclusion(edit self, outer: Size, inner: Size) {
-  verb = if @plan.outline.groups[outer].includes.has(inner) {
+  verb: Phrase = if @plan.outline.groups[outer].includes.has(inner) {
     "no longer includes"
   } else {
     "includes"
@@ -267,7 +250,7 @@ pub fn App.submit_intended(edit self, typed: Str) -> Bool {
   }
 
   score = parse_points(typed) catch e { return @refuse("Not yet: {e.reason}.") }
-  @apply("{name} is meant to score {score}.", plan => plan.intended[name] = score)
+  @apply("{name} is meant to score {Int(score)}.", plan => plan.intended[name] = score)
   true
 }
 
@@ -300,6 +283,6 @@ pub fn App.drop_offered(edit self) {
   thinned = @report.without_offered()
   count = thinned.unused.size - @plan.outline.unused.size
   place = @row().place()
-  @apply("Dropped {count.with_noun("test", "tests")} to Unused.", plan => plan.outline = thinned)
+  @apply("Dropped {counted(count)} to Unused.", plan => plan.outline = thinned)
   @go_to(:heading(place))
 }

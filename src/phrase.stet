@@ -67,6 +67,11 @@ pub fn Phrase.fit(self, columns: Int) -> Text {
 
   var widest = max(room, shortest_name)
   while widest > shortest_name and widths.sum(width => min(width, widest)) > room { widest -= 1 }
+  @shortened(widest)
+}
+
+// Returns the text with no name wider than this.
+pub fn Phrase.shortened(self, widest: Int) -> Text {
   @pieces
     .map(piece => match piece {
       :words(text) => printable(text)

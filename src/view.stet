@@ -62,7 +62,7 @@ fn main_screen(edit app: App, file_name: Str) {
     ui.label(subject)
     ui.label(effect)
     scores.show(app, columns, max(1, rows / 4))
-    status_line(app)
+    status_line(app, columns, rows)
   })
 }
 
@@ -74,10 +74,13 @@ fn title_bar(app: App, file_name: Str) {
   })
 }
 
-fn status_line(app: App) {
+fn status_line(app: App, columns: Size, rows: Size) {
   match app.message {
     none => ui.label(key_hints, style: faint)
     some(:news(text)) => ui.label(text, style: good)
+    // A smaller screen can't spare more rows.
+    some(:change(summary)) if columns < 80 or rows < 24 => ui.label(summary.whole(), style: good)
+    some(:change(summary)) => ui.text(summary.fit(columns), style: good)
     some(:complaint(reason)) => paragraph(reason, bad)
   }
 }
