@@ -248,12 +248,22 @@ pub fn split_entrants(groups: [Group], tests: [Test], inner: Size) -> (List<Test
 
 fn holder_positions(groups: [Group], inner: Size) -> List<Size> {
   proved require includes_point_up(groups)
+  claim every outer in result { holds(groups, outer, inner) and outer < groups.size }
+  claim every outer in 0..groups.size {
+    if holds(groups, outer, inner) {
+      any listed in result { listed == outer }
+    }
+  }
 
   is_holder = holders(groups, inner)
   List.filled_by(groups.size, outer => Size(outer)).filter(outer => is_holder[outer])
 }
 
 fn fits_all(groups: [Group], outers: [Size], test: Test) -> Bool {
+  proved require every outer in outers { outer < groups.size }
+  claim never panics
+  claim result == every outer in outers { fits(test, groups[outer].limits) }
+
   outers.all(outer => broken_limit(test, groups[outer].limits) is none)
 }
 
@@ -280,6 +290,18 @@ pub proof fn inheritance_is_transitive(groups: [Group], outer: Int, middle: Int,
     if included < outer and holds(groups, included, middle) {
       inheritance_is_transitive(groups, included, middle, inner)
     }
+  }
+}
+
+// A test that may enter a group may also enter any that inherits from it.
+pub proof fn may_enter_holder(groups: [Group], test: Test, outer: Int, inner: Int) {
+  require holds(groups, outer, inner), may_enter(groups, test, inner)
+  claim may_enter(groups, test, outer)
+
+  prove every top in 0..groups.size {
+    if holds(groups, top, outer) { holds(groups, top, inner) }
+  } by {
+    if holds(groups, top, outer) { inheritance_is_transitive(groups, top, outer, inner) }
   }
 }
 

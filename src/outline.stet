@@ -348,18 +348,6 @@ pub fn Outline.change_group(edit self, at: Size, take settings: Settings) {
   self = Outline.new(groups, unused)
 }
 
-// Takes the groups from the top, and has each hand over the tests that may not enter it. That
-// includes any that it has just been handed.
-pub fn pass_on_outgrown(edit groups: List<Group>) {
-  proved require includes_point_up(groups)
-
-  for at in 0..groups.size {
-    (staying, leaving) = split_entrants(groups, groups[at].tests, at)
-    groups[at].tests = staying
-    if not leaving.is_empty() { hand_over(edit groups, at, leaving) }
-  }
-}
-
 // Each group that includes `giver` directly gets those of the tests that it lacks, at its end.
 fn hand_over(edit groups: List<Group>, giver: Size, tests: [Test]) {
   claim groups.size == old groups.size
@@ -480,6 +468,139 @@ proof fn change_spares_others(before: [Group], after: [Group], at: Size, setting
     outer == at or holds(before, outer, at) == inherits_through_includer(before, outer, at)
   } by {
     if outer != at { inheritance_has_a_last_step(before, outer, at) }
+  }
+}
+
+// Takes the groups from the top, and has each hand over the tests that may not enter it. That
+// includes any that it has just been handed.
+pub fn pass_on_outgrown(edit groups: List<Group>) {
+  proved require includes_point_up(groups)
+  spec before = old groups
+  claim same_settings(before, groups) and adds_no_rows(before, groups)
+  claim within_limits(groups) and keeps_entrants(before, groups)
+
+  for at in 0..groups.size {
+    invariant same_settings(before, groups) and adds_no_rows(before, groups)
+    invariant keeps_entrants(before, groups)
+    invariant every done in 0..at {
+      every test in groups[done].tests { may_enter(before, test, done) }
+    }
+
+    spec earlier = groups
+    pass_on_from(edit groups, at)
+    proof same_holders(before, earlier, before.size)
+    proof passing_keeps_entrants(earlier, groups, at)
+    proof passing_adds_no_rows(earlier, groups, at)
+  }
+
+  proof same_holders(before, groups, before.size)
+}
+
+fn pass_on_from(edit groups: List<Group>, at: Size) {
+  proved require includes_point_up(groups)
+  claim has_passed_on(old groups, groups, at)
+
+  (staying, leaving) = split_entrants(groups, groups[at].tests, at)
+  groups[at].tests = staying
+  if not leaving.is_empty() { hand_over(edit groups, at, leaving) }
+}
+
+spec fn outgrown(groups: [Group], at: Size) -> [Test] {
+  if at < groups.size {
+    groups[at].tests.filter(test => not may_enter(groups, test, at))
+  } else {
+    []
+  }
+}
+
+// Whether `after` is `before`, once the group at `at` has handed over what may not enter it.
+spec fn has_passed_on(before: [Group], after: [Group], at: Size) -> Bool {
+  at < before.size
+    and same_settings(before, after)
+    and identical(after[at].tests, before[at].tests.filter(test => may_enter(before, test, at)))
+    and every other in 0..before.size {
+      other == at or is_handed(before[other], after[other], at, outgrown(before, at))
+    }
+}
+
+// Whether every row that has this test's name is this test.
+pub spec fn has_no_namesake(groups: [Group], test: Test) -> Bool {
+  every group in groups {
+    every other in group.tests { other.name != test.name or identical(other, test) }
+  }
+}
+
+// Whether no group has gained or lost a test that may enter it, counting those that it inherits.
+pub spec fn keeps_entrants(before: [Group], after: [Group]) -> Bool {
+  every test: Test {
+    if has_no_namesake(before, test) {
+      has_no_namesake(after, test) and every outer in 0..before.size {
+        if may_enter(before, test, outer) {
+          has_at_all(after, outer, test.name) == has_at_all(before, outer, test.name)
+        }
+      }
+    }
+  }
+}
+
+// Whether no group has more rows for a test than some group had before.
+pub spec fn adds_no_rows(before: [Group], after: [Group]) -> Bool {
+  every name: Text {
+    every group in after {
+      any earlier in before { named(group.tests, name) <= named(earlier.tests, name) }
+    }
+  }
+}
+
+proof fn passed_counts(before: [Group], after: [Group], at: Size) {
+  require has_passed_on(before, after, at)
+
+  spec leaving = outgrown(before, at)
+  claim every name: Text {
+    named(after[at].tests, name) + named(leaving, name) == named(before[at].tests, name)
+  }
+
+  claim every other in 0..before.size {
+    every name: Text {
+      other == at
+        or named(after[other].tests, name)
+          == if before[other].includes.has(at) and named(before[other].tests, name) == 0 {
+            named(leaving, name)
+          } else {
+            named(before[other].tests, name)
+          }
+    }
+  }
+}
+
+proof fn passing_adds_no_rows(before: [Group], after: [Group], at: Size) {
+  require has_passed_on(before, after, at)
+  claim adds_no_rows(before, after)
+
+  passed_counts(before, after, at)
+}
+
+proof fn passing_keeps_entrants(before: [Group], after: [Group], at: Size) {
+  require includes_point_up(before), has_passed_on(before, after, at)
+  claim keeps_entrants(before, after)
+
+  same_holders(before, after, before.size)
+  passed_counts(before, after, at)
+  prove every outer in 0..before.size {
+    outer == at or holds(before, outer, at) == inherits_through_includer(before, outer, at)
+  } by {
+    if outer != at { inheritance_has_a_last_step(before, outer, at) }
+  }
+
+  prove others_have_the_same(before, after, at)
+  prove every test: Test {
+    if has_no_namesake(before, test) { has_no_namesake(after, test) }
+  }
+
+  prove every test: Test {
+    if has_no_namesake(before, test) and may_enter(before, test, at) {
+      named(outgrown(before, at), test.name) == 0
+    }
   }
 }
 

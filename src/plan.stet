@@ -2,9 +2,11 @@
 import json { Json }
 import ./groups {
   Breach, Group, Points, absent_from, add_names, is_grouped, named, own_tests, same_settings,
-  without_repeats,
+  without_repeats, has_at_all, holds, may_enter, may_enter_holder, same_holders, within_limits,
 }
-import ./outline { Outline, Refusal, has_no_repeats, pass_on_outgrown }
+import ./outline {
+  Outline, Refusal, adds_no_rows, has_no_namesake, has_no_repeats, keeps_entrants, pass_on_outgrown,
+}
 import ./problem { Amount, Problem, Test }
 
 pub data Plan {
@@ -120,6 +122,10 @@ fn SavedPlan.left_out(self, problem: Problem) -> LeftOut {
 fn Plan.from_saved(saved: SavedPlan, problem: Problem) -> (Plan, List<Text>) {
   // The groups are never adjusted, and nothing else is without a notice.
   claim if succeeds { has_all_settings(result.0.outline.groups, saved) }
+  claim if succeeds {
+    have_what_they_had(result.0.outline.groups, saved, by_name(problem.tests))
+  }
+
   claim if succeeds and result.1.is_empty() {
     describes(saved, result.0.outline) and result.0.intended == saved.intended
   }
@@ -265,16 +271,23 @@ fn restore_outline(
 ) -> Outline {
   proved require lists_once(saved, listed)
   claim if succeeds { has_all_settings(result.groups, saved) }
+  claim if succeeds {
+    have_what_they_had(result.groups, saved, by_name(problem.tests))
+  }
+
   claim if succeeds and notices.is_empty() { describes(saved, result) }
 
   var groups = saved.groups.map(group => group_without_tests(group, saved, problem))
   skeleton = Outline.new(groups, [])
 
-  known = Map.of(problem.tests, test => (copy test.name, copy test))
+  known = by_name(problem.tests)
   var missing = Set<Text>(), evicted = Map<Text, Eviction>()
   for at, group in saved.groups {
-    invariant every later in at..groups.size { groups[later].tests.is_empty() }
-    invariant every done in 0..at { are_among(groups[done].tests, saved.groups[done].tests) }
+    invariant same_settings(skeleton.groups, groups)
+    invariant every done in 0..at {
+      are_looked_up(groups[done].tests, saved.groups[done].tests, known)
+    }
+
     invariant every name, _ in evicted { listed.has(name) and saved.unused.count_of(name) == 0 }
     invariant if notices.is_empty() {
       missing.is_empty()
@@ -283,7 +296,12 @@ fn restore_outline(
     }
 
     groups[at].tests = look_up(known, group.tests, edit missing, edit notices)
+    spec earlier = notices.size
     for test in groups[at].tests {
+      invariant every name, _ in evicted { listed.has(name) and saved.unused.count_of(name) == 0 }
+      invariant notices.size >= earlier
+      invariant if notices.is_empty() { evicted.is_empty() }
+
       if skeleton.obstacle(test, at) is some(breach) {
         evicted[test.name] = Eviction { breach, notice: notices.size }
         notices.push("{breach}, so it leaves {group.name}.")
@@ -291,11 +309,20 @@ fn restore_outline(
     }
   }
 
+  before = copy groups
   if not evicted.is_empty() {
-    before = copy groups
     pass_on_outgrown(edit groups)
     for name, homes in groups_joined(before, groups) {
       notices[evicted[name].notice].add(" It joins {homes.join(", ")}.")
+    }
+  }
+
+  prove has_all_settings(skeleton.groups, saved)
+  prove has_all_settings(groups, saved)
+  proof reopened(saved, known, before, groups)
+  prove every name: Text {
+    every group in groups {
+      named(group.tests, name) + saved.unused.count_of(name) <= Int(listed.has(name))
     }
   }
 
@@ -338,6 +365,80 @@ fn restore_outline(
   Outline.new(groups, unused)
 }
 
+fn by_name(tests: [Test]) -> Map<Text, Test> {
+  claim every name, test in result {
+    test.name == name and any other in tests { identical(other, test) }
+  }
+
+  claim every test in tests { result.has(test.name) }
+
+  Map.of(tests, test => (copy test.name, copy test))
+}
+
+// Whether each group has exactly the tests that it had in the file, own or inherited, that still
+// have results and may still enter it.
+spec fn have_what_they_had(groups: [Group], saved: SavedPlan, known: Map<Text, Test>) -> Bool {
+  every outer in 0..groups.size {
+    every name: Text {
+      has_at_all(groups, outer, name)
+        == (had(saved, groups, outer, name)
+          and known.get(name) is some(test)
+          and may_enter(groups, test, outer))
+    }
+  }
+}
+
+spec fn had(saved: SavedPlan, groups: [Group], outer: Int, name: Text) -> Bool {
+  any inner in 0..saved.groups.size {
+    holds(groups, outer, inner) and saved.groups[inner].tests.count_of(name) > 0
+  }
+}
+
+// `before` has all the file's tests that have results, and `after` is what's left once they've
+// moved.
+proof fn reopened(saved: SavedPlan, known: Map<Text, Test>, before: [Group], after: [Group]) {
+  require before.size == saved.groups.size, same_settings(before, after)
+  require every name, test in known { test.name == name }
+  require every at in 0..before.size {
+    are_looked_up(before[at].tests, saved.groups[at].tests, known)
+  }
+
+  require adds_no_rows(before, after), keeps_entrants(before, after)
+  claim if within_limits(after) { have_what_they_had(after, saved, known) }
+
+  same_holders(before, after, before.size)
+  prove every _, test in known {
+    has_no_namesake(before, test) and has_no_namesake(after, test)
+  }
+
+  prove every outer in 0..before.size {
+    every name: Text {
+      has_at_all(before, outer, name) == (had(saved, after, outer, name) and known.has(name))
+    }
+  }
+
+  prove every outer in 0..after.size {
+    every inner in 0..after.size {
+      every test in after[inner].tests {
+        if within_limits(after) and holds(after, outer, inner) { may_enter(after, test, outer) }
+      }
+    }
+  } by {
+    if within_limits(after) and holds(after, outer, inner) {
+      may_enter_holder(after, test, outer, inner)
+    }
+  }
+
+  prove every name, test in known {
+    every outer in 0..after.size {
+      if within_limits(after) {
+        has_at_all(after, outer, name)
+          == (has_at_all(before, outer, name) and may_enter(after, test, outer))
+      }
+    }
+  }
+}
+
 // For each test that has become the own test of more groups, the names of those groups.
 fn groups_joined(before: [Group], after: [Group]) -> Map<Text, List<Text>> {
   var joined = Map<Text, List<Text>>()
@@ -350,8 +451,11 @@ fn groups_joined(before: [Group], after: [Group]) -> Map<Text, List<Text>> {
   joined
 }
 
-spec fn are_among(tests: [Test], wanted: [Text]) -> Bool {
-  every name: Text { named(tests, name) <= wanted.count_of(name) }
+// Whether these are just the wanted tests that have results.
+spec fn are_looked_up(tests: [Test], wanted: [Text], known: Map<Text, Test>) -> Bool {
+  (every test in tests { identical(known.get(test.name), test) }) and every name: Text {
+    named(tests, name) == if known.has(name) { wanted.count_of(name) } else { 0 }
+  }
 }
 
 // A test that has no results gets one notice, however many groups list it.
@@ -367,11 +471,11 @@ fn look_up(
     (old notices).is_empty() and missing.is_empty() and are_named(result, wanted)
   }
 
-  claim are_among(result, wanted)
+  claim are_looked_up(result, wanted, known)
 
   var tests = List<Test>()
   for at, name in wanted {
-    invariant are_among(tests, wanted[..at])
+    invariant are_looked_up(tests, wanted[..at], known)
 
     if known.get(name) is some(test) {
       tests.push(test)
