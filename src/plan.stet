@@ -111,10 +111,24 @@ pub fn Plan.from_json(bytes: [u8], problem: Problem) -> (Plan, List<Text>, LeftO
 }
 
 fn SavedPlan.left_out(self, problem: Problem) -> LeftOut {
+  claim (result.tests == 0) == every name: Text {
+    if @unused.has(name) or @pinned.has(name) or @groups.any(group => group.tests.has(name)) {
+      named(problem.tests, name) > 0
+    }
+  }
+
+  claim (result.solutions == 0) == every name, _ in @intended { problem.solutions.has(name) }
+
   known = Set.of(names(problem.tests))
   tests = @groups.flat_map(group => group.tests) + @unused + @pinned
+  missing = tests.filter(name => not known.has(name))
+  prove if missing.first() is some(name) {
+    named(problem.tests, name) == 0
+      and (@unused.has(name) or @pinned.has(name) or @groups.any(group => group.tests.has(name)))
+  }
+
   LeftOut {
-    tests: Set.of(tests.filter(name => not known.has(name))).size,
+    tests: Set.of(missing).size,
     solutions: @intended.keys().count(name => not problem.solutions.has(name)),
   }
 }

@@ -20,7 +20,10 @@ pub fn save(
   then_quit: Bool,
   consent: Consent = Consent {},
 ) -> Question? {
-  claim before GroupingFile.save(_, plan, _) { plan == (old app).plan.value }
+  claim before GroupingFile.save(_, plan, agreed) {
+    plan == (old app).plan.value and agreed == consent
+  }
+
   claim before App.mark_saved(_) { GroupingFile.save returned _ }
   claim before ui.quit() { GroupingFile.save returned _ }
 

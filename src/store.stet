@@ -59,6 +59,12 @@ fn GroupingFile.is_known(self, bytes: [u8]) -> Bool {
 pub fn GroupingFile.save(edit self, plan: Plan, consent: Consent) {
   claim if succeeds { io.update returned _ }
 
+  // What has no results is only erased if she has agreed, and that's asked until a save succeeds.
+  spec must_ask = old @left_out != LeftOut {} and not consent.erases
+  claim (fails WouldErase) == must_ask
+  claim if must_ask { io.update never called }
+  claim @left_out == if succeeds { LeftOut {} } else { old @left_out }
+
   if @left_out != LeftOut {} and not consent.erases { fail WouldErase {} }
   bytes = plan.to_json().into_bytes()
   io.update(@path, wait: 5s, found => {
