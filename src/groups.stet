@@ -301,6 +301,7 @@ pub proof fn may_enter_holder(groups: [Group], test: Test, outer: Int, inner: In
   prove every top in 0..groups.size {
     if holds(groups, top, outer) { holds(groups, top, inner) }
   } by {
+    // Whatever inherits from `outer` also inherits from `inner`, so its limits are met already.
     if holds(groups, top, outer) { inheritance_is_transitive(groups, top, outer, inner) }
   }
 }

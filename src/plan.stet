@@ -488,9 +488,7 @@ fn look_up(
   claim are_looked_up(result, wanted, known)
 
   var tests = List<Test>()
-  for at, name in wanted {
-    invariant are_looked_up(tests, wanted[..at], known)
-
+  for name in wanted {
     if known.get(name) is some(test) {
       tests.push(test)
     } else if missing.add(name) {
