@@ -1,7 +1,7 @@
 #!/usr/bin/env python3
 """Drops the offered tests of a problem far larger than any contest's, in the built program, and
 checks the file that it saves against scores that are worked out here. Then it shares most of the
-tests, and tightens limits, and checks those too."""
+tests, tightens limits, and opens a grouping that its tests have outgrown, and checks those too."""
 import fcntl
 import json
 import os
@@ -44,7 +44,7 @@ def scores(groups):
     return [sum(g["points"] for g in groups if s not in failed[g["name"]]) for s in range(SOLUTIONS)]
 
 
-def saved_after(groups, keys):
+def saved_after(groups, keys, answers=b"y"):
     with open("grouping.json", "w") as file:
         json.dump({"groups": groups}, file)
 
@@ -60,7 +60,7 @@ def saved_after(groups, keys):
         screen += os.read(keyboard, 65536)
     loaded = time.monotonic()
 
-    os.write(keyboard, keys + b"qy")
+    os.write(keyboard, keys + b"q" + answers)
     try:
         while os.read(keyboard, 65536):
             pass
@@ -113,3 +113,13 @@ assert saved["groups"][0]["tests"] == ["t0"] and saved["unused"] == []
 for group, was in zip(saved["groups"][1:], fanned[1:]):
     stayed = {"t0", *was["tests"]}
     assert group["tests"] == was["tests"] + [test for test in failers if test not in stayed]
+
+# The first of a chain of groups lists every test, and as many that have no results. Opening passes
+# each on to the first group that it fits, and the save asks before it erases the others.
+chain = [{**group, "includes": [], "tests": []} for group in before]
+for inner, outer in zip(chain, chain[1:]):
+    outer["includes"] = [inner["name"]]
+chain[0]["tests"] = list(failers) + [f"gone{t}" for t in range(TESTS)]
+saved = saved_after(chain, b"\r", answers=b"yw")
+assert [group["tests"] for group in saved["groups"]] == [group["tests"] for group in before]
+assert saved["unused"] == []
