@@ -229,42 +229,48 @@ pub fn find_entrant(groups: [Group], tests: [Test], inner: Size) -> Size? {
   proved require includes_point_up(groups)
   claim result == tests.find_where(test => may_enter(groups, test, inner))
 
-  outers = holder_positions(groups, inner)
-  tests.find_where(test => fits_all(groups, outers, test))
+  is_holder = holders(groups, inner)
+  outers = List.filled_by(groups.size, outer => outer).filter(outer => is_holder[outer])
+  tests.find_where(test => outers.all(outer => broken_limit(test, groups[outer].limits) is none))
 }
 
-// Returns those of these tests that may enter the group at `inner`, and then those that may not.
-pub fn split_entrants(groups: [Group], tests: [Test], inner: Size) -> (List<Test>, List<Test>) {
+// The limits that a test has to meet to enter the group at `inner`, counting those that inherit it.
+pub fn entry_limits(groups: [Group], inner: Size) -> Map<Text, Amount> {
   proved require includes_point_up(groups)
-  claim identical(result.0, tests.filter(test => may_enter(groups, test, inner)))
-  claim identical(result.1, tests.filter(test => not may_enter(groups, test, inner)))
-
-  outers = holder_positions(groups, inner)
-  (
-    tests.filter(test => fits_all(groups, outers, test)),
-    tests.filter(test => not fits_all(groups, outers, test)),
-  )
-}
-
-fn holder_positions(groups: [Group], inner: Size) -> List<Size> {
-  proved require includes_point_up(groups)
-  claim every outer in result { holds(groups, outer, inner) and outer < groups.size }
-  claim every outer in 0..groups.size {
-    if holds(groups, outer, inner) {
-      any listed in result { listed == outer }
-    }
-  }
+  claim every test: Test { fits(test, result) == may_enter(groups, test, inner) }
 
   is_holder = holders(groups, inner)
-  List.filled_by(groups.size, outer => Size(outer)).filter(outer => is_holder[outer])
+  var tightest = Map<Text, Amount>()
+  for outer, group in groups {
+    invariant every test: Test {
+      fits(test, tightest) == every done in 0..outer {
+        if holds(groups, done, inner) { fits(test, groups[done].limits) }
+      }
+    }
+
+    if is_holder[outer] { tighten(edit tightest, group.limits) }
+  }
+
+  tightest
 }
 
-fn fits_all(groups: [Group], outers: [Size], test: Test) -> Bool {
-  proved require every outer in outers { outer < groups.size }
-  claim never panics
-  claim result == every outer in outers { fits(test, groups[outer].limits) }
+fn tighten(edit limits: Map<Text, Amount>, others: Map<Text, Amount>) {
+  claim every test: Test {
+    fits(test, limits) == (fits(test, old limits) and fits(test, others))
+  }
 
-  outers.all(outer => broken_limit(test, groups[outer].limits) is none)
+  for name, limit in others {
+    invariant every size: Text {
+      limits.get(size)
+        == if others.get(size) is some(other) and not _rest.has(size) {
+          min((old limits).get(size) else other, other)
+        } else {
+          (old limits).get(size)
+        }
+    }
+
+    limits[name] = min(limits.get(name) else limit, limit)
+  }
 }
 
 pub fn find_any_breach(groups: [Group]) -> Breach? {

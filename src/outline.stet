@@ -4,7 +4,7 @@ import ./groups {
   inheritance_is_transitive, inherits_through_includer, inheritance_has_a_last_step, misfits,
   first_of_each, has_at_all, find_any_breach, find_breach, includes_point_up, is_allowed, may_enter,
   has_test, is_grouped, named, names_differ, own_tests, rearranged, without_repeats, same_settings,
-  split_entrants, within_limits,
+  entry_limits, within_limits,
 }
 import ./phrase { InPhrase, Phrase }
 import ./problem { Amount, Test }
@@ -500,8 +500,9 @@ fn pass_on_from(edit groups: List<Group>, at: Size) {
   proved require includes_point_up(groups)
   claim has_passed_on(old groups, groups, at)
 
-  (staying, leaving) = split_entrants(groups, groups[at].tests, at)
-  groups[at].tests = staying
+  limits = entry_limits(groups, at)
+  leaving = misfits(groups[at].tests, limits)
+  groups[at].tests.retain(test => broken_limit(test, limits) is none)
   if not leaving.is_empty() { hand_over(edit groups, at, leaving) }
 }
 
