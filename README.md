@@ -120,11 +120,19 @@ A test *fits* a group if it's within the limits of that group and of every group
   the pins and the intended scores. If a saved grouping opens with no notice, it has the groups,
   places and intended scores that were read from the file. Each test that's still in the results
   keeps its pin. That a saved grouping does open again is only tested.
+- **Opening after a rerun.** Once a grouping opens, each group has exactly the tests that it had in the
+  file, own or inherited, that still have results and still fit it. Which groups have them as their
+  own, their order, and the notices are only tested.
+- **Erasing.** Something is counted as left out exactly when the file names a test, a pin or an
+  intended score that has no results. While a file has such a count, a save writes nothing unless it's
+  told that you've agreed, and only a save that succeeds clears the count. That opening keeps the
+  count, that only `w` agrees, and the numbers in the question are only tested.
 - **Unsaved work.** Saving uses the current grouping, and only marks it as saved, or goes on to quit,
-  once a file has been written. Otherwise the grouping is marked as unsaved, and `q` alone doesn't
-  quit while it's marked so. After an interruption, the program tries to keep a copy if the latest
-  save failed, or if the grouping differs, even by an undo, from the one that it remembers opening or
-  saving. That it remembers the right one, and that it notices the interruption, are only tested.
+  once a file has been written. A save that stops to ask about erasing changes nothing. Any other that
+  doesn't go through marks the grouping as unsaved, and `q` alone doesn't quit while it's marked so.
+  After an interruption, the program tries to keep a copy if the latest save failed, or if the
+  grouping differs, even by an undo, from the one that it remembers opening or saving. That it
+  remembers the right one, that it notices the interruption, and where the copy goes are only tested.
 
 ## What's only tested
 - Random changes are compared with a plain model: what each does, which changes to groups are
@@ -133,11 +141,13 @@ A test *fits* a group if it's within the limits of that group and of every group
   screen, and the saved file. The explanations of groups and unused tests, and the offer's list, are
   compared too.
 - Reading both files and the limits that you type, the round trip of a save of any shape, and loading
-  after the results change, which keeps each test in the groups that it still fits.
+  after the results change, which is compared with the model.
 - A crash, a power cut or a failing disk during a save, another program's change to the file, and
   several copies of the program that save or are stopped at once.
-- That the reason for a refusal or a failed save, and a test's verdict and time, can be read with
-  random long names and paths, on screens from 80 by 24 up. Also how names are shortened.
+- That the reason for a refusal or a failed save, a change's effect, and a test's verdict and time, can
+  be read with random long names and paths, on screens from 80 by 24 up. Also how names are shortened.
+- Alt with each letter, each digit and Backspace, on the outline and in every dialog.
 - Dialogs, messages, folding and small screens, mostly on the example.
 - The built program, on 10,000 tests and 50 solutions, also with the tests shared in 105,000 rows,
-  and with a new limit that sends nearly all of them to 19 groups.
+  with a new limit that sends nearly all of them to 19 groups, and with them passing through 20 groups
+  on opening. Also its copy of unsaved work, when the working folder or the home folder can't take it.
