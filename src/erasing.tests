@@ -1,37 +1,25 @@
 // Saving a grouping that was opened with only some of its results.
 import random { Rng }
 import system { FakeDisk }
+import ./examples { Files, example }
 import ./problem { Problem, Recording }
 import ./samples { random_plan, random_problem }
-import ./screen { Screen, escape, grouping, results }
+import ./screen { Screen, escape }
 
 with Fs, Disk, FileInfo, FileControl = FakeDisk.new()
 
 const question = "Erase what has no results?"
 
-// Opens the example's grouping, and closes the notices.
-fn open(csv: Str) -> Screen {
-  Fs.files["g.json"] = copy grouping
-  var screen = Screen.open(Problem.parse(csv), "g.json", 100, 36)
-  screen.press("\r")
-  screen
-}
-
-fn only_the_model() -> Text {
-  results.utf8_lossy().lines().map(line => line.split(',').list()[..4].join(",")).join("\n")
-}
-
-fn only_five_tests() -> Text { results.utf8_lossy().lines()[..6].join("\n") }
-
 test "intended scores that have no results are only erased at w" {
-  var screen = open(only_the_model())
-  screen.press("qy")
+  only_the_model = example.results.lines().map(line => line.split(',').list()[..4].join(","))
+  var screen = Screen(Files { ..example, results: only_the_model.join("\n") })
+  screen.press("\rqy")
   expect screen.text.contains(question) and screen.front().contains(" 5 solutions")
   screen.press("y")
   expect screen.text.contains(question)
   screen.press(escape)
   expect screen.state.question is none and not screen.session.has_quit()
-  expect Fs.files["g.json"] == grouping and not screen.state.app.needs_rescue()
+  expect Fs.files["g.json"] == example.grouping and not screen.state.app.needs_rescue()
   screen.press("s")
   expect screen.text.contains(question)
   screen.press("w")
@@ -42,9 +30,10 @@ test "intended scores that have no results are only erased at w" {
 }
 
 test "erasing tests and overwriting another's change each need their own answer" {
-  var screen = open(only_five_tests())
+  only_five_tests = example.results.lines()[..6]
+  var screen = Screen(Files { ..example, results: only_five_tests.join("\n") })
   Fs.files["g.json"] = copy "theirs".bytes
-  screen.press("so")
+  screen.press("\rso")
   expect screen.text.contains(question) and screen.front().contains(" 9 tests")
   screen.press("ww")
   expect screen.text.contains("Overwrite the file?")
@@ -57,8 +46,8 @@ test "erasing tests and overwriting another's change each need their own answer"
 }
 
 test "a new test erases nothing, so saving doesn't ask" {
-  var screen = open("{results.utf8_lossy()}new,1,1{",OK 1".repeat(6)}")
-  screen.press("s")
+  var screen = Screen(Files { ..example, results: "{example.results}new,1,1{",OK 1".repeat(6)}" })
+  screen.press("\rs")
   expect screen.text.contains("Saved g.json.")
 }
 
@@ -74,8 +63,8 @@ fn partial_rerun(problem: Problem, edit rng: Rng) -> Problem {
 }
 
 // How many times the file has each of these names, whether as a test, a pin or an intended score.
-fn mentions(names: [Text]) -> List<Int> {
-  names.map(name => Fs.files["g.json"].utf8_lossy().count("\"{name}\""))
+fn mentions(file: [u8], names: [Text]) -> List<Int> {
+  names.map(name => file.utf8_lossy().count("\"{name}\""))
 }
 
 const key_choices: List<Text> = ["s", "s", "q", "y", "o", "w", "\r", "j", "0", "p", "u", escape]
@@ -94,9 +83,8 @@ test "whatever is missing and whatever is pressed, it's only erased by a save th
   solutions = plan.intended.keys().filter(name => not rerun.solutions.has(name))
   missing = tests + solutions
 
-  Fs.files["g.json"] = plan.to_json().into_bytes()
-  before = mentions(missing)
-  var screen = Screen.open(rerun, "g.json"), has_agreed = false
+  var screen = Screen.of(plan, rerun, 80, 24), has_agreed = false
+  before = mentions(plan.to_json(), missing)
   for _ in 0..25 {
     if rng.below(8) == 0 { Fs.files["g.json"].push(' ') }
     Fs.free_bytes = if rng.below(4) == 0 { 0 } else { 1_000_000 }
@@ -110,7 +98,7 @@ test "whatever is missing and whatever is pressed, it's only erased by a save th
 
     screen.press(key)
     if has_agreed and screen.text.contains("Saved g.json.") { return }
-    expect mentions(missing) == before
+    expect mentions(Fs.files["g.json"], missing) == before
     if screen.session.has_quit() { return }
 
     // Her answer lasts for one save, which may still have to ask about overwriting.

@@ -1,7 +1,6 @@
 // Presses keys on random problems, and compares the plan, the screen and the file with the model's.
 import random { Rng }
 import system { FakeDisk }
-import extra/term_ui as ui
 import ./app { App }
 import ./details
 import ./dialogs { Offer }
@@ -10,8 +9,7 @@ import ./outline { Place }
 import ./plan { Plan }
 import ./problem { Amount, Problem, Test }
 import ./samples { random_plan, random_problem }
-import ./store { GroupingFile }
-import ./view { State, show }
+import ./screen { Screen, clear, escape, squeezed }
 
 with Fs, Disk, FileInfo, FileControl = FakeDisk.new()
 
@@ -188,8 +186,6 @@ fn prospects(model: Model, test: Test) -> Text {
   "It fits {homes.join(", ")}, but would change no score."
 }
 
-fn squeezed(line: Str) -> Text { line.words().list().join(" ") }
-
 fn check_screen(screen: Str, work: Work, is_unsaved: Bool) {
   lines = screen.lines().map(line => squeezed(line))
   expect lines[0] == squeezed(title(work, is_unsaved))
@@ -311,27 +307,18 @@ fn act(edit work: Work, line: Line, action: Action, new_name: Str, edit rng: Rng
   }
 }
 
-const clear = "\x15"
-const escape = "\x1b"
-
-fn press(edit session: ui.Session, edit state: State, keys: Str) -> Text {
-  session.send_keys(keys)
-  session.render((edit provider) => with ui.View = edit provider { show(edit state) }).text()
-}
-
 test "after any keys, the plan, the screen and the file are what the model says" (seed: u64) {
   var rng = random.new(seed)
   problem = random_problem(edit rng, 10)
   start = random_plan(edit rng, problem, 4)
-  Fs.files["g.json"] = start.to_json().into_bytes()
-  var state = State.new(problem, GroupingFile.open("g.json")), session = ui.Session.new((100, 70))
+  var screen = Screen.of(start, problem, 100, 70)
 
   // The work as it was after each change. Undo and redo move `now` through it.
   var history: List<Work> = [work_of(start)], now = 0, saved = work_of(start)
   for step in 0..12 {
     lines = outline_lines(history[now].model)
     cursor = rng.below(lines.size)
-    state.app.move_cursor(cursor)
+    screen.state.app.move_cursor(cursor)
     keys: Text = match rng.below(10) {
       0 | 1 => {
         now = max(now - 1, 0)
@@ -359,11 +346,11 @@ test "after any keys, the plan, the screen and the file are what the model says"
       }
     }
 
-    screen = press(edit session, edit state, keys)
-    expect work_of(state.app.plan.value) == history[now]
+    screen.press(keys)
+    expect work_of(screen.plan()) == history[now]
     expect work_of(Plan.from_json(Fs.files["g.json"], problem).0) == saved
-    expect state.app.needs_rescue() == (history[now] != saved)
-    check_screen(screen, history[now], history[now] != saved)
+    expect screen.state.app.needs_rescue() == (history[now] != saved)
+    check_screen(screen.text, history[now], history[now] != saved)
   }
 }
 

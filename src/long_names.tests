@@ -3,6 +3,7 @@ import io
 import random { Rng }
 import system { FakeDisk }
 import ./cells { letter, seconds }
+import ./examples { Files, example }
 import ./form { Form }
 import ./groups { Group }
 import ./outline { Outline }
@@ -10,7 +11,7 @@ import ./plan { Plan }
 import ./problem { Amount, Problem, Recording, Run }
 import ./report { Report }
 import ./samples { random_problem, sample_test }
-import ./screen { Screen, clear, end, escape, grouping, results }
+import ./screen { Screen, clear, end, escape }
 
 with Fs, Disk, FileInfo, FileControl = FakeDisk.new()
 
@@ -18,7 +19,7 @@ const long_test = "data/secret/group3/017-random-large-01"
 const quadratic = "submissions/time_limit_exceeded/quadratic.cpp"
 const cubic = "submissions/time_limit_exceeded/cubic.py"
 
-const subtasks = `
+const package_grouping = `
   {"groups": [
     {"name": "Subtask 1 (brute force)", "points": 20, "limits": {"n": 10}},
     {"name": "full", "points": 80, "tests": ["data/secret/group3/017-random-large-01"]}
@@ -27,17 +28,16 @@ const subtasks = `
 
 // A problem whose files are named as in a contest's package, with its one test selected.
 fn package_screen(columns: Int = 80) -> Screen {
-  problem = Problem.parse("test,size:n,{quadratic},{cubic}\n{long_test},200000,TL 2000,TL 1999")
-  Fs.files["g.json"] = copy subtasks.bytes
-  var screen = Screen.open(problem, "g.json", columns)
+  results = "test,size:n,{quadratic},{cubic}\n{long_test},200000,TL 2000,TL 1999"
+  var screen = Screen(Files { results, grouping: package_grouping }, columns, 24)
   screen.press("jj")
   screen
 }
 
 test "a failed save says why, and that Ctrl-C keeps a copy, until the next key" {
   path: Path = "contests/2027/regional/day-1/problem-c-range-sums/testdata/grouping.json"
-  Fs.files[path.display()] = copy grouping
-  var screen = Screen.open(Problem.parse(results.utf8_lossy()), path)
+  Fs.files[path.display()] = copy example.grouping.bytes
+  var screen = Screen.open(Problem.parse(example.results), path)
   screen.press("{end}4")
   io.remove_tree("contests")
   screen.press("s")
@@ -98,9 +98,9 @@ fn crowded_screen(edit rng: Rng) -> Screen {
   limits: Map<Text, Amount> = Map.of_pairs([(copy size_names[0], largest - 1)])
   var groups = List.filled_by(11, at => Group { name: long_name(edit rng, "{at}tight"), limits })
   groups.insert(1, Group { name: long_name(edit rng, "wide"), includes: [0], tests: [tests[0]] })
-  Fs.files["g.json"] = Plan { outline: Outline.new(groups, [tests[1]]) }.to_json().into_bytes()
+  plan = Plan { outline: Outline.new(groups, [tests[1]]) }
   (columns, rows) = screen_size(edit rng)
-  Screen.open(Problem { size_names, solutions, tests }, "g.json", columns, rows)
+  Screen.of(plan, Problem { size_names, solutions, tests }, columns, rows)
 }
 
 // Whether the text says this, however it's wrapped. Each * stands for the start of a name.
@@ -186,10 +186,10 @@ test "whatever the names, doubtful points are explained" (seed: u64) {
   groups = [
     Group { name: long_name(edit rng, "all"), points: u32.max_value(), tests: tests[..own] },
   ]
-  Fs.files["g.json"] = Plan { outline: Outline.new(groups, tests[own..]) }.to_json().into_bytes()
+  plan = Plan { outline: Outline.new(groups, tests[own..]) }
   problem = Problem { size_names: ["n"], solutions: [long_name(edit rng, "s0")], tests }
   (columns, rows) = screen_size(edit rng)
-  screen = Screen.open(problem, "g.json", columns, rows)
+  screen = Screen.of(plan, problem, columns, rows)
   wanted = if own == 0 {
     "Any solution at all would earn it. *s0 fails *hard, which fits."
   } else {
@@ -245,10 +245,10 @@ test "whatever the names and scores, each change says what it did, and its effec
     Group { name: long_name(edit rng, "top"), points, tests: [hard, easy] },
     Group { name: long_name(edit rng, "low"), points },
   ]
-  Fs.files["g.json"] = Plan { outline: Outline.new(groups, []) }.to_json().into_bytes()
+  plan = Plan { outline: Outline.new(groups, []) }
   (columns, rows) = screen_size(edit rng)
   problem = Problem { size_names: ["n"], solutions, tests: [easy, hard] }
-  var screen = Screen.open(problem, "g.json", columns, rows)
+  var screen = Screen.of(plan, problem, columns, rows)
   new_name = long_name(edit rng, "new", name_pieces)
   changes: List<(Text, Text)> = [
     ("jJ", "Moved *hard down."),
@@ -287,9 +287,9 @@ test "whatever the path, a save that doesn't go through says all of why" (seed: 
 
   top: Path = "contests"
   path = top.inside("{folders.join("/")}/grouping.json") else panic("it's a relative path")
-  Fs.files[path.display()] = copy grouping
+  Fs.files[path.display()] = copy example.grouping.bytes
   (columns, rows) = screen_size(edit rng)
-  var screen = Screen.open(Problem.parse(results.utf8_lossy()), path, columns, rows)
+  var screen = Screen.open(Problem.parse(example.results), path, columns, rows)
   Fs.files[path.display()] = copy "theirs".bytes
   screen.press("s")
   expect says(screen.front(), "Something else has changed */grouping.json, and those changes")
@@ -359,8 +359,8 @@ fn screen_of_paths(edit rng: Rng, columns: Int) -> Screen {
   }))
 
   groups = List.filled_by(4, at => Group { name: "g{at}", tests: problem.tests[3 * at..][..3] })
-  Fs.files["g.json"] = Plan { outline: Outline.new(groups, []) }.to_json().into_bytes()
-  Screen.open(problem, "g.json", columns, 40)
+  plan = Plan { outline: Outline.new(groups, []) }
+  Screen.of(plan, problem, columns, 40)
 }
 
 // The ticket's rule, for a name in ASCII.

@@ -1,21 +1,14 @@
 // The message that a change, an undo or a redo leaves at the bottom of the screen.
 import system { FakeDisk }
 import extra/tui
-import ./problem { Problem }
+import ./examples { Files, example }
 import ./screen { Screen, clear }
 
 with Fs, Disk, FileInfo, FileControl = FakeDisk.new()
 
-// The rows of the screen, from the last one that starts with these words.
-fn Screen.rows_from(self, words: Str) -> List<Text> {
-  lines = @text.lines()
-  first = lines.find_last_where(line => line.starts_with(words)) else panic("not in:\n{@text}")
-  lines[first..].map(line => copy line)
-}
-
 test "a long message takes a second row, until the next key" {
   (columns, rows) = each((100, 36), (80, 24))
-  var screen = Screen(columns, rows)
+  var screen = Screen(example, columns, rows)
   screen.press("jjje{clear}little\t{clear}15\t{clear}n<=50, q<=100\r")
   effect = "A 100 → 95, B 100 → 95, C 50 → 45, D 20 → 15, E 20 → 15, F 20 → 15. Judging -0.812 s."
   expect screen.rows_from("Changed").join(" ") == "Changed little, and took out 2 tests. {effect}"
@@ -28,9 +21,8 @@ test "a long message takes a second row, until the next key" {
 fn after_deleting(length: Size, solutions: Size, columns: Int = 80, rows: Int = 24) -> Screen {
   headings = List.filled_by(solutions, at => ",s{at}").join("")
   group = `{"name": "NAME", "points": 20, "tests": ["t"]}`.replace("NAME", "g".repeat(length))
-  Fs.files["g.json"] = "\{\"groups\": [{group}]}".into_bytes()
-  problem = Problem.parse("test{headings}\nt{",OK 1".repeat(solutions)}")
-  var screen = Screen.open(problem, "g.json", columns, rows)
+  results = "test{headings}\nt{",OK 1".repeat(solutions)}"
+  var screen = Screen(Files { results, grouping: "\{\"groups\": [{group}]}" }, columns, rows)
   screen.press("d")
   screen
 }

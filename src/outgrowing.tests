@@ -1,50 +1,34 @@
 // Opening a grouping whose tests have grown too large for their groups.
 import random
 import system { FakeDisk }
+import ./examples { example }
 import ./model { model_of }
-import ./problem { Problem }
 import ./samples { random_plan, random_problem }
-import ./screen { Screen, grouping, results }
+import ./screen { Screen }
 
 with Fs, Disk, FileInfo, FileControl = FakeDisk.new()
 
-// Opens the example, once each first text in its results has been replaced by the second.
-fn open(changes: [(Str, Str)], file: [u8] = grouping) -> Screen {
-  var csv = results.utf8_lossy()
-  for (from, to) in changes { csv = csv.replace(from, to) }
-  Fs.files["g.json"] = copy file
-  Screen.open(Problem.parse(csv), "g.json", 100, 36)
-}
-
-fn Screen.notices(self) -> List<Text> {
-  if @state.dialog is some(:adjustments(notices)) { notices.value } else { [] }
-}
-
-fn Screen.scores(self) -> List<Int> { @state.app.report.cards.map(card => card.score) }
-
 test "a test that outgrows its group joins the one that includes it" {
-  changes: List<(Str, Str)> = [("heavy-m,5000", "heavy-m,5001")]
-  var screen = open(changes)
+  var screen = Screen(example.change_results("heavy-m,5000", "heavy-m,5001"))
   expect screen.places()[2..]
     == ["random-m zigzag-m", "random-l1 random-l2 heavy-l zigzag-l heavy-m", "zigzag-s wide-l"]
   expect screen.notices()
     == ["heavy-m has n = 5001, but medium needs n <= 5000, so it leaves medium. It joins full."]
   expect screen.scores() == [100, 100, 50, 20, 50, 20] and screen.text.contains("judging 14.945 s")
-  expect Fs.files["g.json"] == grouping
+  expect Fs.files["g.json"] == example.grouping
   screen.press("\rs")
   expect screen.text.contains("Saved g.json.")
-  reopened = open(changes, copy Fs.files["g.json"])
+  reopened = screen.reopened()
   expect reopened.plan() == screen.plan() and reopened.state.dialog is none
 }
 
 test "tests pass on until a group can take them, and only become unused if none can" {
-  var screen = open([
-    ("sample-2,8,6", "sample-2,8,101"),
-    ("random-s1,100", "random-s1,6000"),
-    ("zigzag-m,5000", "zigzag-m,200001"),
-    ("heavy-m,5000", "heavy-m,5001"),
-  ])
-
+  grown = example
+    .change_results("sample-2,8,6", "sample-2,8,101")
+    .change_results("random-s1,100", "random-s1,6000")
+    .change_results("zigzag-m,5000", "zigzag-m,200001")
+    .change_results("heavy-m,5000", "heavy-m,5001")
+  var screen = Screen(grown)
   expect screen.places() == [
     "sample-1",
     "single random-s2",
@@ -70,9 +54,8 @@ test "after any rerun, a group has just the tests that it had and that may still
   plan = random_plan(edit rng, random_problem(edit rng, 12), 1 + rng.below(7))
   var rerun = random_problem(edit rng, 15)
   rerun.tests.retain(_ => rng.below(5) > 0)
-  Fs.files["g.json"] = plan.to_json().into_bytes()
   before = model_of(plan.outline)
-  after = model_of(Screen.open(rerun, "g.json").plan().outline)
+  after = model_of(Screen.of(plan, rerun, 80, 24).plan().outline)
   for at, group in before.groups {
     for test in rerun.tests {
       had = before.all_tests(group.name).any(other => other.name == test.name)

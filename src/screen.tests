@@ -1,14 +1,12 @@
 // Runs the view with no terminal, for the tests that press keys and read the screen.
 import system { FakeDisk }
 import extra/term_ui as ui
+import ./examples { Files, example }
 import ./plan { Plan }
 import ./problem { Problem }
 import ./samples { names }
 import ./store { GroupingFile }
 import ./view { State, show }
-
-pub const results: [u8] = embed "../example/results.csv"
-pub const grouping: [u8] = embed "../example/grouping.json"
 
 // This stands for a wait between keys. Without one, Esc and the next key would be read as Alt.
 const pause = "\u{e000}"
@@ -22,6 +20,19 @@ with Fs, Disk, FileInfo, FileControl = FakeDisk.new()
 
 pub data Screen { state: State, session: ui.Session, text: Text = "", selection: Text = "" }
 
+// Saves the grouping in g.json, and opens that.
+pub fn Screen.new(files: Files = example, columns: Int = 100, rows: Int = 36) -> Screen {
+  Fs.files["g.json"] = copy files.grouping.bytes
+  Screen.open(Problem.parse(files.results), "g.json", columns, rows)
+}
+
+// The same, for a plan and a problem that were built in code.
+pub fn Screen.of(plan: Plan, problem: Problem, columns: Int = 100, rows: Int = 36) -> Screen {
+  Fs.files["g.json"] = plan.to_json().into_bytes()
+  Screen.open(problem, "g.json", columns, rows)
+}
+
+// Opens whatever is at this path, which may be nothing.
 pub fn Screen.open(problem: Problem, path: Path, columns: Int = 80, rows: Int = 24) -> Screen {
   state = State.new(problem, GroupingFile.open(path))
   var screen = Screen { state, session: ui.Session.new((columns, rows)) }
@@ -29,10 +40,14 @@ pub fn Screen.open(problem: Problem, path: Path, columns: Int = 80, rows: Int = 
   screen
 }
 
-// Opens the example.
-pub fn Screen.new(columns: Int = 80, rows: Int = 40, file: [u8] = grouping) -> Screen {
-  Fs.files["g.json"] = copy file
-  Screen.open(Problem.parse(results.utf8_lossy()), "g.json", columns, rows)
+// Opens g.json as it is now, with the same results.
+pub fn Screen.reopened(self) -> Screen { Screen.open(@state.app.problem.value, "g.json", 100, 36) }
+
+// The example, on a screen of 80 columns, after these keys.
+pub fn after(keys: Str) -> Screen {
+  var screen = Screen(example, 80, 40)
+  screen.press(keys)
+  screen
 }
 
 pub fn Screen.press(edit self, keys: Str) {
@@ -51,10 +66,34 @@ pub fn Screen.places(self) -> List<Text> {
   outline.groups.map(group => names(group.tests)) + [names(outline.unused)]
 }
 
-// Returns the first line that has this text, with one space between its words.
+pub fn Screen.notices(self) -> List<Text> {
+  if @state.dialog is some(:adjustments(notices)) { notices.value } else { [] }
+}
+
+// The word at this position in each solution's row of the table of scores.
+pub fn Screen.table_column(self, at: Size) -> List<Text> {
+  rows = @rows_from("   Solution")[1..=@state.app.problem.solutions.size]
+  rows.map(row => copy row.words().list()[at])
+}
+
+pub fn Screen.scores(self) -> List<Int> {
+  @table_column(2).map(score => score.to_int() else panic("{score} isn't a score"))
+}
+
+// The rows of the screen, from the last one that starts with these words.
+pub fn Screen.rows_from(self, words: Str) -> List<Text> {
+  lines = @text.lines()
+  first = lines.find_last_where(line => line.starts_with(words)) else panic("not in:\n{@text}")
+  lines[first..].map(line => copy line)
+}
+
+// Leaves one space between the words.
+pub fn squeezed(line: Str) -> Text { line.words().list().join(" ") }
+
+// Returns the first line that has this text, squeezed.
 pub fn Screen.line(self, text: Str) -> Text {
   line = @text.lines().first_where(line => line.contains(text)) else return "not in:\n{@text}"
-  line.words().list().join(" ")
+  squeezed(line)
 }
 
 // What's in the dialog if one is open, and otherwise the whole screen.

@@ -1,78 +1,47 @@
 // Tests that are in several groups, on a problem with two subtasks that can't include each other.
 import system { FakeDisk }
+import ./examples { Files, overlapping, overlapping_alone, subtasks }
 import ./problem { Problem }
-import ./screen { Screen, clear, end, escape }
+import ./screen { Screen, clear, end, escape, squeezed }
 
 with Fs, Disk, FileInfo, FileControl = FakeDisk.new()
 
-const results = """
-  test,size:n,size:q,model,table,scan,edge
-  tiny,1,1,OK 1,OK 2,OK 3,RE 4
-  small,900,10,OK 10,OK 20,OK 30,OK 40
-  many,1000,2e5,OK 100,OK 200,TL 2000,TL 2000
-  long,2e5,10,OK 150,TL 2000,OK 300,OK 400
-  huge,2e5,2e5,OK 500,TL 2000,TL 2000,TL 2000
-  """
-
-const first = `
-  {"groups": [
-    {"name": "low-n", "points": 20, "limits": {"n": 1000}, "tests": ["tiny", "small", "many"]},
-    {"name": "few-q", "points": 30, "limits": {"q": 10}, "tests": ["long"]},
-    {"name": "full", "points": 50, "includes": ["low-n", "few-q"], "tests": ["huge"]}
-  ]}
-  `
-
-fn second() -> Text { first.replace(`["long"]`, `["tiny", "small", "long"]`) }
-
-fn open(grouping: Str, csv: Str = results) -> Screen {
-  Fs.files["g.json"] = copy grouping.bytes
-  Screen.open(Problem.parse(csv), "g.json", 100, 36)
-}
-
-// The rows of the outline that are about this test, with one space between their words.
+// The rows of the outline that are about this test, squeezed.
 fn Screen.rows_of(self, name: Str) -> List<Text> {
   rows = @text.lines().filter(line => line.starts_with("  ") and line.contains(" {name} "))
-  rows.map(row => row.words().list().join(" "))
+  rows.map(row => squeezed(row))
 }
-
-fn Screen.column(self, at: Size) -> Text {
-  rows = ["A  model", "B  table", "C  scan", "D  edge"].map(row => @line(row))
-  rows.map(row => copy row.words().list()[at]).join(" ")
-}
-
-fn Screen.scores(self) -> Text { @column(2) }
-
-fn Screen.times(self) -> Text { @column(4) }
 
 test "a shared test is offered and dropped once, and its pin shows on each row" {
-  var screen = open(second())
+  var screen = Screen(overlapping)
   screen.press("x")
   expect screen.front().contains("low-n: small") and screen.front().count("small") == 1
   expect screen.text.contains("Drop 1 test ") and screen.text.contains("from 5.320 s to 5.260 s")
   screen.press("y")
   expect screen.places() == ["tiny many", "tiny long", "huge", "small"]
-  expect screen.scores() == "100 20 30 0" and screen.text.contains("Dropped 1 test to Unused.")
+  expect screen.scores() == [100, 20, 30, 0] and screen.text.contains("Dropped 1 test to Unused.")
   screen.press("ujjjjjjpx")
   expect screen.rows_of("small") == List.filled(2, "* small n=900 q=10 · · · · pinned")
   expect screen.text.contains("No test is offered for removal.")
 }
 
 test "a move takes one row to a group, or every row to Unused" {
-  var screen = open(second())
+  var screen = Screen(overlapping)
   screen.press(each("j2", "jmj\r"))
-  expect screen.text.contains("It's already in few-q.") and screen.plan() == open(second()).plan()
+  expect screen.text.contains("It's already in few-q.")
+    and screen.plan() == Screen(overlapping).plan()
   screen.press("{escape}3")
   expect screen.places() == ["small many", "tiny small long", "huge tiny", ""]
   expect screen.line("D  edge") == "D edge 0 - 2.044 s many, tiny"
   screen.press("ujjjj0")
   expect screen.places() == ["small many", "small long", "huge", "tiny"]
-  expect screen.scores() == "100 20 30 30" and screen.line("2 few-q").ends_with("30? 2 tests")
+  expect screen.scores() == [100, 20, 30, 30] and screen.line("2 few-q").ends_with("30? 2 tests")
   screen.press("ujjji \rkkkkd")
   expect screen.places() == ["tiny small many", "huge", "long"]
 }
 
 test "n visits each row that stops a solution, and the table names the test once" {
-  var screen = open(second())
+  var screen = Screen(overlapping)
   expect screen.line("D  edge") == "D edge 0 - 0.004 s tiny"
   screen.press("h")
   for row in [1, 5, 1] {
@@ -82,31 +51,30 @@ test "n visits each row that stops a solution, and the table names the test once
 }
 
 test "a group's explanation counts a test once" {
-  var screen = open(second().replace(`["huge"]`, `["huge", "tiny"]`))
+  var screen = Screen(overlapping.change_grouping(`["huge"]`, `["huge", "tiny"]`))
   screen.state.app.go_to(:heading(:group(2)))
   screen.press("")
   expect screen.text.contains("full has 5 tests, 4 of them from low-n, few-q.")
 }
 
 test "a test that's grown only leaves the groups that it's too large for" {
-  screen = open(second(), results.replace("tiny,1,1,", "tiny,1,11,"))
+  screen = Screen(overlapping.change_results("tiny,1,1,", "tiny,1,11,"))
   expect screen.front().contains("tiny has q = 11, but few-q needs q <= 10, so it leaves few-q.")
   expect not screen.front().contains("unused")
   expect screen.places() == ["tiny small many", "small long", "huge tiny", ""]
 
-  grown = results.replace("tiny,1,1,", "tiny,1001,11,")
-  handed_on = open(second(), grown)
+  handed_on = Screen(overlapping.change_results("tiny,1,1,", "tiny,1001,11,"))
   expect handed_on.front().count("joins") == 1 and not handed_on.front().contains("unused")
   expect handed_on.places() == ["small many", "small long", "huge tiny", ""]
 
-  homeless = open(second().replace(`"includes": ["low-n", "few-q"], `, ""), grown)
+  homeless = Screen(overlapping_alone.change_results("tiny,1,1,", "tiny,1001,11,"))
   expect homeless.front().count("so it's now unused.") == 1
   expect homeless.places() == ["small many", "small long", "huge", "tiny"]
 }
 
 test "c puts a test in a second group, where it stops a solution at no cost in time" {
-  var screen = open(first)
-  expect screen.scores() == "100 20 30 30" and screen.text.contains("judging 5.720 s")
+  var screen = Screen(subtasks)
+  expect screen.scores() == [100, 20, 30, 30] and screen.text.contains("judging 5.720 s")
   expect screen.line("2 few-q").ends_with(" 30 ✗ 30 30? 1 test") and screen.text.count("0?") == 1
   screen.press("jjjjh")
   expect screen.text.contains("edge earns 30 points, but fails tiny, which fits.")
@@ -125,10 +93,10 @@ test "c puts a test in a second group, where it stops a solution at no cost in t
 }
 
 test "c refuses a group that's too tight, and stays on its test as that comes and goes" {
-  var screen = open(first)
+  var screen = Screen(subtasks)
   screen.press("jjjcj ")
   expect screen.selection.contains("[ ] 2 few-q  (many has q = 200000, but few-q needs q <= 10)")
-  expect screen.plan() == open(first).plan()
+  expect screen.plan() == Screen(subtasks).plan()
   screen.press("k ")
   expect screen.places() == ["tiny small", "long", "huge", "many"]
   expect screen.text.contains("Groups that have many")
@@ -136,11 +104,11 @@ test "c refuses a group that's too tight, and stays on its test as that comes an
   expect screen.places() == ["tiny small", "long", "huge many", ""] and screen.state.dialog is none
   expect screen.selection.contains("many")
   screen.press("uu")
-  expect screen.plan() == open(first).plan()
+  expect screen.plan() == Screen(subtasks).plan()
 }
 
 test "c follows its test into a folded place, and past a row that's added above it" {
-  var screen = open(second())
+  var screen = Screen(overlapping)
   screen.press("{end} ")
   screen.state.app.go_to(:test(:group(1), 0))
   screen.press("c ")
@@ -152,13 +120,13 @@ test "c follows its test into a folded place, and past a row that's added above 
 }
 
 test "c needs a group to list" {
-  var screen = Screen.open(Problem.parse(results), "new.json")
+  var screen = Screen.open(Problem.parse(subtasks.results), "new.json")
   screen.press("jc")
   expect screen.state.dialog is none and screen.text.lines()[23] == "There are no groups yet."
 }
 
 test "a test that one group needs is kept in the others too" {
-  var screen = open(second())
+  var screen = Screen(overlapping)
   screen.press("aextra\t0\r")
   screen.state.app.go_to(:test(:group(0), 1))
   screen.press("cjjj \rx")
@@ -171,7 +139,7 @@ test "a test that one group needs is kept in the others too" {
 }
 
 test "F shares the tests that fit a group, which has its own order for them" {
-  var screen = open(first)
+  var screen = Screen(subtasks)
   screen.press("jjjjF")
   expect screen.places() == ["tiny small many", "long tiny small", "huge", ""]
   expect screen.line("Added") == "Added 2 tests to few-q. D 30 → 0."
@@ -184,18 +152,19 @@ test "F shares the tests that fit a group, which has its own order for them" {
   }
 
   screen.press("u")
-  expect screen.plan() == open(first).plan()
+  expect screen.plan() == Screen(subtasks).plan()
   screen.press("rkkkJJsq")
   expect screen.session.has_quit()
-  reopened = open(Fs.files["g.json"].utf8_lossy())
+  reopened = screen.reopened()
   expect reopened.plan() == screen.plan() and reopened.state.dialog is none
-  expect reopened.times() == "0.761 2.222 2.333 0.004" and reopened.text.contains("judging 5.320 s")
-  expect reopened.plan() == open(second()).plan()
+  expect reopened.table_column(4) == ["0.761", "2.222", "2.333", "0.004"]
+  expect reopened.text.contains("judging 5.320 s")
+  expect reopened.plan() == Screen(overlapping).plan()
 }
 
 test "a ? isn't cut off, however many points a group has" {
   points = each("1", "100", "4294967295")
-  screen = open(first.replace("30", points))
+  screen = Screen(subtasks.change_grouping("30", points))
   expect screen.line("2 few-q").ends_with(" {points} ✗ {points} {points}? 1 test")
 }
 
@@ -206,19 +175,19 @@ test "a test that a group would pass on to a tighter one casts no doubt on it" {
       {"name": "tight", "points": 0, "limits": {"n": 1000}, "includes": ["open"]}
     ], "unused": ["tiny", "small", "many", "long", "huge"]}
     `
-  screen = open(grouping)
+  screen = Screen(Files { ..subtasks, grouping })
   expect screen.line("1 open").ends_with(" 5 5 5? 5? no own tests!")
   expect screen.line("2 tight").ends_with(" 0 0 0 0 no own tests!")
 }
 
 test "a test that leaves a tightened group only becomes unused if it's in no other" {
-  var screen = open(second().replace(`"includes": ["low-n", "few-q"], `, ""))
-  expect screen.scores() == "100 20 30 0" and screen.text.contains("judging 11.320 s")
+  var screen = Screen(overlapping_alone)
+  expect screen.scores() == [100, 20, 30, 0] and screen.text.contains("judging 11.320 s")
   screen.press("e\t\t{clear}n<=500\r")
   expect screen.places() == ["tiny", "tiny small long", "huge", "many"]
   expect screen.line("Changed")
     == "Changed low-n, and took out 2 tests. C 30 → 50. Judging -2.300 s."
-  expect screen.scores() == "100 20 50 0" and screen.text.contains("judging 9.020 s")
+  expect screen.scores() == [100, 20, 50, 0] and screen.text.contains("judging 9.020 s")
 }
 
 test "each group that includes a tightened one gets the tests that it lacks" {
@@ -229,11 +198,11 @@ test "each group that includes a tightened one gets the tests that it lacks" {
       {"name": "full", "points": 50, "includes": ["low-n"], "tests": ["long", "huge"]}
     ]}
     `
-  var screen = open(grouping)
-  expect screen.scores() == "100 50 0 0" and screen.text.contains("judging 5.020 s")
+  var screen = Screen(Files { ..subtasks, grouping })
+  expect screen.scores() == [100, 50, 0, 0] and screen.text.contains("judging 5.020 s")
   screen.press("e\t\t{clear}n<=500\r")
   expect screen.places() == ["tiny", "small many", "long huge small many", ""]
   expect screen.line("Changed")
     == "Changed low-n, and took out 2 tests. C 0 → 20. Judging +2.300 s."
-  expect screen.scores() == "100 50 20 0" and screen.text.contains("judging 7.320 s")
+  expect screen.scores() == [100, 50, 20, 0] and screen.text.contains("judging 7.320 s")
 }

@@ -3,11 +3,9 @@ import random
 import system { FakeDisk }
 import ./model { model_of }
 import ./samples { random_plan, random_problem }
-import ./screen { Screen, clear, escape, grouping }
+import ./screen { Screen, clear, escape }
 
 with Fs, Disk, FileInfo, FileControl = FakeDisk.new()
-
-fn open(file: [u8] = grouping) -> Screen { Screen(100, 36, file) }
 
 // Opens the form from the heading of the group at `at`, and types these keys.
 fn Screen.edit_group(edit self, at: Size, keys: Str) {
@@ -17,10 +15,8 @@ fn Screen.edit_group(edit self, at: Size, keys: Str) {
 
 fn Screen.set_limits(edit self, at: Size, limits: Str) { @edit_group(at, "\t\t{clear}{limits}\r") }
 
-fn Screen.scores(self) -> List<Int> { @state.app.report.cards.map(card => card.score) }
-
 test "the tests that leave a group join the one that includes it, in a step that undoes and saves" {
-  var screen = open()
+  var screen = Screen()
   screen.set_limits(2, "n<=5000, q<=4000")
   expect screen.places()[2..]
     == ["heavy-m", "random-l1 random-l2 heavy-l zigzag-l random-m zigzag-m", "zigzag-s wide-l"]
@@ -29,15 +25,15 @@ test "the tests that leave a group join the one that includes it, in a step that
   expect screen.line("3 medium").ends_with(" 30 30 30 ✗ ✗ 30? 1 test")
   changed = screen.plan()
   screen.press("u")
-  expect screen.plan() == open().plan() and not screen.text.contains("(unsaved)")
+  expect screen.plan() == Screen().plan() and not screen.text.contains("(unsaved)")
   screen.press("rsq")
   expect screen.session.has_quit()
-  reopened = open(copy Fs.files["g.json"])
+  reopened = screen.reopened()
   expect reopened.plan() == changed and reopened.state.dialog is none
 }
 
 test "a group that nothing includes gives its tests to Unused, even all of them" {
-  var screen = open()
+  var screen = Screen()
   screen.set_limits(3, "n<=1e5, q<=2e5")
   expect screen.line("4 full").ends_with("no own tests!")
   expect screen.places()[3..] == ["", "zigzag-s wide-l random-l1 random-l2 heavy-l zigzag-l"]
@@ -45,7 +41,7 @@ test "a group that nothing includes gives its tests to Unused, even all of them"
 }
 
 test "a test that equals a limit stays, and a pinned one that breaks it leaves for good" {
-  var screen = open()
+  var screen = Screen()
   before = screen.places()
   screen.set_limits(0, "n<=8")
   expect screen.places() == before and screen.line("Changed") == "Changed samples."
@@ -60,14 +56,14 @@ test "a test that equals a limit stays, and a pinned one that breaks it leaves f
 }
 
 test "a new name and new points apply in the same step" {
-  var screen = open()
+  var screen = Screen()
   screen.edit_group(1, "{clear}little\t{clear}15\t{clear}n<=50, q<=100\r")
   expect screen.places()[1..3] == ["single", "random-m zigzag-m heavy-m random-s1 random-s2"]
   expect screen.text.contains("all of little") and screen.plan().outline.groups[2].includes == [1]
   expect screen.line("Changed").starts_with("Changed little, and took out 2 tests.")
   expect screen.scores() == [95, 95, 45, 15, 15, 15] and screen.text.contains("judging 13.256 s")
   screen.press("u")
-  expect screen.plan() == open().plan()
+  expect screen.plan() == Screen().plan()
 }
 
 test "a form that's canceled or refused moves no test" {
@@ -77,11 +73,11 @@ test "a form that's canceled or refused moves no test" {
     ("\t\t{clear}n<=99\r", "Not allowed: random-s1 has n = 100, but medium needs n <= 99."),
   )
 
-  var screen = open()
+  var screen = Screen()
   screen.edit_group(2, keys)
   expect screen.state.dialog is not none and screen.front().contains(shown)
   screen.press("{escape}u")
-  expect screen.plan() == open().plan() and screen.text.contains("Nothing to undo.")
+  expect screen.plan() == Screen().plan() and screen.text.contains("Nothing to undo.")
 }
 
 // The names of each group's tests, counting those that it inherits.
@@ -96,8 +92,7 @@ test "from any row, new limits leave the other groups their tests, and one undo 
   var rng = random.new(seed)
   problem = random_problem(edit rng, 12)
   before = random_plan(edit rng, problem, 5)
-  Fs.files["g.json"] = before.to_json().into_bytes()
-  var screen = Screen.open(problem, "g.json", 100, 36)
+  var screen = Screen.of(before, problem)
   screen.state.app.move_cursor(rng.below(screen.state.app.rows.value.size))
   row = screen.state.app.row()
   :group(at) = row.place() else return

@@ -1,20 +1,15 @@
 // These tests start from the example.
 import random
 import system { FakeDisk }
+import ./examples { Files, example }
 import ./groups { Group }
 import ./plan { LeftOut, Plan }
-import ./screen { Screen, clear, down, end, escape, grouping, results }
+import ./screen { Screen, after, clear, down, end, escape, squeezed }
 
 with Fs, Disk, FileInfo, FileControl = FakeDisk.new()
 
-fn after(keys: Str) -> Screen {
-  var screen = Screen()
-  screen.press(keys)
-  screen
-}
-
 test "a group's row shows what each solution earns from it" {
-  screen = Screen()
+  screen = Screen(example, 80, 40)
   expect screen.line("2 small") == "▾ 2 small 20 pts n≤100 q≤100 20 20 20 20 20 20? 3 tests"
   expect screen.line("3 medium") == "▾ 3 medium 30 pts n≤5000 q≤5000 30 30 30 ✗ ✗ ✗ 3 tests"
   expect screen.line("all of medium") == "↳ all of medium · · · ✗ ✗ ✗"
@@ -23,13 +18,13 @@ test "a group's row shows what each solution earns from it" {
 test "an \"all of\" row is about the group that it names, and no other" {
   // Now full includes small as well as medium, which D, E and F fail.
   screen = after("{"j".repeat(13)}ik \r")
-  rows = screen.text.lines().filter(line => line.contains("↳")).map(line => line.words().list())
-  expect rows.last_items(2).map(row => row.join(" "))
+  rows = screen.text.lines().filter(line => line.contains("↳"))
+  expect rows.last_items(2).map(row => squeezed(row))
     == ["↳ all of small · · · · · ·", "↳ all of medium · · · ✗ ✗ ✗"]
 }
 
 test "a test's row shows what it catches" {
-  screen = Screen()
+  screen = Screen(example, 80, 40)
   expect screen.line("random-m ") == "random-m n=5000 q=5000 · · · TL · · catches D"
   expect screen.line("zigzag-m ") == "zigzag-m n=5000 q=5000 · · · tl · WA! catches F"
   expect screen.line("heavy-l ") == "heavy-l n=2e5 q=2e5 · · tl ml wa · nothing new"
@@ -51,14 +46,14 @@ test "a group folds from any of its rows" {
 }
 
 test "a narrow screen shows the selected solution's page of columns" {
-  var screen = Screen(60, 24)
+  var screen = Screen(example, 60, 24)
   expect screen.line("Groups and") == "Groups and tests A B C D ←→ 6 in all"
   screen.press("h")
   expect screen.line("Groups and") == "Groups and tests E F ←→ 6 in all"
 }
 
 test "on a small screen, the selected solution's column and score are always there" {
-  var screen = Screen(52, 12)
+  var screen = Screen(example, 52, 12)
   for name in ["A model", "B sqrt", "C quadratic", "D brute", "E overflow", "F greedy"] {
     expect screen.line("Groups and").contains(" {name[..1]} ")
     expect screen.line("{name[..1]}  {name[2..]}").starts_with(name)
@@ -67,7 +62,7 @@ test "on a small screen, the selected solution's column and score are always the
 }
 
 test "each score is set beside the one intended, and the times are totaled" {
-  screen = Screen()
+  screen = Screen(example, 80, 40)
   expect screen.line("points ·") == "g.json 100 points · 4 of 6 as intended · judging 14.068 s"
   expect screen.line("A  model") == "A model.cpp 100 100 ✓ 1.572 s"
   expect screen.line("B  sqrt") == "B sqrt.cpp 100 50 ✗ 50 over 6.700 s"
@@ -108,7 +103,7 @@ test "an unused test says where it would make a difference" {
 }
 
 test "points are doubtful until the tests that were left out are put in" {
-  var screen = Screen(100, 36)
+  var screen = Screen()
   expect screen.line("4 full").ends_with(" 50 50? ✗ ✗ ✗ ✗ 4 tests") and screen.text.count("0?") == 2
   screen.press("jjjh")
   expect screen.text.contains("greedy.cpp earns 20 points, but fails zigzag-s, which fits.")
@@ -184,7 +179,7 @@ test "a group is added from a form, whose letters aren't shortcuts" {
 }
 
 test "Alt-D and Alt-F neither close a form nor act on the outline" {
-  var screen = Screen(100, 36)
+  var screen = Screen()
   screen.press("{"j".repeat(13)}e set\x1bd\x1bf")
   expect screen.state.dialog is some(:group_settings(_, form)) and form.name == "full set"
   screen.press("\r")
@@ -249,7 +244,7 @@ test "m lists the places, with the limit that keeps the test out of each" {
 }
 
 test "m tells a group named Unused from the unused tests" {
-  var screen = Screen(80, 24)
+  var screen = Screen(example, 80, 24)
   screen.press("aUnused\t5\r{end}m")
   expect screen.front().lines().map(line => copy line.trim()).last_items(4)
     == ["4 full", "5 Unused", "0 Unused", "Enter move  Esc cancel"]
@@ -262,7 +257,7 @@ test "m tells a group named Unused from the unused tests" {
 test "whatever the groups are named, each entry of m has its place's number, and goes there" (
   seed: u64,
 ) {
-  var rng = random.new(seed), screen = Screen()
+  var rng = random.new(seed), screen = Screen(example, 80, 40)
   var names: List<Text> = ["Unused", "0 Unused", "0", "5", "4 full", "full 4", "1 samples"]
   rng.shuffle(edit names)
   for name in names.first_items(rng.below(names.size + 1)) {
@@ -332,7 +327,7 @@ fn Screen.starred(self) -> Text {
 }
 
 test "a pin shows on a test that's unused or catches something, and after a save" {
-  var screen = Screen(100, 36)
+  var screen = Screen()
   expect screen.starred() == "sample-1 sample-2" and screen.text.count("*") == 2
   screen.press("lllnp{end}p")
   expect screen.starred() == "sample-1 sample-2 random-m wide-l"
@@ -341,12 +336,12 @@ test "a pin shows on a test that's unused or catches something, and after a save
   expect screen.starred() == "sample-1 sample-2 random-m"
   screen.press("sq")
   expect screen.session.has_quit()
-  expect Screen(100, 36, Fs.files["g.json"]).starred() == "sample-1 sample-2 random-m"
+  expect screen.reopened().starred() == "sample-1 sample-2 random-m"
 }
 
 test "the title says whether the plan differs from the file" {
   var screen = after("j0")
-  expect screen.text.contains("(unsaved)") and Fs.files["g.json"] == grouping
+  expect screen.text.contains("(unsaved)") and Fs.files["g.json"] == example.grouping
   screen.press("u")
   expect not screen.text.contains("(unsaved)")
   screen.press("rs")
@@ -370,16 +365,13 @@ test "adjustments to changed results are unsaved, but aren't her edits" {
 }
 
 test "even one adjustment to changed results is announced" {
-  Fs.files["g.json"] = copy grouping
-  problem = Problem.parse(results.utf8_lossy().replace("greedy.cpp", "other.cpp"))
-  state = State.new(problem, GroupingFile.open("g.json"))
-  expect state.dialog is some(:adjustments(notices)) and notices.value.size == 1
-  expect state.app.is_unsaved
+  screen = Screen(example.change_results("greedy.cpp", "other.cpp"))
+  expect screen.notices().size == 1 and screen.state.app.is_unsaved
 }
 
 test "q asks first only if there's something to save" {
   expect after("q").session.has_quit() and not after("j0q{escape}").session.has_quit()
-  expect after("j0qn").session.has_quit() and Fs.files["g.json"] == grouping
+  expect after("j0qn").session.has_quit() and Fs.files["g.json"] == example.grouping
   screen = after("j0qy")
   expect screen.session.has_quit() and Fs.files["g.json"] == screen.plan().to_json()
 }
@@ -389,7 +381,7 @@ test "a save that fails says so, and doesn't quit" {
   Fs.free_bytes = 0
   screen.press("qy")
   expect screen.text.contains("Not saved: g.json") and screen.text.contains("(unsaved)")
-  expect not screen.session.has_quit() and Fs.files["g.json"] == grouping
+  expect not screen.session.has_quit() and Fs.files["g.json"] == example.grouping
 }
 
 test "another program's change is only overwritten at o, even after a failed save" {
@@ -412,7 +404,7 @@ test "another program's change is only overwritten at o, even after a failed sav
 
 test "saved work that's been replaced isn't called saved, once a save has found that out" {
   var screen = after("j0s")
-  Fs.files["g.json"] = copy grouping
+  Fs.files["g.json"] = copy example.grouping.bytes
   screen.press("s{escape}")
   expect screen.text.contains("(unsaved)")
   screen.press("q")
@@ -444,7 +436,7 @@ type DiskFault = nothing | full | first_sync | second_sync
 
 test "whatever a save meets, leaving asks or keeps a copy unless the file gives the plan back" {
   // A file that names a missing test is adjusted as it's read, and w agrees to erase that test.
-  var screen = Screen(file: grouping.replace("wide-l", each("wide-l", "missing")))
+  var screen = Screen(example.change_grouping("wide-l", each("wide-l", "missing")), 80, 40)
   screen.press("{escape}{each("", "j0", "j0sw")}")
   match each(Mishap.all) {
     :nothing => {}
@@ -475,7 +467,7 @@ test "? explains the keys, and they do nothing until it's closed" {
 }
 
 test "the help fits 80 by 24" {
-  var screen = Screen(80, 24)
+  var screen = Screen(example, 80, 24)
   screen.press("?")
   for words in ["select a row", "c            choose", "F  fill", "30?  it earns", "Esc close"] {
     expect screen.front().contains(words)
@@ -532,7 +524,7 @@ test "any keys, on any size of screen, leave a plan that reads back" (
   columns: u8,
   rows: u8,
 ) {
-  var screen = Screen(columns % 100, rows % 40)
+  var screen = Screen(example, columns % 100, rows % 40)
   for choice in choices.first_items(40) { screen.press(key_choices[choice % key_choices.size]) }
 
   app = screen.state.app
