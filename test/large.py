@@ -2,15 +2,11 @@
 """Drops the offered tests of a problem far larger than any contest's, in the built program, and
 checks the file that it saves against scores that are worked out here. Then it shares most of the
 tests, tightens limits, and opens a grouping that its tests have outgrown, and checks those too."""
-import fcntl
 import json
-import os
-import pty
 import random
-import struct
-import subprocess
-import termios
 import time
+
+from terminal import Terminal
 
 TESTS, SOLUTIONS, GROUPS = 10_000, 50, 20
 PER_GROUP = TESTS // GROUPS
@@ -49,25 +45,12 @@ def saved_after(groups, keys, answers=b"y"):
         json.dump({"groups": groups}, file)
 
     start = time.monotonic()
-    keyboard, terminal = pty.openpty()
-    fcntl.ioctl(terminal, termios.TIOCSWINSZ, struct.pack("4H", 50, 160, 0, 0))
-    command = [os.environ["PROGRAM"], "results.csv", "grouping.json"]
-    program = subprocess.Popen(command, stdin=terminal, stdout=terminal)
-    os.close(terminal)
-
-    screen = b""
-    while b"quit" not in screen:
-        screen += os.read(keyboard, 65536)
+    terminal = Terminal("results.csv", "grouping.json", columns=160, rows=50)
     loaded = time.monotonic()
 
-    os.write(keyboard, keys + b"q" + answers)
-    try:
-        while os.read(keyboard, 65536):
-            pass
-    except OSError:
-        pass  # On Linux, this is how a read says that the program has closed the terminal.
-
-    assert program.wait() == 0
+    terminal.press(keys + b"q" + answers)
+    output = terminal.read_rest()
+    assert terminal.close() == 0, output[-500:]
     taken = time.monotonic() - loaded
     print(f"loaded in {loaded - start:.2f} s, and took the keys in {taken:.2f} s")
 

@@ -2,38 +2,18 @@
 """Ends the built program with unsaved work, in each way and with each fault in the working folder
 and the home folder, and looks for the copy. The simulated machine can't remove a working folder or
 close a terminal."""
-import fcntl
-import json
 import itertools
-import os
-import pty
+import json
 import shutil
 import signal
-import struct
-import subprocess
 import tempfile
-import termios
 from pathlib import Path
+
+from terminal import Terminal
 
 RESULTS = "test,size:n,model\ntiny,5,OK 10\nhuge,1e5,OK 300\n"
 GROUPING = '{"groups": [{"name": "full", "points": 100, "tests": ["tiny"]}], "unused": ["huge"]}'
 END, CTRL_C = b"\x1b[F", b"\x03"
-
-
-def read_until(keyboard, text):
-    output = b""
-    while text not in output:
-        output += os.read(keyboard, 65536)
-
-
-def read_rest(keyboard):
-    output = b""
-    try:
-        while more := os.read(keyboard, 65536):
-            output += more
-    except OSError:
-        pass  # On Linux, this is how a read says that the program has closed the terminal.
-    return output.decode()
 
 
 def spoil(folder, fault):
@@ -54,33 +34,20 @@ def check(work_fault, home_fault, ending):
     grouping.write_text(GROUPING)
 
     variables = {"unset": {}, "empty": {"HOME": ""}}.get(home_fault, {"HOME": str(home)})
-    keyboard, terminal = pty.openpty()
-    fcntl.ioctl(terminal, termios.TIOCSWINSZ, struct.pack("4H", 36, 100, 0, 0))
-    program = subprocess.Popen(
-        [os.environ["PROGRAM"], top / "results.csv", grouping],
-        cwd=work,
-        env={"TERM": "xterm", **variables},
-        stdin=terminal,
-        stdout=terminal,
-        stderr=terminal,
-        start_new_session=True,
-        preexec_fn=lambda: fcntl.ioctl(0, termios.TIOCSCTTY, 0),
-    )
-    os.close(terminal)
-    read_until(keyboard, b"quit")
-    os.write(keyboard, END + b"1")
-    read_until(keyboard, b"Moved")
+    env = {"TERM": "xterm", **variables}
+    terminal = Terminal(top / "results.csv", grouping, columns=100, rows=36, cwd=work, env=env)
+    terminal.press(END + b"1")
+    terminal.read_until(b"Moved")
     spoil(work, work_fault)
     spoil(home, home_fault)
     before = set(top.rglob("*"))
 
     if ending == "Ctrl-C":
-        os.write(keyboard, CTRL_C)
+        terminal.press(CTRL_C)
     elif ending == "kill":
-        program.terminate()
-    output = None if ending == "closed" else read_rest(keyboard)
-    os.close(keyboard)
-    code = program.wait(30)
+        terminal.program.terminate()
+    output = None if ending == "closed" else terminal.read_rest()
+    code = terminal.close()
 
     case = f"working folder {work_fault}, home folder {home_fault}, {ending}"
     made = sorted(set(top.rglob("*")) - before)
