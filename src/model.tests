@@ -40,10 +40,24 @@ pub fn Model.is_allowed(self) -> Bool {
 
 pub fn is_failed(test: Test, solution: Size) -> Bool { test.runs[solution].verdict != :accepted }
 
+pub fn Model.earns(self, group: Str, solution: Size) -> Bool {
+  not @all_tests(group).any(test => is_failed(test, solution))
+}
+
 pub fn Model.score(self, solution: Size) -> Int {
-  @groups
-    .filter(group => not @all_tests(group.name).any(test => is_failed(test, solution)))
-    .sum(group => Int(group.points))
+  @groups.filter(group => @earns(group.name, solution)).sum(group => Int(group.points))
+}
+
+// The first test from the top that makes the solution's points from this group doubtful.
+pub fn Model.doubt(self, at: Size, solution: Size) -> Test? {
+  if @groups[at].points == 0 or not @earns(@groups[at].name, solution) { return none }
+  for test in @grouped() + @unused {
+    var trial = copy self
+    trial.groups[at].tests.push(test)
+    if is_failed(test, solution) and trial.is_allowed() { return test }
+  }
+
+  none
 }
 
 // The judge reaches a group's own test unless the solution fails one that the group inherits or
@@ -66,6 +80,10 @@ pub fn once_each(tests: [Test]) -> List<Test> {
 
 pub fn Model.tests_run(self, solution: Size) -> List<Test> {
   once_each(@groups.flat_map(group => @reached_in(group, solution)))
+}
+
+pub fn Model.judging_time(self, solution: Size) -> Int {
+  @tests_run(solution).sum(test => Int(test.runs[solution].milliseconds))
 }
 
 // The tests that are in any group, in the order of their first rows.
@@ -313,9 +331,8 @@ fn check_report(model: Model, outline: Outline) {
   report = Report.new(outline, solution_count, Set())
   thinned = model_of(report.without_offered())
   for solution, card in report.cards {
-    run = model.tests_run(solution)
     expect card.score == model.score(solution) and card.score == thinned.score(solution)
-    expect card.milliseconds == run.sum(test => Int(test.runs[solution].milliseconds))
+    expect card.milliseconds == model.judging_time(solution)
   }
 
   var wanted = copy model
