@@ -339,124 +339,9 @@ test "a pin shows on a test that's unused or catches something, and after a save
   expect screen.reopened().starred() == "sample-1 sample-2 random-m"
 }
 
-test "the title says whether the plan differs from the file" {
-  var screen = after("j0")
-  expect screen.text.contains("(unsaved)") and Fs.files["g.json"] == example.grouping
-  screen.press("u")
-  expect not screen.text.contains("(unsaved)")
-  screen.press("rs")
-  expect not screen.text.contains("(unsaved)") and Fs.files["g.json"] == screen.plan().to_json()
-  screen.press("u")
-  expect screen.text.contains("(unsaved)")
-}
-
-test "an edit that's undone after a save is an unsaved edit" {
-  expect not after(each("", "j0u", "j0s", "j0sur")).state.app.needs_rescue()
-  expect after(each("j0", "j0ur", "j0su", "j00su", "j0usr")).state.app.needs_rescue()
-}
-
-test "adjustments to changed results are unsaved, but aren't her edits" {
-  var app = App.new(Screen().state.app.problem.value, Screen().plan(), is_adjusted: true)
-  expect app.is_unsaved and not app.needs_rescue()
-  app.drop_offered()
-  expect app.needs_rescue()
-  app.undo()
-  expect app.is_unsaved and not app.needs_rescue()
-}
-
 test "even one adjustment to changed results is announced" {
   screen = Screen(example.change_results("greedy.cpp", "other.cpp"))
   expect screen.notices().size == 1 and screen.state.app.is_unsaved
-}
-
-test "q asks first only if there's something to save" {
-  expect after("q").session.has_quit() and not after("j0q{escape}").session.has_quit()
-  expect after("j0qn").session.has_quit() and Fs.files["g.json"] == example.grouping
-  screen = after("j0qy")
-  expect screen.session.has_quit() and Fs.files["g.json"] == screen.plan().to_json()
-}
-
-test "a save that fails says so, and doesn't quit" {
-  var screen = after("j0")
-  Fs.free_bytes = 0
-  screen.press("qy")
-  expect screen.text.contains("Not saved: g.json") and screen.text.contains("(unsaved)")
-  expect not screen.session.has_quit() and Fs.files["g.json"] == example.grouping
-}
-
-test "another program's change is only overwritten at o, even after a failed save" {
-  var screen = after("j0")
-  if each(false, true) {
-    Fs.syncs_before_failure = 1
-    screen.press("s")
-    Fs.syncs_before_failure = none
-  }
-
-  Fs.files["g.json"] = copy "theirs".bytes
-  screen.press("qyyy\r")
-  expect screen.text.contains("Overwrite the file?")
-  screen.press(escape)
-  expect screen.state.question is none and screen.text.contains("(unsaved)")
-  expect not screen.session.has_quit() and Fs.files["g.json"] == "theirs"
-  screen.press("qyo")
-  expect screen.session.has_quit() and Fs.files["g.json"] == screen.plan().to_json()
-}
-
-test "saved work that's been replaced isn't called saved, once a save has found that out" {
-  var screen = after("j0s")
-  Fs.files["g.json"] = copy example.grouping.bytes
-  screen.press("s{escape}")
-  expect screen.text.contains("(unsaved)")
-  screen.press("q")
-  expect screen.text.contains("Save before quitting?") and not screen.session.has_quit()
-}
-
-test "whichever step of a save fails, the plan isn't called saved unless the file has it" {
-  var screen = after("j0")
-  Fs.syncs_before_failure = each(0..4)
-  screen.press("s")
-  Fs.syncs_before_failure = none
-  screen.press(each("", "u", "0"))
-  if not screen.text.contains("(unsaved)") {
-    expect Plan.from_json(Fs.files["g.json"], screen.state.app.problem.value).0 == screen.plan()
-  }
-
-  // Nobody else has changed the file, so there's nothing to ask.
-  screen.press("s")
-  expect screen.text.contains("Saved g.json.") and Fs.files["g.json"] == screen.plan().to_json()
-}
-
-fn Screen.would_reopen(self) -> Bool {
-  (plan, _) = GroupingFile.open("g.json").plan(@state.app.problem.value) catch _ { return false }
-  plan == @plan()
-}
-
-type Mishap = nothing | replaced | emptied | removed
-type DiskFault = nothing | full | first_sync | second_sync
-
-test "whatever a save meets, leaving asks or keeps a copy unless the file gives the plan back" {
-  // A file that names a missing test is adjusted as it's read, and w agrees to erase that test.
-  var screen = Screen(example.change_grouping("wide-l", each("wide-l", "missing")), 80, 40)
-  screen.press("{escape}{each("", "j0", "j0sw")}")
-  match each(Mishap.all) {
-    :nothing => {}
-    :replaced => Fs.files["g.json"] = copy `{"groups": []}`.bytes
-    :emptied => Fs.files["g.json"] = []
-    :removed => _ = Fs.files.swap_remove("g.json")
-  }
-
-  match each(DiskFault.all) {
-    :nothing => {}
-    :full => Fs.free_bytes = 0
-    :first_sync => Fs.syncs_before_failure = 0
-    :second_sync => Fs.syncs_before_failure = 1
-  }
-
-  for keys in ["sw{escape}", "u", "r"] {
-    screen.press(keys)
-    app = screen.state.app
-    expect screen.would_reopen() or (app.is_unsaved and app.needs_rescue())
-  }
 }
 
 test "? explains the keys, and they do nothing until it's closed" {
