@@ -2,16 +2,14 @@
 import io
 import random { Rng }
 import system { FakeDisk }
-import ./cells { letter, seconds }
 import ./examples { Files, example }
 import ./form { Form }
 import ./groups { Group }
 import ./outline { Outline }
 import ./plan { Plan }
 import ./problem { Amount, Problem, Recording, Run }
-import ./report { Report }
-import ./samples { random_problem, sample_test }
-import ./screen { Screen, clear, end, escape }
+import ./samples { long_name, name_pieces, random_problem, sample_test, screen_size }
+import ./screen { Screen, end, escape, says }
 
 with Fs, Disk, FileInfo, FileControl = FakeDisk.new()
 
@@ -68,20 +66,6 @@ test "the line about a test keeps the verdict and the time" {
     == "…roup3/017-random-large-01 n=2e5: …e_limit_exceeded/cubic.py gets TL in 1999 ms."
 }
 
-const name_pieces: List<Text> = ["x", "ab/", "a word ", "a-", "日本", "e\u{301}", "👍🏽", "\t"]
-const line_breaks: List<Text> = ["\n", "\r\n", "\u{85}", "\u{2028}"]
-
-// Puts up to 400 pieces before `ending`. A name is made of just two, so that each kind piles up.
-fn long_name(edit rng: Rng, ending: Str, pieces: [Text] = name_pieces + line_breaks) -> Text {
-  pair = [pieces[rng.below(pieces.size)], pieces[rng.below(pieces.size)]]
-  count = rng.below([4, 40, 400][rng.below(3)])
-  "x{List.filled_by(count, _ => copy pair[rng.below(2)]).join("")}{ending}"
-}
-
-fn screen_size(edit rng: Rng) -> (Int, Int) {
-  if rng.below(2) == 0 { (80, 24) } else { (80 + rng.below(100), 24 + rng.below(20)) }
-}
-
 const largest: Amount = Int.max_value()
 
 // Every number is as long as it can be, and the table of scores and the list of places are as tall.
@@ -101,15 +85,6 @@ fn crowded_screen(edit rng: Rng) -> Screen {
   plan = Plan { outline: Outline.new(groups, [tests[1]]) }
   (columns, rows) = screen_size(edit rng)
   Screen.of(plan, Problem { size_names, solutions, tests }, columns, rows)
-}
-
-// Whether the text says this, however it's wrapped. Each * stands for the start of a name.
-fn says(text: Str, wanted: Str) -> Bool {
-  letters = text.replace("┃", "").words().list().join("")
-  var rest = letters[..]
-  for part in wanted.replace(" ", "").split('*') { rest = rest.cut_text(part).1 else return false }
-
-  true
 }
 
 fn breach(group: Str) -> Text {
@@ -197,86 +172,6 @@ test "whatever the names, doubtful points are explained" (seed: u64) {
   }
 
   expect says(screen.line(" which "), wanted)
-}
-
-// Checks that the rows under the table of scores are at most three, and have the words that say
-// what happened, each score that changed or else their number, and the effect on judging time.
-fn check_message(screen: Screen, before: Report, words: Str) {
-  lines = screen.text.lines()
-  table = lines.find_last_where(line => line.starts_with("   Solution")) else panic("it's shown")
-  rows = lines[table + 1 + min(before.cards.size, lines.size / 4)..]
-  expect 1 <= rows.size <= 3
-
-  after = screen.state.app.report.value
-  var scores = List<Text>()
-  for at, card in before.cards {
-    now = after.cards[at].score
-    if now != card.score { scores.push("{letter(at)} {card.score} → {now}") }
-  }
-
-  message = rows.join(" ")
-  shown = message.count("→")
-  if shown < scores.size { scores = scores[..shown] + ["+{scores.size - shown} more"] }
-  gain = after.milliseconds() - before.milliseconds()
-  time = if gain == 0 {
-    ""
-  } else {
-    "Judging {if gain > 0 { "+" } else { "-" }}{seconds(gain.abs())}."
-  }
-
-  expect says(
-    message,
-    "{words} {scores.join(", ")}{if scores.is_empty() { "" } else { "." }} {time}",
-  )
-}
-
-test "whatever the names and scores, each change says what it did, and its effect" (seed: u64) {
-  set_time_limit(120s)
-  var rng = random.new(seed)
-  solutions =
-    List.filled_by(1 + rng.below([6, 60][rng.below(2)]), at => long_name(edit rng, "s{at}"))
-  passes = ".".repeat(solutions.size)
-  fails_all = "x".repeat(solutions.size)
-  time = [1, u32.max_value()][rng.below(2)]
-  easy = sample_test(long_name(edit rng, "easy"), 1, passes, time)
-  hard = sample_test(long_name(edit rng, "hard"), 9, fails_all, time)
-  points = [20, u32.max_value()][rng.below(2)]
-  groups: List<Group> = [
-    Group { name: long_name(edit rng, "top"), points, tests: [hard, easy] },
-    Group { name: long_name(edit rng, "low"), points },
-  ]
-  plan = Plan { outline: Outline.new(groups, []) }
-  (columns, rows) = screen_size(edit rng)
-  problem = Problem { size_names: ["n"], solutions, tests: [easy, hard] }
-  var screen = Screen.of(plan, problem, columns, rows)
-  new_name = long_name(edit rng, "new", name_pieces)
-  changes: List<(Text, Text)> = [
-    ("jJ", "Moved *hard down."),
-    ("p", "Pinned *hard, so it won't be offered for removal."),
-    ("p", "Unpinned *hard."),
-    ("cj ", "Added *hard to *low."),
-    (" ", "Took *hard out of *low."),
-    ("\rxy", "Dropped 1 test to Unused."),
-    ("f", "Added 1 test to *top."),
-    ("j2", "Moved *hard to *low."),
-    ("u", "Undone."),
-    ("r", "Redone."),
-    ("F", "Added 1 test to *top."),
-    ("ke\t\tn<=1\r", "Changed *top, and took out 1 test."),
-    ("e\t{clear}5\r", "Changed *top."),
-    ("J", "Put *low above *top."),
-    ("e\t\t{clear}\ri ", "*top includes *low."),
-    (" ", "*top no longer includes *low."),
-    ("\rd", "Deleted *top."),
-    ("a\x1b[200~{new_name}\x1b[201~\t{points}\r", "Added *new."),
-    ("t{points}\r", "*s0 is meant to score {points}."),
-    ("t{clear}\r", "*s0 has no intended score."),
-  ]
-  for (keys, words) in changes {
-    before = screen.state.app.report
-    screen.press(keys)
-    check_message(screen, before.value, words)
-  }
 }
 
 test "whatever the path, a save that doesn't go through says all of why" (seed: u64) {

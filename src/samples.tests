@@ -84,3 +84,18 @@ pub fn random_plan(edit rng: Rng, problem: Problem, group_count: Size, tail: Str
 
   Plan { ..plan, outline: Outline.new(shared_groups, plan.outline.unused) }
 }
+
+pub const name_pieces: List<Text> = ["x", "ab/", "a word ", "a-", "日本", "e\u{301}", "👍🏽", "\t"]
+const line_breaks: List<Text> = ["\n", "\r\n", "\u{85}", "\u{2028}"]
+
+// Puts up to 400 pieces before `ending`. A name is made of just two, so that each kind piles up.
+pub fn long_name(edit rng: Rng, ending: Str, pieces: [Text] = name_pieces + line_breaks) -> Text {
+  pair = [pieces[rng.below(pieces.size)], pieces[rng.below(pieces.size)]]
+  count = rng.below([4, 40, 400][rng.below(3)])
+  "x{List.filled_by(count, _ => copy pair[rng.below(2)]).join("")}{ending}"
+}
+
+// A screen's columns and rows, from 80 by 24 up.
+pub fn screen_size(edit rng: Rng) -> (Int, Int) {
+  if rng.below(2) == 0 { (80, 24) } else { (80 + rng.below(100), 24 + rng.below(20)) }
+}

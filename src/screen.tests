@@ -101,3 +101,12 @@ pub fn Screen.front(self) -> Text {
   rows = @text.lines().filter_map(line => line.split_text("│").get(1))
   if rows.is_empty() { @text } else { rows.join("\n") }
 }
+
+// Whether the text says this, however it's wrapped. Each * stands for the start of a name.
+pub fn says(text: Str, wanted: Str) -> Bool {
+  letters = text.replace("┃", "").words().list().join("")
+  var rest = letters[..]
+  for part in wanted.replace(" ", "").split('*') { rest = rest.cut_text(part).1 else return false }
+
+  true
+}

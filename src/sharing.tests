@@ -1,8 +1,8 @@
 // Tests that are in several groups, on a problem with two subtasks that can't include each other.
 import system { FakeDisk }
-import ./examples { Files, overlapping, overlapping_alone, subtasks }
+import ./examples { Files, overlapping, subtasks }
 import ./problem { Problem }
-import ./screen { Screen, clear, end, escape, squeezed }
+import ./screen { Screen, end, escape, squeezed }
 
 with Fs, Disk, FileInfo, FileControl = FakeDisk.new()
 
@@ -55,21 +55,6 @@ test "a group's explanation counts a test once" {
   screen.state.app.go_to(:heading(:group(2)))
   screen.press("")
   expect screen.text.contains("full has 5 tests, 4 of them from low-n, few-q.")
-}
-
-test "a test that's grown only leaves the groups that it's too large for" {
-  screen = Screen(overlapping.change_results("tiny,1,1,", "tiny,1,11,"))
-  expect screen.front().contains("tiny has q = 11, but few-q needs q <= 10, so it leaves few-q.")
-  expect not screen.front().contains("unused")
-  expect screen.places() == ["tiny small many", "small long", "huge tiny", ""]
-
-  handed_on = Screen(overlapping.change_results("tiny,1,1,", "tiny,1001,11,"))
-  expect handed_on.front().count("joins") == 1 and not handed_on.front().contains("unused")
-  expect handed_on.places() == ["small many", "small long", "huge tiny", ""]
-
-  homeless = Screen(overlapping_alone.change_results("tiny,1,1,", "tiny,1001,11,"))
-  expect homeless.front().count("so it's now unused.") == 1
-  expect homeless.places() == ["small many", "small long", "huge", "tiny"]
 }
 
 test "c puts a test in a second group, where it stops a solution at no cost in time" {
@@ -178,31 +163,4 @@ test "a test that a group would pass on to a tighter one casts no doubt on it" {
   screen = Screen(Files { ..subtasks, grouping })
   expect screen.line("1 open").ends_with(" 5 5 5? 5? no own tests!")
   expect screen.line("2 tight").ends_with(" 0 0 0 0 no own tests!")
-}
-
-test "a test that leaves a tightened group only becomes unused if it's in no other" {
-  var screen = Screen(overlapping_alone)
-  expect screen.scores() == [100, 20, 30, 0] and screen.text.contains("judging 11.320 s")
-  screen.press("e\t\t{clear}n<=500\r")
-  expect screen.places() == ["tiny", "tiny small long", "huge", "many"]
-  expect screen.line("Changed")
-    == "Changed low-n, and took out 2 tests. C 30 → 50. Judging -2.300 s."
-  expect screen.scores() == [100, 20, 50, 0] and screen.text.contains("judging 9.020 s")
-}
-
-test "each group that includes a tightened one gets the tests that it lacks" {
-  grouping = `
-    {"groups": [
-      {"name": "low-n", "points": 20, "limits": {"n": 1000}, "tests": ["tiny", "small", "many"]},
-      {"name": "mid", "points": 30, "limits": {"n": 5000}, "includes": ["low-n"], "tests": ["small"]},
-      {"name": "full", "points": 50, "includes": ["low-n"], "tests": ["long", "huge"]}
-    ]}
-    `
-  var screen = Screen(Files { ..subtasks, grouping })
-  expect screen.scores() == [100, 50, 0, 0] and screen.text.contains("judging 5.020 s")
-  screen.press("e\t\t{clear}n<=500\r")
-  expect screen.places() == ["tiny", "small many", "long huge small many", ""]
-  expect screen.line("Changed")
-    == "Changed low-n, and took out 2 tests. C 0 → 20. Judging +2.300 s."
-  expect screen.scores() == [100, 50, 20, 0] and screen.text.contains("judging 7.320 s")
 }

@@ -1,6 +1,7 @@
 // Lowering a group's limits with e, mostly on the example.
 import random
 import system { FakeDisk }
+import ./examples { Files, overlapping_alone, subtasks }
 import ./model { model_of }
 import ./samples { random_plan, random_problem }
 import ./screen { Screen, clear, escape }
@@ -78,6 +79,33 @@ test "a form that's canceled or refused moves no test" {
   expect screen.state.dialog is not none and screen.front().contains(shown)
   screen.press("{escape}u")
   expect screen.plan() == Screen().plan() and screen.text.contains("Nothing to undo.")
+}
+
+test "a test that leaves a tightened group only becomes unused if it's in no other" {
+  var screen = Screen(overlapping_alone)
+  expect screen.scores() == [100, 20, 30, 0] and screen.text.contains("judging 11.320 s")
+  screen.press("e\t\t{clear}n<=500\r")
+  expect screen.places() == ["tiny", "tiny small long", "huge", "many"]
+  expect screen.line("Changed")
+    == "Changed low-n, and took out 2 tests. C 30 → 50. Judging -2.300 s."
+  expect screen.scores() == [100, 20, 50, 0] and screen.text.contains("judging 9.020 s")
+}
+
+test "each group that includes a tightened one gets the tests that it lacks" {
+  grouping = `
+    {"groups": [
+      {"name": "low-n", "points": 20, "limits": {"n": 1000}, "tests": ["tiny", "small", "many"]},
+      {"name": "mid", "points": 30, "limits": {"n": 5000}, "includes": ["low-n"], "tests": ["small"]},
+      {"name": "full", "points": 50, "includes": ["low-n"], "tests": ["long", "huge"]}
+    ]}
+    `
+  var screen = Screen(Files { ..subtasks, grouping })
+  expect screen.scores() == [100, 50, 0, 0] and screen.text.contains("judging 5.020 s")
+  screen.press("e\t\t{clear}n<=500\r")
+  expect screen.places() == ["tiny", "small many", "long huge small many", ""]
+  expect screen.line("Changed")
+    == "Changed low-n, and took out 2 tests. C 0 → 20. Judging +2.300 s."
+  expect screen.scores() == [100, 50, 20, 0] and screen.text.contains("judging 7.320 s")
 }
 
 // The names of each group's tests, counting those that it inherits.

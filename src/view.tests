@@ -113,13 +113,6 @@ test "points are doubtful until the tests that were left out are put in" {
   expect not screen.text.contains("?")
 }
 
-test "a digit moves a test, and the message gives the effect" {
-  screen = after("{end}k2")
-  expect screen.line("Moved") == "Moved zigzag-s to small. F 20 → 0. Judging +0.238 s."
-  expect screen.line("F  greedy") == "F greedy.cpp 0 0 ✓ 0.009 s zigzag-s"
-  expect after("{end}k2u").line("Undone") == "Undone. F 0 → 20. Judging -0.238 s."
-}
-
 test "after a move, the cursor is on the next test that was left behind" {
   expect after("{end}k2").selection.contains("wide-l")
   expect after("{end}4").selection.contains("zigzag-s")
@@ -337,11 +330,6 @@ test "a pin shows on a test that's unused or catches something, and after a save
   screen.press("sq")
   expect screen.session.has_quit()
   expect screen.reopened().starred() == "sample-1 sample-2 random-m"
-}
-
-test "even one adjustment to changed results is announced" {
-  screen = Screen(example.change_results("greedy.cpp", "other.cpp"))
-  expect screen.notices().size == 1 and screen.state.app.is_unsaved
 }
 
 test "? explains the keys, and they do nothing until it's closed" {

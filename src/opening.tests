@@ -1,7 +1,7 @@
-// Opening a grouping whose tests have grown too large for their groups.
+// Opening a grouping after a rerun, when tests may be missing, new or too large for their groups.
 import random
 import system { FakeDisk }
-import ./examples { example }
+import ./examples { example, overlapping, overlapping_alone }
 import ./model { model_of }
 import ./samples { random_plan, random_problem }
 import ./screen { Screen }
@@ -45,6 +45,26 @@ test "tests pass on until a group can take them, and only become unused if none 
   screen.press("\r")
   expect screen.line("sample-2").starts_with("* sample-2")
   expect screen.scores() == [100, 100, 50, 20, 50, 50] and screen.text.contains("judging 14.944 s")
+}
+
+test "a test that's grown only leaves the groups that it's too large for" {
+  screen = Screen(overlapping.change_results("tiny,1,1,", "tiny,1,11,"))
+  expect screen.front().contains("tiny has q = 11, but few-q needs q <= 10, so it leaves few-q.")
+  expect not screen.front().contains("unused")
+  expect screen.places() == ["tiny small many", "small long", "huge tiny", ""]
+
+  handed_on = Screen(overlapping.change_results("tiny,1,1,", "tiny,1001,11,"))
+  expect handed_on.front().count("joins") == 1 and not handed_on.front().contains("unused")
+  expect handed_on.places() == ["small many", "small long", "huge tiny", ""]
+
+  homeless = Screen(overlapping_alone.change_results("tiny,1,1,", "tiny,1001,11,"))
+  expect homeless.front().count("so it's now unused.") == 1
+  expect homeless.places() == ["small many", "small long", "huge", "tiny"]
+}
+
+test "even one adjustment to changed results is announced" {
+  screen = Screen(example.change_results("greedy.cpp", "other.cpp"))
+  expect screen.notices().size == 1 and screen.state.app.is_unsaved
 }
 
 test "after any rerun, a group has just the tests that it had and that may still enter it" (
