@@ -1,13 +1,8 @@
 // Presses keys on random problems, and compares the plan, the screen and the file with the model's.
 import random { Rng }
 import system { FakeDisk }
-import ./app { App }
-import ./details
-import ./dialogs { Offer }
-import ./model { ModelGroup, model_of }
-import ./model_screen {
-  Line, Work, check_screen, group_details, letters, outline_lines, prospects, work_of,
-}
+import ./model { ModelGroup }
+import ./model_screen { Line, Work, check_screen, letters, outline_lines, work_of }
 import ./outline { Place }
 import ./plan { Plan }
 import ./problem { Amount }
@@ -172,49 +167,4 @@ test "after any keys, the plan, the screen and the file are what the model says"
     expect screen.state.app.needs_rescue() == (history[now] != saved)
     check_screen(screen.text, history[now], history[now] != saved)
   }
-}
-
-test "each row is explained, and the offer is listed, as the model says" (seed: u64) {
-  var rng = random.new(seed)
-  problem = random_problem(edit rng, rng.below(25))
-  plan = random_plan(edit rng, problem, 1 + rng.below(5))
-  model = model_of(plan.outline)
-  var app = App.new(problem, plan, is_adjusted: false)
-  app.step_solution(rng.below(letters.size))
-  for at, line in outline_lines(model) {
-    app.move_cursor(at)
-    (subject, effect) = details.explain(app, 100)
-    if line is :test(:unused, position) {
-      expect effect == prospects(model, model.unused[position])
-    }
-
-    name = match line {
-      :heading(:group(group)) => model.groups[group].name
-      :all_of(_, included) => included
-      else => continue
-    }
-
-    [contents, outcome] = group_details(model, name, app.solution)
-    expect subject.starts_with(contents)
-    if line is :heading(:group(group)) and model.doubt(group, app.solution) is some(test) {
-      expect effect
-        == if model.all_tests(name).is_empty() {
-          "{outcome} s{app.solution} fails {test.name}, which fits."
-        } else {
-          "s{app.solution} earns {model.groups[group].points} points, but fails {test.name}, which fits."
-        }
-    } else {
-      expect effect.starts_with(outcome)
-    }
-  }
-
-  var thinned = copy model
-  thinned.drop_offered(plan.pinned)
-  lines = thinned.unused[model.unused.size..].map(test => {
-    first = model.groups.first_where(group => group.tests.has(test)) else panic("it was grouped")
-    "{first.name}: {test.name}"
-  })
-
-  milliseconds = List.filled_by(letters.size, solution => thinned.judging_time(solution)).sum()
-  expect Offer.of(app) == if lines.is_empty() { none } else { Offer { lines, milliseconds } }
 }

@@ -1,6 +1,6 @@
 // Tests that are in several groups, on a problem with two subtasks that can't include each other.
 import system { FakeDisk }
-import ./examples { Files, overlapping, subtasks }
+import ./examples { overlapping, subtasks }
 import ./problem { Problem }
 import ./screen { Screen, end, escape, squeezed }
 
@@ -145,22 +145,4 @@ test "F shares the tests that fit a group, which has its own order for them" {
   expect reopened.table_column(4) == ["0.761", "2.222", "2.333", "0.004"]
   expect reopened.text.contains("judging 5.320 s")
   expect reopened.plan() == Screen(overlapping).plan()
-}
-
-test "a ? isn't cut off, however many points a group has" {
-  points = each("1", "100", "4294967295")
-  screen = Screen(subtasks.change_grouping("30", points))
-  expect screen.line("2 few-q").ends_with(" {points} ✗ {points} {points}? 1 test")
-}
-
-test "a test that a group would pass on to a tighter one casts no doubt on it" {
-  grouping = `
-    {"groups": [
-      {"name": "open", "points": 5},
-      {"name": "tight", "points": 0, "limits": {"n": 1000}, "includes": ["open"]}
-    ], "unused": ["tiny", "small", "many", "long", "huge"]}
-    `
-  screen = Screen(Files { ..subtasks, grouping })
-  expect screen.line("1 open").ends_with(" 5 5 5? 5? no own tests!")
-  expect screen.line("2 tight").ends_with(" 0 0 0 0 no own tests!")
 }

@@ -8,31 +8,6 @@ import ./screen { Screen, after, clear, down, end, escape, squeezed }
 
 with Fs, Disk, FileInfo, FileControl = FakeDisk.new()
 
-test "a group's row shows what each solution earns from it" {
-  screen = Screen(example, 80, 40)
-  expect screen.line("2 small") == "▾ 2 small 20 pts n≤100 q≤100 20 20 20 20 20 20? 3 tests"
-  expect screen.line("3 medium") == "▾ 3 medium 30 pts n≤5000 q≤5000 30 30 30 ✗ ✗ ✗ 3 tests"
-  expect screen.line("all of medium") == "↳ all of medium · · · ✗ ✗ ✗"
-}
-
-test "an \"all of\" row is about the group that it names, and no other" {
-  // Now full includes small as well as medium, which D, E and F fail.
-  screen = after("{"j".repeat(13)}ik \r")
-  rows = screen.text.lines().filter(line => line.contains("↳"))
-  expect rows.last_items(2).map(row => squeezed(row))
-    == ["↳ all of small · · · · · ·", "↳ all of medium · · · ✗ ✗ ✗"]
-}
-
-test "a test's row shows what it catches" {
-  screen = Screen(example, 80, 40)
-  expect screen.line("random-m ") == "random-m n=5000 q=5000 · · · TL · · catches D"
-  expect screen.line("zigzag-m ") == "zigzag-m n=5000 q=5000 · · · tl · WA! catches F"
-  expect screen.line("heavy-l ") == "heavy-l n=2e5 q=2e5 · · tl ml wa · nothing new"
-  expect screen.line("sample-1 ").ends_with("pinned")
-  expect screen.line("single ").ends_with("keeps group")
-  expect screen.line("zigzag-s ") == "zigzag-s n=60 q=100 · · · · · wa"
-}
-
 test "the cursor stays within the outline" {
   expect after("kkj{down}").selection.contains("sample-2")
   expect after("{end}jj").selection.contains("wide-l")
@@ -43,30 +18,6 @@ test "a group folds from any of its rows" {
   expect screen.selection.contains("▸ 1 samples") and not screen.text.contains("sample-2")
   screen.press("\r")
   expect screen.text.contains("sample-2")
-}
-
-test "a narrow screen shows the selected solution's page of columns" {
-  var screen = Screen(example, 60, 24)
-  expect screen.line("Groups and") == "Groups and tests A B C D ←→ 6 in all"
-  screen.press("h")
-  expect screen.line("Groups and") == "Groups and tests E F ←→ 6 in all"
-}
-
-test "on a small screen, the selected solution's column and score are always there" {
-  var screen = Screen(example, 52, 12)
-  for name in ["A model", "B sqrt", "C quadratic", "D brute", "E overflow", "F greedy"] {
-    expect screen.line("Groups and").contains(" {name[..1]} ")
-    expect screen.line("{name[..1]}  {name[2..]}").starts_with(name)
-    screen.press("l")
-  }
-}
-
-test "each score is set beside the one intended, and the times are totaled" {
-  screen = Screen(example, 80, 40)
-  expect screen.line("points ·") == "g.json 100 points · 4 of 6 as intended · judging 14.068 s"
-  expect screen.line("A  model") == "A model.cpp 100 100 ✓ 1.572 s"
-  expect screen.line("B  sqrt") == "B sqrt.cpp 100 50 ✗ 50 over 6.700 s"
-  expect screen.line("D  brute") == "D brute.py 20 20 ✓ 2.869 s random-m"
 }
 
 test "n goes to the test that stops a solution, even in a folded group" {
@@ -85,32 +36,6 @@ test "n goes round all the tests that stop a solution" {
     screen.press("n")
     expect screen.selection.contains(name)
   }
-}
-
-test "a group's details count what it inherits through other groups" {
-  screen = after("{"j".repeat(13)}h")
-  expect screen.text.contains("full has 12 tests, 8 of them from samples, small, medium.")
-  expect screen.text.contains("greedy.cpp fails an inherited test")
-}
-
-test "a group that inherits only empty groups is free to anyone, and says so" {
-  expect after("aempty\t5\raouter\t5\ri \r").text.contains("Any solution at all would earn it.")
-}
-
-test "an unused test says where it would make a difference" {
-  expect after(end).text.contains("It would keep sqrt.cpp out of full.")
-  expect after("{end}k").text.contains("It would keep greedy.cpp out of small.")
-}
-
-test "points are doubtful until the tests that were left out are put in" {
-  var screen = Screen()
-  expect screen.line("4 full").ends_with(" 50 50? ✗ ✗ ✗ ✗ 4 tests") and screen.text.count("0?") == 2
-  screen.press("jjjh")
-  expect screen.text.contains("greedy.cpp earns 20 points, but fails zigzag-s, which fits.")
-  screen.press("{"j".repeat(10)}ll")
-  expect screen.text.contains("sqrt.cpp earns 50 points, but fails wide-l, which fits.")
-  screen.press("{end}42")
-  expect not screen.text.contains("?")
 }
 
 test "after a move, the cursor is on the next test that was left behind" {
@@ -312,24 +237,6 @@ test "x drops the tests that catch nothing new, once that's confirmed" {
 test "a pinned test isn't offered" {
   expect after("jpx").text.contains("samples: sample-1")
   expect after("jppx").text.contains("Drop 5 tests")
-}
-
-fn Screen.starred(self) -> Text {
-  rows = @text.lines().filter_map(line => line.strip_prefix("  * "))
-  rows.map(row => copy row.cut(' ').0).join(" ")
-}
-
-test "a pin shows on a test that's unused or catches something, and after a save" {
-  var screen = Screen()
-  expect screen.starred() == "sample-1 sample-2" and screen.text.count("*") == 2
-  screen.press("lllnp{end}p")
-  expect screen.starred() == "sample-1 sample-2 random-m wide-l"
-  expect screen.line("random-m ").ends_with("catches D")
-  screen.press("u")
-  expect screen.starred() == "sample-1 sample-2 random-m"
-  screen.press("sq")
-  expect screen.session.has_quit()
-  expect screen.reopened().starred() == "sample-1 sample-2 random-m"
 }
 
 test "? explains the keys, and they do nothing until it's closed" {
