@@ -20,6 +20,15 @@ pub const example = Files {
   grouping: example_grouping.utf8_lossy(),
 }
 
+// The example after a rerun that calls for every kind of notice. greedy.cpp's column is the last.
+pub const rerun_example = Files {
+  results: example.results.lines().map(line => copy line.cut_last(',').0).join("\n"),
+  grouping: example.grouping.replace(`"pinned": [`, `"pinned": ["ghost", `),
+}
+  .change_results("single", "solo")
+  .change_results("random-s1,100", "random-s1,300000")
+  .change_results("heavy-m,5000", "heavy-m,5001")
+
 // Two subtasks that can't include each other, and a third that includes both.
 pub const subtasks = Files {
   results: """

@@ -66,6 +66,18 @@ test "the line about a test keeps the verdict and the time" {
     == "…roup3/017-random-large-01 n=2e5: …e_limit_exceeded/cubic.py gets TL in 1999 ms."
 }
 
+test "a long name fills just three rows, in a refusal and in a change's message" {
+  var screen = Screen(example.change_grouping("medium", "x".repeat(300)), 80, 24)
+  screen.press("{"j".repeat(8)}d")
+  refusal = screen.rows_from("Can't")
+  expect refusal.size == 3
+  expect refusal.join("") == "Can't delete …{"x".repeat(207)}: full includes it."
+  screen.press("{end}k3")
+  message = screen.rows_from("Moved")
+  expect message.size == 3
+  expect message.join("") == "Moved zigzag-s to …{"x".repeat(202)}. Judging +0.006 s."
+}
+
 const largest: Amount = Int.max_value()
 
 // Every number is as long as it can be, and the table of scores and the list of places are as tall.

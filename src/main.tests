@@ -4,6 +4,7 @@ import server/scenarios {
   CommandResult, HostProcess, becomes_true, read_file, run_command, start_command, write_file,
   power_loss, remove_file, set_disk_fault, wait,
 }
+import ./examples { rerun_example }
 
 const results = "test,size:n,model,brute\ntiny,5,OK 10,OK 20\nhuge,1e5,OK 300,TL 2000\n"
 
@@ -266,6 +267,24 @@ test "changed results are announced, and the file is left alone until she saves"
     press(program, "", "tiny has no results, so it's left out.")
     press(program, "\rq", "Save before quitting?")
     expect read_file("g.json") == grouping
+  })
+}
+
+test "after a partial rerun, the copy of unsaved work lacks what had no results" with scenarios {
+  with_machine(() => {
+    write_file("r.csv", rerun_example.results)
+    write_file("g.json", rerun_example.grouping)
+    program = open("g.json")
+    press(program, "\rs", "Erase what has no results?")
+    program.type_text("\x1b")
+    wait(1s)
+    press(program, "\x1b[Fp", "Pinned solo")
+    program.type_text("\x03")
+    expect program.wait_for_exit(5s) == 130
+    expect read_file("g.json") == rerun_example.grouping
+    kept = read_file(rescued_file(program)) else panic("no copy was kept")
+    expect kept.words().list().join("").contains(`"pinned":["sample-1","sample-2","solo"]`)
+    expect not ["single", "ghost", "greedy.cpp"].any(name => kept.contains(name))
   })
 }
 

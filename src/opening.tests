@@ -1,7 +1,7 @@
 // Opening a grouping after a rerun, when tests may be missing, new or too large for their groups.
 import random
 import system { FakeDisk }
-import ./examples { example, overlapping, overlapping_alone }
+import ./examples { example, overlapping, overlapping_alone, rerun_example }
 import ./model { model_of }
 import ./samples { random_plan, random_problem }
 import ./screen { Screen }
@@ -65,6 +65,56 @@ test "a test that's grown only leaves the groups that it's too large for" {
 test "even one adjustment to changed results is announced" {
   screen = Screen(example.change_results("greedy.cpp", "other.cpp"))
   expect screen.notices().size == 1 and screen.state.app.is_unsaved
+}
+
+test "a limit that's lowered in the file hands the same tests on as one that's lowered with e" {
+  var edited = Screen()
+  edited.set_limits(2, "n<=5000, q<=4000")
+  screen = Screen(example.change_grouping(`"q": 5000`, `"q": 4000`))
+  expect screen.notices() == ["random-m", "zigzag-m"].map(name => {
+    "{name} has q = 5000, but medium needs q <= 4000, so it leaves medium. It joins full."
+  })
+
+  expect screen.plan() == edited.plan()
+  expect screen.places()[2..4]
+    == ["heavy-m", "random-l1 random-l2 heavy-l zigzag-l random-m zigzag-m"]
+  expect screen.scores() == [100, 100, 50, 20, 20, 50] and screen.text.contains("judging 14.213 s")
+}
+
+test "opening puts the tests that are left in no group at the start of Unused, and e at its end" {
+  var edited = Screen()
+  edited.set_limits(3, "n<=100000, q<=200000")
+  screen = Screen(example.change_grouping(`"n": 200000`, `"n": 100000`))
+  expect screen.places()[4] == "random-l1 random-l2 heavy-l zigzag-l zigzag-s wide-l"
+  expect edited.places()[4] == "zigzag-s wide-l random-l1 random-l2 heavy-l zigzag-l"
+  expect screen.text.contains("judging 3.900 s") and edited.text.contains("judging 3.900 s")
+}
+
+test "a limit that an inherited test breaks, which e would refuse, opens all the same" {
+  screen = Screen(example.change_grouping(`"n": 5000`, `"n": 99`))
+  expect screen.notices().size == 5
+  expect screen.notices()[0]
+    == "random-s1 has n = 100, but medium needs n <= 99, so it leaves small. It joins full."
+  expect screen.places()[1..4] == [
+    "single",
+    "",
+    "random-l1 random-l2 heavy-l zigzag-l random-m zigzag-m heavy-m random-s1 random-s2",
+  ]
+  expect screen.scores() == [100, 100, 50, 50, 50, 50] and screen.text.contains("judging 14.268 s")
+}
+
+test "the notices take the groups from the top, and then new tests, pins and intended scores" {
+  screen = Screen(rerun_example)
+  expect screen.places()[4] == "random-s1 zigzag-s wide-l solo"
+  expect screen.text.contains("judging 14.483 s")
+  expect screen.notices() == [
+    "single has no results, so it's left out.",
+    "random-s1 has n = 300000, but small needs n <= 100, so it's now unused.",
+    "heavy-m has n = 5001, but medium needs n <= 5000, so it leaves medium. It joins full.",
+    "solo is new, and starts as unused.",
+    "ghost has no results, so its pin is left out.",
+    "greedy.cpp has no results, so its intended score is left out.",
+  ]
 }
 
 test "after any rerun, a group has just the tests that it had and that may still enter it" (

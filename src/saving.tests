@@ -1,11 +1,11 @@
 // Saving and quitting: what counts as unsaved, and the questions about overwriting and erasing.
 import random { Rng }
 import system { FakeDisk }
-import ./examples { Files, example }
+import ./examples { Files, example, rerun_example }
 import ./plan { Plan }
 import ./problem { Problem, Recording }
 import ./samples { random_plan, random_problem }
-import ./screen { Screen, after, escape }
+import ./screen { Screen, after, escape, squeezed }
 
 with Fs, Disk, FileInfo, FileControl = FakeDisk.new()
 
@@ -159,6 +159,12 @@ test "erasing tests and overwriting another's change each need their own answer"
   expect screen.text.contains(erase_question)
   screen.press("wo")
   expect screen.session.has_quit() and Fs.files["g.json"] == screen.plan().to_json()
+}
+
+test "the question counts a test that's only pinned, and counts tests and solutions apart" {
+  var screen = Screen(rerun_example)
+  screen.press("\rs")
+  expect squeezed(screen.front()).contains("The file names 2 tests and 1 solution with no results.")
 }
 
 test "a new test erases nothing, so saving doesn't ask" {

@@ -58,6 +58,16 @@ pub fn Screen.press(edit self, keys: Str) {
   @selection = ui.highlighted_text(frame)
 }
 
+// Opens the form from the heading of the group at `at`, and types these keys.
+pub fn Screen.edit_group(edit self, at: Size, keys: Str) {
+  @state.app.go_to(:heading(:group(at)))
+  @press("e{keys}")
+}
+
+pub fn Screen.set_limits(edit self, at: Size, limits: Str) {
+  @edit_group(at, "\t\t{clear}{limits}\r")
+}
+
 pub fn Screen.plan(self) -> Plan { @state.app.plan.value }
 
 // Each group's own tests, and then the unused ones.

@@ -8,14 +8,6 @@ import ./screen { Screen, clear, escape }
 
 with Fs, Disk, FileInfo, FileControl = FakeDisk.new()
 
-// Opens the form from the heading of the group at `at`, and types these keys.
-fn Screen.edit_group(edit self, at: Size, keys: Str) {
-  @state.app.go_to(:heading(:group(at)))
-  @press("e{keys}")
-}
-
-fn Screen.set_limits(edit self, at: Size, limits: Str) { @edit_group(at, "\t\t{clear}{limits}\r") }
-
 test "the tests that leave a group join the one that includes it, in a step that undoes and saves" {
   var screen = Screen()
   screen.set_limits(2, "n<=5000, q<=4000")

@@ -1,6 +1,7 @@
 // The keys that act on the outline at once, with no dialog. These tests start from the example.
 import system { FakeDisk }
 import ./examples { example }
+import ./groups { Group }
 import ./plan { LeftOut, Plan }
 import ./screen { Screen, after, clear, down, end, escape }
 
@@ -68,6 +69,19 @@ test "reordering changes which test catches a solution, and the time" {
   expect after("lllnJ\x1b[1;2A").plan() == Screen().plan()
 }
 
+test "the arrows go round the solutions, Shift-Down reorders, and Home goes to the top" {
+  var screen = Screen()
+  screen.press("\x1b[C")
+  expect screen.text.contains("sqrt.cpp passes every one")
+  screen.press("\x1b[D\x1b[D")
+  expect screen.text.contains("greedy.cpp passes every one")
+  screen.press("n\x1b[1;2B")
+  expect screen.line("Moved") == "Moved zigzag-m down. Judging -0.003 s."
+  expect screen.places()[2] == "random-m heavy-m zigzag-m"
+  screen.press("\x1b[H")
+  expect screen.selection.contains("1 samples")
+}
+
 test "a test isn't reordered out of its group, nor a group above one that it includes" {
   expect after(each("jK", "jjJ", "K", "J", "jjjK", "jjjjJ", "{end}J")).plan() == Screen().plan()
   expect after("J").line("Can't") == "Can't put small above samples: small includes it."
@@ -91,6 +105,18 @@ test "d deletes a group from its heading, unless another includes it" {
   expect after("jd").text.contains("Select a group's heading first.")
   screen = after("{"j".repeat(13)}d")
   expect screen.selection.contains("0 Unused") and screen.line("0 Unused").ends_with("6 tests")
+}
+
+test "a problem with no tests can have a group, which is earned and saved" {
+  var screen = Screen.open(Problem.parse("test,size:n,model"), "g.json", 100, 36)
+  screen.press("ag\t5\r")
+  expect screen.scores() == [5]
+  screen.press("f")
+  expect screen.text.contains("No unused test fits g.")
+  screen.press("x")
+  expect screen.text.contains("No test is offered for removal.")
+  screen.press("s")
+  expect screen.reopened().plan().outline.groups == [Group { name: "g", points: 5 }]
 }
 
 // Whole answers are among the keys, since single letters would seldom fill in a form.
