@@ -4,7 +4,7 @@ part changes
 
 import ./doubts { is_doubtful, smallest_failures, smallest_suffice, stands_for_failures }
 import ./form { Form, parse_points }
-import ./groups { find_entrant, has_test, misfits }
+import ./groups { find_entrant, has_test, too_large_for }
 import ./outline { Place, Refusal, Settings, others_have_the_same }
 import ./phrase { Phrase }
 import ./plan { Plan }

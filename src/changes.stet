@@ -200,7 +200,7 @@ pub fn App.submit_group(edit self, group: Size?, form: Form) -> Bool {
 
 fn App.describe_settings(self, group: Size?, settings: Settings) -> Phrase {
   at = group else return "Added {settings.name}."
-  count = misfits(@plan.outline.groups[at].tests, settings.limits).size
+  count = too_large_for(@plan.outline.groups[at].tests, settings.limits).size
   if count == 0 { return "Changed {settings.name}." }
   "Changed {settings.name}, and took out {counted(count)}."
 }

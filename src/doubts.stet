@@ -1,5 +1,5 @@
 // Doubtful points: a solution earns a group, though it fails a test that may enter that group.
-import ./groups { Group, broken_limit, fits, may_enter }
+import ./groups { Group, broken_limit, meets, may_enter }
 import ./judge { catches, earns, passes }
 import ./problem { Problem, Test }
 
@@ -16,7 +16,7 @@ pub spec fn stands_for_failures(smallest: [Test], tests: [Test], solution: Int) 
     not passes(small, solution) and any test in tests { identical(test, small) }
   })
     and every test in tests {
-      passes(test, solution) or any small in smallest { fits(small, test.sizes) }
+      passes(test, solution) or any small in smallest { meets(small, test.sizes) }
     }
 }
 

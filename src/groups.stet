@@ -97,13 +97,16 @@ pub spec fn holds(groups: [Group], outer: Int, inner: Int) -> Bool {
   }
 }
 
-pub spec fn fits(test: Test, limits: Map<Text, Amount>) -> Bool {
+// Whether the test is within one set of limits.
+pub spec fn meets(test: Test, limits: Map<Text, Amount>) -> Bool {
   every name, limit in limits { test.sizes.get(name) is some(size) and size <= limit }
 }
 
+// Whether the test meets the limits of this group, and of every group that would inherit it. The
+// screen and README.md say that such a test "fits" the group.
 pub spec fn may_enter(groups: [Group], test: Test, inner: Int) -> Bool {
   every outer in 0..groups.size {
-    if holds(groups, outer, inner) { fits(test, groups[outer].limits) }
+    if holds(groups, outer, inner) { meets(test, groups[outer].limits) }
   }
 }
 
@@ -189,7 +192,7 @@ pub fn absent_from(tests: [Test], others: [Test]) -> List<Test> {
 
 // Returns the name of a size whose limit the test breaks.
 pub fn broken_limit(test: Test, limits: Map<Text, Amount>) -> Text? {
-  claim (result is none) == fits(test, limits)
+  claim (result is none) == meets(test, limits)
   claim if result is some(name) { limits.has(name) }
 
   for name, limit in limits {
@@ -200,8 +203,8 @@ pub fn broken_limit(test: Test, limits: Map<Text, Amount>) -> Text? {
 }
 
 // The tests that break these limits, in their order.
-pub fn misfits(tests: [Test], limits: Map<Text, Amount>) -> List<Test> {
-  claim identical(result, tests.filter(test => not fits(test, limits)))
+pub fn too_large_for(tests: [Test], limits: Map<Text, Amount>) -> List<Test> {
+  claim identical(result, tests.filter(test => not meets(test, limits)))
 
   tests.filter(test => broken_limit(test, limits) is not none)
 }
@@ -237,14 +240,14 @@ pub fn find_entrant(groups: [Group], tests: [Test], inner: Size) -> Size? {
 // The limits that a test has to meet to enter the group at `inner`, counting those that inherit it.
 pub fn entry_limits(groups: [Group], inner: Size) -> Map<Text, Amount> {
   proved require includes_point_up(groups)
-  claim every test: Test { fits(test, result) == may_enter(groups, test, inner) }
+  claim every test: Test { meets(test, result) == may_enter(groups, test, inner) }
 
   is_holder = holders(groups, inner)
   var tightest = Map<Text, Amount>()
   for outer, group in groups {
     invariant every test: Test {
-      fits(test, tightest) == every done in 0..outer {
-        if holds(groups, done, inner) { fits(test, groups[done].limits) }
+      meets(test, tightest) == every done in 0..outer {
+        if holds(groups, done, inner) { meets(test, groups[done].limits) }
       }
     }
 
@@ -256,7 +259,7 @@ pub fn entry_limits(groups: [Group], inner: Size) -> Map<Text, Amount> {
 
 fn tighten(edit limits: Map<Text, Amount>, others: Map<Text, Amount>) {
   claim every test: Test {
-    fits(test, limits) == (fits(test, old limits) and fits(test, others))
+    meets(test, limits) == (meets(test, old limits) and meets(test, others))
   }
 
   for name, limit in others {

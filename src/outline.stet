@@ -1,7 +1,7 @@
 // The grouping that the setter is working on, and every change that she can make to it.
 import ./groups {
-  Breach, Group, Points, absent_from, all_names, broken_limit, fits, holds, same_holders,
-  inheritance_is_transitive, inherits_through_includer, inheritance_has_a_last_step, misfits,
+  Breach, Group, Points, absent_from, all_names, broken_limit, meets, holds, same_holders,
+  inheritance_is_transitive, inherits_through_includer, inheritance_has_a_last_step, too_large_for,
   first_of_each, has_at_all, find_any_breach, find_breach, includes_point_up, is_allowed, may_enter,
   has_test, is_grouped, named, names_differ, own_tests, rearranged, without_repeats, same_settings,
   entry_limits, within_limits,
@@ -306,12 +306,13 @@ pub fn Outline.add_group(edit self, take settings: Settings) {
 }
 
 // The group's own tests that break the new limits go to the groups that include it directly. Any
-// that are then in no group become unused. A test that it inherits can't leave, so that has to fit.
+// that are then in no group become unused. A test that it inherits can't leave, so that has to
+// meet them.
 pub fn Outline.change_group(edit self, at: Size, take settings: Settings) {
   spec before = old @groups
   spec wanted = old settings
   claim succeeds
-    == (is_free_name(before, at, wanted.name) and inherited_fit(before, at, wanted.limits))
+    == (is_free_name(before, at, wanted.name) and inherited_meet(before, at, wanted.limits))
   claim if succeeds { is_changed_to(before, @groups, at, wanted) }
   claim if succeeds {
     identical(
@@ -324,7 +325,7 @@ pub fn Outline.change_group(edit self, at: Size, take settings: Settings) {
   claim others_have_the_same(before, @groups, at)
 
   Settings { name, points, limits } = take settings
-  leaving = misfits(@groups[at].tests, limits)
+  leaving = too_large_for(@groups[at].tests, limits)
   staying = @groups[at].tests.filter(test => broken_limit(test, limits) is none)
   var groups = @groups, unused = @unused
   groups[at] = Group { ..@groups[at], name, points, limits, tests: staying }
@@ -371,7 +372,7 @@ spec fn is_handed(before: Group, after: Group, giver: Size, tests: [Test]) -> Bo
 }
 
 spec fn too_large(group: Group, settings: Settings) -> [Test] {
-  group.tests.filter(test => not fits(test, settings.limits))
+  group.tests.filter(test => not meets(test, settings.limits))
 }
 
 // Whether `after` is `before`, once the group at `at` has these settings and has handed over its
@@ -383,7 +384,7 @@ spec fn is_changed_to(before: [Group], after: [Group], at: Size, settings: Setti
     and after[at].points == settings.points
     and identical(after[at].limits, settings.limits)
     and after[at].includes == before[at].includes
-    and identical(after[at].tests, before[at].tests.filter(test => fits(test, settings.limits)))
+    and identical(after[at].tests, before[at].tests.filter(test => meets(test, settings.limits)))
     and every other in 0..before.size {
       other == at or is_handed(before[other], after[other], at, too_large(before[at], settings))
     }
@@ -394,10 +395,10 @@ spec fn is_free_name(groups: [Group], at: Int, name: Text) -> Bool {
 }
 
 // Whether every test that the group at `outer` inherits is within these limits.
-spec fn inherited_fit(groups: [Group], outer: Int, limits: Map<Text, Amount>) -> Bool {
+spec fn inherited_meet(groups: [Group], outer: Int, limits: Map<Text, Amount>) -> Bool {
   every inner in 0..groups.size {
     if inner != outer and holds(groups, outer, inner) {
-      every test in groups[inner].tests { fits(test, limits) }
+      every test in groups[inner].tests { meets(test, limits) }
     }
   }
 }
@@ -432,16 +433,16 @@ proof fn changed_counts(before: [Group], after: [Group], at: Size, settings: Set
   }
 }
 
-// The tests that are handed over already fitted, since their new groups inherited them.
+// The tests that are handed over may enter their new groups, which already inherited them.
 proof fn changed_is_allowed(before: [Group], after: [Group], at: Size, settings: Settings) {
   require is_allowed(before), is_changed_to(before, after, at, settings)
   claim is_allowed(after)
-    == (is_free_name(before, at, settings.name) and inherited_fit(before, at, settings.limits))
+    == (is_free_name(before, at, settings.name) and inherited_meet(before, at, settings.limits))
 
   same_holders(before, after, before.size)
   prove includes_point_up(after)
   prove names_differ(after) == is_free_name(before, at, settings.name)
-  prove if within_limits(after) { inherited_fit(before, at, settings.limits) }
+  prove if within_limits(after) { inherited_meet(before, at, settings.limits) }
   prove every outer in 0..before.size {
     every middle in 0..before.size {
       if holds(before, outer, middle) and before[middle].includes.has(at) {
@@ -454,7 +455,7 @@ proof fn changed_is_allowed(before: [Group], after: [Group], at: Size, settings:
     }
   }
 
-  prove if inherited_fit(before, at, settings.limits) { within_limits(after) }
+  prove if inherited_meet(before, at, settings.limits) { within_limits(after) }
 }
 
 // Whatever inherited a test from the changed group did so through a group that's been handed it.
@@ -501,7 +502,7 @@ fn pass_on_from(edit groups: List<Group>, at: Size) {
   claim has_passed_on(old groups, groups, at)
 
   limits = entry_limits(groups, at)
-  leaving = misfits(groups[at].tests, limits)
+  leaving = too_large_for(groups[at].tests, limits)
   groups[at].tests.retain(test => broken_limit(test, limits) is none)
   if not leaving.is_empty() { hand_over(edit groups, at, leaving) }
 }
