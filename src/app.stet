@@ -5,7 +5,8 @@ part changes
 import ./doubts { is_doubtful, smallest_failures, smallest_suffice, stands_for_failures }
 import ./form { Form, parse_points }
 import ./groups { find_entrant, has_test, too_large_for }
-import ./outline { Place, Refusal, Settings, others_have_the_same }
+import ./handover { others_have_the_same }
+import ./outline { Place, Refusal, Settings }
 import ./phrase { Phrase }
 import ./plan { Plan }
 import ./problem { Problem, Test }

@@ -1,10 +1,12 @@
 // The grouping that the setter is working on, and every change that she can make to it.
 import ./groups {
-  Breach, Group, Points, absent_from, all_names, broken_limit, meets, holds, same_holders,
-  inheritance_is_transitive, inherits_through_includer, inheritance_has_a_last_step, too_large_for,
-  first_of_each, has_at_all, find_any_breach, find_breach, includes_point_up, is_allowed, may_enter,
-  has_test, is_grouped, named, names_differ, own_tests, rearranged, without_repeats, same_settings,
-  entry_limits, within_limits,
+  Breach, Group, Points, absent_from, all_names, find_any_breach, find_breach, first_of_each,
+  has_at_all, has_test, holds, includes_point_up, inheritance_is_transitive, is_allowed, is_grouped,
+  may_enter, meets, named, names_differ, own_tests, rearranged, same_holders, same_settings,
+  within_limits, without_repeats,
+}
+import ./handover {
+  hand_on, handed_counts, handing_spares_others, has_handed_on, leavers, others_have_the_same,
 }
 import ./phrase { InPhrase, Phrase }
 import ./problem { Amount, Test }
@@ -305,307 +307,6 @@ pub fn Outline.add_group(edit self, take settings: Settings) {
   self = Outline.new(copy @groups + [Group { name, points, limits }], copy @unused)
 }
 
-// The group's own tests that break the new limits go to the groups that include it directly. Any
-// that are then in no group become unused. A test that it inherits can't leave, so that has to
-// meet them.
-pub fn Outline.change_group(edit self, at: Size, take settings: Settings) {
-  spec before = old @groups
-  spec wanted = old settings
-  claim succeeds
-    == (is_free_name(before, at, wanted.name) and inherited_meet(before, at, wanted.limits))
-  claim if succeeds { is_changed_to(before, @groups, at, wanted) }
-  claim if succeeds {
-    identical(
-      @unused,
-      old @unused
-        + too_large(before[at], wanted).filter(test => not is_grouped(@groups, test.name)),
-    )
-  }
-
-  claim others_have_the_same(before, @groups, at)
-
-  Settings { name, points, limits } = take settings
-  leaving = too_large_for(@groups[at].tests, limits)
-  staying = @groups[at].tests.filter(test => broken_limit(test, limits) is none)
-  var groups = @groups, unused = @unused
-  groups[at] = Group { ..@groups[at], name, points, limits, tests: staying }
-  if not leaving.is_empty() {
-    hand_over(edit groups, at, leaving)
-    unused.append(absent_from(leaving, own_tests(groups)))
-  }
-
-  proof changed_counts(before, groups, at, wanted)
-  proof changed_is_allowed(before, groups, at, wanted)
-  proof change_spares_others(before, groups, at, wanted)
-  prove every other: Text {
-    named(unused, other)
-      == named(@unused, other) + if is_grouped(groups, other) { 0 } else { named(leaving, other) }
-  }
-
-  prove every other: Text {
-    (is_grouped(groups, other) or named(unused, other) > 0) == is_listed(self, other)
-  }
-
-  self = Outline.new(groups, unused)
-}
-
-// Each group that includes `giver` directly gets those of the tests that it lacks, at its end.
-fn hand_over(edit groups: List<Group>, giver: Size, tests: [Test]) {
-  claim groups.size == old groups.size
-  claim every at in 0..groups.size { is_handed(old groups[at], groups[at], giver, tests) }
-
-  for edit group in groups {
-    if group.includes.has(giver) { group.tests.append(absent_from(tests, group.tests)) }
-  }
-}
-
-spec fn is_handed(before: Group, after: Group, giver: Size, tests: [Test]) -> Bool {
-  identical(Group { ..after, tests: before.tests }, before)
-    and identical(
-      after.tests,
-      if before.includes.has(giver) {
-        before.tests + tests.filter(test => named(before.tests, test.name) == 0)
-      } else {
-        before.tests
-      },
-    )
-}
-
-spec fn too_large(group: Group, settings: Settings) -> [Test] {
-  group.tests.filter(test => not meets(test, settings.limits))
-}
-
-// Whether `after` is `before`, once the group at `at` has these settings and has handed over its
-// own tests that break them.
-spec fn is_changed_to(before: [Group], after: [Group], at: Size, settings: Settings) -> Bool {
-  at < before.size
-    and after.size == before.size
-    and after[at].name == settings.name
-    and after[at].points == settings.points
-    and identical(after[at].limits, settings.limits)
-    and after[at].includes == before[at].includes
-    and identical(after[at].tests, before[at].tests.filter(test => meets(test, settings.limits)))
-    and every other in 0..before.size {
-      other == at or is_handed(before[other], after[other], at, too_large(before[at], settings))
-    }
-}
-
-spec fn is_free_name(groups: [Group], at: Int, name: Text) -> Bool {
-  every other in 0..groups.size { other == at or groups[other].name != name }
-}
-
-// Whether every test that the group at `outer` inherits is within these limits.
-spec fn inherited_meet(groups: [Group], outer: Int, limits: Map<Text, Amount>) -> Bool {
-  every inner in 0..groups.size {
-    if inner != outer and holds(groups, outer, inner) {
-      every test in groups[inner].tests { meets(test, limits) }
-    }
-  }
-}
-
-// Whether every group but one has the same tests as before, counting those that it inherits.
-pub spec fn others_have_the_same(before: [Group], after: [Group], changed: Int) -> Bool {
-  every other in 0..before.size {
-    every name: Text {
-      other == changed or has_at_all(after, other, name) == has_at_all(before, other, name)
-    }
-  }
-}
-
-proof fn changed_counts(before: [Group], after: [Group], at: Size, settings: Settings) {
-  require is_changed_to(before, after, at, settings)
-
-  spec leaving = too_large(before[at], settings)
-  claim every name: Text {
-    named(after[at].tests, name) + named(leaving, name) == named(before[at].tests, name)
-  }
-
-  claim every other in 0..before.size {
-    every name: Text {
-      other == at
-        or named(after[other].tests, name)
-          == if before[other].includes.has(at) and named(before[other].tests, name) == 0 {
-            named(leaving, name)
-          } else {
-            named(before[other].tests, name)
-          }
-    }
-  }
-}
-
-// The tests that are handed over may enter their new groups, which already inherited them.
-proof fn changed_is_allowed(before: [Group], after: [Group], at: Size, settings: Settings) {
-  require is_allowed(before), is_changed_to(before, after, at, settings)
-  claim is_allowed(after)
-    == (is_free_name(before, at, settings.name) and inherited_meet(before, at, settings.limits))
-
-  same_holders(before, after, before.size)
-  prove includes_point_up(after)
-  prove names_differ(after) == is_free_name(before, at, settings.name)
-  prove if within_limits(after) { inherited_meet(before, at, settings.limits) }
-  prove every outer in 0..before.size {
-    every middle in 0..before.size {
-      if holds(before, outer, middle) and before[middle].includes.has(at) {
-        outer > at and holds(before, outer, at)
-      }
-    }
-  } by {
-    if holds(before, outer, middle) and before[middle].includes.has(at) {
-      inheritance_is_transitive(before, outer, middle, at)
-    }
-  }
-
-  prove if inherited_meet(before, at, settings.limits) { within_limits(after) }
-}
-
-// Whatever inherited a test from the changed group did so through a group that's been handed it.
-proof fn change_spares_others(before: [Group], after: [Group], at: Size, settings: Settings) {
-  require includes_point_up(before), is_changed_to(before, after, at, settings)
-  claim others_have_the_same(before, after, at)
-
-  same_holders(before, after, before.size)
-  changed_counts(before, after, at, settings)
-  prove every outer in 0..before.size {
-    outer == at or holds(before, outer, at) == inherits_through_includer(before, outer, at)
-  } by {
-    if outer != at { inheritance_has_a_last_step(before, outer, at) }
-  }
-}
-
-// Takes the groups from the top, and has each hand over the tests that may not enter it. That
-// includes any that it has just been handed.
-pub fn pass_on_outgrown(edit groups: List<Group>) {
-  proved require includes_point_up(groups)
-  spec before = old groups
-  claim same_settings(before, groups) and adds_no_rows(before, groups)
-  claim within_limits(groups) and keeps_entrants(before, groups)
-
-  for at in 0..groups.size {
-    invariant same_settings(before, groups) and adds_no_rows(before, groups)
-    invariant keeps_entrants(before, groups)
-    invariant every done in 0..at {
-      every test in groups[done].tests { may_enter(before, test, done) }
-    }
-
-    spec earlier = groups
-    pass_on_from(edit groups, at)
-    proof same_holders(before, earlier, before.size)
-    proof passing_keeps_entrants(earlier, groups, at)
-    proof passing_adds_no_rows(earlier, groups, at)
-  }
-
-  proof same_holders(before, groups, before.size)
-}
-
-fn pass_on_from(edit groups: List<Group>, at: Size) {
-  proved require includes_point_up(groups)
-  claim has_passed_on(old groups, groups, at)
-
-  limits = entry_limits(groups, at)
-  leaving = too_large_for(groups[at].tests, limits)
-  groups[at].tests.retain(test => broken_limit(test, limits) is none)
-  if not leaving.is_empty() { hand_over(edit groups, at, leaving) }
-}
-
-spec fn outgrown(groups: [Group], at: Size) -> [Test] {
-  if at < groups.size {
-    groups[at].tests.filter(test => not may_enter(groups, test, at))
-  } else {
-    []
-  }
-}
-
-// Whether `after` is `before`, once the group at `at` has handed over what may not enter it.
-spec fn has_passed_on(before: [Group], after: [Group], at: Size) -> Bool {
-  at < before.size
-    and same_settings(before, after)
-    and identical(after[at].tests, before[at].tests.filter(test => may_enter(before, test, at)))
-    and every other in 0..before.size {
-      other == at or is_handed(before[other], after[other], at, outgrown(before, at))
-    }
-}
-
-// Whether every row that has this test's name is this test.
-pub spec fn has_no_namesake(groups: [Group], test: Test) -> Bool {
-  every group in groups {
-    every other in group.tests { other.name != test.name or identical(other, test) }
-  }
-}
-
-// Whether no group has gained or lost a test that may enter it, counting those that it inherits.
-pub spec fn keeps_entrants(before: [Group], after: [Group]) -> Bool {
-  every test: Test {
-    if has_no_namesake(before, test) {
-      has_no_namesake(after, test) and every outer in 0..before.size {
-        if may_enter(before, test, outer) {
-          has_at_all(after, outer, test.name) == has_at_all(before, outer, test.name)
-        }
-      }
-    }
-  }
-}
-
-// Whether no group has more rows for a test than some group had before.
-pub spec fn adds_no_rows(before: [Group], after: [Group]) -> Bool {
-  every name: Text {
-    every group in after {
-      any earlier in before { named(group.tests, name) <= named(earlier.tests, name) }
-    }
-  }
-}
-
-proof fn passed_counts(before: [Group], after: [Group], at: Size) {
-  require has_passed_on(before, after, at)
-
-  spec leaving = outgrown(before, at)
-  claim every name: Text {
-    named(after[at].tests, name) + named(leaving, name) == named(before[at].tests, name)
-  }
-
-  claim every other in 0..before.size {
-    every name: Text {
-      other == at
-        or named(after[other].tests, name)
-          == if before[other].includes.has(at) and named(before[other].tests, name) == 0 {
-            named(leaving, name)
-          } else {
-            named(before[other].tests, name)
-          }
-    }
-  }
-}
-
-proof fn passing_adds_no_rows(before: [Group], after: [Group], at: Size) {
-  require has_passed_on(before, after, at)
-  claim adds_no_rows(before, after)
-
-  passed_counts(before, after, at)
-}
-
-proof fn passing_keeps_entrants(before: [Group], after: [Group], at: Size) {
-  require includes_point_up(before), has_passed_on(before, after, at)
-  claim keeps_entrants(before, after)
-
-  same_holders(before, after, before.size)
-  passed_counts(before, after, at)
-  prove every outer in 0..before.size {
-    outer == at or holds(before, outer, at) == inherits_through_includer(before, outer, at)
-  } by {
-    if outer != at { inheritance_has_a_last_step(before, outer, at) }
-  }
-
-  prove others_have_the_same(before, after, at)
-  prove every test: Test {
-    if has_no_namesake(before, test) { has_no_namesake(after, test) }
-  }
-
-  prove every test: Test {
-    if has_no_namesake(before, test) and may_enter(before, test, at) {
-      named(outgrown(before, at), test.name) == 0
-    }
-  }
-}
-
 // Makes `outer` include `inner`, or stop including it.
 pub fn Outline.toggle_inclusion(edit self, outer: Size, inner: Size) {
   var groups = @groups
@@ -651,4 +352,91 @@ fn renumber(edit groups: List<Group>, new_position: fn(Size) -> Size) {
   claim every at in 0..groups.size { identical(groups[at].tests, old groups[at].tests) }
 
   for edit group in groups { group.includes = group.includes.map(new_position).sorted() }
+}
+
+// Gives a group new settings, and hands on its own tests that break the new limits. Any that are
+// then in no group become unused. A test that it inherits can't leave, so that has to meet them.
+pub fn Outline.change_group(edit self, at: Size, take settings: Settings) {
+  spec before = old @groups
+  spec wanted = old settings
+  claim succeeds
+    == (is_free_name(before, at, wanted.name) and inherited_meet(before, at, wanted.limits))
+  claim if succeeds {
+    has_handed_on(before, @groups, at, wanted.limits) and is_set_to(@groups[at], wanted)
+  }
+
+  claim if succeeds {
+    identical(
+      @unused,
+      old @unused
+        + leavers(before[at], wanted.limits).filter(test => not is_grouped(@groups, test.name)),
+    )
+  }
+
+  claim others_have_the_same(before, @groups, at)
+
+  Settings { name, points, limits } = take settings
+  var groups = @groups, unused = @unused
+  leaving = hand_on(edit groups, at, limits)
+  (groups[at].name, groups[at].points, groups[at].limits) = (name, points, limits)
+  if not leaving.is_empty() { unused.append(absent_from(leaving, own_tests(groups))) }
+
+  proof handed_counts(before, groups, at, wanted.limits)
+  proof changed_is_allowed(before, groups, at, wanted)
+  proof handing_spares_others(before, groups, at, wanted.limits)
+  prove every other: Text {
+    named(unused, other)
+      == named(@unused, other) + if is_grouped(groups, other) { 0 } else { named(leaving, other) }
+  }
+
+  prove every other: Text {
+    (is_grouped(groups, other) or named(unused, other) > 0) == is_listed(self, other)
+  }
+
+  self = Outline.new(groups, unused)
+}
+
+spec fn is_set_to(group: Group, settings: Settings) -> Bool {
+  group.name == settings.name
+    and group.points == settings.points
+    and identical(group.limits, settings.limits)
+}
+
+spec fn is_free_name(groups: [Group], at: Int, name: Text) -> Bool {
+  every other in 0..groups.size { other == at or groups[other].name != name }
+}
+
+// Whether every test that the group at `outer` inherits is within these limits.
+spec fn inherited_meet(groups: [Group], outer: Int, limits: Map<Text, Amount>) -> Bool {
+  every inner in 0..groups.size {
+    if inner != outer and holds(groups, outer, inner) {
+      every test in groups[inner].tests { meets(test, limits) }
+    }
+  }
+}
+
+// The tests that are handed on may enter their new groups, which already inherited them.
+proof fn changed_is_allowed(before: [Group], after: [Group], at: Size, settings: Settings) {
+  require is_allowed(before), has_handed_on(before, after, at, settings.limits)
+  require is_set_to(after[at], settings)
+  claim is_allowed(after)
+    == (is_free_name(before, at, settings.name) and inherited_meet(before, at, settings.limits))
+
+  same_holders(before, after, before.size)
+  prove includes_point_up(after)
+  prove names_differ(after) == is_free_name(before, at, settings.name)
+  prove if within_limits(after) { inherited_meet(before, at, settings.limits) }
+  prove every outer in 0..before.size {
+    every middle in 0..before.size {
+      if holds(before, outer, middle) and before[middle].includes.has(at) {
+        outer > at and holds(before, outer, at)
+      }
+    }
+  } by {
+    if holds(before, outer, middle) and before[middle].includes.has(at) {
+      inheritance_is_transitive(before, outer, middle, at)
+    }
+  }
+
+  prove if inherited_meet(before, at, settings.limits) { within_limits(after) }
 }

@@ -4,9 +4,8 @@ import ./groups {
   Breach, Group, Points, absent_from, add_names, is_grouped, named, own_tests, same_settings,
   without_repeats, has_at_all, holds, may_enter, may_enter_holder, same_holders, within_limits,
 }
-import ./outline {
-  Outline, Refusal, adds_no_rows, has_no_namesake, has_no_repeats, keeps_entrants, pass_on_outgrown,
-}
+import ./handover { adds_no_rows, hand_on_outgrown, has_no_namesake, keeps_entrants }
+import ./outline { Outline, Refusal, has_no_repeats }
 import ./problem { Amount, Problem, Test }
 
 pub data Plan {
@@ -325,7 +324,7 @@ fn restore_outline(
 
   before = copy groups
   if not evicted.is_empty() {
-    pass_on_outgrown(edit groups)
+    hand_on_outgrown(edit groups)
     for name, homes in groups_joined(before, groups) {
       notices[evicted[name].notice].add(" It joins {homes.join(", ")}.")
     }
