@@ -1,6 +1,6 @@
 // Handing on the tests that are too large for a group, to the groups that include it directly.
 //
-// Both `e` (Outline.change_group) and opening a grouping (plan.stet) do that by `hand_on`. They
+// Both `e` (Outline.change_group) and opening a grouping (opening.stet) do that by `hand_on`. They
 // differ in these ways:
 // - `e` hands on from one group. Opening does it for every group, from the top.
 // - `e` goes by the group's own new limits, since its tests already meet the others. Opening goes

@@ -3,8 +3,8 @@ import random { Rng }
 import system { FakeDisk }
 import ./model { ModelGroup }
 import ./model_screen { Line, Work, check_screen, letters, outline_lines, work_of }
+import ./opening { open_plan }
 import ./outline { Place }
-import ./plan { Plan }
 import ./problem { Amount }
 import ./samples { random_plan, random_problem }
 import ./screen { Screen, clear, escape }
@@ -163,7 +163,7 @@ test "after any keys, the plan, the screen and the file are what the model says"
 
     screen.press(keys)
     expect work_of(screen.plan()) == history[now]
-    expect work_of(Plan.from_json(Fs.files["g.json"], problem).0) == saved
+    expect work_of(open_plan(Fs.files["g.json"], problem).0) == saved
     expect screen.state.app.needs_rescue() == (history[now] != saved)
     check_screen(screen.text, history[now], history[now] != saved)
   }

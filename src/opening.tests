@@ -1,9 +1,8 @@
-// Opening a grouping after a rerun, when tests may be missing, new or too large for their groups.
 import random
 import system { FakeDisk }
 import ./examples { example, overlapping, overlapping_alone, rerun_example }
 import ./model { model_of }
-import ./samples { random_plan, random_problem }
+import ./samples { problem_with, random_plan, random_problem, sample_test, saved_text, three_tests }
 import ./screen { Screen }
 
 with Fs, Disk, FileInfo, FileControl = FakeDisk.new()
@@ -134,4 +133,70 @@ test "after any rerun, a group has just the tests that it had and that may still
 
     expect after.all_tests(group.name).all(test => rerun.tests.has(test))
   }
+}
+
+test "after a rerun, each test is there, with its new results, and where the model puts it" (
+  seed: u64,
+) {
+  var rng = random.new(seed)
+  before = random_plan(edit rng, random_problem(edit rng, 12), 4)
+  var rerun = random_problem(edit rng, 15)
+  rerun.tests.retain(_ => rng.below(5) > 0)
+  (plan, notices, _) = open_plan(before.to_json(), rerun)
+
+  var model = model_of(before.outline)
+  model.rerun(rerun.tests)
+  expect model_of(plan.outline) == model
+  expect (model.grouped() + plan.outline.unused).sorted_by(test => copy test.name)
+    == rerun.tests.sorted_by(test => copy test.name)
+  expect plan.pinned == before.pinned.intersection(Set.of(names(rerun.tests)))
+  expect plan.intended == before.intended
+
+  // There's one notice for each test that's new or missing, one for each group that a test leaves,
+  // and no others. Just one of them calls a test unused, if it's become so, or says what it joins.
+  var count = 0
+  for name in List.filled_by(15, at => "t{at}") {
+    (was, now) = (homes(before, name), homes(plan, name))
+    about = notices.filter(notice => notice.cut(' ').0 == name)
+    expect about.size
+      == if was.is_empty() or now.is_empty() {
+        Int(was != now)
+      } else {
+        was.count(home => not now.has(home))
+      }
+
+    expect about.count(notice => notice.contains("unused")) == Int(now == ["unused"] and was != now)
+    joined = now.filter(home => home != "unused" and not was.has(home))
+    expect about.filter_map(notice => notice.cut_text(" It joins ").1)
+      == if joined.is_empty() { [] } else { ["{joined.join(", ")}."] }
+
+    count += about.size
+  }
+
+  expect notices.size == count
+}
+
+fn homes(plan: Plan, name: Text) -> List<Text> {
+  if names(plan.outline.unused).has(name) { return ["unused"] }
+  plan.outline.groups.filter(group => names(group.tests).has(name)).map(group => copy group.name)
+}
+
+test "changed results are followed, with a notice of each adjustment" {
+  var problem =
+    problem_with([sample_test("new", 1, "."), sample_test("b", 11, "."), sample_test("c", 99, ".")])
+  problem.solutions = ["model"]
+  (plan, notices, _) = open_plan(saved_text, problem)
+  expect notices == [
+    "a has no results, so it's left out.",
+    "b has n = 11, but medium needs n <= 10, so it's now unused.",
+    "new is new, and starts as unused.",
+    "brute has no results, so its intended score is left out.",
+  ]
+  expect names(plan.outline.unused) == ["b", "c", "new"] and plan.outline.groups[0].tests.is_empty()
+  expect plan.pinned.is_empty() and plan.intended.is_empty()
+}
+
+test "a pin on a test that doesn't exist isn't dropped in silence" {
+  (plan, notices, _) = open_plan(saved_text.replace(`["a"]`, `["A"]`), three_tests())
+  expect plan.pinned.is_empty() and notices == ["A has no results, so its pin is left out."]
 }

@@ -99,3 +99,22 @@ pub fn long_name(edit rng: Rng, ending: Str, pieces: [Text] = name_pieces + line
 pub fn screen_size(edit rng: Rng) -> (Int, Int) {
   if rng.below(2) == 0 { (80, 24) } else { (80 + rng.below(100), 24 + rng.below(20)) }
 }
+
+pub fn problem_with(tests: [Test]) -> Problem {
+  Problem { size_names: ["n"], solutions: ["brute"], tests }
+}
+
+pub fn three_tests() -> Problem {
+  problem_with([sample_test("a", 1, "."), sample_test("b", 10, "."), sample_test("c", 99, "x")])
+}
+
+// A grouping of `three_tests`.
+pub const saved_text = `
+  {
+    "groups": [
+      {"name": "small", "points": 30, "tests": ["b", "a"]},
+      {"name": "medium", "points": 70, "limits": {"n": 10}, "includes": ["small"]}
+    ],
+    "unused": ["c"], "pinned": ["a"], "intended": {"brute": 30}
+  }
+  `

@@ -3,8 +3,8 @@ import io
 import extra/term_ui as ui
 import ./app { App }
 import ./cells { faint, paragraph }
+import ./opening { LeftOut }
 import ./phrase { Phrase }
-import ./plan { LeftOut }
 import ./store { ChangedOnDisk, Consent, GroupingFile, WouldErase }
 
 pub type Question =

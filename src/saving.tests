@@ -2,7 +2,7 @@
 import random { Rng }
 import system { FakeDisk }
 import ./examples { Files, example, rerun_example }
-import ./plan { Plan }
+import ./opening { open_plan }
 import ./problem { Problem, Recording }
 import ./samples { random_plan, random_problem }
 import ./screen { Screen, after, escape, squeezed }
@@ -83,7 +83,7 @@ test "whichever step of a save fails, the plan isn't called saved unless the fil
   Fs.syncs_before_failure = none
   screen.press(each("", "u", "0"))
   if not screen.text.contains("(unsaved)") {
-    expect Plan.from_json(Fs.files["g.json"], screen.state.app.problem.value).0 == screen.plan()
+    expect open_plan(Fs.files["g.json"], screen.state.app.problem.value).0 == screen.plan()
   }
 
   // Nobody else has changed the file, so there's nothing to ask.

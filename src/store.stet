@@ -2,7 +2,8 @@
 import file_details
 import io
 import settings
-import ./plan { LeftOut, Plan }
+import ./opening { LeftOut, open_plan }
+import ./plan { Plan }
 import ./problem { Problem }
 
 pub data LoadFailure { message: Text }
@@ -42,7 +43,7 @@ pub fn GroupingFile.name(self) -> Text { @path.display() }
 // Returns the plan, and a notice of each way that it had to be adjusted to the results.
 pub fn GroupingFile.plan(edit self, problem: Problem) -> (Plan, List<Text>) {
   bytes = @contents else return (Plan.blank(problem), [])
-  (plan, notices, left_out) = Plan.from_json(bytes.value, problem) catch e {
+  (plan, notices, left_out) = open_plan(bytes.value, problem) catch e {
     fail LoadFailure { message: "{@name()}: {e.reason}" }
   }
 
