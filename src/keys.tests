@@ -163,7 +163,7 @@ test "after any keys, the plan, the screen and the file are what the model says"
 
     screen.press(keys)
     expect work_of(screen.plan()) == history[now]
-    expect work_of(open_plan(Fs.files["g.json"], problem).0) == saved
+    expect work_of(open_plan(Fs.files["g.json"], problem).plan) == saved
     expect screen.state.app.needs_rescue() == (history[now] != saved)
     check_screen(screen.text, history[now], history[now] != saved)
   }

@@ -1,214 +1,76 @@
 // Opening a saved plan. The results may have been rerun since, so it's adjusted to them.
+import ./adjustments { LeftOut, Outgrown, word_notices }
 import ./groups {
-  Breach, Group, absent_from, add_names, has_at_all, holds, is_grouped, may_enter, may_enter_holder,
-  named, own_tests, same_holders, same_settings, within_limits,
+  Group, absent_from, find_breach, has_at_all, holds, includes_point_up, is_grouped, may_enter,
+  may_enter_holder, named, own_tests, same_holders, same_settings, within_limits, without_repeats,
 }
 import ./handover { adds_no_rows, hand_on_outgrown, has_no_namesake, keeps_entrants }
-import ./outline { Outline, Refusal, has_no_repeats }
-import ./plan {
-  BadPlan, Plan, SavedPlan, are_named, describes, has_all_settings, lists_once, names,
-}
+import ./outline { Outline, has_no_repeats }
+import ./plan { BadPlan, Plan, SavedPlan, are_named, describes, has_all_settings, lists_once }
 import ./problem { Problem, Test }
 
-// How many of the tests and solutions that a file names have no results, and so aren't in its plan.
-pub data LeftOut { tests: Size = 0, solutions: Size = 0 }
+// `notices` has one for each thing that had to be adjusted.
+pub data Opened { plan: Plan, left_out: LeftOut = LeftOut {}, notices: List<Text> = [] }
 
-// Reads a saved plan. The results may have changed since, so this also returns a notice of each
-// thing that it had to adjust, and counts what it left out.
-pub fn open_plan(bytes: [u8], problem: Problem) -> (Plan, List<Text>, LeftOut) {
-  saved = SavedPlan.from_json(bytes)
-  (plan, notices) = adjust(saved, problem)
-  (plan, notices, find_left_out(saved, problem))
+pub fn open_plan(bytes: [u8], problem: Problem) -> Opened {
+  adjust(SavedPlan.from_json(bytes), problem)
 }
 
-fn find_left_out(saved: SavedPlan, problem: Problem) -> LeftOut {
-  claim (result.tests == 0) == every name: Text {
-    if saved.unused.has(name)
-        or saved.pinned.has(name)
-        or saved.groups.any(group => group.tests.has(name)) {
-      named(problem.tests, name) > 0
-    }
-  }
-
-  claim (result.solutions == 0) == every name, _ in saved.intended { problem.solutions.has(name) }
-
-  known = Set.of(names(problem.tests))
-  tests = saved.groups.flat_map(group => group.tests) + saved.unused + saved.pinned
-  missing = tests.filter(name => not known.has(name))
-  prove if missing.first() is some(name) {
-    named(problem.tests, name) == 0
-      and (saved.unused.has(name)
-        or saved.pinned.has(name)
-        or saved.groups.any(group => group.tests.has(name)))
-  }
-
-  LeftOut {
-    tests: Set.of(missing).size,
-    solutions: saved.intended.keys().count(name => not problem.solutions.has(name)),
-  }
-}
-
-fn adjust(saved: SavedPlan, problem: Problem) -> (Plan, List<Text>) {
+fn adjust(saved: SavedPlan, problem: Problem) -> Opened {
   // The groups are never adjusted, and nothing else is without a notice.
-  claim if succeeds { has_all_settings(result.0.outline.groups, saved) }
+  claim if succeeds { has_all_settings(result.plan.outline.groups, saved) }
   claim if succeeds {
-    have_what_they_had(result.0.outline.groups, saved, by_name(problem.tests))
+    have_what_they_had(result.plan.outline.groups, saved, by_name(problem.tests))
   }
 
-  claim if succeeds and result.1.is_empty() {
-    describes(saved, result.0.outline) and result.0.intended == saved.intended
+  claim if succeeds and result.notices.is_empty() {
+    describes(saved, result.plan.outline) and result.plan.intended == saved.intended
   }
 
   claim if succeeds {
     every test in problem.tests {
-      result.0.pinned.has(test.name) == saved.pinned.has(test.name)
+      result.plan.pinned.has(test.name) == saved.pinned.has(test.name)
     }
   }
+
+  claim if succeeds { is_left_out(result.left_out, saved, problem) }
 
   listed = saved.listed_tests()
-
-  var notices = List<Text>()
-  outline = restore_outline(saved, listed, problem, edit notices) catch e {
-    match e {
-      BadPlan(bad) => fail bad
-      Refusal(refusal) => fail BadPlan { reason: "{refusal}" }
-    }
-  }
-
-  var plan = Plan {
-    outline,
-    pinned: Set.of(saved.pinned).intersection(Set.of(names(problem.tests))),
-  }
-
-  // A missing test that's listed has had its notice already.
-  notices.append(
-    saved.pinned
-      .filter(name => not plan.pinned.has(name) and not listed.has(name))
-      .map(name => "{name} has no results, so its pin is left out.")
-  )
-
-  spec earlier = notices.size
-  for solution, score in saved.intended {
-    invariant notices.size >= earlier
-    invariant if notices.is_empty() {
-      every name: Text {
-        plan.intended.get(name) == if _rest.has(name) { none } else { saved.intended.get(name) }
-      }
-    }
-
-    if problem.solutions.has(solution) {
-      plan.intended[solution] = score
-    } else {
-      notices.push("{solution} has no results, so its intended score is left out.")
-    }
-  }
-
-  (plan, notices)
-}
-
-// Why a test last had to leave one of its saved groups, and the position of that notice.
-data Eviction { breach: Breach, notice: Size }
-
-fn restore_outline(
-  saved: SavedPlan,
-  listed: Set<Text>,
-  problem: Problem,
-  edit notices: List<Text>,
-) -> Outline {
-  proved require lists_once(saved, listed)
-  claim if succeeds { has_all_settings(result.groups, saved) }
-  claim if succeeds {
-    have_what_they_had(result.groups, saved, by_name(problem.tests))
-  }
-
-  claim if succeeds and notices.is_empty() { describes(saved, result) }
-
-  skeleton = saved.empty_outline(problem.size_names)
-  var groups = skeleton.groups
-
   known = by_name(problem.tests)
-  var missing = Set<Text>(), evicted = Map<Text, Eviction>()
-  for at, group in saved.groups {
-    invariant same_settings(skeleton.groups, groups)
-    invariant every done in 0..at {
-      are_looked_up(groups[done].tests, saved.groups[done].tests, known)
-    }
+  left_out = find_left_out(saved, known, problem)
+  var groups = look_up_groups(saved, known, problem.size_names)
+  spec as_saved = groups
+  outgrown = move_outgrown(edit groups)
+  new_tests = unlisted(known, listed)
+  unused = outgrown.stranded + look_up(known, saved.unused) + new_tests
+  notices = word_notices(saved, left_out, outgrown, new_tests)
 
-    invariant every name, _ in evicted { listed.has(name) and saved.unused.count_of(name) == 0 }
-    invariant if notices.is_empty() {
-      missing.is_empty()
-        and evicted.is_empty()
-        and every done in 0..at { are_named(groups[done].tests, saved.groups[done].tests) }
-    }
-
-    groups[at].tests = look_up(known, group.tests, edit missing, edit notices)
-    spec earlier = notices.size
-    for test in groups[at].tests {
-      invariant every name, _ in evicted { listed.has(name) and saved.unused.count_of(name) == 0 }
-      invariant notices.size >= earlier
-      invariant if notices.is_empty() { evicted.is_empty() }
-
-      if skeleton.obstacle(test, at) is some(breach) {
-        evicted[test.name] = Eviction { breach, notice: notices.size }
-        notices.push("{breach}, so it leaves {group.name}.")
-      }
-    }
-  }
-
-  before = copy groups
-  if not evicted.is_empty() {
-    hand_on_outgrown(edit groups)
-    for name, homes in groups_joined(before, groups) {
-      notices[evicted[name].notice].add(" It joins {homes.join(", ")}.")
-    }
-  }
-
-  prove has_all_settings(skeleton.groups, saved)
-  prove has_all_settings(groups, saved)
-  proof reopened(saved, known, before, groups)
-  prove every name: Text {
-    every group in groups {
-      named(group.tests, name) + saved.unused.count_of(name) <= Int(listed.has(name))
-    }
-  }
-
-  var unused = List<Test>()
-  var grouped = Set<Text>()
-  add_names(edit grouped, own_tests(groups))
-  for name, eviction in evicted {
-    invariant every other: Text {
-      named(unused, other)
-        <= Int(evicted.has(other) and not _rest.has(other) and not grouped.has(other))
-    }
-
-    invariant if notices.is_empty() { unused.is_empty() }
-
-    if not grouped.has(name) {
-      notices[eviction.notice] = "{eviction.breach}, so it's now unused."
-      unused.push(known[name])
-    }
-  }
-
-  unused.append(look_up(known, saved.unused, edit missing, edit notices))
-  spec in_file = unused
-  prove every name: Text {
-    named(in_file, name) <= Int(listed.has(name) and not is_grouped(groups, name))
-  }
-
-  for name, test in known {
-    invariant every other: Text {
-      named(unused, other)
-        <= named(in_file, other) + Int(not listed.has(other) and not _rest.has(other))
-    }
-
-    if not listed.has(name) {
-      notices.push("{name} is new, and starts as unused.")
-      unused.push(test)
-    }
-  }
-
+  proof reopened(saved, known, as_saved, groups)
   prove has_no_repeats(groups, unused)
-  Outline.new(groups, unused)
+  prove if notices.is_empty() {
+    every name: Text { not saved.mentions(name) or known.has(name) }
+  }
+
+  prove if notices.is_empty() {
+    every name in saved.unused { known.has(name) }
+  }
+
+  prove if notices.is_empty() { are_named(unused, saved.unused) }
+  prove if notices.is_empty() {
+    every at in 0..groups.size {
+      every name in saved.groups[at].tests { known.has(name) }
+    }
+  }
+
+  prove if notices.is_empty() {
+    every at in 0..groups.size { are_named(groups[at].tests, saved.groups[at].tests) }
+  }
+
+  outline = Outline.new(groups, unused) catch refusal { fail BadPlan { reason: "{refusal}" } }
+  pinned = Set.of(saved.pinned.filter(name => not left_out.tests.has(name)))
+  var intended = saved.intended
+  intended.retain((name, _) => not left_out.solutions.has(name))
+  Opened { plan: Plan { outline, pinned, intended }, left_out, notices }
 }
 
 fn by_name(tests: [Test]) -> Map<Text, Test> {
@@ -219,6 +81,148 @@ fn by_name(tests: [Test]) -> Map<Text, Test> {
   claim every test in tests { result.has(test.name) }
 
   Map.of(tests, test => (copy test.name, copy test))
+}
+
+fn find_left_out(saved: SavedPlan, known: Map<Text, Test>, problem: Problem) -> LeftOut {
+  proved require every name: Text { known.has(name) == (named(problem.tests, name) > 0) }
+  claim is_left_out(result, saved, problem)
+
+  var tests = Set<Text>()
+  for at, group in saved.groups {
+    invariant every name: Text {
+      tests.has(name)
+        == (not known.has(name) and any done in 0..at { saved.groups[done].tests.has(name) })
+    }
+
+    add_unknown(edit tests, group.tests, known)
+  }
+
+  add_unknown(edit tests, saved.unused, known)
+  add_unknown(edit tests, saved.pinned, known)
+  solutions = Set.of(saved.intended.keys().filter(name => not problem.solutions.has(name)))
+  LeftOut { tests, solutions }
+}
+
+fn add_unknown(edit unknown: Set<Text>, names: [Text], known: Map<Text, Test>) {
+  claim every name: Text {
+    unknown.has(name) == ((old unknown).has(name) or (names.has(name) and not known.has(name)))
+  }
+
+  for name in names {
+    if not known.has(name) { unknown.add(name) }
+  }
+}
+
+// The groups as the file has them, apart from the tests that have no results.
+fn look_up_groups(saved: SavedPlan, known: Map<Text, Test>, size_names: [Text]) -> List<Group> {
+  proved require every name, test in known { test.name == name }
+  claim if succeeds {
+    has_all_settings(result, saved) and includes_point_up(result)
+  }
+
+  claim if succeeds {
+    every at in 0..result.size {
+      are_looked_up(result[at].tests, saved.groups[at].tests, known)
+    }
+  }
+
+  var groups = saved.empty_outline(size_names).groups
+  spec empty = groups
+  for at, group in saved.groups {
+    invariant same_settings(empty, groups)
+    invariant every done in 0..at {
+      are_looked_up(groups[done].tests, saved.groups[done].tests, known)
+    }
+
+    groups[at].tests = look_up(known, group.tests)
+  }
+
+  groups
+}
+
+fn look_up(known: Map<Text, Test>, wanted: [Text]) -> List<Test> {
+  proved require every name, test in known { test.name == name }
+  claim are_looked_up(result, wanted, known)
+
+  var tests = List<Test>()
+  for name in wanted {
+    if known.get(name) is some(test) { tests.push(test) }
+  }
+
+  tests
+}
+
+// Hands on the tests that may no longer enter their groups, and returns what became of them.
+fn move_outgrown(edit groups: List<Group>) -> Outgrown {
+  proved require includes_point_up(groups)
+  spec before = old groups
+  claim same_settings(before, groups) and adds_no_rows(before, groups)
+  claim keeps_entrants(before, groups) and result.breaches.size == groups.size
+  claim every name: Text {
+    named(result.stranded, name) <= Int(is_grouped(before, name) and not is_grouped(groups, name))
+  }
+
+  claim if result.is_empty() { identical(groups, before) and result.stranded.is_empty() }
+
+  var outgrown = Outgrown {
+    breaches: List.filled_by(groups.size, at => {
+      groups[at].tests.filter_map(test => find_breach(groups, [test], at))
+    }),
+  }
+
+  if outgrown.is_empty() { return outgrown }
+  as_saved = copy groups
+  hand_on_outgrown(edit groups)
+  outgrown.joined = groups_joined(as_saved, groups)
+  outgrown.stranded = without_repeats(absent_from(own_tests(as_saved), own_tests(groups)))
+  outgrown
+}
+
+// For each test that has become the own test of more groups, the names of those groups.
+fn groups_joined(before: [Group], after: [Group]) -> Map<Text, List<Text>> {
+  var joined = Map<Text, List<Text>>()
+  for at, group in after {
+    for test in absent_from(group.tests, before[at].tests) {
+      joined.get_or_insert(test.name, []).push(group.name)
+    }
+  }
+
+  joined
+}
+
+// The tests that have results but no place in the file, in the order of the results.
+fn unlisted(known: Map<Text, Test>, listed: Set<Text>) -> List<Test> {
+  proved require every name, test in known { test.name == name }
+  claim every name: Text { named(result, name) <= Int(not listed.has(name)) }
+
+  var tests = List<Test>()
+  for name, test in known {
+    invariant every other: Text {
+      named(tests, other) <= Int(not listed.has(other) and not _rest.has(other))
+    }
+
+    if not listed.has(name) { tests.push(test) }
+  }
+
+  tests
+}
+
+// Whether this has exactly the tests and solutions that the file names, and that have no results.
+spec fn is_left_out(left_out: LeftOut, saved: SavedPlan, problem: Problem) -> Bool {
+  every name: Text {
+    left_out.tests.has(name) == (saved.mentions(name) and named(problem.tests, name) == 0)
+      and left_out.solutions.has(name)
+        == (saved.intended.has(name) and not problem.solutions.has(name))
+  }
+}
+
+// Whether these are just the wanted tests that have results, and in their order if all of them do.
+spec fn are_looked_up(tests: [Test], wanted: [Text], known: Map<Text, Test>) -> Bool {
+  (every test in tests { identical(known.get(test.name), test) })
+    and (every name: Text {
+      named(tests, name) == if known.has(name) { wanted.count_of(name) } else { 0 }
+    })
+    and if every name in wanted { known.has(name) } { are_named(tests, wanted) }
 }
 
 // Whether each group has exactly the tests that it had in the file, own or inherited, that still
@@ -283,50 +287,4 @@ proof fn reopened(saved: SavedPlan, known: Map<Text, Test>, before: [Group], aft
       }
     }
   }
-}
-
-// For each test that has become the own test of more groups, the names of those groups.
-fn groups_joined(before: [Group], after: [Group]) -> Map<Text, List<Text>> {
-  var joined = Map<Text, List<Text>>()
-  for at, group in after {
-    for test in absent_from(group.tests, before[at].tests) {
-      joined.get_or_insert(test.name, []).push(group.name)
-    }
-  }
-
-  joined
-}
-
-// Whether these are just the wanted tests that have results.
-spec fn are_looked_up(tests: [Test], wanted: [Text], known: Map<Text, Test>) -> Bool {
-  (every test in tests { identical(known.get(test.name), test) }) and every name: Text {
-    named(tests, name) == if known.has(name) { wanted.count_of(name) } else { 0 }
-  }
-}
-
-// A test that has no results gets one notice, however many groups list it.
-fn look_up(
-  known: Map<Text, Test>,
-  wanted: [Text],
-  edit missing: Set<Text>,
-  edit notices: List<Text>,
-) -> List<Test> {
-  proved require every name, test in known { test.name == name }
-  proved require if notices.is_empty() { missing.is_empty() }
-  claim if notices.is_empty() {
-    (old notices).is_empty() and missing.is_empty() and are_named(result, wanted)
-  }
-
-  claim are_looked_up(result, wanted, known)
-
-  var tests = List<Test>()
-  for name in wanted {
-    if known.get(name) is some(test) {
-      tests.push(test)
-    } else if missing.add(name) {
-      notices.push("{name} has no results, so it's left out.")
-    }
-  }
-
-  tests
 }

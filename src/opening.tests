@@ -1,8 +1,11 @@
 import random
 import system { FakeDisk }
 import ./examples { example, overlapping, overlapping_alone, rerun_example }
+import ./groups { has_test }
 import ./model { model_of }
-import ./samples { problem_with, random_plan, random_problem, sample_test, saved_text, three_tests }
+import ./samples {
+  names, problem_with, random_plan, random_problem, sample_test, saved_text, three_tests,
+}
 import ./screen { Screen }
 
 with Fs, Disk, FileInfo, FileControl = FakeDisk.new()
@@ -142,14 +145,14 @@ test "after a rerun, each test is there, with its new results, and where the mod
   before = random_plan(edit rng, random_problem(edit rng, 12), 4)
   var rerun = random_problem(edit rng, 15)
   rerun.tests.retain(_ => rng.below(5) > 0)
-  (plan, notices, _) = open_plan(before.to_json(), rerun)
+  Opened { plan, notices, .. } = open_plan(before.to_json(), rerun)
 
   var model = model_of(before.outline)
   model.rerun(rerun.tests)
   expect model_of(plan.outline) == model
   expect (model.grouped() + plan.outline.unused).sorted_by(test => copy test.name)
     == rerun.tests.sorted_by(test => copy test.name)
-  expect plan.pinned == before.pinned.intersection(Set.of(names(rerun.tests)))
+  expect plan.pinned == before.pinned.intersection(Set.of(rerun.tests.map(test => copy test.name)))
   expect plan.intended == before.intended
 
   // There's one notice for each test that's new or missing, one for each group that a test leaves,
@@ -177,26 +180,26 @@ test "after a rerun, each test is there, with its new results, and where the mod
 }
 
 fn homes(plan: Plan, name: Text) -> List<Text> {
-  if names(plan.outline.unused).has(name) { return ["unused"] }
-  plan.outline.groups.filter(group => names(group.tests).has(name)).map(group => copy group.name)
+  if has_test(plan.outline.unused, name) { return ["unused"] }
+  plan.outline.groups.filter(group => has_test(group.tests, name)).map(group => copy group.name)
 }
 
 test "changed results are followed, with a notice of each adjustment" {
   var problem =
     problem_with([sample_test("new", 1, "."), sample_test("b", 11, "."), sample_test("c", 99, ".")])
   problem.solutions = ["model"]
-  (plan, notices, _) = open_plan(saved_text, problem)
+  Opened { plan, notices, .. } = open_plan(saved_text, problem)
   expect notices == [
     "a has no results, so it's left out.",
     "b has n = 11, but medium needs n <= 10, so it's now unused.",
     "new is new, and starts as unused.",
     "brute has no results, so its intended score is left out.",
   ]
-  expect names(plan.outline.unused) == ["b", "c", "new"] and plan.outline.groups[0].tests.is_empty()
+  expect names(plan.outline.unused) == "b c new" and plan.outline.groups[0].tests.is_empty()
   expect plan.pinned.is_empty() and plan.intended.is_empty()
 }
 
 test "a pin on a test that doesn't exist isn't dropped in silence" {
-  (plan, notices, _) = open_plan(saved_text.replace(`["a"]`, `["A"]`), three_tests())
+  Opened { plan, notices, .. } = open_plan(saved_text.replace(`["a"]`, `["A"]`), three_tests())
   expect plan.pinned.is_empty() and notices == ["A has no results, so its pin is left out."]
 }

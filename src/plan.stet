@@ -69,7 +69,7 @@ pub spec fn describes(saved: SavedPlan, outline: Outline) -> Bool {
     }
 }
 
-pub fn names(tests: [Test]) -> List<Text> { tests.map(test => copy test.name) }
+fn names(tests: [Test]) -> List<Text> { tests.map(test => copy test.name) }
 
 fn Plan.to_saved(self) -> SavedPlan {
   claim describes(result, @outline)
@@ -97,6 +97,11 @@ pub fn Plan.to_json(self) -> Text { "{json.pretty(json.encode(@to_saved()))}\n" 
 // Only opening.stet can make a plan of this, since that takes the results.
 pub fn SavedPlan.from_json(bytes: [u8]) -> SavedPlan {
   json.decode_saved<SavedPlan>(bytes) catch e { fail BadPlan { reason: "{e}" } }
+}
+
+// Whether the file gives this test a place or a pin.
+pub spec fn SavedPlan.mentions(self, name: Text) -> Bool {
+  @unused.has(name) or @pinned.has(name) or any group in @groups { group.tests.has(name) }
 }
 
 // Whether `listed` has every test in the file, which has none twice in one place, or both in a

@@ -1,5 +1,5 @@
 import random
-import ./opening { LeftOut, open_plan }
+import ./opening { Opened, open_plan }
 import ./samples {
   n_at_most, problem_with, random_plan, random_problem, sample_test, saved_text, three_tests,
 }
@@ -10,7 +10,7 @@ fn complaint(text: Str) -> Text {
 }
 
 test "a file is read by its names" {
-  (plan, notices, _) = open_plan(saved_text, three_tests())
+  Opened { plan, notices, .. } = open_plan(saved_text, three_tests())
   tests = three_tests().tests
   expect notices.is_empty() and plan.outline.unused == [tests[2]]
   expect plan.outline.groups == [
@@ -43,14 +43,14 @@ test "what's saved is what comes back" (
 
   var plan = Plan { outline: Outline.new(groups, unused), pinned }
   if intended is some(score) { plan.intended["brute"] = score }
-  expect open_plan(plan.to_json(), problem) == (plan, [], LeftOut {})
+  expect open_plan(plan.to_json(), problem) == Opened { plan }
 }
 
 test "a plan of any shape comes back, whatever its names" (seed: u64, tail: Text) {
   var rng = random.new(seed)
   problem = random_problem(edit rng, rng.below(30), tail)
   plan = random_plan(edit rng, problem, rng.below(13), tail)
-  expect open_plan(plan.to_json(), problem) == (plan, [], LeftOut {})
+  expect open_plan(plan.to_json(), problem) == Opened { plan }
 }
 
 test "a file that makes no sense is refused" {
@@ -73,7 +73,7 @@ test "a file that makes no sense is refused" {
 test "a damaged file is refused, or still has every test once" (position: u16, new_byte: u8) {
   var bytes = copy saved_text.bytes
   bytes[Int(position) % bytes.size] = new_byte
-  (plan, _, _) = open_plan(bytes, three_tests()) catch _ { return }
+  Opened { plan, .. } = open_plan(bytes, three_tests()) catch _ { return }
   tests = plan.outline.groups.flat_map(group => group.tests) + plan.outline.unused
   expect names(tests).sorted() == ["a", "b", "c"]
 }

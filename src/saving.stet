@@ -1,9 +1,9 @@
 // Saving and quitting, and the questions that they may have to ask first.
 import io
 import extra/term_ui as ui
+import ./adjustments { LeftOut }
 import ./app { App }
 import ./cells { faint, paragraph }
-import ./opening { LeftOut }
 import ./phrase { Phrase }
 import ./store { ChangedOnDisk, Consent, GroupingFile, WouldErase }
 
@@ -77,7 +77,7 @@ pub fn ask(question: Question, edit app: App, edit file: GroupingFile) -> Questi
     })
     // These may follow another question, so each has its own key, which a repeat can't press.
     :erase(then_quit) => ui.dialog("erase", "Erase what has no results?", () => {
-      ui.text("The file names {counted(file.left_out)} with no results.")
+      ui.text("The file names {tests_and_solutions(file.left_out.value)} with no results.")
       ui.text("Saving erases their places, pins and intended scores for good.")
       ui.label("w erase and save  Esc go back", style: faint)
       if ui.is_pressed(:char('w')) {
@@ -100,12 +100,11 @@ pub fn ask(question: Question, edit app: App, edit file: GroupingFile) -> Questi
   next
 }
 
-fn counted(left_out: LeftOut) -> Text {
+// Counts what has no results, as in "2 tests and 1 solution".
+fn tests_and_solutions(left_out: LeftOut) -> Text {
+  (tests, solutions) = (left_out.tests.size, left_out.solutions.size)
   var counts = List<Text>()
-  if left_out.tests > 0 { counts.push(left_out.tests.with_noun("test", "tests")) }
-  if left_out.solutions > 0 {
-    counts.push(left_out.solutions.with_noun("solution", "solutions"))
-  }
-
+  if tests > 0 { counts.push(tests.with_noun("test", "tests")) }
+  if solutions > 0 { counts.push(solutions.with_noun("solution", "solutions")) }
   counts.join(" and ")
 }

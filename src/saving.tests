@@ -83,7 +83,7 @@ test "whichever step of a save fails, the plan isn't called saved unless the fil
   Fs.syncs_before_failure = none
   screen.press(each("", "u", "0"))
   if not screen.text.contains("(unsaved)") {
-    expect open_plan(Fs.files["g.json"], screen.state.app.problem.value).0 == screen.plan()
+    expect open_plan(Fs.files["g.json"], screen.state.app.problem.value).plan == screen.plan()
   }
 
   // Nobody else has changed the file, so there's nothing to ask.

@@ -2,7 +2,8 @@
 import file_details
 import io
 import settings
-import ./opening { LeftOut, open_plan }
+import ./adjustments { LeftOut }
+import ./opening { Opened, open_plan }
 import ./plan { Plan }
 import ./problem { Problem }
 
@@ -19,8 +20,9 @@ pub type GroupingFile {
   contents: Frozen<List<u8>>?,
   // What it has failed to save since. A save can fail after it has replaced the file.
   attempts: List<Frozen<List<u8>>> = [],
-  // What it has that no plan does, until a save erases that.
-  pub readonly left_out: LeftOut = LeftOut {},
+  // What it has that no plan does, until a save erases that. It may be large, and is copied for
+  // each key, so it's frozen.
+  pub readonly left_out: Frozen<LeftOut> = Frozen.of(LeftOut {}),
 }
 
 pub fn load_problem(path: Path) -> Problem {
@@ -43,11 +45,11 @@ pub fn GroupingFile.name(self) -> Text { @path.display() }
 // Returns the plan, and a notice of each way that it had to be adjusted to the results.
 pub fn GroupingFile.plan(edit self, problem: Problem) -> (Plan, List<Text>) {
   bytes = @contents else return (Plan.blank(problem), [])
-  (plan, notices, left_out) = open_plan(bytes.value, problem) catch e {
+  Opened { plan, left_out, notices } = open_plan(bytes.value, problem) catch e {
     fail LoadFailure { message: "{@name()}: {e.reason}" }
   }
 
-  @left_out = left_out
+  @left_out = Frozen.of(left_out)
   (plan, notices)
 }
 
@@ -61,12 +63,12 @@ pub fn GroupingFile.save(edit self, plan: Plan, consent: Consent) {
   claim if succeeds { io.update returned _ }
 
   // What has no results is only erased if she has agreed, and that's asked until a save succeeds.
-  spec must_ask = old @left_out != LeftOut {} and not consent.erases
+  spec must_ask = not (old @left_out).is_empty() and not consent.erases
   claim (fails WouldErase) == must_ask
   claim if must_ask { io.update never called }
-  claim @left_out == if succeeds { LeftOut {} } else { old @left_out }
+  claim if succeeds { @left_out.is_empty() } else { @left_out == old @left_out }
 
-  if @left_out != LeftOut {} and not consent.erases { fail WouldErase {} }
+  if not @left_out.is_empty() and not consent.erases { fail WouldErase {} }
   bytes = plan.to_json().into_bytes()
   io.update(@path, wait: 5s, found => {
     if not consent.overwrites and found is some(current) and current != bytes[..] {
@@ -79,7 +81,7 @@ pub fn GroupingFile.save(edit self, plan: Plan, consent: Consent) {
     fail error
   }
 
-  (@contents, @attempts, @left_out) = (Frozen.of(bytes), [], LeftOut {})
+  (@contents, @attempts, @left_out) = (Frozen.of(bytes), [], Frozen.of(LeftOut {}))
 }
 
 // Keeps a plan that was never saved in a new file, and returns that file's name. Both folders have

@@ -2,7 +2,7 @@
 import system { FakeDisk }
 import ./examples { example }
 import ./groups { Group }
-import ./opening { LeftOut, open_plan }
+import ./opening { Opened, open_plan }
 import ./screen { Screen, after, clear, down, end, escape }
 
 with Fs, Disk, FileInfo, FileControl = FakeDisk.new()
@@ -171,6 +171,6 @@ test "any keys, on any size of screen, leave a plan that reads back" (
   for choice in choices.first_items(40) { screen.press(key_choices[choice % key_choices.size]) }
 
   app = screen.state.app
-  expect open_plan(screen.plan().to_json(), app.problem.value) == (screen.plan(), [], LeftOut {})
+  expect open_plan(screen.plan().to_json(), app.problem.value) == Opened { plan: screen.plan() }
   expect app.report.outline == app.plan.outline
 }
