@@ -2,7 +2,7 @@
 import extra/tui
 import ./app { App }
 import ./cells { size_suffix }
-import ./groups { find_entrant, holders, own_tests }
+import ./groups { find_entrant, inherited_groups, own_tests }
 import ./judge { catches }
 import ./outline { Outline }
 import ./phrase { Phrase }
@@ -11,9 +11,16 @@ import ./problem { Test }
 // Returns what the row is, and then what difference it makes.
 pub fn explain(app: App, columns: Size) -> (Text, Text) {
   match app.row() {
-    :heading(:group(at)) if app.has_doubt(at, app.solution) =>
-      (contents(app, at), doubt(app, at).fit(columns))
-    :heading(:group(at)) | :inherited(_, at) => (contents(app, at), outcome(app, at))
+    :heading(:group(at)) | :inherited(_, at) => {
+      contents = Contents.of(app.plan.outline, at)
+      effect = if app.row() is :heading(_) and app.has_doubt(at, app.solution) {
+        doubt(app, at, contents).fit(columns)
+      } else {
+        outcome(app, at, contents)
+      }
+
+      (contents.describe(app.place_name(:group(at))), effect)
+    }
     :heading(:unused) if app.plan.outline.groups.is_empty() => {
       (
         "There are no groups yet.",
@@ -33,42 +40,33 @@ pub fn explain(app: App, columns: Size) -> (Text, Text) {
   }
 }
 
-fn contents(app: App, at: Size) -> Text {
-  groups = app.plan.outline.groups[..]
-  var sources = List<Text>(), tests = Set<Str>()
-  for inner in 0..at {
-    if holders(groups, inner)[at] {
-      sources.push(groups[inner].name)
-      for test in groups[inner].tests { tests.put(test.name) }
-    }
+// How many tests a group has, counting each once, and the names of the groups that it inherits
+// from.
+data Contents { total: Int, inherited: Int, sources: List<Text> }
+
+fn Contents.of(outline: Outline, at: Size) -> Contents {
+  groups = outline.groups[..]
+  var sources = List<Text>(), inherited = Set<Str>()
+  for inner in inherited_groups(groups, at) {
+    sources.push(groups[inner].name)
+    for test in groups[inner].tests { inherited.put(test.name) }
   }
 
-  inherited = tests.size
-  count = inherited + groups[at].tests.count(test => not tests.has(test.name))
-  total = "{groups[at].name} has {count.with_noun("test", "tests")}"
-  if sources.is_empty() {
-    "{total}."
-  } else {
-    "{total}, {inherited} of them from {sources.join(", ")}."
-  }
+  only_own = groups[at].tests.count(test => not inherited.has(test.name))
+  Contents { total: inherited.size + only_own, inherited: inherited.size, sources }
 }
 
-// Whether a group has no tests, not even inherited ones.
-fn has_no_tests(outline: Outline, at: Size) -> Bool {
-  for inner in 0..=at {
-    if not outline.groups[inner].tests.is_empty() and holders(outline.groups, inner)[at] {
-      return false
-    }
-  }
-
-  true
+fn Contents.describe(self, group_name: Str) -> Text {
+  opening = "{group_name} has {@total.with_noun("test", "tests")}"
+  if @sources.is_empty() { return "{opening}." }
+  "{opening}, {@inherited} of them from {@sources.join(", ")}."
 }
 
-fn outcome(app: App, at: Size) -> Text {
+fn outcome(app: App, at: Size, contents: Contents) -> Text {
   solution = app.problem.solutions[app.solution]
   group = app.plan.outline.groups[at]
   match app.report.cards[app.solution].outcomes[at] {
-    :earned if has_no_tests(app.plan.outline, at) => "Any solution at all would earn it."
+    :earned if contents.total == 0 => "Any solution at all would earn it."
     :earned =>
       "{solution} passes every one, and earns {Int(group.points).with_noun("point", "points")}."
     :stopped(position) => "{solution} is stopped by {group.tests[position].name}."
@@ -77,12 +75,12 @@ fn outcome(app: App, at: Size) -> Text {
 }
 
 // Names the first test from the top that may enter the group, and that the selected solution fails.
-fn doubt(app: App, at: Size) -> Phrase {
+fn doubt(app: App, at: Size, contents: Contents) -> Phrase {
   outline = app.plan.outline
   failed = (own_tests(outline.groups) + outline.unused).filter(test => catches(test, app.solution))
   first = find_entrant(outline.groups, failed, at) else panic("the outline has every test")
   solution = app.problem.solutions[app.solution]
-  if has_no_tests(outline, at) {
+  if contents.total == 0 {
     return "Any solution at all would earn it. {solution} fails {failed[first].name}, which fits."
   }
 

@@ -89,6 +89,7 @@ pub spec fn names_differ(groups: [Group]) -> Bool {
 
 // Whether `outer` has all of `inner`'s own tests, by being it or through a chain of inclusions.
 pub spec fn holds(groups: [Group], outer: Int, inner: Int) -> Bool {
+  claim if result { inner <= outer }
   decreases max(outer, 0)
 
   if not 0 <= outer < groups.size { return false }
@@ -151,20 +152,33 @@ pub spec fn has_at_all(groups: [Group], outer: Int, name: Text) -> Bool {
   }
 }
 
+// The positions of the groups whose tests the one at `outer` inherits, from the top.
+pub fn inherited_groups(groups: [Group], outer: Size) -> List<Size> {
+  proved require includes_point_up(groups)
+  claim every inner in result { inner < outer }
+  claim every inner in 0..outer { result.has(inner) == holds(groups, outer, inner) }
+
+  var inners = List<Size>()
+  for inner in 0..outer {
+    if holders(groups, inner)[outer] { inners.push(inner) }
+  }
+
+  inners
+}
+
 // The names of a group's own tests, and of those that it inherits.
 pub fn all_names(groups: [Group], outer: Size) -> Set<Text> {
   proved require includes_point_up(groups)
   claim every name: Text { result.has(name) == has_at_all(groups, outer, name) }
 
+  sources = inherited_groups(groups, outer) + [outer]
   var names = Set<Text>()
-  for inner, group in groups {
+  for at, inner in sources {
     invariant every name: Text {
-      names.has(name) == any done in 0..inner {
-        holds(groups, outer, done) and named(groups[done].tests, name) > 0
-      }
+      names.has(name) == any done in 0..at { named(groups[sources[done]].tests, name) > 0 }
     }
 
-    if holders(groups, inner)[outer] { add_names(edit names, group.tests) }
+    add_names(edit names, groups[inner].tests)
   }
 
   names
@@ -208,6 +222,16 @@ pub fn too_large_for(tests: [Test], limits: Map<Text, Amount>) -> List<Test> {
 
   tests.filter(test => broken_limit(test, limits) is not none)
 }
+
+// The next three functions each work out `may_enter`, from `holders` and `broken_limit`. They stay
+// apart for the sake of wording and speed:
+// - `find_breach` is for a refusal or a notice, which names the first group that objects. It's
+//   often called for a single test, so it prepares nothing.
+// - `find_entrant` is for a heading's `?`, on every frame. It may pass over thousands of tests, so
+//   it lists the groups once and builds no Breach. Usually it has too few to pay for merging
+//   limits.
+// - `entry_limits` is for opening, which may try every test on every group of a long chain. With
+//   the limits merged, each try is one check, but it can't say whose limit was broken.
 
 // Finds a limit that one of these tests would break as a member of the group at `inner`. That
 // limit may belong to a group that inherits from it.

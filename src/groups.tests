@@ -13,6 +13,7 @@ test "tests are inherited through a chain, and only along it" {
   expect holders(chain(), 0) == [true, false, true, true]
   expect holders(chain(), 1) == [false, true, false, false]
   expect holders(chain(), 3) == [false, false, false, true]
+  expect inherited_groups(chain(), 3) == [0, 2] and inherited_groups(chain(), 1).is_empty()
 }
 
 test "a test may be exactly as large as a limit" {
