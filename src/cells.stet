@@ -3,6 +3,7 @@ import extra/term_ui as ui
 import extra/tui { Run, Style }
 import ./phrase { Phrase, printable }
 import ./problem { Amount, Test }
+import ./screen_limits { message_rows }
 
 pub const plain = Style {}
 pub const strong = Style { bold: true }
@@ -22,10 +23,13 @@ pub fn right(text: Str, width: Size, style: Style = plain) -> Run {
   Run { text: text.pad_start(width), style }
 }
 
-// Draws a phrase on as many rows as it needs. Its names give way once it would fill three, so that
-// they can't push the rest of it off the screen.
+// Draws a phrase on as many rows as it needs. Its names give way once it would fill `message_rows`,
+// so that they can't push the rest of it off the screen.
 pub fn paragraph(phrase: Phrase, style: Style = plain) {
-  ui.with_size(height: :fit, (columns, _) => ui.text(phrase.fit(3 * columns), style: style))
+  ui.with_size(
+    height: :fit,
+    (columns, _) => ui.text(phrase.fit(message_rows * columns), style: style),
+  )
 }
 
 // Solutions are lettered like a spreadsheet's columns: A to Z, and then AA.

@@ -23,8 +23,8 @@ pub type Dialog =
 // `lines` name the offered tests, and `milliseconds` is the judging time without them.
 pub data Offer { lines: List<Text>, milliseconds: Int }
 
-const width = ui.Length.fixed(74)
-const title_room = 68
+const dialog_width = 74
+const title_room = dialog_width - 6  // The border takes "╭ " before a title, and " ──╮" after it.
 const most_list_rows = 10
 
 // Draws the dialog, and returns false when it should close.
@@ -44,7 +44,7 @@ pub fn show(edit dialog: Dialog, edit app: App) -> Bool {
 // `body` returns true when its job is done. Returns whether the dialog stays open.
 fn frame(edit app: App, title: Str, hint: Str, body: fn(edit App) -> Bool) -> Bool {
   var is_done = false
-  ui.dialog("dialog", title, width: width, () => {
+  ui.dialog("dialog", title, width: :fixed(dialog_width), () => {
     is_done = body(edit app)
     if app.message is some(:complaint(reason)) { paragraph(reason, bad) }
     ui.label(hint, style: faint)

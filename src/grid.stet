@@ -8,9 +8,10 @@ import ./doubts { is_doubtful }
 import ./groups { Group }
 import ./judge { catches, earns }
 import ./outline { Place }
-import ./phrase { shorten, shortest_name }
+import ./phrase { shorten }
 import ./problem { Test }
 import ./report { Mark }
+import ./screen_limits { shortest_name }
 
 const note_width = 15
 const narrowest_label = 28

@@ -1,9 +1,7 @@
 // Text that knows which of its parts are names, so that only those are shortened to fit the screen.
 import type_parts { Nothing }
 import unicode { display_width }
-
-// A name that gives way to the text around it still gets this many columns.
-pub const shortest_name = 12
+import ./screen_limits { shortest_name }
 
 type Piece = words(Text) | name(Text)
 
@@ -55,7 +53,9 @@ pub fn Phrase.whole(self) -> Text {
     .join("")
 }
 
-// Shortens the longest names until the text fits in so many columns, or they're at their shortest.
+// Shortens the longest names until the text's whole width is within so many columns, or they're at
+// their shortest. That's exact for one row, and near enough for text that may take any rows that it
+// needs. `Summary.fit` has a firm limit on rows, so it measures those instead.
 pub fn Phrase.fit(self, columns: Int) -> Text {
   var room = columns, widths = List<Int>()
   for piece in @pieces {
@@ -65,9 +65,9 @@ pub fn Phrase.fit(self, columns: Int) -> Text {
     }
   }
 
-  var widest = max(room, shortest_name)
-  while widest > shortest_name and widths.sum(width => min(width, widest)) > room { widest -= 1 }
-  @shortened(widest)
+  @shortened(largest_where(shortest_name, max(room, shortest_name), widest => {
+    widths.sum(width => min(width, widest)) <= room
+  }))
 }
 
 // Returns the text with no name wider than this.
@@ -95,4 +95,16 @@ pub fn printable(text: Str) -> Text {
   }
 
   shown
+}
+
+// Bisects for the largest number in this range that's acceptable, and returns `low` if none is.
+pub fn largest_where(low: Size, high: Size, is_acceptable: fn(Size) -> Bool) -> Size {
+  if is_acceptable(high) { return high }
+  var best = low, too_large = high
+  while best + 1 < too_large {
+    middle = (best + too_large) / 2
+    if is_acceptable(middle) { best = middle } else { too_large = middle }
+  }
+
+  best
 }

@@ -1,10 +1,9 @@
 // What a change did to the scores and the judging time, and how to say that in a few rows.
 import extra/tui { Run }
 import ./cells { letter, seconds }
-import ./phrase { Phrase, shortest_name }
+import ./phrase { Phrase, largest_where }
 import ./report { Report }
-
-const most_rows = 3
+import ./screen_limits { message_rows, shortest_name }
 
 // `scores` has an entry for each one that changed, and `gain` is the added judging time in
 // milliseconds.
@@ -23,15 +22,18 @@ pub fn Summary.new(what_happened: Phrase, before: Report, after: Report) -> Summ
 // Returns the text with its names whole, and every score.
 pub fn Summary.whole(self) -> Text { @what_happened.whole() + @effects(@scores.size) }
 
-// Returns text that wraps into three rows at most. The names give way first, and then the scores.
+// Returns text that wraps into `message_rows` at most. The names give way first, and then the
+// scores. Wrapping leaves gaps at the ends of rows, so the total width that `Phrase.fit` goes by
+// won't do.
 pub fn Summary.fit(self, columns: Size) -> Text {
   effects = @effects(@scores.size)
-  widest = largest_where(shortest_name, most_rows * columns, width => {
-    fits(@what_happened.shortened(width) + effects, columns)
+  widest = largest_where(shortest_name, message_rows * columns, width => {
+    is_short_enough(@what_happened.shortened(width) + effects, columns)
   })
 
   opening = @what_happened.shortened(widest)
-  shown = largest_where(0, @scores.size, count => fits(opening + @effects(count), columns))
+  shown =
+    largest_where(0, @scores.size, count => is_short_enough(opening + @effects(count), columns))
   opening + @effects(shown)
 }
 
@@ -47,16 +49,6 @@ fn Summary.effects(self, shown: Size) -> Text {
   text
 }
 
-fn fits(text: Str, columns: Size) -> Bool { tui.wrap([Run { text }], columns).size <= most_rows }
-
-// Bisects for the largest number in this range that's acceptable, and returns `low` if none is.
-fn largest_where(low: Size, high: Size, is_acceptable: fn(Size) -> Bool) -> Size {
-  if is_acceptable(high) { return high }
-  var best = low, too_large = high
-  while best + 1 < too_large {
-    middle = (best + too_large) / 2
-    if is_acceptable(middle) { best = middle } else { too_large = middle }
-  }
-
-  best
+fn is_short_enough(text: Str, columns: Size) -> Bool {
+  tui.wrap([Run { text }], columns).size <= message_rows
 }

@@ -10,6 +10,7 @@ import ./grid
 import ./problem { Problem }
 import ./saving { Question }
 import ./scores
+import ./screen_limits { is_roomy }
 import ./store { GroupingFile }
 
 const key_hints = "? help  0-9 move  J/K reorder  a add group  x drop  u undo  s save  q quit"
@@ -78,9 +79,8 @@ fn status_line(app: App, columns: Size, rows: Size) {
   match app.message {
     none => ui.label(key_hints, style: faint)
     some(:news(text)) => ui.label(text, style: good)
-    // A smaller screen can't spare more rows.
-    some(:change(summary)) if columns < 80 or rows < 24 => ui.label(summary.whole(), style: good)
-    some(:change(summary)) => ui.text(summary.fit(columns), style: good)
+    some(:change(summary)) if is_roomy(columns, rows) => ui.text(summary.fit(columns), style: good)
+    some(:change(summary)) => ui.label(summary.whole(), style: good)
     some(:complaint(reason)) => paragraph(reason, bad)
   }
 }
