@@ -12,7 +12,8 @@ fn App.adopt(edit self, take plan: Frozen<Plan>, what_happened: Phrase) {
   @list_rows()
 }
 
-fn counted(tests: Int) -> Phrase { Phrase.words(tests.with_noun("test", "tests")) }
+// As in "3 tests". It's made of words, so it's never shortened as a name would be.
+fn test_count(tests: Int) -> Phrase { Phrase.words(tests.with_noun("test", "tests")) }
 
 fn App.version(self) -> Version { Version { plan: @plan, row: @row() } }
 
@@ -151,7 +152,7 @@ pub fn App.fill(edit self) {
   name = copy @place_name(:group(group))
   count = @plan.outline.unused.count(test => @plan.outline.obstacle(test, group) is none)
   if count == 0 { return @complain("No unused test fits {name}.") }
-  @apply("Added {counted(count)} to {name}.", plan => plan.outline.fill(group)) catch _ {
+  @apply("Added {test_count(count)} to {name}.", plan => plan.outline.fill(group)) catch _ {
     panic("filling takes only the tests that fit")
   }
 }
@@ -165,7 +166,7 @@ pub fn App.fill_from_groups(edit self) {
   }
 
   @apply(
-    "Added {counted(count)} to {name}.",
+    "Added {test_count(count)} to {name}.",
     plan => plan.outline.fill_from_groups(group),
   ) catch _ {
     panic("filling takes only new tests that fit")
@@ -202,7 +203,7 @@ fn App.describe_settings(self, group: Size?, settings: Settings) -> Phrase {
   at = group else return "Added {settings.name}."
   count = too_large_for(@plan.outline.groups[at].tests, settings.limits).size
   if count == 0 { return "Changed {settings.name}." }
-  "Changed {settings.name}, and took out {counted(count)}."
+  "Changed {settings.name}, and took out {test_count(count)}."
 }
 
 pub fn App.toggle_inclusion(edit self, outer: Size, inner: Size) {
@@ -283,6 +284,6 @@ pub fn App.drop_offered(edit self) {
   thinned = @report.without_offered()
   count = thinned.unused.size - @plan.outline.unused.size
   place = @row().place()
-  @apply("Dropped {counted(count)} to Unused.", plan => plan.outline = thinned)
+  @apply("Dropped {test_count(count)} to Unused.", plan => plan.outline = thinned)
   @go_to(:heading(place))
 }

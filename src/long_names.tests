@@ -270,7 +270,7 @@ fn screen_of_paths(edit rng: Rng, columns: Int) -> Screen {
   Screen.of(plan, problem, columns, 40)
 }
 
-// The ticket's rule, for a name in ASCII.
+// How a name in ASCII should look in this much room: whole, or else its end after an ellipsis.
 fn ending(name: Str, room: Int) -> Text {
   if name.size <= room { name } else { "…{name.last_bytes(room - 1)}" }
 }

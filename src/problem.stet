@@ -2,7 +2,7 @@
 // Nothing here changes while the program runs.
 import csv
 
-// A size, or a limit on one. Problems allow values such as 10^18, so there's no upper bound.
+// A size, or a limit on one. Problems allow values such as 10^18, so it goes up to Int's 2^63 - 1.
 pub type Amount = Int where it >= 0
 
 pub table Verdict | code: Str {
