@@ -6,7 +6,7 @@ import ./groups {
 }
 import ./handover { adds_no_rows, hand_on_outgrown, has_no_namesake, keeps_entrants }
 import ./outline { Outline, has_no_repeats }
-import ./plan { BadPlan, Plan, SavedPlan, are_named, describes, has_all_settings, lists_once }
+import ./plan { BadPlan, Plan, SavedPlan, are_named, describes, has_all_settings }
 import ./problem { Problem, Test }
 
 // `notices` has one for each thing that had to be adjusted.
@@ -46,25 +46,8 @@ fn adjust(saved: SavedPlan, problem: Problem) -> Opened {
   notices = word_notices(saved, left_out, outgrown, new_tests)
 
   proof reopened(saved, known, as_saved, groups)
+  proof all_looked_up(saved, known, as_saved, look_up(known, saved.unused))
   prove has_no_repeats(groups, unused)
-  prove if notices.is_empty() {
-    every name: Text { not saved.mentions(name) or known.has(name) }
-  }
-
-  prove if notices.is_empty() {
-    every name in saved.unused { known.has(name) }
-  }
-
-  prove if notices.is_empty() { are_named(unused, saved.unused) }
-  prove if notices.is_empty() {
-    every at in 0..groups.size {
-      every name in saved.groups[at].tests { known.has(name) }
-    }
-  }
-
-  prove if notices.is_empty() {
-    every at in 0..groups.size { are_named(groups[at].tests, saved.groups[at].tests) }
-  }
 
   outline = Outline.new(groups, unused) catch refusal { fail BadPlan { reason: "{refusal}" } }
   pinned = Set.of(saved.pinned.filter(name => not left_out.tests.has(name)))
@@ -127,16 +110,7 @@ fn look_up_groups(saved: SavedPlan, known: Map<Text, Test>, size_names: [Text]) 
   }
 
   var groups = saved.empty_outline(size_names).groups
-  spec empty = groups
-  for at, group in saved.groups {
-    invariant same_settings(empty, groups)
-    invariant every done in 0..at {
-      are_looked_up(groups[done].tests, saved.groups[done].tests, known)
-    }
-
-    groups[at].tests = look_up(known, group.tests)
-  }
-
+  for at, group in saved.groups { groups[at].tests = look_up(known, group.tests) }
   groups
 }
 
@@ -241,6 +215,19 @@ spec fn have_what_they_had(groups: [Group], saved: SavedPlan, known: Map<Text, T
 spec fn had(saved: SavedPlan, groups: [Group], outer: Int, name: Text) -> Bool {
   any inner in 0..saved.groups.size {
     holds(groups, outer, inner) and saved.groups[inner].tests.count_of(name) > 0
+  }
+}
+
+// If every test in the file has results, looking them up leaves each place as the file has it.
+proof fn all_looked_up(saved: SavedPlan, known: Map<Text, Test>, groups: [Group], unused: [Test]) {
+  require groups.size == saved.groups.size, are_looked_up(unused, saved.unused, known)
+  require every at in 0..groups.size {
+    are_looked_up(groups[at].tests, saved.groups[at].tests, known)
+  }
+
+  claim if every name: Text { not saved.mentions(name) or known.has(name) } {
+    are_named(unused, saved.unused)
+      and every at in 0..groups.size { are_named(groups[at].tests, saved.groups[at].tests) }
   }
 }
 

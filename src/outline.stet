@@ -389,10 +389,6 @@ pub fn Outline.change_group(edit self, at: Size, take settings: Settings) {
       == named(@unused, other) + if is_grouped(groups, other) { 0 } else { named(leaving, other) }
   }
 
-  prove every other: Text {
-    (is_grouped(groups, other) or named(unused, other) > 0) == is_listed(self, other)
-  }
-
   self = Outline.new(groups, unused)
 }
 

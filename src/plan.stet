@@ -106,7 +106,7 @@ pub spec fn SavedPlan.mentions(self, name: Text) -> Bool {
 
 // Whether `listed` has every test in the file, which has none twice in one place, or both in a
 // group and unused.
-pub spec fn lists_once(saved: SavedPlan, listed: Set<Text>) -> Bool {
+spec fn lists_once(saved: SavedPlan, listed: Set<Text>) -> Bool {
   every name: Text {
     saved.unused.count_of(name) <= Int(listed.has(name)) and every group in saved.groups {
       group.tests.count_of(name) + saved.unused.count_of(name) <= Int(listed.has(name))
