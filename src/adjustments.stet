@@ -6,8 +6,6 @@ import ./problem { Test }
 // The tests and solutions that a file names but that have no results, and so aren't in its plan.
 pub data LeftOut { tests: Set<Text> = Set(), solutions: Set<Text> = Set() }
 
-pub fn LeftOut.is_empty(self) -> Bool { @tests.is_empty() and @solutions.is_empty() }
-
 // What became of the tests that may no longer enter their groups.
 pub data Outgrown {
   // One list for each group, with the limit that each of its own tests in the file now breaks.

@@ -63,12 +63,12 @@ pub fn GroupingFile.save(edit self, plan: Plan, consent: Consent) {
   claim if succeeds { io.update returned _ }
 
   // What has no results is only erased if she has agreed, and that's asked until a save succeeds.
-  spec must_ask = not (old @left_out).is_empty() and not consent.erases
+  spec must_ask = old @left_out.value != LeftOut {} and not consent.erases
   claim (fails WouldErase) == must_ask
   claim if must_ask { io.update never called }
-  claim if succeeds { @left_out.is_empty() } else { @left_out == old @left_out }
+  claim @left_out.value == if succeeds { LeftOut {} } else { old @left_out.value }
 
-  if not @left_out.is_empty() and not consent.erases { fail WouldErase {} }
+  if @left_out.value != LeftOut {} and not consent.erases { fail WouldErase {} }
   bytes = plan.to_json().into_bytes()
   io.update(@path, wait: 5s, found => {
     if not consent.overwrites and found is some(current) and current != bytes[..] {
