@@ -1,17 +1,42 @@
 # Contest Test Groups
 
-A terminal program for arranging a programming problem's tests in scoring groups. As you move and
-reorder tests, it shows what each trial solution would earn beside what you intended, which tests
-make the difference, and how long judging takes. It offers to drop the tests that catch nothing new.
+This is a terminal program for a problem setter who is arranging a programming problem's tests in
+scoring groups. A solution earns a group's points only by passing every test in it. You give the
+program each test's sizes and the recorded results of your trial solutions. As you move and reorder
+tests, it shows what each solution would earn beside what you intended, which tests make the
+difference, and how long judging takes. It also offers to drop the tests that catch nothing new.
+
+## Try the example
+Run these commands in this folder. The second makes a copy of the example's grouping for you to change.
 
     stet build
     cp example/grouping.json tmp/
     tmp/main example/results.csv tmp/grouping.json
 
-In the example, two solutions score more than intended. Press End, `4` and `2` to move the two unused
-tests into the groups where they catch them. Then `x` lists the tests that could go, `s` saves and
-`q` quits. `?` lists every key.
+The top line says `4 of 6 as intended`, because two solutions score more than they should.
 
+1. Press End, `4` and `2`. That moves the two unused tests into groups 4 and 2, where they catch those
+   solutions, and the top line now says `6 of 6 as intended`.
+2. Press `x` to list the tests that catch nothing new, and `y` to drop them. No score changes.
+3. Press `s` to save and `q` to quit.
+
+At any point on the outline, `u` undoes a change and `?` lists every key.
+
+## Prepare your own files
+The program takes two files. The first is a CSV file of results, which you prepare and it never
+changes. It has a row for each test. The first column is headed `test`, and then there is a column
+headed `size:NAME` for each size, and a column for each solution. A result is a verdict (OK or AC, WA,
+TL or TLE, ML or MLE, RE or RTE) and a time in milliseconds.
+
+    test,size:n,model.cpp,brute.py
+    tiny,5,OK 2,OK 21
+    huge,2e5,OK 380,TL 2000
+
+The second is the JSON file where the grouping is saved. If it doesn't exist yet, every test starts
+as unused. Add a group with `a`, fill it with `f`, and use `t` to set the score that you intend for the
+selected solution.
+
+## Read the outline
     Groups and tests                         A   B   C   D   E   F
     ▾ 3 medium  30 pts  n≤5000 q≤5000        30  30  30  ✗   ✗   ✗   3 tests
         ↳ all of small                       ·   ·   ·   ·   ·   ·
@@ -19,9 +44,16 @@ tests into the groups where they catch them. Then `x` lists the tests that could
         zigzag-m     n=5000 q=5000           ·   ·   ·   tl  ·   WA! catches F
 
 Each letter is a solution. `TL` is where the judge stops it, `tl` is a failure that the judge never
-reaches, and `!` marks the only test that keeps it out of the group. A pinned test has a `*` before
-its name. Points with a `?`, as in `30?`, are doubtful: the solution earns the group, but fails a
-test that could enter it. Select that heading and solution to see which.
+reaches, and `!` marks the only test that keeps it out of the group. A test that you've pinned with
+`p` has a `*` before its name, and is never offered for removal.
+
+Here medium includes small, so it inherits all of small's tests. A test *fits* a group if it's within
+the size limits of that group, and of every group that would inherit it. Points with a `?`, as in
+`30?`, are doubtful: the solution earns the group, but fails a test that fits it. Select that heading
+and solution to see which.
+
+## Change the grouping
+After a change, an undo or a redo, a message gives its effect on the scores and the judging time.
 
 A test can be in several groups, with a row in each. `c` lists the groups to tick for the selected
 test, and `F` fills the selected group with the other groups' tests that fit it. The judge runs a
@@ -29,56 +61,44 @@ test at most once for each solution, and a test is only offered for removal if n
 
 If you lower a group's limits with `e`, its own tests that no longer fit go to the groups that include
 it directly, so the larger subtasks still have them. If none includes it, they become unused, unless
-they're in another group. Limits that an inherited test breaks are refused: tighten the group that
-it comes from first, or stop including that group.
+they're in another group. Limits that an inherited test breaks are refused, so first tighten the group
+that it comes from, or stop including that group.
 
-Opening a grouping does much the same with a test that has grown too large for its group. The test
-passes on until it reaches groups that can take it, and a notice names them. It only becomes unused if
-it's left in no group.
+## Rerun your solutions
+You can open the same grouping with new results, and a notice tells you of each thing that had to be
+adjusted. New tests start as unused. A test that has grown too large for its group passes on until it
+reaches groups that can take it, and only becomes unused if it's left in no group.
 
-Alt with a letter, a digit or Backspace may edit the text in a form, as Alt-D does, and otherwise does
-nothing. A terminal sends it as Esc and then that key, so a key that follows Esc at once (within about
-50 ms) may count as Alt.
+After a partial rerun, the tests and solutions that have no results are left out. Saving would erase
+them from the file, with their pins and intended scores, so it asks first.
 
-After a change, an undo or a redo, a message gives its effect on the scores and the judging time. On a
-screen of at least 80 by 24 it takes up to three rows, and counts the scores that don't fit, as in
-`+31 more`.
+## Recover unsaved work
+If the program is ended by Ctrl-C, by closing the terminal or by a plain `kill`, any unsaved work goes
+in a new grouping file in `unsaved-groupings/`, in the working folder. If it can't go there, it goes in
+`unsaved-groupings/` in your home folder. You can open that copy like any other grouping.
 
-In that message, the outline, the table of scores, the line about a test and the reason for a refusal
-or a failed save, a test's name, a solution's name or a path that doesn't fit loses its start, as in
-`…/quadratic.cpp`. So names with the same long ending may still look alike. The files always keep
-whole names.
-
-## The files
-The first is a CSV file of results, which is never changed. It has a row for each test, a column
-headed `size:NAME` for each size, and a column for each solution. A result is a verdict (OK or AC,
-WA, TL or TLE, ML or MLE, RE or RTE) and a time in milliseconds.
-
-    test,size:n,model.cpp,brute.py
-    tiny,5,OK 2,OK 21
-    huge,2e5,OK 380,TL 2000
-
-The second is the JSON file where the grouping is saved. If it doesn't exist yet, every test starts
-as unused: add a group with `a`, and fill it with `f`. A shared test is listed under each of its
-groups. If the program is ended by Ctrl-C, by closing the terminal or by a plain `kill`, any unsaved
-work goes in a new grouping file in `unsaved-groupings/`, in the working folder. If it can't go
-there, it goes in `unsaved-groupings/` in your home folder. If that fails too, or there's no home
-folder, the grouping is only printed. A closed terminal can't show it, so then the work is lost.
-
-After a partial rerun, the tests and solutions that have no results are left out as the grouping
-opens. Saving would erase them from the file, with their pins and intended scores, so it asks first.
-
-Quitting doesn't look at the file again. If something else replaces or removes it after your last
-save, `q` and Ctrl-C leave without a warning or a copy.
+## Limits
+- If neither folder can take the copy of unsaved work, or the working folder can't and there's no home
+  folder, the grouping is only printed. A closed terminal can't show it, so then the work is lost.
+- After a partial rerun, a copy of unsaved work lacks whatever had no results. If you put it in place
+  of your grouping, you lose those tests' places and pins, and those solutions' intended scores.
+- Quitting doesn't look at the file again. If something else replaces or removes it after your last
+  save, `q` and Ctrl-C leave without a warning or a copy.
+- On the screen, a test's name, a solution's name or a path that's too long for its place loses its
+  start, as in `…/quadratic.cpp`. So names with the same long ending may look alike. The files always
+  keep whole names.
+- On a screen of at least 80 by 24, a change's message takes up to three rows, and counts the scores
+  that it has no room for, as in `+31 more`. On a smaller screen it has only one row.
+- Alt with a letter, a digit or Backspace may edit the text in a form, as Alt-D does, and otherwise
+  does nothing. A terminal sends it as Esc and then that key, so a key that follows Esc at once (within
+  about 50 ms) may count as Alt.
 
 ## What's proved
-The proofs are about the grouping inside the program. For every rule below, these are only tested:
-- reading and writing the files, and that opening a grouping gives it every test in the results, each
-  with its own sizes and verdicts
-- that a key acts on the row that you selected, with what you typed
-- the messages, and drawing the screen, including the numbers that are printed on it
-
-A test *fits* a group if it's within the limits of that group and of every group that would inherit it.
+The compiler proves the rules below for every input. They are about the grouping inside the program,
+so for each of them, what comes before and after is only tested. That means reading and writing the
+files, and that opening a grouping gives it every test in the results, each with its own sizes and
+verdicts. It also means that a key acts on the row that you selected, with what you typed, and it means
+the messages and the drawing of the screen, including the numbers that are printed on it.
 
 - **Scores.** A solution's score is the points of exactly those groups in which it passes every test,
   counting the tests that are inherited through any chain of groups. The judging time is that of
@@ -123,10 +143,10 @@ A test *fits* a group if it's within the limits of that group and of every group
 - **Opening after a rerun.** Once a grouping opens, each group has exactly the tests that it had in the
   file, own or inherited, that still have results and still fit it. Which groups have them as their
   own, their order, and the notices are only tested.
-- **Erasing.** Something is counted as left out exactly when the file names a test, a pin or an
-  intended score that has no results. While a file has such a count, a save writes nothing unless it's
-  told that you've agreed, and only a save that succeeds clears the count. That opening keeps the
-  count, that only `w` agrees, and the numbers in the question are only tested.
+- **Erasing.** Opening lists as left out exactly the tests and solutions that the file names and that
+  have no results. While that list has anything in it, a save writes nothing unless it's told that
+  you've agreed, and only a save that succeeds clears it. That the list gets from opening to saving,
+  that only `w` agrees, and the numbers in the question are only tested.
 - **Unsaved work.** Saving uses the current grouping, and only marks it as saved, or goes on to quit,
   once a file has been written. A save that stops to ask about erasing changes nothing. Any other that
   doesn't go through marks the grouping as unsaved, and `q` alone doesn't quit while it's marked so.
@@ -135,19 +155,23 @@ A test *fits* a group if it's within the limits of that group and of every group
   remembers the right one, that it notices the interruption, and where the copy goes are only tested.
 
 ## What's only tested
-- Random changes are compared with a plain model: what each does, which changes to groups are
-  refused, and that every test that could be offered is.
-- So are random keys on random problems: the grouping, undo and redo, the outline and scores on the
-  screen, and the saved file. The explanations of groups and unused tests, and the offer's list, are
-  compared too.
-- Reading both files and the limits that you type, the round trip of a save of any shape, and loading
-  after the results change, which is compared with the model.
-- A crash, a power cut or a failing disk during a save, another program's change to the file, and
-  several copies of the program that save or are stopped at once.
-- That the reason for a refusal or a failed save, a change's effect, and a test's verdict and time, can
-  be read with random long names and paths, on screens from 80 by 24 up. Also how names are shortened.
-- Alt with each letter, each digit and Backspace, on the outline and in every dialog.
-- Dialogs, messages, folding and small screens, mostly on the example.
-- The built program, on 10,000 tests and 50 solutions, also with the tests shared in 105,000 rows,
-  with a new limit that sends nearly all of them to 19 groups, and with them passing through 20 groups
-  on opening. Also its copy of unsaved work, when the working folder or the home folder can't take it.
+- Random changes are compared with a plain model. That covers what each does, which changes to groups
+  are refused, and that every test that could be offered is.
+- Random keys on random problems are compared with the model too. That covers the grouping, undo and
+  redo, the outline and scores on the screen, the saved file, the explanations of groups and unused
+  tests, and the offer's list.
+- Tests read both files and the limits that you type, and save and reopen groupings of any shape.
+  Opening after the results change is compared with the model.
+- Saves are tested with a crash, a power cut, a failing disk and another program's change to the file,
+  and with several copies of the program that save or are stopped at once.
+- With random long names and paths, on screens from 80 by 24 up, tests check how names are shortened.
+  They also check that you can read the reason for a refusal or a failed save, a change's effect, and a
+  test's verdict and time.
+- Alt is pressed with each letter, each digit and Backspace, on the outline and in every dialog.
+- Dialogs, messages, folding and small screens are tested mostly on the example.
+- The built program is run on 10,000 tests and 50 solutions. It's also run with those tests shared in
+  105,000 rows, with a new limit that sends nearly all of them to 19 groups, and with them passing
+  through 20 groups on opening. Its copy of unsaved work is tested when the working folder or the home
+  folder can't take it.
+
+To run the proofs and the tests, use `stet prove --thorough` and `stet test --thorough --scripts`.
