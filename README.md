@@ -84,9 +84,10 @@ in a new grouping file in `unsaved-groupings/`, in the working folder. If it can
   of your grouping, you lose those tests' places and pins, and those solutions' intended scores.
 - Quitting doesn't look at the file again. If something else replaces or removes it after your last
   save, `q` and Ctrl-C leave without a warning or a copy.
-- On the screen, a test's name, a solution's name or a path that's too long for its place loses its
-  start, as in `…/quadratic.cpp`. So names with the same long ending may look alike. The files always
-  keep whole names.
+- A test's name, a solution's name or a path that's too long loses its start, as in `…/quadratic.cpp`.
+  That happens in the outline, the table of scores, the line about a test, a change's message, and the
+  reason for a refusal or a failed save. So names with the same long ending may look alike. The files
+  always keep whole names.
 - On a screen of at least 80 by 24, a change's message takes up to three rows, and counts the scores
   that it has no room for, as in `+31 more`. On a smaller screen it has only one row.
 - Alt with a letter, a digit or Backspace may edit the text in a form, as Alt-D does, and otherwise
